@@ -1,0 +1,3 @@
+# fcall
+
+Lets scripts call one another through request and reply files in a shared folder.
