@@ -1,4 +1,5 @@
 // The names that become parts of file names in the shared folder.
+import json { Json }
 
 // This leaves room for two ids beside it in a file name of 255 bytes.
 const max_service_bytes = 128
@@ -11,9 +12,31 @@ pub type Service = Text where is_service(it), "has to be 1 to 128 letters, digit
 // A worker's process id, and a random part that tells it from a later process with that id.
 pub type WorkerId = distinct Text
 
+// When a call was made, and a random part. Ids sort by age, and none is used twice.
+pub type CallId = distinct Text
+
+// Where a call's files are. A chain is an outermost call, its root, with all the calls below it.
+pub data Address { root: CallId, call: CallId }
+
+pub Address is Json
+
+pub fn Address.text(self) -> Text { "{Text(@root)}.{Text(@call)}" }
+
+pub fn Address.parse(text: Str) -> Address? {
+  (root, some(call)) = text.cut('.') else return none
+  Address { root: try parse_call_id(root), call: try parse_call_id(call) }
+}
+
+fn parse_call_id(text: Str) -> CallId? {
+  is_valid = not text.is_empty() and text.bytes.all(byte => byte.to_digit(16) is not none)
+  if is_valid { CallId(text) } else { none }
+}
+
 fn is_service(name: Str) -> Bool {
   1 <= name.size <= max_service_bytes and name.bytes.all(byte => service_characters.has(byte))
 }
 
 expect is_service("repair-estimate.v2") and is_service("x".repeat(128))
 expect not is_service(each("", "a/b", "a b", "é", "x".repeat(129)))
+expect Address.parse("0a.1b")?.text() == "0a.1b"
+expect Address.parse(each("", "0a", "0a.", ".0a", "0a.1b.2c", "../0a")) is none

@@ -1,0 +1,100 @@
+// What a call carries, how it can end, and when it has to. Nothing here touches the system.
+import json { Json }
+import time
+import ./names { Address, CallId, Service, WorkerId }
+
+// The time since the machine started, which is the same in every process and never jumps.
+pub type Uptime = time.Milliseconds
+
+// A call whose script is waiting for another, and the worker that runs that script.
+pub data Ancestor { call: CallId, service: Service, worker: WorkerId, deadline: Uptime }
+
+pub type Request {
+  pub readonly address: Address,
+  pub readonly service: Service,
+  pub readonly made: Uptime,
+  pub readonly deadline: Uptime,
+  pub readonly ancestors: List<Ancestor>,  // from the root down to the parent
+}
+  // No call may go on for longer than any call above it. That's also tested when one is read.
+  claim every ancestor in @ancestors { @deadline <= ancestor.deadline }
+
+pub Request is Json
+
+// The time limit of an outermost call that doesn't give one.
+pub const default_timeout = 60s
+
+pub fn Request.outermost(id: CallId, service: Service, now: Uptime, timeout: Duration?) -> Request {
+  claim result.ancestors.is_empty() and result.deadline == now + (timeout else 60s)
+
+  Request {
+    address: Address { root: id, call: id },
+    service,
+    made: now,
+    deadline: now + (timeout else default_timeout),
+    ancestors: [],
+  }
+}
+
+// Returns a call that's made by this one's script, which `worker` is running.
+pub fn Request.child(
+  self,
+  worker: WorkerId,
+  id: CallId,
+  service: Service,
+  now: Uptime,
+  timeout: Duration?,
+) -> Request {
+  claim result.deadline <= @deadline
+
+  // It has all the time that's left, unless it asks for less.
+  claim if timeout is some(limit) and now + limit < @deadline {
+    result.deadline == now + limit
+  } else {
+    result.deadline == @deadline
+  }
+
+  claim result.ancestors
+    == @ancestors
+      + [Ancestor { call: @address.call, service: @service, worker, deadline: @deadline }]
+
+  parent = Ancestor { call: @address.call, service: @service, worker, deadline: @deadline }
+  Request {
+    address: Address { root: @address.root, call: id },
+    service,
+    made: now,
+    deadline: if timeout is some(limit) { min(now + limit, @deadline) } else { @deadline },
+    ancestors: @ancestors + [parent],
+  }
+}
+
+pub type Outcome =
+  | answered          // The script exited with 0, and what it printed is the answer.
+  | failed(Int)       // The script exited with this code.
+  | crashed(Int)      // This signal killed the script.
+  | not_served(Text)  // The worker couldn't run the script, for this reason.
+  | no_worker         // No living worker offers the service.
+  | timed_out
+  | canceled      // The caller was told to stop.
+  | parent_ended  // A call above it is over, so nobody needs its answer.
+  | caller_lost
+  | worker_lost
+
+// What can be seen of a call that has no outcome yet.
+pub data Signs { now: Uptime, has_parent_ended: Bool, is_caller_lost: Bool, is_worker_lost: Bool }
+
+// Returns the outcome that a call has to be given now, or none if it may go on. Where there are
+// several causes, the one that may have led to the others is named.
+pub fn verdict(deadline: Uptime, signs: Signs) -> Outcome? {
+  claim (result is none)
+    == (signs.now < deadline
+      and not (signs.has_parent_ended or signs.is_caller_lost or signs.is_worker_lost))
+  claim (result is some(:timed_out)) == (signs.now >= deadline)
+  claim result is not some(:answered)
+
+  if signs.now >= deadline { return :timed_out }
+  if signs.has_parent_ended { return :parent_ended }
+  if signs.is_caller_lost { return :caller_lost }
+  if signs.is_worker_lost { return :worker_lost }
+  none
+}
