@@ -1,0 +1,169 @@
+// The files of a chain of calls, in chains/ROOT/CALL/, and the only code that decides between
+// processes who serves a call and how it ended.
+//
+// Nothing is synced. After a power cut no lock is held, so every call counts as abandoned.
+import codec
+import file_details
+import io
+import json { Json }
+import unix
+import ./calls { Outcome, Request, Signs, Uptime }
+import ./locks
+import ./names { CallId, WorkerId }
+import ./tickets { Ticket }
+
+// The files in a call's folder.
+pub type Part =
+  | request  // the Request, which the caller keeps locked
+  | input    // the script's standard input
+  | claim    // the ticket once a worker has renamed it, with a Claim in it, which it keeps locked
+  | output   // the script's standard output
+  | errors   // the script's standard error
+  | outcome  // the Ending, which is never replaced
+
+pub data Claim is Json { worker: WorkerId, at: Uptime }
+pub data Ending is Json { outcome: Outcome, at: Uptime }
+
+// Everyone who uses a chain holds a shared lock on its folder, and the last to leave removes it. So
+// an outcome can't vanish while anyone could still give the call another.
+pub type Chain { top: Path, pub readonly root: CallId, lock: io.Lock }
+
+pub fn now() -> Uptime { Process.read_clock(:since_boot) / 1000 * 1us }
+
+pub fn new_call_id() -> CallId {
+  CallId("{now().micros().hex(14)}{codec.hex(Random.bytes(8))}")
+}
+
+fn chain_folder(top: Path, root: CallId) -> Path { "{top}/chains/{Text(root)}" }
+
+// Returns none if the chain is over.
+pub fn Chain.join(top: Path, root: CallId) -> Chain? {
+  folder = chain_folder(top, root)
+  lock = io.lock("{folder}/", 0s, shared: true) catch io.Error { reason: :busy | :missing, .. } {
+    return none
+  }
+
+  // It may have been removed after it was opened, and before it was locked.
+  if io.exists(folder) { Chain { top, root, lock } } else { none }
+}
+
+pub fn Chain.create(top: Path) -> Chain {
+  io.make_folders("{top}/chains", durable: false)
+  loop {
+    root = new_call_id()
+    file_details.make_folder(chain_folder(top, root), 0o777, durable: false)
+
+    // Until it's locked, the folder looks unused, and others may remove it.
+    if Chain.join(top, root) is some(chain) { return chain }
+  }
+}
+
+pub fn Chain.leave(take self) {
+  Chain { top, root, lock } = take self
+  _ = take lock
+  remove_if_unused(chain_folder(top, root))
+}
+
+fn remove_if_unused(folder: Path) {
+  _lock = io.lock("{folder}/", 0s) catch io.Error { reason: :busy | :missing, .. } { return }
+  io.remove_tree(folder, durable: false)
+}
+
+fn Chain.folder(self, call: CallId) -> Path { "{chain_folder(@top, @root)}/{Text(call)}" }
+pub fn Chain.path(self, call: CallId, which: Part) -> Path { "{@folder(call)}/{which.name}" }
+
+// A file in the folder doesn't hold what fcall would have written there.
+pub data Damaged { path: Text }
+
+pub Damaged is Shown {
+  fn text(self) -> LogLine { "{@path} is damaged" }
+}
+
+fn Chain.load<T: Json + Owned>(self, call: CallId, which: Part) -> T? {
+  path = @path(call, which)
+  contents = io.read(path) catch io.Error { reason: :missing, .. } { return none }
+  json.decode<T>(contents) catch _ { fail Damaged { path: path.display() } }
+}
+
+pub fn Chain.request_of(self, call: CallId) -> Request? { @load<Request>(call, :request) }
+pub fn Chain.claim_of(self, call: CallId) -> Claim? { @load<Claim>(call, :claim) }
+pub fn Chain.ending_of(self, call: CallId) -> Ending? { @load<Ending>(call, :outcome) }
+
+// Writes a new call's request. The call is abandoned when the file that's returned is dropped.
+pub fn Chain.open_call(self, request: Request) -> io.File {
+  call = request.address.call
+  file_details.make_folder(@folder(call), 0o777, durable: false)
+  file = io.create_new(@path(call, :request), replacing: none)
+  file.lock(0s)
+  file.add(json.encode(request))
+  file
+}
+
+// Moves a ticket into its call's folder, with `contents` in it. Only one process can, and any other
+// gets none. The file is locked before it has its new name, and until the result is dropped.
+fn Chain.take_ticket(self, ticket: Ticket, to: Part, contents: Str) -> io.File? {
+  from = ticket.path(@top)
+  file = io.open_to_write(from, create: false) catch io.Error { reason: :missing, .. } {
+    return none
+  }
+
+  // Someone else may have moved it since it was opened, and then it mustn't be overwritten.
+  if not (locks.try_lock(file) and io.exists(from)) { return none }
+  file.resize(0)
+  file.add(contents)
+  io.rename_new(from, @path(ticket.address.call, to), durable: false) catch io.Error {
+    reason: :missing | :exists,
+    ..,
+  } {
+    return none
+  }
+
+  file
+}
+
+// Claims a call by rename. The worker counts as lost when the file that's returned is dropped.
+pub fn Chain.claim_call(self, ticket: Ticket, worker: WorkerId) -> io.File? {
+  @take_ticket(ticket, :claim, json.encode(Claim { worker, at: now() }))
+}
+
+// Gives a call this outcome unless it has one, and returns the one that it has.
+pub fn Chain.settle(self, ticket: Ticket, proposed: Outcome) -> Ending {
+  call = ticket.address.call
+  draft: Path = "{@folder(call)}/draft-{codec.hex(Random.bytes(8))}"
+  file = io.create_new(draft, replacing: none)
+  file.add(json.encode(Ending { outcome: proposed, at: now() }))
+  file.close()
+  io.rename_new(
+    draft,
+    @path(call, :outcome),
+    durable: false,
+  ) catch io.Error { reason: :exists, .. } {
+    io.remove(draft, durable: false)
+  }
+
+  ticket.remove(@top)
+  @ending_of(call) else fail io.error(@path(call, :outcome), :missing)
+}
+
+pub fn Chain.is_caller_lost(self, call: CallId) -> Bool { not locks.is_held(@path(call, :request)) }
+
+fn Chain.is_worker_lost(self, call: CallId) -> Bool {
+  io.exists(@path(call, :claim)) and not locks.is_held(@path(call, :claim))
+}
+
+// Whether a call has an outcome, or will get one for the loss of a process.
+pub fn Chain.has_ended(self, call: CallId) -> Bool {
+  io.exists(@path(call, :outcome)) or @is_caller_lost(call) or @is_worker_lost(call)
+}
+
+// Returns how a call ended, or none if it may go on. It's settled first if it has to end now. Both
+// the caller and the worker keep asking, so either one is enough to pass an ending down the chain.
+pub fn Chain.review(self, request: Request) -> Ending? {
+  call = request.address.call
+  if @ending_of(call) is some(ending) { return ending }
+  has_parent_ended = request.ancestors.last() is some(parent) and @has_ended(parent.call)
+  is_caller_lost = @is_caller_lost(call)
+  is_worker_lost = @is_worker_lost(call)
+  signs = Signs { now: now(), has_parent_ended, is_caller_lost, is_worker_lost }
+  @settle(Ticket.of(request), try calls.verdict(request.deadline, signs))
+}

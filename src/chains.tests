@@ -1,0 +1,65 @@
+import clock { FakeRandom }
+import system { FakeDisk }
+import tasks
+import unix { FakeProcess }
+
+with Fs, Disk, FileInfo, FileControl = FakeDisk.new(),
+  Process = FakeProcess.new(),
+  Random = FakeRandom.new()
+
+const top: Path = "shared"
+
+// Makes and queues the outermost call of a chain, and returns it with its caller's lock.
+fn queue_call(chain: Chain) -> (Request, io.File) {
+  request = Request.outermost(chain.root, "coverage", now(), 1h)
+  caller = chain.open_call(request)
+  Ticket.of(request).add(top)
+  (request, caller)
+}
+
+test "of all who settle a call at once, one decides and the rest agree" {
+  chain = Chain.create(top)
+  (request, _caller) = queue_call(chain)
+  proposals: List<Outcome> = [:answered, :timed_out, :canceled]
+  endings = simulate(only: [], () => {
+    tasks.map(proposals, proposed => chain.settle(Ticket.of(request), proposed))
+  })
+
+  expect endings.all(ending => ending == endings[0]) and proposals.has(endings[0].outcome)
+  expect chain.settle(Ticket.of(request), :worker_lost) == endings[0]
+  expect tickets.list(top) == []
+}
+
+test "of all the workers who try, one claims a call" {
+  chain = Chain.create(top)
+  (request, _caller) = queue_call(chain)
+  claimed = simulate(only: [], () => tasks.map_index(3, number => {
+    chain.claim_call(Ticket.of(request), WorkerId("{number}")) is not none
+  }))
+
+  expect claimed.count(is_winner => is_winner) == 1
+  expect chain.claim_of(chain.root)?.worker == WorkerId("{claimed.find(true) else -1}")
+}
+
+test "a call ends when its caller or its worker lets go, or its time is up" {
+  chain = Chain.create(top)
+  (request, caller) = queue_call(chain)
+  worker = chain.claim_call(Ticket.of(request), WorkerId("w"))
+  expect chain.review(request) is none
+
+  expected: Outcome = each(:caller_lost, :worker_lost, :timed_out)
+  if expected is :caller_lost { caller.unlock() }
+  if expected is :worker_lost and worker is some(file) { file.unlock() }
+  if expected is :timed_out { _ = tasks.sleep(1h) }
+  expect chain.review(request)?.outcome == expected
+}
+
+test "the last to leave a chain removes it" {
+  first = Chain.create(top)
+  root = copy first.root
+  second = Chain.join(top, root) else panic("the chain is in use")
+  first.leave()
+  expect io.list_names("{top}/chains").size == 1
+  second.leave()
+  expect io.list_names("{top}/chains") == [] and Chain.join(top, root) is none
+}

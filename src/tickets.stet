@@ -1,0 +1,39 @@
+// A call that's waiting for a worker has a ticket: an empty file in queue/, whose name says all
+// that a worker needs to choose it and find it.
+import io
+import ./calls { Request }
+import ./names { Address, Service }
+
+pub data Ticket { address: Address, service: Service }
+
+pub fn Ticket.of(request: Request) -> Ticket {
+  Ticket { address: request.address, service: request.service }
+}
+
+// The call's id comes first, so that the oldest is listed first.
+fn Ticket.name(self) -> Text { "{Text(@address.call)}.{Text(@address.root)}.{@service}" }
+
+fn Ticket.parse(name: Str) -> Ticket? {
+  (call, some(rest)) = name.cut('.') else return none
+  (root, some(service)) = rest.cut('.') else return none
+  Ticket { address: try Address.parse("{root}.{call}"), service: try Service.of(Text(service)) }
+}
+
+pub fn folder(top: Path) -> Path { "{top}/queue" }
+pub fn Ticket.path(self, top: Path) -> Path { "{folder(top)}/{@name()}" }
+
+pub fn Ticket.add(self, top: Path) {
+  io.make_folders(folder(top), durable: false)
+  io.create_new(@path(top), replacing: none).close()
+}
+
+pub fn Ticket.remove(self, top: Path) { io.remove(@path(top), durable: false) }
+
+// Returns the tickets, oldest first.
+pub fn list(top: Path) -> List<Ticket> {
+  file_names = io.list_names(folder(top)) catch io.Error { reason: :missing, .. } { [] }
+  file_names.filter_map(name => Ticket.parse(name))
+}
+
+expect Ticket.parse("1b.0a.estimate.v2")?.name() == "1b.0a.estimate.v2"
+expect Ticket.parse(each("", "1b.0a", "1b.0a.", "notes.for.ann")) is none
