@@ -1,5 +1,6 @@
 // What a call carries, how it can end, and when it has to. Nothing here touches the system.
 import json { Json }
+import system
 import time
 import ./names { Address, CallId, Service, WorkerId }
 
@@ -69,16 +70,45 @@ pub fn Request.child(
 }
 
 pub type Outcome =
-  | answered          // The script exited with 0, and what it printed is the answer.
-  | failed(Int)       // The script exited with this code.
-  | crashed(Int)      // This signal killed the script.
-  | not_served(Text)  // The worker couldn't run the script, for this reason.
-  | no_worker         // No living worker offers the service.
+  | answered             // The script exited with 0, and what it printed is the answer.
+  | failed(Int)          // The script exited with this code.
+  | crashed(Int)         // This signal killed the script.
+  | worker_failed(Text)  // The worker couldn't start or follow the script, for this reason.
+  | no_worker            // No living worker offers the service.
   | timed_out
   | canceled      // The caller was told to stop.
   | parent_ended  // A call above it is over, so nobody needs its answer.
   | caller_lost
   | worker_lost
+
+pub Outcome is Json
+
+pub Outcome is Shown {
+  fn text(self) -> LogLine {
+    match self {
+      :answered => "answered"
+      :failed(code) => "failed with exit code {code}"
+      :crashed(signal) => "killed by signal {signal}"
+      :worker_failed(reason) => "its worker failed: {system.unquoted_line(reason)}"
+      :no_worker => "no worker offers this service"
+      :timed_out => "timed out"
+      :canceled => "canceled"
+      :parent_ended => "canceled, since the call above it is over"
+      :caller_lost => "its caller was lost"
+      :worker_lost => "its worker was lost"
+    }
+  }
+}
+
+// The exit code of `fcall call`.
+pub table exit_code(outcome: Outcome) -> u8 {
+  :answered                                  => 0
+  :failed(_) or :crashed(_)                  => 1
+  :no_worker                                 => 3
+  :timed_out                                 => 5
+  :canceled or :parent_ended or :caller_lost => 6
+  :worker_lost or :worker_failed(_)          => 7
+}
 
 // What can be seen of a call that has no outcome yet.
 pub data Signs { now: Uptime, has_parent_ended: Bool, is_caller_lost: Bool, is_worker_lost: Bool }

@@ -26,7 +26,7 @@ pub data Ending is Json { outcome: Outcome, at: Uptime }
 
 // Everyone who uses a chain holds a shared lock on its folder, and the last to leave removes it. So
 // an outcome can't vanish while anyone could still give the call another.
-pub type Chain { top: Path, pub readonly root: CallId, lock: io.Lock }
+pub type Chain { top: Path, pub readonly root: CallId, lock: io.File }
 
 pub fn now() -> Uptime { Process.read_clock(:since_boot) / 1000 * 1us }
 
@@ -39,9 +39,8 @@ fn chain_folder(top: Path, root: CallId) -> Path { "{top}/chains/{Text(root)}" }
 // Returns none if the chain is over.
 pub fn Chain.join(top: Path, root: CallId) -> Chain? {
   folder = chain_folder(top, root)
-  lock = io.lock("{folder}/", 0s, shared: true) catch io.Error { reason: :busy | :missing, .. } {
-    return none
-  }
+  lock = io.open(folder) catch io.Error { reason: :missing, .. } { return none }
+  if not locks.try_lock(lock, shared: true) { return none }
 
   // It may have been removed after it was opened, and before it was locked.
   if io.exists(folder) { Chain { top, root, lock } } else { none }
@@ -58,10 +57,25 @@ pub fn Chain.create(top: Path) -> Chain {
   }
 }
 
-pub fn Chain.leave(take self) {
-  Chain { top, root, lock } = take self
-  _ = take lock
-  remove_if_unused(chain_folder(top, root))
+// Calls `work`, and then leaves the chain, even if it failed.
+pub fn Chain.visit<T: Owned, E>(take self, work: fn(Chain) -> T fails E) -> T {
+  value = work(self) catch e {
+    @leave()
+    fail e
+  }
+
+  @leave()
+  value
+}
+
+// A failure to clean up doesn't change how any call ended, so it's only logged.
+fn Chain.leave(self) {
+  {
+    @lock.unlock()
+    remove_if_unused(chain_folder(@top, @root))
+  } catch e {
+    Log.line("fcall: couldn't clean up: {e}")
+  }
 }
 
 fn remove_if_unused(folder: Path) {

@@ -1,11 +1,13 @@
 // fcall lets scripts call one another through files in a shared folder. This file has the command
 // line.
 import cli
+import exec
 import io
 import settings
-import sockets
+import ./caller
 import ./names { Service }
-import ./offers { Offer }
+import ./offers
+import ./worker
 
 // Lets scripts call one another through a shared folder.
 data Options {
@@ -14,34 +16,50 @@ data Options {
 }
 
 type Command =
-  | serve(Serve)  // offer services
-  | workers       // list the living workers and their services
+  | call(service: Service, Call)  // send standard input to a service, and print its answer
+  | serve(Serve)                  // offer services, and run a program for each call
+  | workers                       // list the living workers and their services
 
-data Serve {
-  offer: Services,  // a service to offer, which may be repeated
+data Call {
+  timeout: Timeout?,  // the time limit, which is 60s if it's left out
 }
 
+data Serve {
+  offer: Services,  // a service to offer
+  program: cli.Setting,
+  arguments: cli.Rest,
+}
+
+type Timeout = Duration where it > 0s, "has to be more than 0s"
 type Services = List<Service> where it.size > 0, "is needed"
 
 Options is cli.Cli { folder as "-d --folder DIR", command as "COMMAND" }
-Serve is cli.Cli { offer as "-o --offer SERVICE" }
+Call is cli.Cli { timeout as "-t --timeout DURATION" }
+
+Serve is cli.Cli {
+  offer as "-o --offer SERVICE", program as "PROGRAM", arguments as "ARGUMENT"
+}
 
 // The exit code when fcall can't use the folder or its own input or output.
 const io_error_code: u8 = 8
 
-fn serve(top: Path, options: Serve) -> u8 {
-  sockets.receive_signals([:term, :int, :hup], signals => {
-    offer = Offer.publish(top, options.offer)
-    _ = signals.next()
-    offer.withdraw()
-  })
+fn call(top: Path, service: Service, options: Call) -> u8 {
+  caller.call(top, caller.Order { service, timeout: options.timeout })
+}
 
+fn serve(top: Path, options: Serve) -> u8 {
+  script = exec.any_program(options.program.setting(), options.arguments.texts())
+  exec.check_exists(script) catch e {
+    return io.report(2, "fcall: can't run {options.program.text()}: {e}")
+  }
+
+  worker.serve(top, options.offer, script)
   0
 }
 
 fn list_workers(top: Path) -> u8 {
-  for worker in offers.living_workers(top) {
-    Console.print("{Text(worker.id)} {worker.services.join(" ")}")
+  for living in offers.living_workers(top) {
+    Console.print("{Text(living.id)} {living.services.join(" ")}")
   }
 
   0
@@ -57,6 +75,7 @@ fn main() -> u8 {
     )
 
   match options.command {
+    :call(service, calling) => call(top, service, calling)
     :serve(serving) => serve(top, serving)
     :workers => list_workers(top)
   } catch e {

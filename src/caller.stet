@@ -1,0 +1,85 @@
+// The caller's side of a call: write the request, wait for the outcome, and pass on the answer.
+import io
+import sockets { SignalQueue }
+import tasks
+import unix
+import ./calls { Request }
+import ./chains { Chain, Ending }
+import ./names { Service }
+import ./tickets { Ticket }
+
+pub data Order { service: Service, timeout: Duration? }
+
+// Makes a call, and returns the exit code for its outcome.
+pub fn call(top: Path, order: Order) -> u8 {
+  Chain.create(top).visit(chain => {
+    make_call(top, chain, Request.outermost(chain.root, order.service, chains.now(), order.timeout))
+  })
+}
+
+fn make_call(top: Path, chain: Chain, request: Request) -> u8 {
+  _presence = chain.open_call(request)
+
+  ending = if save_input(chain, request) {
+    sockets.receive_signals([:term, :int, :hup], signals => {
+      Ticket.of(request).add(top)
+      wait_for_ending(chain, request, signals)
+    })
+  } else {
+    chain.settle(Ticket.of(request), :timed_out)
+  }
+
+  pass_on_errors(chain, request)
+  if ending.outcome is :answered {
+    print_answer(chain, request)
+  } else {
+    Log.line("fcall: {request.service}: {ending.outcome}")
+  }
+
+  calls.exit_code(ending.outcome)
+}
+
+// Returns false if the deadline comes before the end of the input.
+fn save_input(chain: Chain, request: Request) -> Bool {
+  file = io.create_new(chain.path(request.address.call, :input), replacing: none)
+  if not Terminal.is_terminal(:input) {
+    tasks.limit_waits(request.deadline - chains.now(), () => {
+      while io.read_stdin_chunk() is some(chunk) { file.add(chunk) }
+    }) catch io.Error { reason: :busy | :canceled, .. } {
+      return false
+    }
+  }
+
+  file.close()
+  true
+}
+
+// No event tells of a lock's release, so a caller has to poll anyway. It does so often at first,
+// which keeps short calls quick without using up the user's inotify instances.
+fn wait_for_ending(chain: Chain, request: Request, signals: SignalQueue) -> Ending {
+  var is_canceled = false
+  loop {
+    if chain.review(request) is some(ending) { return ending }
+    if is_canceled { return chain.settle(Ticket.of(request), :canceled) }
+
+    now = chains.now()
+    pause = ((now - request.made) / 16).clamp(1ms, 50ms)
+    is_canceled = signals.next(wait: min(pause, request.deadline - now)) is not none
+  }
+}
+
+// Copies what the script has written to standard error, if it was ever started.
+fn pass_on_errors(chain: Chain, request: Request) {
+  errors = io.open(
+    chain.path(request.address.call, :errors)
+  ) catch io.Error { reason: :missing, .. } {
+    return
+  }
+
+  // If standard error can't be written, there's nowhere to say so.
+  errors.read_with(chunk => { _ = Stderr.write(chunk) })
+}
+
+fn print_answer(chain: Chain, request: Request) {
+  io.open(chain.path(request.address.call, :output)).read_with(chunk => io.write_stdout(chunk))
+}

@@ -1,0 +1,105 @@
+// The worker's side: claim one call at a time, run the script, and stop it if the call ends first.
+import exec
+import io
+import sockets { SignalQueue }
+import tasks
+import ./calls { Request }
+import ./chains { Chain, Ending }
+import ./names { Service }
+import ./offers { Offer }
+import ./scripts
+import ./tickets { Ticket }
+
+// How often a running call is reviewed.
+const review_interval = 25ms
+
+type Server { top: Path, script: Command, offer: Offer, is_stopping: Bool = false }
+
+// Serves calls until a signal comes.
+pub fn serve(top: Path, services: [Service], script: Command) {
+  sockets.receive_signals([:term, :int, :hup], signals => {
+    var server = Server { top, script, offer: Offer.publish(top, services) }
+    while not server.is_stopping {
+      pause = if server.serve_oldest(signals) { 0s } else { review_interval }
+      if signals.next(wait: pause) is not none { server.stop_offering() }
+    }
+  })
+}
+
+fn Server.stop_offering(edit self) {
+  @is_stopping = true
+  @offer.withdraw()
+}
+
+// Returns false if there was no call to claim.
+fn Server.serve_oldest(edit self, signals: SignalQueue) -> Bool {
+  for ticket in tickets.list(@top) {
+    if not @offer.worker.services.has(ticket.service) { continue }
+    was_served = @try_to_serve(ticket, signals) catch e {
+      Log.line("fcall: {ticket.service} {ticket.address.text()}: {e}")
+      false
+    }
+
+    if was_served or @is_stopping { return true }
+  }
+
+  false
+}
+
+fn Server.try_to_serve(edit self, ticket: Ticket, signals: SignalQueue) -> Bool {
+  joined = Chain.join(@top, ticket.address.root) else {
+    ticket.remove(@top)
+    return false
+  }
+
+  joined.visit(chain => @claim_and_run(chain, ticket, signals))
+}
+
+fn Server.claim_and_run(edit self, chain: Chain, ticket: Ticket, signals: SignalQueue) -> Bool {
+  if chain.is_caller_lost(ticket.address.call) {
+    ticket.remove(@top)
+    return false
+  }
+
+  _presence = chain.claim_call(ticket, @offer.worker.id) else return false
+  ending = @run(chain, ticket, signals) catch e { chain.settle(ticket, :worker_failed("{e}")) }
+  Log.line("fcall: {ticket.service} {ticket.address.text()}: {ending.outcome}")
+  true
+}
+
+fn Server.run(edit self, chain: Chain, ticket: Ticket, signals: SignalQueue) -> Ending {
+  call = ticket.address.call
+  request = chain.request_of(call) else fail io.error(chain.path(call, :request), :missing)
+  if chain.review(request) is some(ending) { return ending }
+
+  child = scripts.start(@script, chain, request)
+  ending = @supervise(chain, request, child, signals)
+  scripts.stop(child)
+  ending
+}
+
+// Waits until the call has an outcome. The script may still be running then.
+fn Server.supervise(
+  edit self,
+  chain: Chain,
+  request: Request,
+  child: exec.Child,
+  signals: SignalQueue,
+) -> Ending {
+  loop {
+    (result, signal) =
+      tasks.race(() => exec.wait_for_end(child), () => signals.next(wait: review_interval))
+
+    // The first signal lets this call finish, and a second doesn't.
+    is_giving_up = signal is not none and @is_stopping
+    if signal is not none { @stop_offering() }
+
+    // This comes first, so that a script that ends after its deadline has timed out.
+    if chain.review(request) is some(ending) { return ending }
+    if scripts.outcome_of(result) is some(outcome) {
+      return chain.settle(Ticket.of(request), outcome)
+    }
+
+    if is_giving_up { return chain.settle(Ticket.of(request), :worker_lost) }
+  }
+}

@@ -1,0 +1,97 @@
+"""Helpers for the scripts that drive the built program with real processes and signals."""
+import contextlib
+import os
+import signal
+import subprocess
+import tempfile
+import time
+
+PROGRAM = os.path.abspath(os.environ["PROGRAM"])
+
+
+def eventually(condition, seconds=20):
+    deadline = time.monotonic() + seconds
+    while not (value := condition()):
+        assert time.monotonic() < deadline, "gave up waiting"
+        time.sleep(0.01)
+    return value
+
+
+def is_running(pid):
+    try:
+        with open(f"/proc/{pid}/stat") as stat:
+            return stat.read().rpartition(")")[2].split()[0] != "Z"
+    except (FileNotFoundError, ProcessLookupError):
+        return False
+
+
+class Office:
+    """A shared folder and the processes that use it. Scripts run in `home`, with fcall on PATH."""
+
+    def __init__(self, home):
+        self.home = home
+        self.processes = []
+        os.mkdir(self.path("bin"))
+        os.symlink(PROGRAM, self.path("bin/fcall"))
+        self.env = dict(
+            os.environ, FCALL_FOLDER="shared", PATH=f"{self.path('bin')}:{os.environ['PATH']}"
+        )
+        self.env.pop("FCALL_CALL", None)
+
+    def path(self, name):
+        return os.path.join(self.home, name)
+
+    def start(self, *arguments, **streams):
+        streams = dict(stdin=subprocess.DEVNULL, stdout=subprocess.PIPE, stderr=subprocess.PIPE) | streams
+        process = subprocess.Popen([PROGRAM, *arguments], cwd=self.home, env=self.env, **streams)
+        self.processes.append(process)
+        return process
+
+    def run(self, *arguments, input=b""):
+        process = self.start(*arguments, stdin=subprocess.PIPE)
+        return finish(process, input)
+
+    def serve(self, service, script):
+        """Starts a worker that runs a shell script, and waits for its offer."""
+        with open(self.path("log"), "ab") as log:
+            worker = self.start("serve", "-o", service, "sh", "-c", script, stdout=log, stderr=log)
+        eventually(lambda: f"\n{worker.pid}-" in "\n" + self.run("workers").stdout.decode())
+        return worker
+
+    def read(self, name):
+        with contextlib.suppress(FileNotFoundError), open(self.path(name)) as file:
+            return file.read()
+        return ""
+
+    def wait_for_pid(self, name):
+        return int(eventually(lambda: self.read(name).strip()))
+
+    def leftovers(self):
+        folders = [self.path("shared/chains"), self.path("shared/queue")]
+        return [name for folder in folders if os.path.isdir(folder) for name in os.listdir(folder)]
+
+
+def finish(process, input=None):
+    stdout, stderr = process.communicate(input, timeout=100)
+    return subprocess.CompletedProcess(process.args, process.returncode, stdout, stderr.decode())
+
+
+def expect(result, code, message=""):
+    assert result.returncode == code and message in result.stderr, result
+
+
+def test(body):
+    """Runs the function that it decorates at once, in an office of its own."""
+    started = time.monotonic()
+    with tempfile.TemporaryDirectory(dir=".", ignore_cleanup_errors=True) as home:
+        office = Office(os.path.abspath(home))
+        try:
+            body(office)
+        except BaseException:
+            print(office.read("log")[-4000:])
+            raise
+        finally:
+            for process in office.processes:
+                process.send_signal(signal.SIGKILL)
+                process.wait()
+    print(f"{body.__name__}: {time.monotonic() - started:.1f}s")

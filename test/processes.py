@@ -1,0 +1,78 @@
+#!/usr/bin/env python3
+"""Tests what the simulated machine can't show: real locks, signals and process trees."""
+import os
+import signal
+import subprocess
+
+from harness import eventually, expect, finish, is_running, test
+
+
+@test
+def any_bytes_go_there_and_back(office):
+    office.serve("echo", "cat")
+    request = os.urandom(1 << 20)
+    result = office.run("call", "echo", input=request)
+    expect(result, 0)
+    assert result.stdout == request
+    eventually(lambda: not office.leftovers())
+
+
+@test
+def a_script_that_crashes_is_named(office):
+    office.serve("crash", "kill -9 $$")
+    expect(office.run("call", "crash"), 1, "killed by signal 9")
+
+
+@test
+def a_script_that_cannot_start_is_named(office):
+    expect(office.run("serve", "-o", "a", "./missing"), 2, "can't run")
+    with open(office.path("plain"), "w") as script:
+        script.write("echo no first line\n")
+    os.chmod(office.path("plain"), 0o755)
+    office.start("serve", "-o", "plain", "./plain")
+    eventually(lambda: office.run("workers").stdout)
+    expect(office.run("call", "plain"), 7, "no #! line")
+
+
+@test
+def input_that_never_ends_times_out(office):
+    office.serve("echo", "touch ran")
+    caller = office.start("call", "echo", "-t", "200ms", stdin=subprocess.PIPE)
+    assert caller.wait(20) == 5
+    assert not os.path.exists(office.path("ran"))
+
+
+@test
+def a_script_that_ignores_sigterm_is_killed_with_all_that_it_started(office):
+    office.serve("stubborn", "trap '' TERM; setsid sleep 100 & echo $! > pid; wait")
+    caller = office.start("call", "stubborn")
+    daemon = office.wait_for_pid("pid")
+    caller.terminate()
+    expect(finish(caller), 6, "canceled")
+    eventually(lambda: not is_running(daemon))
+
+
+@test
+def a_killed_worker_is_reported_and_takes_its_script_with_it(office):
+    worker = office.serve("slow", "sleep 100 & echo $! > pid; wait")
+    caller = office.start("call", "slow")
+    sleeper = office.wait_for_pid("pid")
+    worker.kill()
+    expect(finish(caller), 7, "its worker was lost")
+    eventually(lambda: not is_running(sleeper))
+
+
+@test
+def a_frozen_worker_holds_nobody_past_the_deadline_and_its_late_reply_is_dropped(office):
+    worker = office.serve("echo", "echo $$ > pid; until [ -e go ]; do sleep 0.01; done; cat")
+    first = office.start("call", "echo", "-t", "3s", stdin=subprocess.PIPE)
+    first.stdin.write(b"first")
+    first.stdin.close()
+    office.wait_for_pid("pid")
+    worker.send_signal(signal.SIGSTOP)
+    open(office.path("go"), "w").close()
+    assert first.wait(20) == 5 and first.stdout.read() == b""
+
+    worker.send_signal(signal.SIGCONT)
+    assert office.run("call", "echo", input=b"second").stdout == b"second"
+    assert "timed out" in office.read("log").splitlines()[0]
