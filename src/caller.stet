@@ -3,18 +3,37 @@ import io
 import sockets { SignalQueue }
 import tasks
 import unix
-import ./calls { Request }
+import ./calls { Outcome, Request }
 import ./chains { Chain, Ending }
-import ./names { Service }
+import ./names { Address, CallId, Service }
 import ./tickets { Ticket }
 
-pub data Order { service: Service, timeout: Duration? }
+// `parent` is the call whose script is making this one.
+pub data Order { service: Service, timeout: Duration?, parent: Address? }
 
 // Makes a call, and returns the exit code for its outcome.
 pub fn call(top: Path, order: Order) -> u8 {
-  Chain.create(top).visit(chain => {
-    make_call(top, chain, Request.outermost(chain.root, order.service, chains.now(), order.timeout))
+  parent = order.parent else return Chain.create(top).visit(chain => {
+    request = Request.outermost(chain.root, order.service, chains.now(), order.timeout)
+    make_call(top, chain, request)
   })
+
+  joined = Chain.join(top, parent.root) else return announce(order.service, :parent_ended)
+  joined.visit(chain => {
+    request =
+      child_request(chain, parent.call, order) else return announce(order.service, :parent_ended)
+
+    make_call(top, chain, request)
+  })
+}
+
+// The ancestry and the deadline come from the parent's files, and not from the environment, so a
+// script can't change them. Returns none if the parent isn't running.
+fn child_request(chain: Chain, parent: CallId, order: Order) -> Request? {
+  if chain.has_ended(parent) { return none }
+  request = try chain.request_of(parent)
+  claimed = try chain.claim_of(parent)
+  request.child(claimed.worker, chains.new_call_id(), order.service, chains.now(), order.timeout)
 }
 
 fn make_call(top: Path, chain: Chain, request: Request) -> u8 {
@@ -30,13 +49,14 @@ fn make_call(top: Path, chain: Chain, request: Request) -> u8 {
   }
 
   pass_on_errors(chain, request)
-  if ending.outcome is :answered {
-    print_answer(chain, request)
-  } else {
-    Log.line("fcall: {request.service}: {ending.outcome}")
-  }
+  if ending.outcome is :answered { print_answer(chain, request) }
+  announce(request.service, ending.outcome)
+}
 
-  calls.exit_code(ending.outcome)
+// Says what went wrong, if anything did, and returns the exit code.
+fn announce(service: Service, outcome: Outcome) -> u8 {
+  if outcome is not :answered { Log.line("fcall: {service}: {outcome}") }
+  calls.exit_code(outcome)
 }
 
 // Returns false if the deadline comes before the end of the input.

@@ -5,7 +5,7 @@ import exec
 import io
 import settings
 import ./caller
-import ./names { Service }
+import ./names { Address, Service }
 import ./offers
 import ./worker
 
@@ -21,7 +21,7 @@ type Command =
   | workers                       // list the living workers and their services
 
 data Call {
-  timeout: Timeout?,  // the time limit, which is 60s if it's left out
+  timeout: Timeout?,  // the time limit (default: 60s, or in a script all that its call has left)
 }
 
 data Serve {
@@ -43,8 +43,20 @@ Serve is cli.Cli {
 // The exit code when fcall can't use the folder or its own input or output.
 const io_error_code: u8 = 8
 
-fn call(top: Path, service: Service, options: Call) -> u8 {
-  caller.call(top, caller.Order { service, timeout: options.timeout })
+fn usage_error(message: LogLine) -> u8 { cli.report(cli.invalid("fcall", message)) }
+
+fn call(top: Path, inherited: Path?, service: Service, options: Call) -> u8 {
+  var parent: Address? = none
+  if Env.get("FCALL_CALL") is some(text) and not text.is_empty() {
+    parent = Address.parse(text) else return usage_error("FCALL_CALL doesn't name a call")
+
+    // In another folder, it would escape its parent's deadline and cancellation.
+    if not (inherited is some(home) and io.is_same_file(top, home)) {
+      return usage_error("a script's calls have to use its worker's folder")
+    }
+  }
+
+  caller.call(top, caller.Order { service, timeout: options.timeout, parent })
 }
 
 fn serve(top: Path, options: Serve) -> u8 {
@@ -75,7 +87,7 @@ fn main() -> u8 {
     )
 
   match options.command {
-    :call(service, calling) => call(top, service, calling)
+    :call(service, calling) => call(top, inherited, service, calling)
     :serve(serving) => serve(top, serving)
     :workers => list_workers(top)
   } catch e {

@@ -1,17 +1,21 @@
 // These tests run the real main, as several processes on a simulated machine.
+import exec
 import io
 import tasks
+import unix
 import server/scenarios { CommandResult, HostProcess, run_command, start_command, wait }
 
-// Stands in for a worker's script. Its input is a list of steps, and it prints those it doesn't
-// know.
+// Stands in for a worker's script. Its input is a list of steps, and it prints those that it
+// doesn't know. The step `call=ARGUMENTS`, with commas for spaces, passes the rest on to that call.
 fn play() -> u8 {
-  steps = io.read_stdin().utf8_lossy() catch _ { return 99 }
-  for step in steps.words() {
+  steps = io.read_stdin().utf8_lossy().words().map(word => Text(word)) catch _ { return 99 }
+  for at, step in steps {
     match step.cut('=') {
       ("sleep", some(seconds)) => { _ = tasks.sleep(1s * (seconds.to_int() else return 99)) }
       ("exit", some(code)) => return u8(code.to_int() else return 99)
       ("warn", some(message)) => io.print_error(message)
+      ("show", some(name)) => Console.print(Env.get_any(name) else "unset")
+      ("call", some(arguments)) => return call_from_script(arguments, steps[at + 1..].join(" "))
       else => Console.print(step)
     }
   }
@@ -19,12 +23,20 @@ fn play() -> u8 {
   0
 }
 
+fn call_from_script(arguments: Str, input: Str) -> u8 {
+  words = "call,{arguments}".split(',').map(word => Text(word))
+  result = exec.run(exec.any_program("fcall", words), input: input.bytes) catch _ { return 99 }
+  _ = Stderr.write(result.error)
+  io.write_stdout(result.unchecked_output) catch _ { return 99 }
+  u8(result.code())
+}
+
 fn with_folder(scene: fn()) {
   scenarios.run(
     main,
     autostart: false,
     settings: ["FCALL_FOLDER=/shared"],
-    other_programs: _ => play(),
+    other_programs: name => if name == "play" { play() } else { main() },
     scene,
   )
 }
@@ -76,5 +88,82 @@ test "a late reply doesn't answer the next call" with scenarios {
     expect run_command("call coverage -t 1s", "early sleep=2 late")
       == CommandResult { exit_code: 5, stderr: "fcall: coverage: timed out\n" }
     expect run_command("call coverage", "sleep=2 next") == CommandResult { stdout: "next\n" }
+  })
+}
+
+// Starts a worker for each service of the chain claim, coverage, estimate.
+fn start_office() -> List<HostProcess> {
+  services: List<Text> = ["claim", "coverage", "estimate"]
+  services.map(service => start_worker("-o {service}"))
+}
+
+test "a call carries its ancestry and no more time than its parent has" with scenarios {
+  with_folder(() => {
+    _ = start_office()
+    steps = "sleep=4 call=coverage,-t,1h call=estimate show=FCALL_ANCESTRY show=FCALL_REMAINING_MS"
+    result = run_command("call claim -t 10s", steps)
+    [ancestry, remaining] = result.stdout.lines() else panic("{result.stderr}")
+    expect ancestry == "claim coverage"
+    expect remaining.to_int() is some(ms) and 4000 < ms <= 6000
+  })
+}
+
+test "a child that runs out of time leaves its parent to answer for it" with scenarios {
+  with_folder(() => {
+    _ = start_office()
+    expect run_command("call claim", "call=coverage,-t,1s sleep=5") == CommandResult {
+      exit_code: 1,
+      stderr: "fcall: coverage: timed out\nfcall: claim: failed with exit code 5\n",
+    }
+  })
+}
+
+test "abandoned work is stopped all the way down" with scenarios {
+  with_folder(() => {
+    workers = start_office()
+    steps = "call=coverage call=estimate sleep=600"
+    process = start_command("call claim -t 1h", piped_input: steps.bytes)
+    wait(3s)
+    (victim, signal, code) = each(
+      (process, unix.SignalKind.int, 6),
+      (process, unix.SignalKind.kill, 137),
+      (workers[0], unix.SignalKind.kill, 7),
+      (workers[1], unix.SignalKind.kill, 1),
+    )
+
+    victim.signal(signal)
+    expect process.wait_for_exit(5s) == code
+    expect run_command("call estimate -t 5s", "free").stdout == "free\n"
+  })
+}
+
+test "a script whose call is over can't make another" with scenarios {
+  with_folder(() => {
+    _ = start_office()
+    stale = run_command("call claim", "show=FCALL_CALL").stdout.trim()
+    expect run_command("FCALL_CALL={stale} call estimate", "late") == CommandResult {
+      exit_code: 6,
+      stderr: "fcall: estimate: canceled, since the call above it is over\n",
+    }
+
+    expect run_command("FCALL_CALL={stale} call estimate -d /elsewhere").exit_code == 2
+    expect run_command("FCALL_CALL=nonsense call estimate").exit_code == 2
+  })
+}
+
+test "a worker finishes its call after one signal, and gives it up at a second" with scenarios {
+  with_folder(() => {
+    server = start_worker("-o claim")
+    process = start_command("call claim", piped_input: "sleep=9".bytes)
+    signals = each(1, 2)
+    for _ in 0..signals {
+      wait(1s)
+      server.signal(:term)
+    }
+
+    wait(1s)
+    expect offered() == []
+    expect process.wait_for_exit(1m) == if signals == 1 { 0 } else { 7 }
+    expect server.wait_for_exit(5s) == 0
   })
 }

@@ -1,6 +1,7 @@
 // Starts and stops the script that serves a call.
 import error
 import exec
+import io
 import ./calls { Outcome, Request }
 import ./chains { Chain }
 
@@ -11,20 +12,27 @@ const grace = 2s
 // does.
 const linger = 250ms
 
+fn variables(top: Path, request: Request) -> List<exec.Variable> {
+  ancestry = request.ancestors.map(ancestor => Text(ancestor.service)).join(" ")
+  remaining = max(request.deadline - chains.now(), 0s)
+  [
+    // The path is absolute, since the script may change its working folder.
+    exec.Variable { name: "FCALL_FOLDER", value: io.real_path(top) },
+    exec.Variable { name: "FCALL_CALL", value: request.address.text() },
+    exec.Variable { name: "FCALL_SERVICE", value: request.service },
+    exec.Variable { name: "FCALL_ANCESTRY", value: ancestry },
+    exec.Variable { name: "FCALL_REMAINING_MS", value: "{remaining.ms()}" },
+  ]
+}
+
 // The script reads and writes this call's own files, so nothing that it prints can reach another.
-pub fn start(script: Command, chain: Chain, request: Request) -> exec.Child {
+pub fn start(script: Command, top: Path, chain: Chain, request: Request) -> exec.Child {
   call = request.address.call
   options = exec.Start {
     input: :file(chain.path(call, :input), :read),
     output: :file(chain.path(call, :output), :truncate),
     error: :file(chain.path(call, :errors), :truncate),
-    env: [
-      exec.Variable { name: "FCALL_SERVICE", value: request.service },
-      exec.Variable {
-        name: "FCALL_REMAINING_MS",
-        value: "{(request.deadline - chains.now()).ms()}",
-      },
-    ],
+    env: variables(top, request),
     // Whatever the script starts ends with it, even if this worker is killed.
     group: :tree(linger),
     ends_group: :after(grace),

@@ -72,7 +72,7 @@ fn Server.run(edit self, chain: Chain, ticket: Ticket, signals: SignalQueue) -> 
   request = chain.request_of(call) else fail io.error(chain.path(call, :request), :missing)
   if chain.review(request) is some(ending) { return ending }
 
-  child = scripts.start(@script, chain, request)
+  child = scripts.start(@script, @top, chain, request)
   ending = @supervise(chain, request, child, signals)
   scripts.stop(child)
   ending

@@ -76,3 +76,28 @@ def a_frozen_worker_holds_nobody_past_the_deadline_and_its_late_reply_is_dropped
     worker.send_signal(signal.SIGCONT)
     assert office.run("call", "echo", input=b"second").stdout == b"second"
     assert "timed out" in office.read("log").splitlines()[0]
+
+
+@test
+def cancellation_reaches_the_bottom_past_frozen_workers(office):
+    upper = office.serve("claim", "cd /; fcall call coverage")
+    middle = office.serve("coverage", "fcall call estimate")
+    office.serve("estimate", "sleep 100 & echo $! > pid; wait")
+    caller = office.start("call", "claim")
+    sleeper = office.wait_for_pid("pid")
+    for worker in upper, middle:
+        worker.send_signal(signal.SIGSTOP)
+    caller.kill()
+    eventually(lambda: not is_running(sleeper))
+
+    for worker in upper, middle:
+        worker.send_signal(signal.SIGCONT)
+    eventually(lambda: not office.leftovers())
+
+
+@test
+def a_call_left_in_the_background_ends_with_its_parent(office):
+    office.serve("claim", "fcall call estimate & until [ -s pid ]; do sleep 0.01; done; echo done")
+    office.serve("estimate", "sleep 100 & echo $! > pid; wait")
+    assert office.run("call", "claim").stdout == b"done\n"
+    eventually(lambda: not is_running(office.wait_for_pid("pid")))
