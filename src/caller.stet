@@ -5,8 +5,13 @@ import tasks
 import unix
 import ./calls { Outcome, Request }
 import ./chains { Chain, Ending }
+import ./deadlocks
 import ./names { Address, CallId, Service }
+import ./offers
 import ./tickets { Ticket }
+
+// How often a queued call checks that some worker could still serve it.
+const survey_interval = 250ms
 
 // `parent` is the call whose script is making this one.
 pub data Order { service: Service, timeout: Duration?, parent: Address? }
@@ -42,7 +47,7 @@ fn make_call(top: Path, chain: Chain, request: Request) -> u8 {
   ending = if save_input(chain, request) {
     sockets.receive_signals([:term, :int, :hup], signals => {
       Ticket.of(request).add(top)
-      wait_for_ending(chain, request, signals)
+      wait_for_ending(top, chain, request, signals)
     })
   } else {
     chain.settle(Ticket.of(request), :timed_out)
@@ -76,16 +81,32 @@ fn save_input(chain: Chain, request: Request) -> Bool {
 
 // No event tells of a lock's release, so a caller has to poll anyway. It does so often at first,
 // which keeps short calls quick without using up the user's inotify instances.
-fn wait_for_ending(chain: Chain, request: Request, signals: SignalQueue) -> Ending {
-  var is_canceled = false
+fn wait_for_ending(top: Path, chain: Chain, request: Request, signals: SignalQueue) -> Ending {
+  var is_canceled = false, next_survey = request.made
   loop {
     if chain.review(request) is some(ending) { return ending }
     if is_canceled { return chain.settle(Ticket.of(request), :canceled) }
 
     now = chains.now()
+    if now >= next_survey {
+      next_survey = now + survey_interval
+      if refuse_if_hopeless(top, chain, request) { continue }
+    }
+
     pause = ((now - request.made) / 16).clamp(1ms, 50ms)
     is_canceled = signals.next(wait: min(pause, request.deadline - now)) is not none
   }
+}
+
+// Returns whether the call was refused.
+fn refuse_if_hopeless(top: Path, chain: Chain, request: Request) -> Bool {
+  ticket = Ticket.of(request)
+  if not io.exists(ticket.path(top)) { return false }
+  workers = offers.living_workers(top)
+  outcome = deadlocks.refusal(request, workers) else return false
+
+  // A single look can miss both a worker that's leaving and the one that replaces it.
+  offers.living_workers(top) == workers and chain.refuse(ticket, outcome)
 }
 
 // Copies what the script has written to standard error, if it was ever started.

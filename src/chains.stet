@@ -140,6 +140,12 @@ pub fn Chain.claim_call(self, ticket: Ticket, worker: WorkerId) -> io.File? {
   @take_ticket(ticket, :claim, json.encode(Claim { worker, at: now() }))
 }
 
+// Gives a call this outcome only if no worker has claimed it. The ticket itself becomes the
+// outcome, so a call that's refused has never run, and never will. Returns whether it was refused.
+pub fn Chain.refuse(self, ticket: Ticket, outcome: Outcome) -> Bool {
+  @take_ticket(ticket, :outcome, json.encode(Ending { outcome, at: now() })) is not none
+}
+
 // Gives a call this outcome unless it has one, and returns the one that it has.
 pub fn Chain.settle(self, ticket: Ticket, proposed: Outcome) -> Ending {
   call = ticket.address.call

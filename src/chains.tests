@@ -41,6 +41,21 @@ test "of all the workers who try, one claims a call" {
   expect chain.claim_of(chain.root)?.worker == WorkerId("{claimed.find(true) else -1}")
 }
 
+test "a call is claimed or refused, and never both" {
+  chain = Chain.create(top)
+  (request, _caller) = queue_call(chain)
+  (is_claimed, is_refused) = simulate(
+    only: [],
+    () => tasks.all(
+      () => chain.claim_call(Ticket.of(request), WorkerId("w")) is not none,
+      () => chain.refuse(Ticket.of(request), :no_worker),
+    ),
+  )
+
+  expect is_claimed != is_refused
+  expect (chain.ending_of(chain.root)?.outcome == :no_worker) == is_refused
+}
+
 test "a call ends when its caller or its worker lets go, or its time is up" {
   chain = Chain.create(top)
   (request, caller) = queue_call(chain)

@@ -167,3 +167,55 @@ test "a worker finishes its call after one signal, and gives it up at a second" 
     expect server.wait_for_exit(5s) == 0
   })
 }
+
+test "a call fails at once if nobody offers its service, or when the last worker goes"
+    with scenarios {
+  with_folder(() => {
+    unoffered = CommandResult {
+      exit_code: 3,
+      stderr: "fcall: claim: no worker offers this service\n",
+    }
+
+    expect run_command("call claim") == unoffered
+
+    server = start_worker("-o claim")
+    _ = start_command("call claim", piped_input: "sleep=50".bytes)
+    wait(1s)
+    queued = start_command("call claim", piped_input: [])
+    expect queued.wait_for_exit(2s) is none
+    server.signal(each(:term, :kill))
+    expect queued.wait_for_exit(2s) == 3
+  })
+}
+
+test "a service can call itself as deep as it has workers, and is then refused" with scenarios {
+  with_folder(() => {
+    for _ in 0..2 { _ = start_worker("-o claim") }
+    expect run_command("call claim", "call=claim bottom").stdout == "bottom\n"
+
+    result = run_command("call claim", "call=claim call=claim bottom")
+    expect result.exit_code == 1
+    expect result.stderr.lines()[..2] == [
+      "fcall: claim: refused, since every worker for it is waiting among its ancestors",
+      "fcall: claim: failed with exit code 4",
+    ]
+  })
+}
+
+test "a call waits for a worker that's only busy, unless that one dies" with scenarios {
+  with_folder(() => {
+    other = start_worker("-o claim")
+    _ = start_command("call claim", piped_input: "sleep=10".bytes)
+    wait(1s)
+    _ = start_worker("-o claim")
+    process = start_command("call claim", piped_input: "call=claim bottom".bytes)
+    expect process.wait_for_exit(3s) is none
+
+    if each(false, true) {
+      other.signal(:kill)
+      expect process.wait_for_exit(2s) == 1 and process.stderr().contains("among its ancestors")
+    } else {
+      expect process.wait_for_exit(10s) == 0 and process.stdout() == "bottom\n"
+    }
+  })
+}
