@@ -1,5 +1,6 @@
 // The caller's side of a call: write the request, wait for the outcome, and pass on the answer.
 import io
+import json
 import sockets { SignalQueue }
 import tasks
 import unix
@@ -9,26 +10,33 @@ import ./deadlocks
 import ./names { Address, CallId, Service }
 import ./offers
 import ./tickets { Ticket }
+import ./timings { Span, Times }
+import ./trees
 
 // How often a queued call checks that some worker could still serve it.
 const survey_interval = 250ms
 
-// `parent` is the call whose script is making this one.
-pub data Order { service: Service, timeout: Duration?, parent: Address? }
+// `parent` is the call whose script is making this one, and `report` is where to save the tree.
+pub data Order {
+  service: Service,
+  timeout: Duration?,
+  parent: Address?,
+  shows_tree: Bool,
+  report: Path?,
+}
 
 // Makes a call, and returns the exit code for its outcome.
 pub fn call(top: Path, order: Order) -> u8 {
   parent = order.parent else return Chain.create(top).visit(chain => {
     request = Request.outermost(chain.root, order.service, chains.now(), order.timeout)
-    make_call(top, chain, request)
+    make_call(top, chain, request, order)
   })
 
-  joined = Chain.join(top, parent.root) else return announce(order.service, :parent_ended)
+  joined = Chain.join(top, parent.root) else return reject_orphan(order)
   joined.visit(chain => {
-    request =
-      child_request(chain, parent.call, order) else return announce(order.service, :parent_ended)
+    request = child_request(chain, parent.call, order) else return reject_orphan(order)
 
-    make_call(top, chain, request)
+    make_call(top, chain, request, order)
   })
 }
 
@@ -41,7 +49,24 @@ fn child_request(chain: Chain, parent: CallId, order: Order) -> Request? {
   request.child(claimed.worker, chains.new_call_id(), order.service, chains.now(), order.timeout)
 }
 
-fn make_call(top: Path, chain: Chain, request: Request) -> u8 {
+// Ends a call whose parent is already over. It leaves no files, since its chain may be gone.
+fn reject_orphan(order: Order) -> u8 {
+  present_tree(order, [
+    Span {
+      call: chains.new_call_id(),
+      service: order.service,
+      depth: 0,
+      worker: none,
+      outcome: :parent_ended,
+      start: 0s,
+      times: Times { total: 0s, queued: 0s, own: 0s, below: 0s },
+    },
+  ])
+
+  announce(order.service, :parent_ended)
+}
+
+fn make_call(top: Path, chain: Chain, request: Request, order: Order) -> u8 {
   _presence = chain.open_call(request)
 
   ending = if save_input(chain, request) {
@@ -55,7 +80,17 @@ fn make_call(top: Path, chain: Chain, request: Request) -> u8 {
 
   pass_on_errors(chain, request)
   if ending.outcome is :answered { print_answer(chain, request) }
+  chain.discard_streams(request.address.call)
+  if order.shows_tree or order.report is not none {
+    present_tree(order, trees.read_tree(chain, request, ending))
+  }
+
   announce(request.service, ending.outcome)
+}
+
+fn present_tree(order: Order, tree: List<Span>) {
+  if order.shows_tree { io.print_error(timings.table_of(tree).trim_end()) }
+  if order.report is some(path) { io.save_or_print(path, add => add("{json.encode(tree)}\n")) }
 }
 
 // Says what went wrong, if anything did, and returns the exit code.

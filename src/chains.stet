@@ -14,12 +14,13 @@ import ./tickets { Ticket }
 
 // The files in a call's folder.
 pub type Part =
-  | request  // the Request, which the caller keeps locked
-  | input    // the script's standard input
-  | claim    // the ticket once a worker has renamed it, with a Claim in it, which it keeps locked
-  | output   // the script's standard output
-  | errors   // the script's standard error
-  | outcome  // the Ending, which is never replaced
+  | request   // the Request, which the caller keeps locked
+  | input     // the script's standard input
+  | claim     // the ticket once a worker has renamed it, with a Claim in it, which it keeps locked
+  | output    // the script's standard output
+  | errors    // the script's standard error
+  | children  // a folder with an empty file for each call that the script made
+  | outcome   // the Ending, which is never replaced
 
 pub data Claim is Json { worker: WorkerId, at: Uptime }
 pub data Ending is Json { outcome: Outcome, at: Uptime }
@@ -103,6 +104,23 @@ pub fn Chain.request_of(self, call: CallId) -> Request? { @load<Request>(call, :
 pub fn Chain.claim_of(self, call: CallId) -> Claim? { @load<Claim>(call, :claim) }
 pub fn Chain.ending_of(self, call: CallId) -> Ending? { @load<Ending>(call, :outcome) }
 
+pub fn Chain.missing(self, call: CallId, which: Part) -> io.Error {
+  io.error(@path(call, which), :missing)
+}
+
+// Returns the calls that a call's script has made, oldest first.
+pub fn Chain.children_of(self, call: CallId) -> List<CallId> {
+  ids = io.list_names(@path(call, :children)) catch io.Error { reason: :missing, .. } { [] }
+  ids.map(id => CallId(id))
+}
+
+// Frees the space of a call's input and output, since its chain may go on for long.
+pub fn Chain.discard_streams(self, call: CallId) {
+  for which in [Part.input, Part.output, Part.errors] {
+    io.remove(@path(call, which), durable: false)
+  }
+}
+
 // Writes a new call's request. The call is abandoned when the file that's returned is dropped.
 pub fn Chain.open_call(self, request: Request) -> io.File {
   call = request.address.call
@@ -110,6 +128,12 @@ pub fn Chain.open_call(self, request: Request) -> io.File {
   file = io.create_new(@path(call, :request), replacing: none)
   file.lock(0s)
   file.add(json.encode(request))
+  if request.ancestors.last() is some(parent) {
+    siblings = @path(parent.call, :children)
+    io.make_folders(siblings, durable: false)
+    io.create_new("{siblings}/{Text(call)}", replacing: none).close()
+  }
+
   file
 }
 
@@ -162,7 +186,7 @@ pub fn Chain.settle(self, ticket: Ticket, proposed: Outcome) -> Ending {
   }
 
   ticket.remove(@top)
-  @ending_of(call) else fail io.error(@path(call, :outcome), :missing)
+  @ending_of(call) else fail @missing(call, :outcome)
 }
 
 pub fn Chain.is_caller_lost(self, call: CallId) -> Bool { not locks.is_held(@path(call, :request)) }

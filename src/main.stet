@@ -21,7 +21,9 @@ type Command =
   | workers                       // list the living workers and their services
 
 data Call {
-  timeout: Timeout?,  // the time limit (default: 60s, or in a script all that its call has left)
+  timeout: Timeout?,   // the time limit (default: 60s, or in a script all that its call has left)
+  tree: When = :auto,  // print where the time went. With auto, a script's calls don't
+  report: cli.File?,   // save that tree as JSON
 }
 
 data Serve {
@@ -30,11 +32,15 @@ data Serve {
   arguments: cli.Rest,
 }
 
+type When = auto | on | off
 type Timeout = Duration where it > 0s, "has to be more than 0s"
 type Services = List<Service> where it.size > 0, "is needed"
 
 Options is cli.Cli { folder as "-d --folder DIR", command as "COMMAND" }
-Call is cli.Cli { timeout as "-t --timeout DURATION" }
+
+Call is cli.Cli {
+  timeout as "-t --timeout DURATION", tree as "--tree", report as "--report FILE"
+}
 
 Serve is cli.Cli {
   offer as "-o --offer SERVICE", program as "PROGRAM", arguments as "ARGUMENT"
@@ -56,7 +62,14 @@ fn call(top: Path, inherited: Path?, service: Service, options: Call) -> u8 {
     }
   }
 
-  caller.call(top, caller.Order { service, timeout: options.timeout, parent })
+  shows_tree = match options.tree {
+    :auto => parent is none
+    :on => true
+    :off => false
+  }
+
+  report = options.report?.path()
+  caller.call(top, caller.Order { service, timeout: options.timeout, parent, shows_tree, report })
 }
 
 fn serve(top: Path, options: Serve) -> u8 {

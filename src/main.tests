@@ -1,9 +1,11 @@
 // These tests run the real main, as several processes on a simulated machine.
 import exec
 import io
+import json
 import tasks
 import unix
-import server/scenarios { CommandResult, HostProcess, run_command, start_command, wait }
+import server/scenarios { CommandResult, HostProcess, read_file, run_command, start_command, wait }
+import ./timings { Span }
 
 // Stands in for a worker's script. Its input is a list of steps, and it prints those that it
 // doesn't know. The step `call=ARGUMENTS`, with commas for spaces, passes the rest on to that call.
@@ -47,6 +49,10 @@ fn start_worker(arguments: Str) -> HostProcess {
   process
 }
 
+fn ask(arguments: Str, steps: Str = "") -> CommandResult {
+  run_command("call --tree off {arguments}", steps)
+}
+
 fn offered() -> List<Text> {
   run_command("workers").stdout.lines().map(line => Text(line.cut(' ').1 else "")).sorted()
 }
@@ -74,8 +80,8 @@ test "a wrong command line exits with 2" with scenarios {
 test "a caller gets the answer, or the script's failure and none of its output" with scenarios {
   with_folder(() => {
     _ = start_worker("-o coverage")
-    expect run_command("call coverage", "covered") == CommandResult { stdout: "covered\n" }
-    expect run_command("call coverage", "half warn=lapsed exit=3") == CommandResult {
+    expect ask("coverage", "covered") == CommandResult { stdout: "covered\n" }
+    expect ask("coverage", "half warn=lapsed exit=3") == CommandResult {
       exit_code: 1,
       stderr: "lapsed\nfcall: coverage: failed with exit code 3\n",
     }
@@ -85,9 +91,9 @@ test "a caller gets the answer, or the script's failure and none of its output" 
 test "a late reply doesn't answer the next call" with scenarios {
   with_folder(() => {
     _ = start_worker("-o coverage")
-    expect run_command("call coverage -t 1s", "early sleep=2 late")
+    expect ask("coverage -t 1s", "early sleep=2 late")
       == CommandResult { exit_code: 5, stderr: "fcall: coverage: timed out\n" }
-    expect run_command("call coverage", "sleep=2 next") == CommandResult { stdout: "next\n" }
+    expect ask("coverage", "sleep=2 next") == CommandResult { stdout: "next\n" }
   })
 }
 
@@ -101,7 +107,7 @@ test "a call carries its ancestry and no more time than its parent has" with sce
   with_folder(() => {
     _ = start_office()
     steps = "sleep=4 call=coverage,-t,1h call=estimate show=FCALL_ANCESTRY show=FCALL_REMAINING_MS"
-    result = run_command("call claim -t 10s", steps)
+    result = ask("claim -t 10s", steps)
     [ancestry, remaining] = result.stdout.lines() else panic("{result.stderr}")
     expect ancestry == "claim coverage"
     expect remaining.to_int() is some(ms) and 4000 < ms <= 6000
@@ -111,7 +117,7 @@ test "a call carries its ancestry and no more time than its parent has" with sce
 test "a child that runs out of time leaves its parent to answer for it" with scenarios {
   with_folder(() => {
     _ = start_office()
-    expect run_command("call claim", "call=coverage,-t,1s sleep=5") == CommandResult {
+    expect ask("claim", "call=coverage,-t,1s sleep=5") == CommandResult {
       exit_code: 1,
       stderr: "fcall: coverage: timed out\nfcall: claim: failed with exit code 5\n",
     }
@@ -133,14 +139,14 @@ test "abandoned work is stopped all the way down" with scenarios {
 
     victim.signal(signal)
     expect process.wait_for_exit(5s) == code
-    expect run_command("call estimate -t 5s", "free").stdout == "free\n"
+    expect ask("estimate -t 5s", "free").stdout == "free\n"
   })
 }
 
 test "a script whose call is over can't make another" with scenarios {
   with_folder(() => {
     _ = start_office()
-    stale = run_command("call claim", "show=FCALL_CALL").stdout.trim()
+    stale = ask("claim", "show=FCALL_CALL").stdout.trim()
     expect run_command("FCALL_CALL={stale} call estimate", "late") == CommandResult {
       exit_code: 6,
       stderr: "fcall: estimate: canceled, since the call above it is over\n",
@@ -176,7 +182,7 @@ test "a call fails at once if nobody offers its service, or when the last worker
       stderr: "fcall: claim: no worker offers this service\n",
     }
 
-    expect run_command("call claim") == unoffered
+    expect ask("claim") == unoffered
 
     server = start_worker("-o claim")
     _ = start_command("call claim", piped_input: "sleep=50".bytes)
@@ -191,9 +197,9 @@ test "a call fails at once if nobody offers its service, or when the last worker
 test "a service can call itself as deep as it has workers, and is then refused" with scenarios {
   with_folder(() => {
     for _ in 0..2 { _ = start_worker("-o claim") }
-    expect run_command("call claim", "call=claim bottom").stdout == "bottom\n"
+    expect ask("claim", "call=claim bottom").stdout == "bottom\n"
 
-    result = run_command("call claim", "call=claim call=claim bottom")
+    result = ask("claim", "call=claim call=claim bottom")
     expect result.exit_code == 1
     expect result.stderr.lines()[..2] == [
       "fcall: claim: refused, since every worker for it is waiting among its ancestors",
@@ -217,5 +223,49 @@ test "a call waits for a worker that's only busy, unless that one dies" with sce
     } else {
       expect process.wait_for_exit(10s) == 0 and process.stdout() == "bottom\n"
     }
+  })
+}
+
+fn saved_tree() -> List<Span> {
+  json.try_decode<List<Span>>(read_file("tree.json") else "") else panic("there's no report")
+}
+
+test "the tree says where the time went" with scenarios {
+  with_folder(() => {
+    _ = start_office()
+    _ = start_command("call estimate", piped_input: "sleep=10".bytes)
+    steps = "sleep=1 call=coverage sleep=2 call=estimate sleep=4 done"
+    result = run_command("call claim --report tree.json", steps)
+    expect result.stdout == "done\n" and result.stderr == timings.table_of(saved_tree())
+
+    // The simulated machine is slow, so these are rounded to seconds.
+    rows = saved_tree().map(span => {
+      times = [span.start, span.times.queued, span.times.own, span.times.total]
+      "{span.depth} {span.service} {times.map(each => (each + 500ms).seconds())} {span.outcome}"
+    })
+
+    expect rows == [
+      "0 claim [0, 0, 1, 14] answered",
+      "1 coverage [1, 0, 2, 13] answered",
+      "2 estimate [3, 7, 4, 11] answered",
+    ]
+  })
+}
+
+test "the tree of a call that's cut short has the calls that were still open" with scenarios {
+  with_folder(() => {
+    _ = start_office()
+    steps = "call=coverage call=estimate sleep=600"
+    process = start_command("call claim -t 5s --report tree.json", piped_input: steps.bytes)
+    wait(3s)
+    is_canceled = each(false, true)
+    if is_canceled { process.signal(:term) }
+    _ = process.wait_for_exit(3s)
+    expect saved_tree().map(span => span.outcome)
+      == if is_canceled {
+        [:canceled, :parent_ended, :parent_ended]
+      } else {
+        [:timed_out, :timed_out, :timed_out]
+      }
   })
 }

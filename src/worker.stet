@@ -1,6 +1,5 @@
 // The worker's side: claim one call at a time, run the script, and stop it if the call ends first.
 import exec
-import io
 import sockets { SignalQueue }
 import tasks
 import ./calls { Request }
@@ -69,7 +68,7 @@ fn Server.claim_and_run(edit self, chain: Chain, ticket: Ticket, signals: Signal
 
 fn Server.run(edit self, chain: Chain, ticket: Ticket, signals: SignalQueue) -> Ending {
   call = ticket.address.call
-  request = chain.request_of(call) else fail io.error(chain.path(call, :request), :missing)
+  request = chain.request_of(call) else fail chain.missing(call, :request)
   if chain.review(request) is some(ending) { return ending }
 
   child = scripts.start(@script, @top, chain, request)
