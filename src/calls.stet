@@ -70,12 +70,13 @@ pub fn Request.child(
 }
 
 pub type Outcome =
-  | answered             // The script exited with 0, and what it printed is the answer.
-  | failed(Int)          // The script exited with this code.
-  | crashed(Int)         // This signal killed the script.
+  | answered  // The script exited with 0, and what it printed is the answer.
+  | failed(Int)  // The script exited with this code.
+  | crashed(Int)  // This signal killed the script.
   | worker_failed(Text)  // The worker couldn't start or follow the script, for this reason.
-  | no_worker            // No living worker offers the service.
-  | cycle                // Every worker that offers it is waiting among the call's own ancestors.
+  | no_worker  // No living worker offers the service.
+  | cycle  // Every worker that offers it is waiting among the call's own ancestors.
+  | deadlock  // They're all waiting, in this chain or in others, on calls that can't go on.
   | timed_out
   | canceled      // The caller was told to stop.
   | parent_ended  // A call above it is over, so nobody needs its answer.
@@ -93,6 +94,7 @@ pub Outcome is Shown {
       :worker_failed(reason) => "its worker failed: {system.unquoted_line(reason)}"
       :no_worker => "no worker offers this service"
       :cycle => "refused, since every worker for it is waiting among its ancestors"
+      :deadlock => "refused, since it would leave workers all waiting on each other"
       :timed_out => "timed out"
       :canceled => "canceled"
       :parent_ended => "canceled, since the call above it is over"
@@ -107,7 +109,7 @@ pub table exit_code(outcome: Outcome) -> u8 {
   :answered                                  => 0
   :failed(_) or :crashed(_)                  => 1
   :no_worker                                 => 3
-  :cycle                                     => 4
+  :cycle or :deadlock                        => 4
   :timed_out                                 => 5
   :canceled or :parent_ended or :caller_lost => 6
   :worker_lost or :worker_failed(_)          => 7

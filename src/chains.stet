@@ -114,6 +114,8 @@ pub fn Chain.children_of(self, call: CallId) -> List<CallId> {
   ids.map(id => CallId(id))
 }
 
+pub fn Chain.has_children(self, call: CallId) -> Bool { io.exists(@path(call, :children)) }
+
 // Frees the space of a call's input and output, since its chain may go on for long.
 pub fn Chain.discard_streams(self, call: CallId) {
   for which in [Part.input, Part.output, Part.errors] {

@@ -28,3 +28,47 @@ pub fn refusal(request: Request, workers: [Worker]) -> Outcome? {
 
   :cycle
 }
+
+// Each of these calls needs a worker that's waiting for one of them, so none can ever be served.
+spec fn is_deadlocked(queued: [Request], workers: [Worker]) -> Bool {
+  every request in queued {
+    every worker in workers {
+      if worker.services.has(request.service) {
+        any other in queued {
+          any ancestor in other.ancestors { ancestor.worker == worker.id }
+        }
+      }
+    }
+  }
+}
+
+// Returns the calls that are in a deadlock, or queued behind one. It keeps dropping those that some
+// worker could get to, which may free the workers above them in turn.
+pub fn stuck_calls(queued: [Request], workers: [Worker]) -> List<Request> {
+  claim is_deadlocked(result, workers)
+
+  // A call that has a refusal of its own is about to go, so it holds up nobody.
+  var stuck = queued.filter(request => refusal(request, workers) is none)
+  loop {
+    free = workers.filter(worker => not stuck.any(request => is_waiting_for(worker, request)))
+    if stuck.all(request => not free.any(worker => can_serve(worker, request))) { return stuck }
+    stuck.retain(request => not free.any(worker => can_serve(worker, request)))
+  }
+}
+
+// Returns the calls to refuse so that all the others can go on. `queued` is oldest first, and a
+// call is refused if it completes a deadlock with older ones that aren't.
+pub fn victims(queued: [Request], workers: [Worker]) -> List<Request> {
+  claim every victim in result { stuck_calls(queued, workers).has(victim) }
+
+  var kept = List<Request>(), refused = List<Request>()
+  for request in stuck_calls(queued, workers) {
+    kept.push(request)
+    if not stuck_calls(kept, workers).is_empty() {
+      _ = kept.pop()
+      refused.push(request)
+    }
+  }
+
+  refused
+}

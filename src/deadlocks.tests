@@ -24,3 +24,57 @@ test "a call is refused when every worker for it is among its ancestors" {
   expect refusal(call_below("A", "w"), workers) == :no_worker
   expect refusal(call_below("", "x"), []) == :no_worker
 }
+
+test "of two workers that call each other, the later call is refused, and not one behind them" {
+  workers = [worker_of("A", "x"), worker_of("B", "y"), worker_of("C", "z")]
+  (first, second, behind) =
+    (call_below("A", "y", 1), call_below("B", "x", 2), call_below("C", "x", 3))
+  expect victims([first, second, behind], workers) == [second]
+  expect victims([behind, second, first], workers) == [first]
+  expect victims([first, behind], workers) == []
+  expect victims([first, second], workers + [worker_of("D", "x")]) == []
+}
+
+type Letter = a | b | c | d
+data DrawnCall { above: Letter, also_above: Letter?, service: Letter }
+
+// Plays the queue out: any call that's left is served if a worker for it has no call left below.
+// A call whose only workers are its own ancestors, or that has none, is refused by its caller.
+fn can_all_finish(queued: [Request], workers: [Worker]) -> Bool {
+  var left = copy queued
+  while not left.is_empty() {
+    at = left.find_where(request => {
+      able = workers.filter(worker => worker.services.has(request.service)).map(worker => worker.id)
+      own = request.ancestors.map(ancestor => ancestor.worker)
+      waiting = left.flat_map(other => other.ancestors.map(ancestor => ancestor.worker))
+      able.all(id => own.has(id)) or able.any(id => not waiting.has(id))
+    }) else return false
+
+    _ = left.remove(at)
+  }
+
+  true
+}
+
+test "every deadlock is broken, by refusing only calls that complete one" (
+  offered: [(Letter, Letter?); 4],
+  drawn: [DrawnCall?; 7],
+) {
+  workers = List.filled_by(4, at => {
+    worker_of(Letter.all[at].name, "{offered[at].0.name}{offered[at].1?.name else ""}")
+  })
+
+  var queued = List<Request>()
+  for number, slot in drawn {
+    call = slot else continue
+    above = "{call.above.name}{call.also_above?.name else ""}"
+    queued.push(call_below(above, Service(call.service.name), number))
+  }
+
+  refused = victims(queued, workers)
+  expect can_all_finish(queued.filter(request => not refused.has(request)), workers)
+  for at, request in queued {
+    older = queued[..at].filter(other => not refused.has(other))
+    expect refused.has(request) == not can_all_finish(older + [request], workers)
+  }
+}

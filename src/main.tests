@@ -269,3 +269,19 @@ test "the tree of a call that's cut short has the calls that were still open" wi
       }
   })
 }
+
+test "when two chains wait on each other, the later call is refused and the other goes on"
+    with scenarios {
+  with_folder(() => {
+    _ = start_office()
+    first = start_command("call claim", piped_input: "sleep=2 call=coverage first".bytes)
+    second = start_command("call coverage", piped_input: "sleep=3 call=claim second".bytes)
+    behind = start_command("call estimate", piped_input: "sleep=3 call=claim behind".bytes)
+    expect second.wait_for_exit(6s) == 1
+    expect second.stderr().starts_with(
+      "fcall: claim: refused, since it would leave workers all waiting on each other\n"
+    )
+    expect first.wait_for_exit(5s) == 0 and first.stdout() == "first\n"
+    expect behind.wait_for_exit(5s) == 0 and behind.stdout() == "behind\n"
+  })
+}

@@ -6,11 +6,15 @@ import ./calls { Request }
 import ./chains { Chain, Ending }
 import ./names { Service }
 import ./offers { Offer }
+import ./patrol
 import ./scripts
 import ./tickets { Ticket }
 
 // How often a running call is reviewed.
 const review_interval = 25ms
+
+// How often a worker whose script makes calls looks for a deadlock.
+const deadlock_interval = 250ms
 
 type Server { top: Path, script: Command, offer: Offer, is_stopping: Bool = false }
 
@@ -85,6 +89,7 @@ fn Server.supervise(
   child: exec.Child,
   signals: SignalQueue,
 ) -> Ending {
+  var next_search = chains.now() + deadlock_interval
   loop {
     (result, signal) =
       tasks.race(() => exec.wait_for_end(child), () => signals.next(wait: review_interval))
@@ -100,5 +105,11 @@ fn Server.supervise(
     }
 
     if is_giving_up { return chain.settle(Ticket.of(request), :worker_lost) }
+
+    if chains.now() >= next_search and chain.has_children(request.address.call) {
+      // Trouble with other chains' files is no reason to fail this call.
+      patrol.break_deadlocks(@top) catch e { Log.line("fcall: couldn't look for deadlocks: {e}") }
+      next_search = chains.now() + deadlock_interval
+    }
   }
 }
