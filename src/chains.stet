@@ -79,6 +79,18 @@ fn Chain.leave(self) {
   }
 }
 
+// Removes the chains whose last user was killed, and the tickets of those that are gone.
+pub fn remove_abandoned(top: Path) {
+  folder_names = io.list_names("{top}/chains") catch io.Error { reason: :missing, .. } { [] }
+  for name in folder_names {
+    if names.parse_call_id(name) is some(root) { remove_if_unused(chain_folder(top, root)) }
+  }
+
+  for ticket in tickets.list(top) {
+    if not io.exists(chain_folder(top, ticket.address.root)) { ticket.remove(top) }
+  }
+}
+
 fn remove_if_unused(folder: Path) {
   _lock = io.lock("{folder}/", 0s) catch io.Error { reason: :busy | :missing, .. } { return }
   io.remove_tree(folder, durable: false)

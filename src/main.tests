@@ -4,7 +4,10 @@ import io
 import json
 import tasks
 import unix
-import server/scenarios { CommandResult, HostProcess, read_file, run_command, start_command, wait }
+import server/scenarios {
+  CommandResult, HostProcess, main_host, read_file, remove_file, run_command, start_command, wait,
+  write_file,
+}
 import ./timings { Span }
 
 // Stands in for a worker's script. Its input is a list of steps, and it prints those that it
@@ -283,5 +286,34 @@ test "when two chains wait on each other, the later call is refused and the othe
     )
     expect first.wait_for_exit(5s) == 0 and first.stdout() == "first\n"
     expect behind.wait_for_exit(5s) == 0 and behind.stdout() == "behind\n"
+  })
+}
+
+fn files_in(folder: Str) -> List<Text> {
+  main_host().edit_disk(disk => disk.files.keys().filter(path => path.contains("shared/{folder}/")))
+}
+
+test "what killed processes leave is swept up, and nobody's own files are" with scenarios {
+  with_folder(() => {
+    folders: List<Text> = ["workers", "chains", "queue"]
+    for folder in folders { write_file("/shared/{folder}/notes.txt", "mine") }
+    server = start_worker("-o claim")
+    callers = List.filled_by(2, _ => start_command("call claim", piped_input: "sleep=50".bytes))
+    wait(1s)
+    for process in callers + [server] { process.signal(:kill) }
+    wait(1s)
+    expect folders.all(folder => files_in(folder).size > 1)
+
+    _ = start_worker("-o estimate")
+    expect folders.map(folder => files_in(folder).size) == [2, 1, 1]
+    expect folders.all(folder => read_file("/shared/{folder}/notes.txt") == "mine")
+  })
+}
+
+test "a worker whose offer is removed says so and exits" with scenarios {
+  with_folder(() => {
+    server = start_worker("-o claim")
+    for path in files_in("workers") { remove_file(path) }
+    expect server.wait_for_exit(5s) == 8 and server.stderr().contains("no such file")
   })
 }

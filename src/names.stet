@@ -27,9 +27,18 @@ pub fn Address.parse(text: Str) -> Address? {
   Address { root: try parse_call_id(root), call: try parse_call_id(call) }
 }
 
-fn parse_call_id(text: Str) -> CallId? {
-  is_valid = not text.is_empty() and text.bytes.all(byte => byte.to_digit(16) is not none)
-  if is_valid { CallId(text) } else { none }
+// The ids' forms are checked exactly, so that nobody's own files are mistaken for leftovers.
+pub fn parse_call_id(text: Str) -> CallId? {
+  if is_hex(text, 30) { CallId(text) } else { none }
+}
+
+pub fn parse_worker_id(text: Str) -> WorkerId? {
+  (pid, some(random)) = text.cut('-') else return none
+  if pid.to_u64() is not none and is_hex(random, 8) { WorkerId(text) } else { none }
+}
+
+fn is_hex(text: Str, digits: Size) -> Bool {
+  text.size == digits and text.bytes.all(byte => byte.to_digit(16) is not none)
 }
 
 fn is_service(name: Str) -> Bool {
@@ -38,5 +47,11 @@ fn is_service(name: Str) -> Bool {
 
 expect is_service("repair-estimate.v2") and is_service("x".repeat(128))
 expect not is_service(each("", "a/b", "a b", "é", "x".repeat(129)))
-expect Address.parse("0a.1b")?.text() == "0a.1b"
-expect Address.parse(each("", "0a", "0a.", ".0a", "0a.1b.2c", "../0a")) is none
+expect parse_worker_id("4121-0a1b2c3d") is not none
+expect parse_worker_id(each("coverage.sh", "2027-01", "x-0a1b2c3d")) is none
+
+test "an address reads back, and nothing else is taken for one" {
+  id = "0a".repeat(15)
+  expect Address.parse("{id}.{id}")?.text() == "{id}.{id}"
+  expect Address.parse(each("", id, "{id}.", ".{id}", "{id}.{id}.{id}", "../{id}", "0a.1b")) is none
+}

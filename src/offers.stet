@@ -17,7 +17,7 @@ pub fn Offer.publish(top: Path, services: [Service]) -> Offer {
   io.make_folders("{top}/workers", durable: false)
   loop {
     id = WorkerId("{Process.pid()}-{codec.hex(Random.bytes(4))}")
-    path: Path = "{top}/workers/{Text(id)}"
+    path = offer_path(top, id)
     file = io.create_new(path, replacing: none)
 
     // Until it's locked, the file looks like a dead worker's, and others may lock or remove it.
@@ -29,16 +29,33 @@ pub fn Offer.publish(top: Path, services: [Service]) -> Offer {
   }
 }
 
+// Fails if someone has removed the offer, since no caller can then see this worker.
+pub fn Offer.confirm(self) {
+  if not io.exists(@path) { fail io.error(@path, :missing) }
+}
+
 pub fn Offer.withdraw(self) { io.remove(@path, durable: false) }
 
-fn file_names(top: Path) -> List<Text> {
-  io.list_names("{top}/workers") catch io.Error { reason: :missing, .. } { [] }
+fn offer_path(top: Path, id: WorkerId) -> Path { "{top}/workers/{Text(id)}" }
+
+fn listed_ids(top: Path) -> List<WorkerId> {
+  file_names = io.list_names("{top}/workers") catch io.Error { reason: :missing, .. } { [] }
+  file_names.filter_map(name => names.parse_worker_id(name))
+}
+
+pub fn remove_dead(top: Path) {
+  for id in listed_ids(top) {
+    file = io.open(offer_path(top, id)) catch io.Error { reason: :missing, .. } { continue }
+
+    // It's removed under the lock, so a worker that's just starting finds out.
+    if locks.try_lock(file, shared: true) { io.remove(offer_path(top, id), durable: false) }
+  }
 }
 
 pub fn living_workers(top: Path) -> List<Worker> {
   var living = List<Worker>()
-  for name in file_names(top) {
-    path: Path = "{top}/workers/{name}"
+  for id in listed_ids(top) {
+    path = offer_path(top, id)
     if not locks.is_held(path) { continue }
     contents = io.read_text(path) catch io.Error { reason: :missing, .. } { continue }
 

@@ -6,6 +6,12 @@ import ./deadlocks
 import ./offers
 import ./tickets { Ticket }
 
+// Removes what killed processes, or a power cut, have left behind.
+pub fn sweep(top: Path) {
+  offers.remove_dead(top)
+  chains.remove_abandoned(top)
+}
+
 // Refuses the calls that have left workers waiting on each other.
 //
 // The folder can't be read in one instant. But a call never returns to the queue, so those that are

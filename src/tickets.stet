@@ -35,5 +35,8 @@ pub fn list(top: Path) -> List<Ticket> {
   file_names.filter_map(name => Ticket.parse(name))
 }
 
-expect Ticket.parse("1b.0a.estimate.v2")?.name() == "1b.0a.estimate.v2"
-expect Ticket.parse(each("", "1b.0a", "1b.0a.", "notes.for.ann")) is none
+test "a ticket's name reads back, and nothing else is taken for one" {
+  ids = "{"1b".repeat(15)}.{"0a".repeat(15)}"
+  expect Ticket.parse("{ids}.estimate.v2")?.name() == "{ids}.estimate.v2"
+  expect Ticket.parse(each("", ids, "{ids}.", "notes.for.ann")) is none
+}

@@ -16,13 +16,23 @@ const review_interval = 25ms
 // How often a worker whose script makes calls looks for a deadlock.
 const deadlock_interval = 250ms
 
+// How often a worker that's between calls removes leftovers.
+const sweep_interval = 5s
+
 type Server { top: Path, script: Command, offer: Offer, is_stopping: Bool = false }
 
 // Serves calls until a signal comes.
 pub fn serve(top: Path, services: [Service], script: Command) {
   sockets.receive_signals([:term, :int, :hup], signals => {
     var server = Server { top, script, offer: Offer.publish(top, services) }
+    var next_sweep = chains.now()
     while not server.is_stopping {
+      server.offer.confirm()
+      if chains.now() >= next_sweep {
+        patrol.sweep(top) catch e { Log.line("fcall: couldn't clean up: {e}") }
+        next_sweep = chains.now() + sweep_interval
+      }
+
       pause = if server.serve_oldest(signals) { 0s } else { review_interval }
       if signals.next(wait: pause) is not none { server.stop_offering() }
     }
