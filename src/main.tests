@@ -317,3 +317,14 @@ test "a worker whose offer is removed says so and exits" with scenarios {
     expect server.wait_for_exit(5s) == 8 and server.stderr().contains("no such file")
   })
 }
+
+test "an idle worker doesn't wait for its timer to see a call" with scenarios {
+  with_folder(() => {
+    _ = start_worker("-o claim")
+    for _ in 0..5 {
+      wait(300ms)
+      _ = ask("claim --report tree.json")
+      expect saved_tree()[0].times.queued < 100ms
+    }
+  })
+}

@@ -4,6 +4,7 @@ import sockets { SignalQueue }
 import tasks
 import ./calls { Request }
 import ./chains { Chain, Ending }
+import ./doorbell { Doorbell }
 import ./names { Service }
 import ./offers { Offer }
 import ./patrol
@@ -24,6 +25,7 @@ type Server { top: Path, script: Command, offer: Offer, is_stopping: Bool = fals
 // Serves calls until a signal comes.
 pub fn serve(top: Path, services: [Service], script: Command) {
   sockets.receive_signals([:term, :int, :hup], signals => {
+    var bell = Doorbell.install(top)
     var server = Server { top, script, offer: Offer.publish(top, services) }
     var next_sweep = chains.now()
     while not server.is_stopping {
@@ -33,8 +35,13 @@ pub fn serve(top: Path, services: [Service], script: Command) {
         next_sweep = chains.now() + sweep_interval
       }
 
-      pause = if server.serve_oldest(signals) { 0s } else { review_interval }
-      if signals.next(wait: pause) is not none { server.stop_offering() }
+      signal = if server.serve_oldest(signals) {
+        signals.next(wait: 0s)
+      } else {
+        tasks.race(() => bell.wait(), () => signals.next()).1
+      }
+
+      if signal is not none { server.stop_offering() }
     }
   })
 }
