@@ -1,7 +1,9 @@
-// Starts and stops the script that serves a call.
+// Starts, follows and stops the script that serves a call.
 import error
 import exec
 import io
+import net
+import tasks
 import ./calls { Outcome, Request }
 import ./chains { Chain }
 
@@ -25,13 +27,21 @@ fn variables(top: Path, request: Request) -> List<exec.Variable> {
   ]
 }
 
-// The script reads and writes this call's own files, so nothing that it prints can reach another.
-pub fn start(script: Command, top: Path, chain: Chain, request: Request) -> exec.Child {
+// A script writes to pipes and not straight to files. With a file, `> /dev/stdout` would erase what
+// it had written, and a script that ignored a full disk would pass part of an answer for the whole.
+type Recorder { pipe: net.ConnId, file: io.File }
+
+pub type Script { child: exec.Child, output: Recorder, errors: Recorder }
+
+// Each call has its own process, pipes and files, so nothing that's printed can reach another.
+pub fn Script.start(command: Command, top: Path, chain: Chain, request: Request) -> Script {
   call = request.address.call
+  output = io.create_new(chain.path(call, :output), replacing: none)
+  errors = io.create_new(chain.path(call, :errors), replacing: none)
   options = exec.Start {
     input: :file(chain.path(call, :input), :read),
-    output: :file(chain.path(call, :output), :truncate),
-    error: :file(chain.path(call, :errors), :truncate),
+    output: :pipe,
+    error: :pipe,
     env: variables(top, request),
     // Whatever the script starts ends with it, even if this worker is killed.
     group: :tree(linger),
@@ -39,22 +49,50 @@ pub fn start(script: Command, top: Path, chain: Chain, request: Request) -> exec
     parent_death_signal: :term,
   }
 
-  match exec.start(script, options) {
-    :started(child) => child
+  child = match exec.start(command, options) {
+    :started(started) => started
     :not_runnable => fail error.other("the script has no #! line, or isn't a program")
     :failed(reason) => fail error.other("the script didn't start: {reason}")
   }
-}
 
-// Returns none if the script is still running.
-pub fn outcome_of(result: exec.StopResult) -> Outcome? {
-  match result {
-    :exited(0) => :answered
-    :exited(code) => :failed(code)
-    :killed(signal) => :crashed(signal)
-    :timed_out => none
-    :gone => panic("a script isn't waited for after it has ended")
+  output_pipe = Exec.stream(child, :output) else panic("the output is a pipe")
+  errors_pipe = Exec.stream(child, :error) else panic("the errors are a pipe")
+  Script {
+    child,
+    output: Recorder { pipe: output_pipe, file: output },
+    errors: Recorder { pipe: errors_pipe, file: errors },
   }
 }
 
-pub fn stop(child: exec.Child) { _ = exec.stop(child, :term, grace) }
+// Returns true at the end of the stream, and false if the task's time runs out first.
+fn Recorder.record(self) -> Bool {
+  var chunk = List<u8>()
+  while tasks.yield_now() {
+    chunk.clear()
+    match Net.read(@pipe, edit chunk, 1 << 16) {
+      :ok(_) => @file.add(chunk)
+      :closed => return true
+      :timed_out | :canceled => break
+      :malformed => fail error.other("the script's output couldn't be read")
+    }
+  }
+
+  false
+}
+
+// Saves what the script prints for up to `limit`. Returns how it ended once all of that is saved,
+// and none before then.
+pub fn Script.follow(self, limit: Duration) -> Outcome? {
+  tasks.limit_waits(limit, () => {
+    if tasks.all(() => @output.record(), () => @errors.record()) != (true, true) { return none }
+    match exec.wait_for_end(@child) {
+      :exited(0) => :answered
+      :exited(code) => :failed(code)
+      :killed(signal) => :crashed(signal)
+      :timed_out => none
+      :gone => panic("a script isn't followed after it has ended")
+    }
+  })
+}
+
+pub fn Script.stop(self) { _ = exec.stop(@child, :term, grace) }

@@ -8,7 +8,7 @@ import ./doorbell { Doorbell }
 import ./names { Service }
 import ./offers { Offer }
 import ./patrol
-import ./scripts
+import ./scripts { Script }
 import ./tickets { Ticket }
 
 // How often a running call is reviewed.
@@ -20,13 +20,13 @@ const deadlock_interval = 250ms
 // How often a worker that's between calls removes leftovers.
 const sweep_interval = 5s
 
-type Server { top: Path, script: Command, offer: Offer, is_stopping: Bool = false }
+type Server { top: Path, command: Command, offer: Offer, is_stopping: Bool = false }
 
 // Serves calls until a signal comes.
-pub fn serve(top: Path, services: [Service], script: Command) {
+pub fn serve(top: Path, services: [Service], command: Command) {
   sockets.receive_signals([:term, :int, :hup], signals => {
     var bell = Doorbell.install(top)
-    var server = Server { top, script, offer: Offer.publish(top, services) }
+    var server = Server { top, command, offer: Offer.publish(top, services) }
     var next_sweep = chains.now()
     while not server.is_stopping {
       server.offer.confirm()
@@ -92,9 +92,9 @@ fn Server.run(edit self, chain: Chain, ticket: Ticket, signals: SignalQueue) -> 
   request = chain.request_of(call) else fail chain.missing(call, :request)
   if chain.review(request) is some(ending) { return ending }
 
-  child = scripts.start(@script, @top, chain, request)
-  ending = @supervise(chain, request, child, signals)
-  scripts.stop(child)
+  script = Script.start(@command, @top, chain, request)
+  ending = @supervise(chain, request, script, signals)
+  script.stop()
   ending
 }
 
@@ -103,13 +103,13 @@ fn Server.supervise(
   edit self,
   chain: Chain,
   request: Request,
-  child: exec.Child,
+  script: Script,
   signals: SignalQueue,
 ) -> Ending {
   var next_search = chains.now() + deadlock_interval
   loop {
-    (result, signal) =
-      tasks.race(() => exec.wait_for_end(child), () => signals.next(wait: review_interval))
+    result = script.follow(review_interval)
+    signal = signals.next(wait: 0s)
 
     // The first signal lets this call finish, and a second doesn't.
     is_giving_up = signal is not none and @is_stopping
@@ -117,9 +117,7 @@ fn Server.supervise(
 
     // This comes first, so that a script that ends after its deadline has timed out.
     if chain.review(request) is some(ending) { return ending }
-    if scripts.outcome_of(result) is some(outcome) {
-      return chain.settle(Ticket.of(request), outcome)
-    }
+    if result is some(outcome) { return chain.settle(Ticket.of(request), outcome) }
 
     if is_giving_up { return chain.settle(Ticket.of(request), :worker_lost) }
 

@@ -101,3 +101,27 @@ def a_call_left_in_the_background_ends_with_its_parent(office):
     office.serve("estimate", "sleep 100 & echo $! > pid; wait")
     assert office.run("call", "claim").stdout == b"done\n"
     eventually(lambda: not is_running(office.wait_for_pid("pid")))
+
+
+@test
+def reopening_a_stream_loses_nothing(office):
+    office.serve("chatty", "for n in 1 2; do echo $n > /dev/stdout; echo note $n > /dev/stderr; done")
+    result = office.run("call", "chatty", "--tree", "off")
+    assert (result.stdout, result.stderr) == (b"1\n2\n", "note 1\nnote 2\n"), result
+
+
+@test
+def a_script_that_never_stops_printing_is_stopped_on_time(office):
+    office.serve("flood", "echo $$ > pid; exec yes")
+    result = office.run("call", "flood", "-t", "300ms")
+    expect(result, 5, "timed out")
+    assert result.stdout == b""
+    eventually(lambda: not office.read("pid") or not is_running(office.wait_for_pid("pid")))
+    eventually(lambda: not office.leftovers())
+
+
+@test
+def a_script_may_close_its_output_early(office):
+    office.serve("brief", "echo all; exec >&- 2>&-; sleep 0.2; exit $(cat)")
+    assert office.run("call", "brief", input=b"0").stdout == b"all\n"
+    expect(office.run("call", "brief", input=b"9"), 1, "exit code 9")
