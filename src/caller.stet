@@ -3,7 +3,7 @@ import io
 import json
 import sockets { SignalQueue }
 import tasks
-import unix
+import unix { SignalKind }
 import ./calls { Outcome, Request }
 import ./chains { Chain, Ending }
 import ./deadlocks
@@ -25,7 +25,7 @@ pub data Order {
   report: Path?,
 }
 
-// Makes a call, and returns the exit code for its outcome.
+// Makes a call, and returns the exit code for its outcome, or SIGINT's if that canceled it.
 pub fn call(top: Path, order: Order) -> u8 {
   parent = order.parent else return Chain.create(top).visit(chain => {
     request = Request.outermost(chain.root, order.service, chains.now(), order.timeout)
@@ -69,13 +69,13 @@ fn reject_orphan(order: Order) -> u8 {
 fn make_call(top: Path, chain: Chain, request: Request, order: Order) -> u8 {
   _presence = chain.open_call(request)
 
-  ending = if save_input(chain, request) {
+  (ending, signal) = if save_input(chain, request) {
     sockets.receive_signals([:term, :int, :hup], signals => {
       Ticket.of(request).add(top)
       wait_for_ending(top, chain, request, signals)
     })
   } else {
-    chain.settle(Ticket.of(request), :timed_out)
+    (chain.settle(Ticket.of(request), :timed_out), none)
   }
 
   pass_on_errors(chain, request)
@@ -85,7 +85,12 @@ fn make_call(top: Path, chain: Chain, request: Request, order: Order) -> u8 {
     present_tree(order, trees.read_tree(chain, request, ending))
   }
 
-  announce(request.service, ending.outcome)
+  code = announce(request.service, ending.outcome)
+  if ending.outcome is :canceled and signal is some(:int) {
+    SignalKind.int.exit_code()
+  } else {
+    code
+  }
 }
 
 fn present_tree(order: Order, tree: List<Span>) {
@@ -116,11 +121,16 @@ fn save_input(chain: Chain, request: Request) -> Bool {
 
 // No event tells of a lock's release, so a caller has to poll anyway. It does so often at first,
 // which keeps short calls quick without using up the user's inotify instances.
-fn wait_for_ending(top: Path, chain: Chain, request: Request, signals: SignalQueue) -> Ending {
-  var is_canceled = false, next_survey = request.made
+fn wait_for_ending(
+  top: Path,
+  chain: Chain,
+  request: Request,
+  signals: SignalQueue,
+) -> (Ending, SignalKind?) {
+  var signal: SignalKind? = none, next_survey = request.made
   loop {
-    if chain.review(request) is some(ending) { return ending }
-    if is_canceled { return chain.settle(Ticket.of(request), :canceled) }
+    if chain.review(request) is some(ending) { return (ending, signal) }
+    if signal is not none { return (chain.settle(Ticket.of(request), :canceled), signal) }
 
     now = chains.now()
     if now >= next_survey {
@@ -129,7 +139,7 @@ fn wait_for_ending(top: Path, chain: Chain, request: Request, signals: SignalQue
     }
 
     pause = ((now - request.made) / 16).clamp(1ms, 50ms)
-    is_canceled = signals.next(wait: min(pause, request.deadline - now)) is not none
+    signal = signals.next(wait: min(pause, request.deadline - now))
   }
 }
 

@@ -4,6 +4,8 @@ import cli
 import exec
 import io
 import settings
+import sockets
+import unix
 import ./caller
 import ./names { Address, Service }
 import ./offers
@@ -69,7 +71,12 @@ fn call(top: Path, inherited: Path?, service: Service, options: Call) -> u8 {
   }
 
   report = options.report?.path()
-  caller.call(top, caller.Order { service, timeout: options.timeout, parent, shows_tree, report })
+  order = caller.Order { service, timeout: options.timeout, parent, shows_tree, report }
+  code = caller.call(top, order)
+
+  // A shell only stops its own script at Ctrl-C if the command was ended by the signal.
+  if code == unix.SignalKind.int.exit_code() { Signals.exit_with_signal(:int) }
+  code
 }
 
 fn serve(top: Path, options: Serve) -> u8 {

@@ -134,7 +134,8 @@ test "abandoned work is stopped all the way down" with scenarios {
     process = start_command("call claim -t 1h", piped_input: steps.bytes)
     wait(3s)
     (victim, signal, code) = each(
-      (process, unix.SignalKind.int, 6),
+      (process, unix.SignalKind.int, 130),
+      (process, unix.SignalKind.term, 6),
       (process, unix.SignalKind.kill, 137),
       (workers[0], unix.SignalKind.kill, 7),
       (workers[1], unix.SignalKind.kill, 1),

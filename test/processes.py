@@ -125,3 +125,13 @@ def a_script_may_close_its_output_early(office):
     office.serve("brief", "echo all; exec >&- 2>&-; sleep 0.2; exit $(cat)")
     assert office.run("call", "brief", input=b"0").stdout == b"all\n"
     expect(office.run("call", "brief", input=b"9"), 1, "exit code 9")
+
+
+@test
+def ctrl_c_reports_the_outcome_and_then_ends_the_caller_by_its_signal(office):
+    office.serve("slow", "echo $$ > pid; sleep 100")
+    caller = office.start("call", "slow", "--report", "tree.json")
+    office.wait_for_pid("pid")
+    caller.send_signal(signal.SIGINT)
+    expect(finish(caller), -signal.SIGINT, "fcall: slow: canceled")
+    assert '"outcome":"canceled"' in office.read("tree.json")
