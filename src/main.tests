@@ -10,6 +10,16 @@ import server/scenarios {
 }
 import ./timings { Span }
 
+// The scripts that have been run, which the step `mark=NAME` records.
+shared port Marks = MarkList { add, all }
+
+type MarkList { made: List<Text> = [] }
+
+fn MarkList.add(edit self, name: Str) { @made.push(name) }
+fn MarkList.all(self) -> List<Text> { @made }
+
+with Marks = MarkList {}
+
 // Stands in for a worker's script. Its input is a list of steps, and it prints those that it
 // doesn't know. The step `call=ARGUMENTS`, with commas for spaces, passes the rest on to that call.
 fn play() -> u8 {
@@ -19,6 +29,7 @@ fn play() -> u8 {
       ("sleep", some(seconds)) => { _ = tasks.sleep(1s * (seconds.to_int() else return 99)) }
       ("exit", some(code)) => return u8(code.to_int() else return 99)
       ("warn", some(message)) => io.print_error(message)
+      ("mark", some(name)) => Marks.add(name)
       ("show", some(name)) => Console.print(Env.get_any(name) else "unset")
       ("call", some(arguments)) => return call_from_script(arguments, steps[at + 1..].join(" "))
       else => Console.print(step)
@@ -327,5 +338,44 @@ test "an idle worker doesn't wait for its timer to see a call" with scenarios {
       _ = ask("claim --report tree.json")
       expect saved_tree()[0].times.queued < 100ms
     }
+  })
+}
+
+test "whatever fails, nothing runs twice, no answer is wrong and the folder recovers"
+    with scenarios {
+  set_time_limit(240s)
+  with_folder(() => {
+    for _ in 0..2 { _ = start_worker("-o claim -o estimate") }
+    result = simulate(() => ask("claim -t 5s", "mark=claim a call=estimate mark=estimate b"))
+    if result.exit_code == 0 { expect result.stdout == "a\nb\n" }
+
+    // A caller that's killed or can't use the disk may have printed its answer first.
+    if result.stdout != "" {
+      expect result.stdout == "a\nb\n" and result.exit_code is 0 | 8 | 137
+    }
+
+    _ = start_worker("-o claim")
+    expect ask("claim", "next") == CommandResult { stdout: "next\n" }
+    wait(10s)
+    expect Marks.all().size == Set.of(Marks.all()).size
+    expect files_in("chains") == [] and files_in("queue") == []
+  })
+}
+
+test "callers and workers at once, in any order, each get their own answer once" with scenarios {
+  with_folder(() => {
+    for _ in 0..2 { _ = start_worker("-o claim") }
+    answers = simulate(only: [], () => tasks.map_index(3, n => ask("claim", "mark={n} {n}")))
+    expect answers == List.filled_by(3, n => CommandResult { stdout: "{n}\n" })
+    expect Marks.all().sorted() == ["0", "1", "2"]
+  })
+}
+
+test "a worker that can't have a watch polls the queue" with scenarios {
+  with_folder(() => {
+    unix.Watch.open.answer_next(:failed(:too_many))
+    server = start_worker("-o claim")
+    expect ask("claim -t 500ms", "polled").stdout == "polled\n"
+    expect server.stderr().starts_with("fcall: polling the queue")
   })
 }

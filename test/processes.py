@@ -1,6 +1,7 @@
 #!/usr/bin/env python3
 """Tests what the simulated machine can't show: real locks, signals and process trees."""
 import os
+import resource
 import signal
 import subprocess
 
@@ -135,3 +136,13 @@ def ctrl_c_reports_the_outcome_and_then_ends_the_caller_by_its_signal(office):
     caller.send_signal(signal.SIGINT)
     expect(finish(caller), -signal.SIGINT, "fcall: slow: canceled")
     assert '"outcome":"canceled"' in office.read("tree.json")
+
+
+@test
+def an_answer_that_cannot_be_saved_whole_is_a_failure(office):
+    worker = office.serve("long", "head -c $(cat) /dev/zero; exit 0")
+    resource.prlimit(worker.pid, resource.RLIMIT_FSIZE, (100_000, 100_000))
+    result = office.run("call", "long", input=b"200000")
+    expect(result, 7, "its worker failed")
+    assert result.stdout == b""
+    assert office.run("call", "long", input=b"3").stdout == bytes(3)
