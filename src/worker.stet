@@ -93,7 +93,11 @@ fn Server.run(edit self, chain: Chain, ticket: Ticket, signals: SignalQueue) -> 
   if chain.review(request) is some(ending) { return ending }
 
   script = Script.start(@command, @top, chain, request)
-  ending = @supervise(chain, request, script, signals)
+  ending = @supervise(chain, request, script, signals) catch e {
+    script.stop()
+    fail e
+  }
+
   script.stop()
   ending
 }
@@ -118,7 +122,6 @@ fn Server.supervise(
     // This comes first, so that a script that ends after its deadline has timed out.
     if chain.review(request) is some(ending) { return ending }
     if result is some(outcome) { return chain.settle(Ticket.of(request), outcome) }
-
     if is_giving_up { return chain.settle(Ticket.of(request), :worker_lost) }
 
     if chains.now() >= next_search and chain.has_children(request.address.call) {

@@ -146,3 +146,11 @@ def an_answer_that_cannot_be_saved_whole_is_a_failure(office):
     expect(result, 7, "its worker failed")
     assert result.stdout == b""
     assert office.run("call", "long", input=b"3").stdout == bytes(3)
+
+
+@test
+def a_script_may_clean_up_when_its_worker_fails(office):
+    worker = office.serve("long", "trap 'echo yes > cleaned' TERM; head -c 9000000 /dev/zero")
+    resource.prlimit(worker.pid, resource.RLIMIT_FSIZE, (100_000, 100_000))
+    expect(office.run("call", "long"), 7, "its worker failed")
+    assert office.read("cleaned") == "yes\n"
