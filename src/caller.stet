@@ -67,6 +67,14 @@ fn reject_orphan(order: Order) -> u8 {
 }
 
 fn make_call(top: Path, chain: Chain, request: Request, order: Order) -> u8 {
+  // Nothing is printed as an answer, and the exit code isn't 0, unless this call was answered.
+  claim before io.write_stdout(_) {
+    last Chain.ending_of(_, request.address.call) returned some(found)
+      and found.outcome is :answered
+  }
+
+  claim if succeeds and result == 0 { print_answer(_, request) returned _ }
+
   _presence = chain.open_call(request)
 
   (ending, signal) = if save_input(chain, request) {

@@ -76,6 +76,12 @@ fn Server.try_to_serve(edit self, ticket: Ticket, signals: SignalQueue) -> Bool 
 }
 
 fn Server.claim_and_run(edit self, chain: Chain, ticket: Ticket, signals: SignalQueue) -> Bool {
+  // A script starts once, after this worker has won the ticket and found the call still open.
+  claim Script.start.calls.size <= 1
+  claim before Script.start(_, _, _, started) {
+    Chain.claim_call(_, ticket, _) returned some(_) and last Chain.review(_, started) returned none
+  }
+
   if chain.is_caller_lost(ticket.address.call) {
     ticket.remove(@top)
     return false
@@ -110,6 +116,11 @@ fn Server.supervise(
   script: Script,
   signals: SignalQueue,
 ) -> Ending {
+  // A call is only answered if its script has ended well and all of its output has been saved.
+  claim before Chain.settle(_, _, proposed) {
+    if proposed is :answered { last Script.follow returned some(:answered) }
+  }
+
   var next_search = chains.now() + deadlock_interval
   loop {
     result = script.follow(review_interval)
