@@ -20,3 +20,21 @@
 5. The answer that I get is the whole answer to my call, and never a late one to another.
 6. Once I give up, die or run out of time, all the work that was being done for me is stopped.
 7. I never wait past my deadline, whoever has died or frozen.
+
+## Other rules
+- A service's name is 1 to 128 ASCII letters, digits, dots, hyphens or underscores.
+- A request is empty if standard input is a terminal. Otherwise all of it is read before the call is
+  queued, and that time counts as queued, and against the deadline. A signal during that read ends
+  the caller as it would any program, with no message.
+- A call in a script reads what's left of the script's own input, unless it's given another.
+- A failed script's output is dropped. Its standard error is passed on when the call ends.
+- A script that's seen to end after its deadline has timed out, even if it exited with 0.
+- Processes that a script leaves behind get 250ms to finish, and are then stopped as the script
+  would be. So a call that's left in the background is canceled.
+- A call whose parent is already over fails at once, and a script's call to another folder is a
+  wrong command line. With `FCALL_CALL` unset, a call starts a new chain, with no ancestry.
+- A deadlock between chains takes about 250ms to notice, and so does the loss of a queued call's
+  last worker.
+- A worker logs a line for each call. It exits with 8 if someone removes its file from workers/.
+- Calls don't survive a restart of the machine, and none is run after one.
+- Sweeping only removes names that have the form of fcall's own ids.

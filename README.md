@@ -1,3 +1,98 @@
 # fcall
 
-Lets scripts call one another through request and reply files in a shared folder.
+Lets scripts call one another through request and reply files in a shared folder, on one Linux
+machine and with no server. Deadlines and cancellation pass down the chain of calls, and a call that
+would leave workers waiting on each other is refused.
+
+    stet release -o out/fcall
+    PATH="$PWD/out:$PATH"
+    demo/run
+
+The demo starts an insurer's four scripts, and makes four claims. The first prints:
+
+    pay 690
+    call        start  total  queued    own  below  worker          outcome
+    claim         0ms  467ms     0ms   49ms  418ms  28589-b0e2de95  answered
+      coverage    9ms  119ms     0ms  118ms    0ms  28590-4233c145  answered
+      estimate  137ms  299ms     0ms   67ms  230ms  28591-8670390e  answered
+        parts   144ms  230ms     0ms  230ms    0ms  28592-d9e04f3f  answered
+
+A call's total is the time that it was `queued`, the time that its script ran on its `own`, and the
+time that the script had calls open `below` it.
+
+## Use
+
+    export FCALL_FOLDER=$(mktemp -d)
+    fcall serve --offer shout tr a-z A-Z &
+    until fcall workers | grep -q shout; do sleep 0.1; done
+    echo hello | fcall call shout --timeout 5s
+    kill $!
+
+**`fcall serve --offer SERVICE PROGRAM [ARGUMENT...]`** is one worker. It takes one call at a time,
+oldest first, and runs the program with the request on standard input. If that exits with 0, its
+output is the answer. Repeat `--offer` for several services, and start more workers to serve more
+calls at once. At SIGTERM, SIGINT or SIGHUP a worker withdraws its offer and finishes its call, and
+at a second signal it gives the call up.
+
+A script makes calls of its own with `fcall call`, and they become its children. It gets
+`FCALL_SERVICE`, `FCALL_REMAINING_MS` (as of its start), `FCALL_ANCESTRY` (the services above it,
+outermost first), `FCALL_FOLDER` and `FCALL_CALL`. If its call ends first, it gets SIGTERM, and 2s
+later it's killed with all that it started.
+
+**`fcall call SERVICE`** sends standard input, and prints the answer. The script's standard error
+and the tree go to standard error.
+
+- `--timeout` is 60s by default. In a script it's all that the parent has left, and never more.
+- `--tree on` or `off` chooses whether to print the tree. By default only an outermost call does.
+- `--report FILE` saves the tree as a JSON list, in the same order, with each call's `depth`.
+
+| Exit code | Outcome in the report | Meaning |
+|-|-|-|
+| 0 | `answered` | |
+| 1 | `failed`, `crashed` | The script exited with another code, or was killed. |
+| 2 | | The command line is wrong. |
+| 3 | `no_worker` | No living worker offers the service. The script never ran. |
+| 4 | `cycle`, `deadlock` | Its workers are all waiting, among its ancestors or across chains. The script never ran. |
+| 5 | `timed_out` | |
+| 6 | `canceled`, `parent_ended`, `caller_lost` | The caller got a signal or died, or a call above it is over. After Ctrl-C the code is 130. |
+| 7 | `worker_lost`, `worker_failed` | The worker died, or couldn't start the script or save its output. |
+| 8 | | fcall couldn't use the folder, or its own input or output. |
+
+After 1 or 5 to 8 the script may have done some or all of its work. No call is ever retried.
+
+**`fcall workers`** lists the living workers and their services. Every command takes `--folder DIR`
+in place of `FCALL_FOLDER`. Anyone who can write to the folder can read, serve or spoil any call.
+
+## In the folder
+
+    workers/ID                 a worker's services, locked while it lives
+    queue/CALL.ROOT.SERVICE    a ticket for each call that's waiting
+    chains/ROOT/CALL/request   its ancestry and deadline, locked while its caller lives
+                     claim     the ticket, once a worker has locked and renamed it
+                     outcome   put there by a rename that can't replace, so the first one stands
+                     input, output, errors, children/
+
+The last process to leave a chain removes it, and workers sweep up after any that were killed.
+
+## What's proved
+
+- A child's deadline is its own limit or its parent's deadline, whichever is sooner, and is no later
+  than any ancestor's. Its ancestry is its parent's, and the parent.
+- Given the living workers, the rule for a single call refuses it exactly when none offers its
+  service, or all that do are among its ancestors.
+- Given the queued calls and the living workers, a call is only picked to break a deadlock if it
+  could never be served: every worker for it is waiting on a call that's stuck in the same way.
+- Given the time and who is alive, the rule for cutting a call short does so exactly when its
+  deadline has come, its parent has ended, or its caller or worker is lost.
+- A worker starts a script at most once for each claim, and only after that claim has succeeded and
+  it has found the call still open.
+- A caller prints an answer only after reading that its own call was answered.
+
+## What's only tested
+
+Everything that rests on the system: finding a call's parent, the queue and who is alive, that one
+worker wins a claim and one outcome stands, that an answer is whole and is never another call's, and
+that abandoned work is stopped. Those are tested on a simulated machine with kills, power cuts and
+disk faults, and with real processes that are killed and frozen. That every deadlock is broken, by
+refusing only the calls that complete one, and the tree's times are compared with plain models.
+A request's deadline is also checked against its ancestors' whenever it's read.
