@@ -20,7 +20,7 @@ pub type Request {
   // No call may go on for longer than any call above it. That's also tested when one is read.
   claim every ancestor in @ancestors { @deadline <= ancestor.deadline }
 
-pub Request is Json
+pub Request is Json { is_saved = true }
 
 // The time limit of an outermost call that doesn't give one.
 pub const default_timeout = 60s

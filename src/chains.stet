@@ -22,8 +22,11 @@ pub type Part =
   | children  // a folder with an empty file for each call that the script made
   | outcome   // the Ending, which is never replaced
 
-pub data Claim is Json { worker: WorkerId, at: Uptime }
-pub data Ending is Json { outcome: Outcome, at: Uptime }
+pub data Claim { worker: WorkerId, at: Uptime }
+pub data Ending { outcome: Outcome, at: Uptime }
+
+pub Claim is Json { is_saved = true }
+pub Ending is Json { is_saved = true }
 
 // Everyone who uses a chain holds a shared lock on its folder, and the last to leave removes it. So
 // an outcome can't vanish while anyone could still give the call another.

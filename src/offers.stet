@@ -8,7 +8,7 @@ import ./names { Service, WorkerId }
 
 pub data Worker { id: WorkerId, services: List<Service> }
 
-pub Worker is Json
+pub Worker is Json { is_saved = true }
 
 // The offer stands until this is dropped.
 pub type Offer { pub readonly worker: Worker, path: Path, file: io.File }
