@@ -154,9 +154,24 @@ pub fn Chain.open_call(self, request: Request) -> io.File {
   file
 }
 
+spec fn is_locked_in_queue(name: Str, ticket: Path) -> Bool {
+  name == ticket.display()
+    and (any io.File.lock(file, _, is_shared) returned _ { file.name == name and not is_shared })
+    and after io.File.lock(_, _, _) returned _ { io.exists(ticket) returned true }
+}
+
 // Moves a ticket into its call's folder, with `contents` in it. Only one process can, and any other
 // gets none. The file is locked before it has its new name, and until the result is dropped.
 fn Chain.take_ticket(self, ticket: Ticket, to: Part, contents: Str) -> io.File? {
+  // It only changes a file that it has locked, and has then seen to be still in the queue.
+  claim before io.File.resize(changed, _) { is_locked_in_queue(changed.name, ticket.path(@top)) }
+  claim before io.File.add(changed, _) { is_locked_in_queue(changed.name, ticket.path(@top)) }
+
+  // It wins exactly when its rename does, and that can't replace another's file.
+  claim (succeeds and result is not none) == any io.rename_new(source, target, _) returned _ {
+    source == ticket.path(@top) and target == @path(ticket.address.call, to)
+  }
+
   from = ticket.path(@top)
   file = io.open_to_write(from, create: false) catch io.Error { reason: :missing, .. } {
     return none
