@@ -1,5 +1,6 @@
 // These tests stop one process before each of its file operations in turn, and change the folder
 // while it's stopped. That reaches the narrow races that a random order of tasks doesn't.
+import io
 import sim
 import server/scenarios { run_command }
 import ./calls { Outcome, Request }
@@ -7,11 +8,11 @@ import ./chains { Chain }
 import ./names { WorkerId }
 import ./tickets { Ticket }
 
-const top: Path = "/shared"
+pub const top: Path = "/shared"
 
 // Runs the scene's program, and calls `meanwhile` before one of its file operations. The test runs
 // once for each. Returns the exit code, and what `meanwhile` returned unless the program was done.
-fn interrupt<T: Owned, E>(
+pub fn interrupt<T: Owned, E>(
   arguments: Str,
   most_steps: Int,
   meanwhile: concurrent fn() -> T fails E,
@@ -28,6 +29,13 @@ fn interrupt<T: Owned, E>(
   if step == 1 { expect change is not none }
   if step == most_steps { expect change is none }
   (result.exit_code, change)
+}
+
+// Makes and queues a call, and returns its caller's lock.
+pub fn queue_call(chain: Chain, request: Request) -> io.File {
+  caller = chain.open_call(request)
+  Ticket.of(request).add(top)
+  caller
 }
 
 // The ways for a process to decide something about a queued call.
@@ -60,8 +68,7 @@ test "a process that's slow at any step can't change a claim or an outcome that 
   scenarios.run(slow_player, autostart: false, () => {
     chain = Chain.create(top)
     request = Request.outermost(chain.root, "coverage", chains.now(), 1h)
-    _caller = chain.open_call(request)
-    Ticket.of(request).add(top)
+    _caller = queue_call(chain, request)
     (slow_move, quick_move) = (each(Move.all), each(Move.all))
     (code, quick) = interrupt(slow_move.name, 30, () => {
       (chain.ending_of(chain.root), play(Ticket.of(request), quick_move, "quick"))

@@ -1,0 +1,37 @@
+import server/scenarios { run_command }
+import ./offers { Offer }
+import ./races { interrupt, queue_call, top }
+
+// Does what the caller of the one queued call does every so often.
+fn survey() -> u8 {
+  {
+    address = tickets.list(top)[0].address
+    chain = Chain.join(top, address.root) else panic("the chain is in use")
+    request = chain.request_of(address.call) else panic("the call is queued")
+    _ = refuse_if_hopeless(top, chain, request)
+    0
+  } catch e {
+    panic("{e}")
+  }
+}
+
+test "a call isn't refused while its only worker is being replaced" with scenarios {
+  scenarios.run(survey, autostart: false, () => {
+    leaving = Offer.publish(top, ["coverage"])
+    chain = Chain.create(top)
+    _caller = queue_call(chain, Request.outermost(chain.root, "coverage", chains.now(), 1h))
+    (_, arrived) = interrupt("", 30, () => {
+      arriving = Offer.publish(top, ["coverage"])
+      leaving.withdraw()
+      arriving
+    })
+
+    expect chain.ending_of(chain.root) is none
+
+    // Once there's no worker at all, it is.
+    leaving.withdraw()
+    if arrived is some(offer) { offer.withdraw() }
+    _ = run_command("")
+    expect chain.ending_of(chain.root)?.outcome == :no_worker
+  })
+}

@@ -1,0 +1,100 @@
+import tasks
+import server/scenarios { run_command }
+import ./calls { Outcome }
+import ./names { Service }
+import ./offers { Offer }
+import ./races { interrupt, queue_call, top }
+
+fn look_for_deadlocks() -> u8 {
+  break_deadlocks(top) catch e { panic("{e}") }
+  0
+}
+
+// A worker whose script is waiting for a queued call, with the locks that those processes hold.
+type Waiter {
+  offer: Offer,
+  chain: Chain,
+  parent: Request,
+  child: Request,
+  parent_caller: io.File,
+  parent_worker: io.File,
+  child_caller: io.File,
+}
+
+fn Waiter.new(offered: Service, wanted: Service, timeout: Duration? = none) -> Waiter {
+  offer = Offer.publish(top, [offered])
+  chain = Chain.create(top)
+  parent = Request.outermost(chain.root, offered, chains.now(), 1h)
+  parent_caller = queue_call(chain, parent)
+  parent_worker = chain.claim_call(Ticket.of(parent), offer.worker.id) else panic("it's queued")
+  child = parent.child(offer.worker.id, chains.new_call_id(), wanted, chains.now(), timeout)
+  child_caller = queue_call(chain, child)
+
+  // The next call's id will sort after this one's.
+  _ = tasks.sleep(1ms)
+  Waiter { offer, chain, parent, child, parent_caller, parent_worker, child_caller }
+}
+
+fn Waiter.outcome(self) -> Outcome? { @chain.ending_of(@child.address.call)?.outcome }
+
+// What may have happened to a waiting worker's calls, while the lower one's ticket is still queued.
+type Event =
+  | nothing
+  | parent_settled
+  | parent_caller_lost
+  | parent_worker_lost
+  | child_caller_lost
+  | child_out_of_time
+  | child_settled
+
+test "a call isn't refused for a deadlock with one that's about to go" with scenarios {
+  scenarios.run(look_for_deadlocks, autostart: false, () => {
+    first = Waiter("claim", "coverage", 10s)
+    second = Waiter("coverage", "claim")
+    event = each(Event.all)
+    match event {
+      :nothing => {}
+      :parent_settled => { _ = first.chain.settle(Ticket.of(first.parent), :canceled) }
+      :parent_caller_lost => first.parent_caller.unlock()
+      :parent_worker_lost => first.parent_worker.unlock()
+      :child_caller_lost => first.child_caller.unlock()
+      :child_out_of_time => { _ = tasks.sleep(10s) }
+      :child_settled => {
+        _ = first.chain.settle(Ticket.of(first.child), :canceled)
+        Ticket.of(first.child).add(top)  // As it is just before `settle` removes it.
+      }
+    }
+
+    _ = run_command("")
+    expect first.outcome() != :deadlock
+    expect second.outcome() == if event is :nothing { some(Outcome.deadlock) } else { none }
+  })
+}
+
+test "there's no deadlock while a spare worker is being replaced" with scenarios {
+  scenarios.run(look_for_deadlocks, autostart: false, () => {
+    (first, second) = (Waiter("claim", "coverage"), Waiter("coverage", "claim"))
+    leaving = Offer.publish(top, ["coverage"])
+    _ = interrupt("", 90, () => {
+      arriving = Offer.publish(top, ["coverage"])
+      leaving.withdraw()
+      arriving
+    })
+
+    expect first.outcome() is none and second.outcome() is none
+  })
+}
+
+test "there's no deadlock if a spare worker takes one of the calls as its last" with scenarios {
+  scenarios.run(look_for_deadlocks, autostart: false, () => {
+    (first, second) = (Waiter("claim", "coverage"), Waiter("coverage", "claim"))
+    spare = Offer.publish(top, ["coverage"])
+    _ = interrupt("", 90, () => {
+      presence = first.chain.claim_call(Ticket.of(first.child), spare.worker.id)
+      spare.withdraw()
+      presence
+    })
+
+    expect first.outcome() is none and second.outcome() is none
+  })
+}
