@@ -8,7 +8,7 @@ import ./calls { Outcome, Request }
 import ./chains { Chain, Ending }
 import ./deadlocks
 import ./names { Address, CallId, Service }
-import ./offers
+import ./offers { Worker }
 import ./tickets { Ticket }
 import ./timings { Span, Times }
 import ./trees
@@ -151,8 +151,36 @@ fn wait_for_ending(
   }
 }
 
+// Every worker that offers the call's service is among its ancestors, if there's any.
+spec fn is_hopeless(request: Request, workers: [Worker]) -> Bool {
+  every worker in workers {
+    if worker.services.has(request.service) {
+      any ancestor in request.ancestors { ancestor.worker == worker.id }
+    }
+  }
+}
+
 // Returns whether the call was refused.
 fn refuse_if_hopeless(top: Path, chain: Chain, request: Request) -> Bool {
+  // Only this call is refused, and only after two looks found no worker that could get to it.
+  claim before Chain.refuse(_, refused, _) {
+    refused == Ticket.of(request)
+      and offers.living_workers.calls.size >= 2
+      and every offers.living_workers(folder) returned seen {
+        folder == top and is_hopeless(request, seen)
+      }
+  }
+
+  // And it is refused, unless it has left the queue, or the workers changed or one could get to it.
+  claim if succeeds {
+    Chain.refuse(_, Ticket.of(request), _) called
+      or io.exists(Ticket.of(request).path(top)) returned false
+      or any offers.living_workers(_) returned seen {
+        not is_hopeless(request, seen)
+          or any offers.living_workers(_) returned again { again != seen }
+      }
+  }
+
   ticket = Ticket.of(request)
   if not io.exists(ticket.path(top)) { return false }
   workers = offers.living_workers(top)

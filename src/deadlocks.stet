@@ -46,6 +46,7 @@ spec fn is_deadlocked(queued: [Request], workers: [Worker]) -> Bool {
 // worker could get to, which may free the workers above them in turn.
 pub fn stuck_calls(queued: [Request], workers: [Worker]) -> List<Request> {
   claim is_deadlocked(result, workers)
+  claim every request in result { queued.has(request) }
 
   // A call that has a refusal of its own is about to go, so it holds up nobody.
   var stuck = queued.filter(request => refusal(request, workers) is none)

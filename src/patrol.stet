@@ -17,13 +17,31 @@ pub fn sweep(top: Path) {
 // The folder can't be read in one instant. But a call never returns to the queue, so those that are
 // queued both before and after the workers are listed were all waiting together.
 pub fn break_deadlocks(top: Path) {
+  // A call is only refused if it's stuck among calls that were all seen to be still waiting, with
+  // workers that two looks agreed on.
+  claim before Chain.refuse(_, refused, outcome) {
+    outcome is :deadlock
+      and offers.living_workers.calls.size >= 2
+      and any deadlocks.victims(waiting, workers) returned victims {
+        victims.any(victim => refused == Ticket.of(victim))
+          and (every request in waiting { is_still_waiting(top, request) returned true })
+          and every offers.living_workers(_) returned seen { seen == workers }
+      }
+  }
+
   queued = tickets.list(top).filter_map(ticket => nested_request(top, ticket))
   if queued.is_empty() { return }
   workers = offers.living_workers(top)
   stuck = deadlocks.stuck_calls(queued, workers)
   if stuck.is_empty() or offers.living_workers(top) != workers { return }
 
-  confirmed = stuck.filter(request => is_still_waiting(top, request))
+  var confirmed = List<Request>()
+  for request in stuck {
+    invariant every kept in confirmed { is_still_waiting(top, kept) returned true }
+
+    if is_still_waiting(top, request) { confirmed.push(request) }
+  }
+
   for victim in deadlocks.victims(confirmed, workers) {
     joined = Chain.join(top, victim.address.root) else continue
     _ = joined.visit(chain => chain.refuse(Ticket.of(victim), :deadlock))
@@ -40,6 +58,13 @@ fn nested_request(top: Path, ticket: Ticket) -> Request? {
 
 // If any call above it has ended, that call's worker is about to be free.
 fn is_still_waiting(top: Path, request: Request) -> Bool {
+  claim if succeeds and result {
+    io.exists(Ticket.of(request).path(top)) returned true
+      and (any chains.now() returned now { now < request.deadline })
+      and Chain.has_ended(_, request.address.call) returned false
+      and every ancestor in request.ancestors { Chain.has_ended(_, ancestor.call) returned false }
+  }
+
   joined = Chain.join(top, request.address.root) else return false
   joined.visit(chain => {
     io.exists(Ticket.of(request).path(top))
