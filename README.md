@@ -39,6 +39,10 @@ A script makes calls of its own with `fcall call`, and they become its children.
 outermost first), `FCALL_FOLDER` and `FCALL_CALL`. If its call ends first, it gets SIGTERM, and 2s
 later it's killed with all that it started.
 
+Each script runs under a *keeper*, a small process that stops it in the same way, about 250ms later,
+if its worker is frozen. That has two limits. If a worker freezes during the 2s, the kill can take a
+minute. And if the worker and the keeper are both frozen, the script runs until either is continued.
+
 **`fcall call SERVICE`** sends standard input, and prints the answer. The script's standard error
 and the tree go to standard error.
 
@@ -70,6 +74,7 @@ in place of `FCALL_FOLDER`. Anyone who can write to the folder can read, serve o
     chains/ROOT/CALL/request   its ancestry and deadline, locked while its caller lives
                      claim     the ticket, once a worker has locked and renamed it
                      outcome   put there by a rename that can't replace, so the first one stands
+                     status    how the script ended, which its keeper leaves for the worker
                      input, output, errors, children/
 
 The last process to leave a chain removes it, and workers sweep up after any that were killed.

@@ -19,6 +19,7 @@ pub type Part =
   | claim     // the ticket once a worker has renamed it, with a Claim in it, which it keeps locked
   | output    // the script's standard output
   | errors    // the script's standard error
+  | status    // the Outcome that the script has earned, which its keeper leaves for the worker
   | children  // a folder with an empty file for each call that the script made
   | outcome   // the Ending, which is never replaced
 
@@ -118,6 +119,13 @@ fn Chain.load<T: Json + Owned>(self, call: CallId, which: Part) -> T? {
 pub fn Chain.request_of(self, call: CallId) -> Request? { @load<Request>(call, :request) }
 pub fn Chain.claim_of(self, call: CallId) -> Claim? { @load<Claim>(call, :claim) }
 pub fn Chain.ending_of(self, call: CallId) -> Ending? { @load<Ending>(call, :outcome) }
+pub fn Chain.status_of(self, call: CallId) -> Outcome? { @load<Outcome>(call, :status) }
+
+pub fn Chain.leave_status(self, call: CallId, status: Outcome) {
+  file = io.create_new(@path(call, :status), replacing: none)
+  file.add(json.encode(status))
+  file.close()
+}
 
 pub fn Chain.missing(self, call: CallId, which: Part) -> io.Error {
   io.error(@path(call, which), :missing)

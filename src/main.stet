@@ -7,6 +7,7 @@ import settings
 import sockets
 import unix
 import ./caller
+import ./keeper
 import ./names { Address, Service }
 import ./offers
 import ./worker
@@ -21,6 +22,7 @@ type Command =
   | call(service: Service, Call)  // send standard input to a service, and print its answer
   | serve(Serve)                  // offer services, and run a program for each call
   | workers                       // list the living workers and their services
+  | keep(Keep)                    // (for a worker's own use) run the script of one call
 
 data Call {
   timeout: Timeout?,   // the time limit (default: 60s, or in a script all that its call has left)
@@ -33,6 +35,8 @@ data Serve {
   program: cli.Setting,
   arguments: cli.Rest,
 }
+
+data Keep { program: cli.Setting, arguments: cli.Rest }
 
 type When = auto | on | off
 type Timeout = Duration where it > 0s, "has to be more than 0s"
@@ -47,6 +51,8 @@ Call is cli.Cli {
 Serve is cli.Cli {
   offer as "-o --offer SERVICE", program as "PROGRAM", arguments as "ARGUMENT"
 }
+
+Keep is cli.Cli { program as "PROGRAM", arguments as "ARGUMENT" }
 
 // The exit code when fcall can't use the folder or its own input or output.
 const io_error_code: u8 = 8
@@ -89,6 +95,13 @@ fn serve(top: Path, options: Serve) -> u8 {
   0
 }
 
+fn keep(top: Path, options: Keep) -> u8 {
+  text = Env.get("FCALL_CALL") else ""
+  address = Address.parse(text) else return usage_error("FCALL_CALL doesn't name a call")
+  keeper.keep(top, address, exec.any_program(options.program.setting(), options.arguments.texts()))
+  0
+}
+
 fn list_workers(top: Path) -> u8 {
   for living in offers.living_workers(top) {
     Console.print("{Text(living.id)} {living.services.join(" ")}")
@@ -109,6 +122,7 @@ fn main() -> u8 {
   match options.command {
     :call(service, calling) => call(top, inherited, service, calling)
     :serve(serving) => serve(top, serving)
+    :keep(keeping) => keep(top, keeping)
     :workers => list_workers(top)
   } catch e {
     io.report(io_error_code, "fcall: {e}")

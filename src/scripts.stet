@@ -1,4 +1,4 @@
-// Starts, follows and stops the script that serves a call.
+// Starts, follows and stops the script that serves a call, which runs under a keeper (keeper.stet).
 import error
 import exec
 import io
@@ -6,6 +6,7 @@ import net
 import tasks
 import ./calls { Outcome, Request }
 import ./chains { Chain }
+import ./names { CallId }
 
 // How long a script has to clean up, between SIGTERM and SIGKILL.
 const grace = 2s
@@ -31,15 +32,15 @@ fn variables(top: Path, request: Request) -> List<exec.Variable> {
 // it had written, and a script that ignored a full disk would pass part of an answer for the whole.
 type Recorder { pipe: net.ConnId, file: io.File }
 
-pub type Script { child: exec.Child, output: Recorder, errors: Recorder }
+pub type Script { keeper: exec.Child, output: Recorder, errors: Recorder }
 
 // Each call has its own process, pipes and files, so nothing that's printed can reach another.
 pub fn Script.start(command: Command, top: Path, chain: Chain, request: Request) -> Script {
   call = request.address.call
   output = io.create_new(chain.path(call, :output), replacing: none)
   errors = io.create_new(chain.path(call, :errors), replacing: none)
+  words: List<Text> = ["keep", "--"] + command.words()
   options = exec.Start {
-    input: :file(chain.path(call, :input), :read),
     output: :pipe,
     error: :pipe,
     env: variables(top, request),
@@ -49,16 +50,16 @@ pub fn Script.start(command: Command, top: Path, chain: Chain, request: Request)
     parent_death_signal: :term,
   }
 
-  child = match exec.start(command, options) {
+  keeper = match exec.start(exec.any_program("/proc/self/exe", words), options) {
     :started(started) => started
-    :not_runnable => fail error.other("the script has no #! line, or isn't a program")
-    :failed(reason) => fail error.other("the script didn't start: {reason}")
+    :not_runnable => fail error.other("the script's keeper didn't start")
+    :failed(reason) => fail error.other("the script's keeper didn't start: {reason}")
   }
 
-  output_pipe = Exec.stream(child, :output) else panic("the output is a pipe")
-  errors_pipe = Exec.stream(child, :error) else panic("the errors are a pipe")
+  output_pipe = Exec.stream(keeper, :output) else panic("the output is a pipe")
+  errors_pipe = Exec.stream(keeper, :error) else panic("the errors are a pipe")
   Script {
-    child,
+    keeper,
     output: Recorder { pipe: output_pipe, file: output },
     errors: Recorder { pipe: errors_pipe, file: errors },
   }
@@ -82,17 +83,19 @@ fn Recorder.record(self) -> Bool {
 
 // Saves what the script prints for up to `limit`. Returns how it ended once all of that is saved,
 // and none before then.
-pub fn Script.follow(self, limit: Duration) -> Outcome? {
-  tasks.limit_waits(limit, () => {
+pub fn Script.follow(self, chain: Chain, call: CallId, limit: Duration) -> Outcome? {
+  end = tasks.limit_waits(limit, () => {
     if tasks.all(() => @output.record(), () => @errors.record()) != (true, true) { return none }
-    match exec.wait_for_end(@child) {
-      :exited(0) => :answered
-      :exited(code) => :failed(code)
-      :killed(signal) => :crashed(signal)
-      :timed_out => none
-      :gone => panic("a script isn't followed after it has ended")
-    }
+    some(exec.wait_for_end(@keeper))
   })
+
+  match try end {
+    :exited(0) => chain.status_of(call) else :worker_failed("the script's keeper left no status")
+    :exited(code) => :worker_failed("the script's keeper exited with {code}")
+    :killed(signal) => :crashed(signal)
+    :timed_out => none
+    :gone => panic("a script isn't followed after it has ended")
+  }
 }
 
-pub fn Script.stop(self) { _ = exec.stop(@child, :term, grace) }
+pub fn Script.stop(self) { _ = exec.stop(@keeper, :term, grace) }

@@ -12,7 +12,7 @@ import ./scripts { Script }
 import ./tickets { Ticket }
 
 // How often a running call is reviewed.
-const review_interval = 25ms
+pub const review_interval = 25ms
 
 // How often a worker whose script makes calls looks for a deadlock.
 const deadlock_interval = 250ms
@@ -123,7 +123,7 @@ fn Server.supervise(
 
   var next_search = chains.now() + deadlock_interval
   loop {
-    result = script.follow(review_interval)
+    result = script.follow(chain, request.address.call, review_interval)
     signal = signals.next(wait: 0s)
 
     // The first signal lets this call finish, and a second doesn't.

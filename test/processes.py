@@ -83,17 +83,86 @@ def a_frozen_worker_holds_nobody_past_the_deadline_and_its_late_reply_is_dropped
 def cancellation_reaches_the_bottom_past_frozen_workers(office):
     upper = office.serve("claim", "cd /; fcall call coverage")
     middle = office.serve("coverage", "fcall call estimate")
-    office.serve("estimate", "sleep 100 & echo $! > pid; wait")
+    bottom = office.serve("estimate", "sleep 100 & echo $! > pid; wait")
     caller = office.start("call", "claim")
     sleeper = office.wait_for_pid("pid")
-    for worker in upper, middle:
+    for worker in upper, middle, bottom:
         worker.send_signal(signal.SIGSTOP)
     caller.kill()
     eventually(lambda: not is_running(sleeper))
 
-    for worker in upper, middle:
+    for worker in upper, middle, bottom:
         worker.send_signal(signal.SIGCONT)
     eventually(lambda: not office.leftovers())
+
+
+# Logs each SIGTERM and goes on, with a process outside its group that ignores them.
+STUBBORN = """
+    (trap '' TERM; exec setsid sleep 100) &
+    trap 'echo cleaning; echo >> terms' TERM
+    echo $! > daemon; echo $$ > pid
+    while :; do sleep 0.05; done"""
+
+
+def expect_stopped_after_one_sigterm(office):
+    pids = [office.wait_for_pid("pid"), office.wait_for_pid("daemon")]
+    eventually(lambda: not any(map(is_running, pids)))
+    assert office.read("terms") == "\n"
+
+
+def abandon_with_frozen_worker(office, timeout, caller_signal):
+    worker = office.serve("stubborn", STUBBORN)
+    caller = office.start("call", "stubborn", "-t", timeout)
+    office.wait_for_pid("pid")
+    worker.send_signal(signal.SIGSTOP)
+    if caller_signal:
+        caller.send_signal(caller_signal)
+    expect_stopped_after_one_sigterm(office)
+    caller.send_signal(signal.SIGCONT)
+    result = finish(caller)
+    worker.send_signal(signal.SIGCONT)
+    eventually(lambda: not office.leftovers())
+    return result
+
+
+@test
+def a_frozen_workers_script_is_stopped_at_the_deadline(office):
+    expect(abandon_with_frozen_worker(office, "2s", None), 5, "timed out")
+
+
+@test
+def a_frozen_workers_script_is_stopped_at_the_deadline_of_a_frozen_caller(office):
+    expect(abandon_with_frozen_worker(office, "2s", signal.SIGSTOP), 5, "timed out")
+
+
+@test
+def a_frozen_workers_script_is_stopped_when_its_caller_dies(office):
+    expect(abandon_with_frozen_worker(office, "60s", signal.SIGKILL), -signal.SIGKILL)
+
+
+@test
+def a_frozen_keepers_script_is_stopped_by_its_worker(office):
+    office.serve("stubborn", "echo $PPID > keeper\n" + STUBBORN)
+    caller = office.start("call", "stubborn")
+    office.wait_for_pid("pid")
+    os.kill(office.wait_for_pid("keeper"), signal.SIGSTOP)
+    caller.terminate()
+    expect_stopped_after_one_sigterm(office)
+    eventually(lambda: not office.leftovers())
+
+
+@test
+def a_script_may_signal_its_own_group(office):
+    office.serve("tidy", "sleep 100 & trap '' TERM; kill 0; wait; echo tidied")
+    assert office.run("call", "tidy").stdout == b"tidied\n"
+
+
+@test
+def a_script_gets_its_arguments_as_they_were_given(office):
+    arguments = [b"--", b"-d", b"--help", b"", b"a b", b"\xff"]
+    office.start("serve", "-o", "show", "printf", "[%s]", *arguments)
+    eventually(lambda: office.run("workers").stdout)
+    assert office.run("call", "show").stdout == b"".join(b"[%s]" % each for each in arguments)
 
 
 @test
