@@ -4,6 +4,9 @@
 - **Is a deadlock between separate chains refused too?** SPEC.md's rule only covers workers among a
   call's own ancestors, but its first line speaks of "workers all waiting on each other". Both are
   refused. Between chains, only the call that completed the deadlock is.
+- **Should a call wait for a process that its script left printing?** It does, as a shell's `$(...)`
+  would, since stopping that process could cut the answer off. So `daemon &` in a script makes its
+  call time out, unless it's `daemon > /dev/null &`. The other choice is to fail such a call at once.
 - **When is a worker "waiting"?** Nobody can see whether a script will wait for a call that it made
   in the background. A worker counts as waiting for as long as any call below its own is open.
 - **Should a call wait for a worker to appear?** It doesn't. A service that no living worker offers
@@ -29,8 +32,11 @@
 - A call in a script reads what's left of the script's own input, unless it's given another.
 - A failed script's output is dropped. Its standard error is passed on when the call ends.
 - A script that's seen to end after its deadline has timed out, even if it exited with 0.
-- Processes that a script leaves behind get 250ms to finish, and are then stopped as the script
-  would be. So a call that's left in the background is canceled.
+- Once a script has failed or its answer is whole, the processes that it left behind get 250ms to
+  finish, and are then stopped as the script would be. So a call that's left in the background is
+  canceled, unless it prints to the answer.
+- A script isn't the leader of its process group, which it shares with its keeper. If the keeper is
+  killed, the call has `crashed`.
 - A call whose parent is already over fails at once, and a script's call to another folder is a
   wrong command line. With `FCALL_CALL` unset, a call starts a new chain, with no ancestry.
 - A deadlock between chains takes about 250ms to notice, and so does the loss of a queued call's

@@ -30,9 +30,10 @@ time that the script had calls open `below` it.
 
 **`fcall serve --offer SERVICE PROGRAM [ARGUMENT...]`** is one worker. It takes one call at a time,
 oldest first, and runs the program with the request on standard input. If that exits with 0, its
-output is the answer. Repeat `--offer` for several services, and start more workers to serve more
-calls at once. At SIGTERM, SIGINT or SIGHUP a worker withdraws its offer and finishes its call, and
-at a second signal it gives the call up.
+output is the answer. As with a shell's `$(...)`, that ends when every process has closed it, so
+redirect the output of any that shouldn't be waited for. Repeat `--offer` for several services, and
+start more workers to serve more calls at once. At SIGTERM, SIGINT or SIGHUP a worker withdraws its
+offer and finishes its call, and at a second signal it gives the call up.
 
 A script makes calls of its own with `fcall call`, and they become its children. It gets
 `FCALL_SERVICE`, `FCALL_REMAINING_MS` (as of its start), `FCALL_ANCESTRY` (the services above it,

@@ -1,10 +1,12 @@
 // A keeper is a process between a worker and the script of one call. It's the root of the script's
 // process tree, so when it exits, the script and all that it started are stopped. It exits once the
 // call is over, which stops abandoned work even if the worker is frozen.
+import error
 import exec
 import sockets
 import tasks
-import ./calls { Outcome }
+import ./answer_end { AnswerEnd }
+import ./calls { Outcome, Request }
 import ./chains { Chain }
 import ./names { Address }
 import ./worker
@@ -35,13 +37,39 @@ fn run(chain: Chain, address: Address, command: Command) -> Outcome? {
     :failed(reason) => return :worker_failed("the script didn't start: {reason}")
   }
 
+  if AnswerEnd.let_go() is :failed { fail error.other("the keeper couldn't close its output") }
+  status = try while_open(chain, request, () => wait_for_script(script))
+
+  // Exiting would stop the processes that the script left behind, which may still be printing.
+  if status is :answered {
+    _ = try while_open(chain, request, () => wait_for_end_of_answer())
+  }
+
+  status
+}
+
+// Calls `wait` until it returns something. Returns none if the call ends first.
+fn while_open<T: Owned, E>(chain: Chain, request: Request, wait: fn() -> T? fails E) -> T? {
   loop {
-    match tasks.limit_waits(worker.review_interval, () => exec.wait_for_end(script)) {
-      :exited(0) => return :answered
-      :exited(code) => return :failed(code)
-      :killed(signal) => return :crashed(signal)
-      :timed_out => if chain.review(request) is not none { return none }
-      :gone => panic("a script isn't followed after it has ended")
-    }
+    if tasks.limit_waits(worker.review_interval, () => wait()) is some(value) { return value }
+    if chain.review(request) is not none { return none }
+  }
+}
+
+fn wait_for_script(script: exec.ChildId) -> Outcome? {
+  match exec.wait_for_end(script) {
+    :exited(0) => :answered
+    :exited(code) => :failed(code)
+    :killed(signal) => :crashed(signal)
+    :timed_out => none
+    :gone => panic("a script isn't followed after it has ended")
+  }
+}
+
+fn wait_for_end_of_answer() -> Bool? {
+  match AnswerEnd.wait() {
+    :reached => true
+    :timed_out | :canceled => none
+    :failed | :malformed => fail error.other("the keeper couldn't read its input")
   }
 }

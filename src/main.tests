@@ -8,6 +8,7 @@ import server/scenarios {
   CommandResult, HostProcess, main_host, read_file, remove_file, run_command, start_command, wait,
   write_file,
 }
+import ./answer_end { AnswerEnd }
 import ./timings { Span }
 
 // The scripts that have been run, which the step `mark=NAME` records.
@@ -18,7 +19,16 @@ type MarkList { made: List<Text> = [] }
 fn MarkList.add(edit self, name: Str) { @made.push(name) }
 fn MarkList.all(self) -> List<Text> { @made }
 
-with Marks = MarkList {}
+// A simulated process can't close its output, and `play` leaves nothing behind that could print.
+// So only test/processes.py tries an answer that goes on after its script.
+type EndsWithScript {}
+
+EndsWithScript is AnswerEnd {
+  fn let_go(self) -> AnswerEnd.let_go { :done }
+  fn wait(self) -> AnswerEnd.wait { :reached }
+}
+
+with Marks = MarkList {}, AnswerEnd = EndsWithScript {}
 
 // Stands in for a worker's script. Its input is a list of steps, and it prints those that it
 // doesn't know. The step `call=ARGUMENTS`, with commas for spaces, passes the rest on to that call.
@@ -99,6 +109,20 @@ test "a caller gets the answer, or the script's failure and none of its output" 
       exit_code: 1,
       stderr: "lapsed\nfcall: coverage: failed with exit code 3\n",
     }
+  })
+}
+
+test "an answer isn't passed on if its keeper can't tell that it's whole" with scenarios {
+  with_folder(() => {
+    _ = start_worker("-o coverage")
+    if each(false, true) {
+      AnswerEnd.let_go.answer_next(:failed)
+    } else {
+      AnswerEnd.wait.answer_next(:failed)
+    }
+
+    result = ask("coverage", "covered")
+    expect result.exit_code == 7 and result.stdout == ""
   })
 }
 

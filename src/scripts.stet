@@ -11,8 +11,8 @@ import ./names { CallId }
 // How long a script has to clean up, between SIGTERM and SIGKILL.
 const grace = 2s
 
-// How long the processes that a script leaves behind have to finish, as `tee` in `> >(tee log)`
-// does.
+// How long the processes that a script leaves behind have to finish once its answer is whole, as
+// `tee` in `2> >(tee log)` does.
 const linger = 250ms
 
 fn variables(top: Path, request: Request) -> List<exec.Variable> {
@@ -32,7 +32,8 @@ fn variables(top: Path, request: Request) -> List<exec.Variable> {
 // it had written, and a script that ignored a full disk would pass part of an answer for the whole.
 type Recorder { pipe: net.ConnId, file: io.File }
 
-pub type Script { keeper: exec.Child, output: Recorder, errors: Recorder }
+// `hold` is the keeper's input. Until it's closed, the keeper waits for the rest of the answer.
+pub type Script { keeper: exec.Child, hold: net.ConnId, output: Recorder, errors: Recorder }
 
 // Each call has its own process, pipes and files, so nothing that's printed can reach another.
 pub fn Script.start(command: Command, top: Path, chain: Chain, request: Request) -> Script {
@@ -41,6 +42,7 @@ pub fn Script.start(command: Command, top: Path, chain: Chain, request: Request)
   errors = io.create_new(chain.path(call, :errors), replacing: none)
   words: List<Text> = ["keep", "--"] + command.words()
   options = exec.Start {
+    input: :pipe,
     output: :pipe,
     error: :pipe,
     env: variables(top, request),
@@ -56,10 +58,12 @@ pub fn Script.start(command: Command, top: Path, chain: Chain, request: Request)
     :failed(reason) => fail error.other("the script's keeper didn't start: {reason}")
   }
 
+  hold = Exec.stream(keeper, :input) else panic("the input is a pipe")
   output_pipe = Exec.stream(keeper, :output) else panic("the output is a pipe")
   errors_pipe = Exec.stream(keeper, :error) else panic("the errors are a pipe")
   Script {
     keeper,
+    hold,
     output: Recorder { pipe: output_pipe, file: output },
     errors: Recorder { pipe: errors_pipe, file: errors },
   }
@@ -81,11 +85,17 @@ fn Recorder.record(self) -> Bool {
   false
 }
 
+fn Script.record_answer(self) -> Bool {
+  is_whole = @output.record()
+  if is_whole { Net.close(@hold) }
+  is_whole
+}
+
 // Saves what the script prints for up to `limit`. Returns how it ended once all of that is saved,
 // and none before then.
 pub fn Script.follow(self, chain: Chain, call: CallId, limit: Duration) -> Outcome? {
   end = tasks.limit_waits(limit, () => {
-    if tasks.all(() => @output.record(), () => @errors.record()) != (true, true) { return none }
+    if tasks.all(() => @record_answer(), () => @errors.record()) != (true, true) { return none }
     some(exec.wait_for_end(@keeper))
   })
 
@@ -98,4 +108,7 @@ pub fn Script.follow(self, chain: Chain, call: CallId, limit: Duration) -> Outco
   }
 }
 
-pub fn Script.stop(self) { _ = exec.stop(@keeper, :term, grace) }
+pub fn Script.stop(self) {
+  Net.close(@hold)
+  _ = exec.stop(@keeper, :term, grace)
+}

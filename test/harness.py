@@ -51,10 +51,10 @@ class Office:
         process = self.start(*arguments, stdin=subprocess.PIPE)
         return finish(process, input)
 
-    def serve(self, service, script):
+    def serve(self, service, script, shell="sh"):
         """Starts a worker that runs a shell script, and waits for its offer."""
         with open(self.path("log"), "ab") as log:
-            worker = self.start("serve", "-o", service, "sh", "-c", script, stdout=log, stderr=log)
+            worker = self.start("serve", "-o", service, shell, "-c", script, stdout=log, stderr=log)
         eventually(lambda: f"\n{worker.pid}-" in "\n" + self.run("workers").stdout.decode())
         return worker
 

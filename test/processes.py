@@ -167,10 +167,50 @@ def a_script_gets_its_arguments_as_they_were_given(office):
 
 @test
 def a_call_left_in_the_background_ends_with_its_parent(office):
-    office.serve("claim", "fcall call estimate & until [ -s pid ]; do sleep 0.01; done; echo done")
+    office.serve("claim", """
+        fcall call estimate > /dev/null &
+        until [ -s pid ]; do sleep 0.01; done; echo done""")
     office.serve("estimate", "sleep 100 & echo $! > pid; wait")
     assert office.run("call", "claim").stdout == b"done\n"
     eventually(lambda: not is_running(office.wait_for_pid("pid")))
+
+
+@test
+def a_background_call_that_prints_to_the_answer_is_waited_for(office):
+    office.serve("claim", "fcall call estimate & echo done; touch go")
+    office.serve("estimate", "until [ -e go ]; do sleep 0.01; done; sleep 0.5; echo 640")
+    assert office.run("call", "claim").stdout == b"done\n640\n"
+
+
+@test
+def an_answer_is_whole_though_it_goes_on_after_the_script_exits(office):
+    script = 'exec > >(while read l; do sleep 0.05; echo "$l"; done); seq 20'
+    office.serve("slow", script, shell="bash")
+    office.serve("detached", "setsid sh -c 'sleep 0.5; echo late' & echo early")
+    result = office.run("call", "slow")
+    expect(result, 0)
+    assert result.stdout == b"".join(b"%d\n" % n for n in range(1, 21)), result
+    assert office.run("call", "detached").stdout == b"early\nlate\n"
+
+
+@test
+def an_answer_that_never_ends_is_not_an_answer(office):
+    office.serve("open", "sleep 100 & echo $! > pid; echo part; exit $(cat)")
+    result = office.run("call", "open", "-t", "1s", input=b"0")
+    expect(result, 5, "timed out")
+    assert result.stdout == b""
+    eventually(lambda: not is_running(office.wait_for_pid("pid")))
+
+    # A script that fails has no answer to wait for.
+    expect(office.run("call", "open", input=b"9"), 1, "exit code 9")
+
+
+@test
+def an_answer_that_is_cut_off_by_its_keepers_death_is_not_an_answer(office):
+    office.serve("open", "echo part; (sleep 0.2; kill -9 $PPID; sleep 100; echo rest) &")
+    result = office.run("call", "open")
+    expect(result, 1, "killed by signal 9")
+    assert result.stdout == b""
 
 
 @test
