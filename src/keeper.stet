@@ -23,7 +23,24 @@ pub fn keep(top: Path, address: Address, command: Command) {
 
 // Returns how the script ended, or none if its call ended first.
 fn run(chain: Chain, address: Address, command: Command) -> Outcome? {
+  // The script starts once, on its own call's input, and after that call was found still open.
+  claim exec.start_detached.calls.size <= 1
+  claim before exec.start_detached(_, options) {
+    options.input is :file(input, :read)
+      and input == chain.path(address.call, :input)
+      and last Chain.request_of(_, address.call) returned some(request)
+      and last Chain.review(_, request) returned none
+  }
+
+  // It has only answered if it exited with 0, and its output came to an end by itself.
+  claim if succeeds and result is some(:answered) {
+    exec.wait_for_end returned :exited(0) and AnswerEnd.wait returned :reached
+  }
+
   request = try chain.request_of(address.call)
+
+  // The worker's SIGTERM may have come while the keeper was starting, and the script would miss it.
+  if chain.review(request) is not none { return none }
   options = exec.Start {
     input: :file(chain.path(address.call, :input), :read),
     output: :inherit,

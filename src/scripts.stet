@@ -37,6 +37,12 @@ pub type Script { keeper: exec.Child, hold: net.ConnId, output: Recorder, errors
 
 // Each call has its own process, pipes and files, so nothing that's printed can reach another.
 pub fn Script.start(command: Command, top: Path, chain: Chain, request: Request) -> Script {
+  claim if succeeds {
+    any io.create_new(path, _) returned file {
+      path == chain.path(request.address.call, :output) and file.name == result.output.file.name
+    }
+  }
+
   call = request.address.call
   output = io.create_new(chain.path(call, :output), replacing: none)
   errors = io.create_new(chain.path(call, :errors), replacing: none)
@@ -71,6 +77,20 @@ pub fn Script.start(command: Command, top: Path, chain: Chain, request: Request)
 
 // Returns true at the end of the stream, and false if the task's time runs out first.
 fn Recorder.record(self) -> Bool {
+  claim if succeeds and result { last Net.read(@pipe) returned :closed }
+
+  // All that's read is saved, once and in order.
+  claim before Net.read(_, _, _) {
+    io.File.add.calls.size == Net.read.calls.size and io.File.add never failed
+  }
+
+  claim before io.File.add(file, bytes) {
+    file.name == @file.name
+      and last Net.read(@pipe, chunk) returned :ok(size)
+      and bytes == chunk
+      and size == chunk.size
+  }
+
   var chunk = List<u8>()
   while tasks.yield_now() {
     chunk.clear()
@@ -86,6 +106,8 @@ fn Recorder.record(self) -> Bool {
 }
 
 fn Script.record_answer(self) -> Bool {
+  claim before Net.close(_) { Recorder.record(@output) returned true }
+
   is_whole = @output.record()
   if is_whole { Net.close(@hold) }
   is_whole
@@ -94,6 +116,10 @@ fn Script.record_answer(self) -> Bool {
 // Saves what the script prints for up to `limit`. Returns how it ended once all of that is saved,
 // and none before then.
 pub fn Script.follow(self, chain: Chain, call: CallId, limit: Duration) -> Outcome? {
+  claim if succeeds and result is some(:answered) {
+    Recorder.record(@output) returned true and Chain.status_of(_, call) returned some(:answered)
+  }
+
   end = tasks.limit_waits(limit, () => {
     if tasks.all(() => @record_answer(), () => @errors.record()) != (true, true) { return none }
     some(exec.wait_for_end(@keeper))
