@@ -2,6 +2,7 @@
 import io
 import json
 import sockets { SignalQueue }
+import system
 import tasks
 import unix { SignalKind }
 import ./calls { Outcome, Request }
@@ -73,7 +74,12 @@ fn make_call(top: Path, chain: Chain, request: Request, order: Order) -> u8 {
       and found.outcome is :answered
   }
 
-  claim if succeeds and result == 0 { print_answer(_, request) returned _ }
+  claim if succeeds and result == 0 { print_answer(chain, request) returned _ }
+
+  // It's this call's answer that's printed, once.
+  claim print_answer.calls.size <= 1
+  claim before print_answer(from, answered) { from.root == chain.root and answered == request }
+  claim never uses io.write_stdout except [print_answer]
 
   _presence = chain.open_call(request)
 
@@ -203,5 +209,25 @@ fn pass_on_errors(chain: Chain, request: Request) {
 }
 
 fn print_answer(chain: Chain, request: Request) {
-  io.open(chain.path(request.address.call, :output)).read_with(chunk => io.write_stdout(chunk))
+  // It prints all of this call's output file, and nothing else.
+  claim never uses files except [files.read]
+  claim every contents: List<u8> {
+    if succeeds and io.holds(chain.path(request.address.call, :output).display(), contents) {
+      io.printed() == contents
+    }
+  }
+
+  path = chain.path(request.address.call, :output)
+  var output = io.reader(path)
+  while output.fill(1) > 0 {
+    invariant output.name == path.display() and output.end == system.no_limit
+    invariant every contents: List<u8> {
+      if io.holds(path.display(), contents) {
+        output.position() <= contents.size and io.printed() == contents[..output.position()]
+      }
+    }
+
+    io.write_stdout(output.buffered())
+    output.skip(output.buffered().size)
+  }
 }

@@ -148,6 +148,12 @@ pub fn Chain.discard_streams(self, call: CallId) {
 
 // Writes a new call's request. The call is abandoned when the file that's returned is dropped.
 pub fn Chain.open_call(self, request: Request) -> io.File {
+  // A call never takes over another's folder, and what may be in it, even if their ids are the
+  // same.
+  claim before io.create_new(_, _) {
+    file_details.make_folder(@folder(request.address.call)) returned _
+  }
+
   call = request.address.call
   file_details.make_folder(@folder(call), 0o777, durable: false)
   file = io.create_new(@path(call, :request), replacing: none)

@@ -69,6 +69,20 @@ test "a call ends when its caller or its worker lets go, or its time is up" {
   expect chain.review(request)?.outcome == expected
 }
 
+// The claims name files by `Chain.path`, so they rely on this.
+test "each part of each call has a file of its own" {
+  chain = Chain.create(top)
+  (call, which) = (new_call_id(), each(Part.all))
+  expect chain.path(call, which).display()
+    == "shared/chains/{Text(chain.root)}/{Text(call)}/{which.name}"
+}
+
+test "a call can't have the id of an earlier one" {
+  chain = Chain.create(top)
+  (request, _caller) = queue_call(chain)
+  expect chain.open_call(request) fails io.Error { reason: :exists, .. }
+}
+
 test "the last to leave a chain removes it" {
   first = Chain.create(top)
   root = copy first.root
