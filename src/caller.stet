@@ -26,8 +26,40 @@ pub data Order {
   report: Path?,
 }
 
+spec fn is_child_of(request: Request, parent: CallId) -> Bool {
+  any Chain.request_of(_, call) returned some(above) {
+    call == parent
+      and request.deadline <= above.deadline
+      and request.ancestors.last() is some(nearest)
+      and request.ancestors == above.ancestors + [nearest]
+      and nearest.call == above.address.call
+      and last Chain.claim_of(_, parent) returned some(claimed)
+      and nearest.worker == claimed.worker
+  }
+}
+
 // Makes a call, and returns the exit code for its outcome, or SIGINT's if that canceled it.
 pub fn call(top: Path, order: Order) -> u8 {
+  // A script's call has the ancestry in its parent's files, and no later a deadline.
+  claim before Chain.open_call(_, request) {
+    if order.parent is some(parent) {
+      is_child_of(request, parent.call)
+    } else {
+      request.ancestors.is_empty()
+    }
+  }
+
+  // Nor does it have longer than its caller asked for.
+  claim before Chain.open_call(_, request) {
+    if order.timeout is some(limit) { request.deadline <= request.made + limit }
+  }
+
+  // One call is queued at most, and it's the one that was opened.
+  claim Ticket.add.calls.size <= 1
+  claim before Ticket.add(ticket, _) {
+    any Chain.open_call(_, request) returned _ { ticket == Ticket.of(request) }
+  }
+
   parent = order.parent else return Chain.create(top).visit(chain => {
     request = Request.outermost(chain.root, order.service, chains.now(), order.timeout)
     make_call(top, chain, request, order)
@@ -141,6 +173,13 @@ fn wait_for_ending(
   request: Request,
   signals: SignalQueue,
 ) -> (Ending, SignalKind?) {
+  // No wait goes past the deadline, and none begins once the call is over.
+  claim before SignalQueue.next(_, wait) {
+    last chains.now() returned now
+      and now + wait <= request.deadline
+      and last Chain.review(_, request) returned none
+  }
+
   var signal: SignalKind? = none, next_survey = request.made
   loop {
     if chain.review(request) is some(ending) { return (ending, signal) }
@@ -153,7 +192,7 @@ fn wait_for_ending(
     }
 
     pause = ((now - request.made) / 16).clamp(1ms, 50ms)
-    signal = signals.next(wait: min(pause, request.deadline - now))
+    signal = signals.next(wait: min(pause, request.deadline - chains.now()))
   }
 }
 

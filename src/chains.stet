@@ -249,6 +249,29 @@ pub fn Chain.has_ended(self, call: CallId) -> Bool {
 // Returns how a call ended, or none if it may go on. It's settled first if it has to end now. Both
 // the caller and the worker keep asking, so either one is enough to pass an ending down the chain.
 pub fn Chain.review(self, request: Request) -> Ending? {
+  // A call only goes on while it has no outcome, time left, a caller, and a parent that goes on.
+  claim if succeeds and result is none {
+    Chain.ending_of(_, request.address.call) returned none
+      and (last now() returned time and time < request.deadline)
+      and Chain.is_caller_lost(_, request.address.call) returned false
+      and Chain.is_worker_lost(_, request.address.call) returned false
+      and if request.ancestors.last() is some(parent) {
+        Chain.has_ended(_, parent.call) returned false
+      }
+  }
+
+  // And it's only cut short for one of those reasons.
+  claim before Chain.settle(_, ticket, proposed) {
+    ticket == Ticket.of(request) and match proposed {
+      :timed_out => last now() returned time and time >= request.deadline
+      :parent_ended =>
+        request.ancestors.last() is some(parent) and Chain.has_ended(_, parent.call) returned true
+      :caller_lost => Chain.is_caller_lost(_, request.address.call) returned true
+      :worker_lost => Chain.is_worker_lost(_, request.address.call) returned true
+      else => false
+    }
+  }
+
   call = request.address.call
   if @ending_of(call) is some(ending) { return ending }
   has_parent_ended = request.ancestors.last() is some(parent) and @has_ended(parent.call)

@@ -60,6 +60,14 @@ const io_error_code: u8 = 8
 fn usage_error(message: LogLine) -> u8 { cli.report(cli.invalid("fcall", message)) }
 
 fn call(top: Path, inherited: Path?, service: Service, options: Call) -> u8 {
+  // A call that's made from a script is a child of that script's call.
+  claim before caller.call(_, order) {
+    last Env.get("FCALL_CALL") returned inherited_call
+      and if inherited_call is some(text) and not text.is_empty() {
+        order.parent is not none and order.parent == Address.parse(text)
+      }
+  }
+
   var parent: Address? = none
   if Env.get("FCALL_CALL") is some(text) and not text.is_empty() {
     parent = Address.parse(text) else return usage_error("FCALL_CALL doesn't name a call")
