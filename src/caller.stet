@@ -5,7 +5,7 @@ import sockets { SignalQueue }
 import system
 import tasks
 import unix { SignalKind }
-import ./calls { Outcome, Request }
+import ./calls { Outcome, Request, Uptime }
 import ./chains { Chain, Ending }
 import ./deadlocks
 import ./names { Address, CallId, Service }
@@ -108,6 +108,13 @@ fn make_call(top: Path, chain: Chain, request: Request, order: Order) -> u8 {
 
   claim if succeeds and result == 0 { print_answer(chain, request) returned _ }
 
+  // The exit code is that of the outcome in this call's file, which is what everyone else reads.
+  claim before announce(_, outcome) {
+    any Chain.ending_of(_, call) returned some(found) {
+      call == request.address.call and found.outcome == outcome
+    }
+  }
+
   // It's this call's answer that's printed, once.
   claim print_answer.calls.size <= 1
   claim before print_answer(from, answered) { from.root == chain.root and answered == request }
@@ -180,13 +187,21 @@ fn wait_for_ending(
       and last Chain.review(_, request) returned none
   }
 
-  var signal: SignalKind? = none, next_survey = request.made
+  // A call that's hopeless from the start isn't kept waiting.
+  claim before SignalQueue.next(_, _) { refuse_if_hopeless(top, _, request) returned _ }
+  claim if succeeds {
+    last Chain.ending_of(_, request.address.call) returned some(found) and found == result.0
+  }
+
+  var signal: SignalKind? = none, next_survey: Uptime? = none
   loop {
+    invariant next_survey is none or refuse_if_hopeless(top, _, request) returned _
+
     if chain.review(request) is some(ending) { return (ending, signal) }
     if signal is not none { return (chain.settle(Ticket.of(request), :canceled), signal) }
 
     now = chains.now()
-    if now >= next_survey {
+    if now >= (next_survey else now) {
       next_survey = now + survey_interval
       if refuse_if_hopeless(top, chain, request) { continue }
     }

@@ -19,13 +19,15 @@ pub type Part =
   | claim     // the ticket once a worker has renamed it, with a Claim in it, which it keeps locked
   | output    // the script's standard output
   | errors    // the script's standard error
-  | status    // the Outcome that the script has earned, which its keeper leaves for the worker
+  | status    // the script's Status, which its keeper leaves for the worker
   | children  // a folder with an empty file for each call that the script made
   | outcome   // the Ending, which is never replaced
 
 pub data Claim { worker: WorkerId, at: Uptime }
 pub data Ending { outcome: Outcome, at: Uptime }
+pub type Status = exited(Int) | killed(Int) | not_started(Text)
 
+pub Status is Json
 pub Claim is Json { is_saved = true }
 pub Ending is Json { is_saved = true }
 
@@ -95,8 +97,18 @@ pub fn remove_abandoned(top: Path) {
   }
 }
 
+// Without the slash, locking a folder that's gone would make a file of its name.
+fn lock_name(folder: Path) -> Path { "{folder}/" }
+
 fn remove_if_unused(folder: Path) {
-  _lock = io.lock("{folder}/", 0s) catch io.Error { reason: :busy | :missing, .. } { return }
+  // A chain's outcomes are only removed under an exclusive lock, so nobody is using it.
+  claim before io.remove_tree(removed, _) {
+    removed == folder and any io.lock(locked, _, is_shared) returned _ {
+      locked == lock_name(folder) and not is_shared
+    }
+  }
+
+  _lock = io.lock(lock_name(folder), 0s) catch io.Error { reason: :busy | :missing, .. } { return }
   io.remove_tree(folder, durable: false)
 }
 
@@ -119,9 +131,9 @@ fn Chain.load<T: Json + Owned>(self, call: CallId, which: Part) -> T? {
 pub fn Chain.request_of(self, call: CallId) -> Request? { @load<Request>(call, :request) }
 pub fn Chain.claim_of(self, call: CallId) -> Claim? { @load<Claim>(call, :claim) }
 pub fn Chain.ending_of(self, call: CallId) -> Ending? { @load<Ending>(call, :outcome) }
-pub fn Chain.status_of(self, call: CallId) -> Outcome? { @load<Outcome>(call, :status) }
+pub fn Chain.status_of(self, call: CallId) -> Status? { @load<Status>(call, :status) }
 
-pub fn Chain.leave_status(self, call: CallId, status: Outcome) {
+pub fn Chain.leave_status(self, call: CallId, status: Status) {
   file = io.create_new(@path(call, :status), replacing: none)
   file.add(json.encode(status))
   file.close()
@@ -141,6 +153,12 @@ pub fn Chain.has_children(self, call: CallId) -> Bool { io.exists(@path(call, :c
 
 // Frees the space of a call's input and output, since its chain may go on for long.
 pub fn Chain.discard_streams(self, call: CallId) {
+  claim before io.remove(removed, _) {
+    removed == @path(call, :input)
+      or removed == @path(call, :output)
+      or removed == @path(call, :errors)
+  }
+
   for which in [Part.input, Part.output, Part.errors] {
     io.remove(@path(call, which), durable: false)
   }
@@ -218,6 +236,23 @@ pub fn Chain.refuse(self, ticket: Ticket, outcome: Outcome) -> Bool {
 
 // Gives a call this outcome unless it has one, and returns the one that it has.
 pub fn Chain.settle(self, ticket: Ticket, proposed: Outcome) -> Ending {
+  // The outcome is written in full before it's put in place, and only a draft is ever removed.
+  claim before io.rename_new(from, to, _) {
+    to == @path(ticket.address.call, :outcome)
+      and any io.create_new(written, _) returned _ { written == from }
+      and io.File.add returned _
+      and io.File.close returned _
+  }
+
+  claim before io.remove(removed, _) {
+    removed == ticket.path(@top) or any io.create_new(written, _) returned _ { removed == written }
+  }
+
+  // The outcome that it returns is the one in the file, and not the one that it proposed.
+  claim if succeeds {
+    last Chain.ending_of(_, ticket.address.call) returned some(result)
+  }
+
   call = ticket.address.call
   draft: Path = "{@folder(call)}/draft-{codec.hex(Random.bytes(8))}"
   file = io.create_new(draft, replacing: none)
@@ -260,7 +295,11 @@ pub fn Chain.review(self, request: Request) -> Ending? {
       }
   }
 
-  // And it's only cut short for one of those reasons.
+  claim if succeeds and result is some(ending) {
+    last Chain.ending_of(_, request.address.call) returned some(ending)
+  }
+
+  // It's only cut short for one of those reasons.
   claim before Chain.settle(_, ticket, proposed) {
     ticket == Ticket.of(request) and match proposed {
       :timed_out => last now() returned time and time >= request.deadline

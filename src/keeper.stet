@@ -6,8 +6,8 @@ import exec
 import sockets
 import tasks
 import ./answer_end { AnswerEnd }
-import ./calls { Outcome, Request }
-import ./chains { Chain }
+import ./calls { Request }
+import ./chains { Chain, Status }
 import ./names { Address }
 import ./worker
 
@@ -22,7 +22,7 @@ pub fn keep(top: Path, address: Address, command: Command) {
 }
 
 // Returns how the script ended, or none if its call ended first.
-fn run(chain: Chain, address: Address, command: Command) -> Outcome? {
+fn run(chain: Chain, address: Address, command: Command) -> Status? {
   // The script starts once, on its own call's input, and after that call was found still open.
   claim exec.start_detached.calls.size <= 1
   claim before exec.start_detached(_, options) {
@@ -32,8 +32,8 @@ fn run(chain: Chain, address: Address, command: Command) -> Outcome? {
       and last Chain.review(_, request) returned none
   }
 
-  // It has only answered if it exited with 0, and its output came to an end by itself.
-  claim if succeeds and result is some(:answered) {
+  // It only counts as having exited with 0 if it did, and its output came to an end by itself.
+  claim if succeeds and result is some(:exited(0)) {
     exec.wait_for_end returned :exited(0) and AnswerEnd.wait returned :reached
   }
 
@@ -50,15 +50,15 @@ fn run(chain: Chain, address: Address, command: Command) -> Outcome? {
   // It's detached so that the keeper's exit doesn't kill it before its grace period.
   script = match exec.start_detached(command, options) {
     :started(started) => started
-    :not_runnable => return :worker_failed("the script has no #! line, or isn't a program")
-    :failed(reason) => return :worker_failed("the script didn't start: {reason}")
+    :not_runnable => return :not_started("the script has no #! line, or isn't a program")
+    :failed(reason) => return :not_started("the script didn't start: {reason}")
   }
 
   if AnswerEnd.let_go() is :failed { fail error.other("the keeper couldn't close its output") }
   status = try while_open(chain, request, () => wait_for_script(script))
 
   // Exiting would stop the processes that the script left behind, which may still be printing.
-  if status is :answered {
+  if status is :exited(0) {
     _ = try while_open(chain, request, () => wait_for_end_of_answer())
   }
 
@@ -73,11 +73,10 @@ fn while_open<T: Owned, E>(chain: Chain, request: Request, wait: fn() -> T? fail
   }
 }
 
-fn wait_for_script(script: exec.ChildId) -> Outcome? {
+fn wait_for_script(script: exec.ChildId) -> Status? {
   match exec.wait_for_end(script) {
-    :exited(0) => :answered
-    :exited(code) => :failed(code)
-    :killed(signal) => :crashed(signal)
+    :exited(code) => :exited(code)
+    :killed(signal) => :killed(signal)
     :timed_out => none
     :gone => panic("a script isn't followed after it has ended")
   }

@@ -2,6 +2,7 @@
 // line.
 import cli
 import exec
+import file_details
 import io
 import settings
 import sockets
@@ -9,8 +10,61 @@ import unix
 import ./caller
 import ./keeper
 import ./names { Address, Service }
-import ./offers
+import ./offers { Offer }
+import ./patrol
 import ./worker
+import ./chains { Chain }
+import ./scripts { Script }
+import ./tickets { Ticket }
+
+// No file is ever replaced, apart from a report. Each way to change one that exists is kept to the
+// functions whose claims say when they may, or that only remove a ticket or an offer.
+claim never uses files except [
+  files.read,
+  io.create_new,
+  io.File.add,
+  io.File.close,
+  io.File.lock,
+  io.File.unlock,
+  io.lock,
+  io.make_folders,
+  file_details.make_folder,
+  io.open_to_write,
+  io.File.resize,
+  io.rename_new,
+  io.remove,
+  io.remove_tree,
+  io.save_or_print,
+  exec.start,
+  exec.start_detached,
+  exec.check_exists,
+]
+
+claim never uses io.open_to_write except [Chain.take_ticket]
+claim never uses io.File.resize except [Chain.take_ticket]
+claim never uses io.rename_new except [Chain.take_ticket, Chain.settle]
+claim never uses io.remove_tree except [chains.remove_if_unused]
+
+claim never uses io.remove except [
+  Chain.settle,
+  Chain.discard_streams,
+  Ticket.remove,
+  Offer.withdraw,
+  offers.remove_dead,
+]
+
+claim never uses io.save_or_print except [caller.present_tree]
+
+// Calls are only made, refused, started and answered by the functions that have claims on that.
+claim never uses Chain.open_call except [caller.call]
+claim never uses Chain.refuse except [caller.refuse_if_hopeless, patrol.break_deadlocks]
+claim never uses Script.start except [worker.Server.claim_and_run]
+claim never uses exec.start_detached except [keeper.run]
+
+claim before Chain.settle(_, _, proposed) {
+  proposed is not :no_worker | :cycle | :deadlock
+    and if proposed is :answered { last Script.follow returned some(:answered) }
+}
 
 // Lets scripts call one another through a shared folder.
 data Options {

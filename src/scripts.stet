@@ -5,7 +5,7 @@ import io
 import net
 import tasks
 import ./calls { Outcome, Request }
-import ./chains { Chain }
+import ./chains { Chain, Status }
 import ./names { CallId }
 
 // How long a script has to clean up, between SIGTERM and SIGKILL.
@@ -117,7 +117,7 @@ fn Script.record_answer(self) -> Bool {
 // and none before then.
 pub fn Script.follow(self, chain: Chain, call: CallId, limit: Duration) -> Outcome? {
   claim if succeeds and result is some(:answered) {
-    Recorder.record(@output) returned true and Chain.status_of(_, call) returned some(:answered)
+    Recorder.record(@output) returned true and Chain.status_of(_, call) returned some(:exited(0))
   }
 
   end = tasks.limit_waits(limit, () => {
@@ -126,11 +126,21 @@ pub fn Script.follow(self, chain: Chain, call: CallId, limit: Duration) -> Outco
   })
 
   match try end {
-    :exited(0) => chain.status_of(call) else :worker_failed("the script's keeper left no status")
+    :exited(0) => outcome_of(chain.status_of(call))
     :exited(code) => :worker_failed("the script's keeper exited with {code}")
     :killed(signal) => :crashed(signal)
     :timed_out => none
     :gone => panic("a script isn't followed after it has ended")
+  }
+}
+
+fn outcome_of(status: Status?) -> Outcome {
+  match status {
+    some(:exited(0)) => :answered
+    some(:exited(code)) => :failed(code)
+    some(:killed(signal)) => :crashed(signal)
+    some(:not_started(reason)) => :worker_failed(reason)
+    none => :worker_failed("the script's keeper left no status")
   }
 }
 
