@@ -225,6 +225,8 @@ fn Chain.take_ticket(self, ticket: Ticket, to: Part, contents: Str) -> io.File? 
 
 // Claims a call by rename. The worker counts as lost when the file that's returned is dropped.
 pub fn Chain.claim_call(self, ticket: Ticket, worker: WorkerId) -> io.File? {
+  claim before Chain.take_ticket(_, taken, to, _) { taken == ticket and to is :claim }
+
   @take_ticket(ticket, :claim, json.encode(Claim { worker, at: now() }))
 }
 

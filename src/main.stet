@@ -1,5 +1,5 @@
 // fcall lets scripts call one another through files in a shared folder. This file has the command
-// line.
+// line, and the rules for the whole program.
 import cli
 import exec
 import file_details
@@ -8,14 +8,14 @@ import settings
 import sockets
 import unix
 import ./caller
+import ./chains { Chain }
 import ./keeper
 import ./names { Address, Service }
 import ./offers { Offer }
 import ./patrol
-import ./worker
-import ./chains { Chain }
 import ./scripts { Script }
 import ./tickets { Ticket }
+import ./worker
 
 // No file is ever replaced, apart from a report. Each way to change one that exists is kept to the
 // functions whose claims say when they may, or that only remove a ticket or an offer.
@@ -58,6 +58,7 @@ claim never uses io.save_or_print except [caller.present_tree]
 // Calls are only made, refused, started and answered by the functions that have claims on that.
 claim never uses Chain.open_call except [caller.call]
 claim never uses Chain.refuse except [caller.refuse_if_hopeless, patrol.break_deadlocks]
+claim never uses Chain.take_ticket except [Chain.claim_call, Chain.refuse]
 claim never uses Script.start except [worker.Server.claim_and_run]
 claim never uses exec.start_detached except [keeper.run]
 

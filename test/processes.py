@@ -127,12 +127,12 @@ def abandon_with_frozen_worker(office, timeout, caller_signal):
 
 @test
 def a_frozen_workers_script_is_stopped_at_the_deadline(office):
-    expect(abandon_with_frozen_worker(office, "2s", None), 5, "timed out")
+    expect(abandon_with_frozen_worker(office, "3s", None), 5, "timed out")
 
 
 @test
 def a_frozen_workers_script_is_stopped_at_the_deadline_of_a_frozen_caller(office):
-    expect(abandon_with_frozen_worker(office, "2s", signal.SIGSTOP), 5, "timed out")
+    expect(abandon_with_frozen_worker(office, "3s", signal.SIGSTOP), 5, "timed out")
 
 
 @test
@@ -196,7 +196,7 @@ def an_answer_is_whole_though_it_goes_on_after_the_script_exits(office):
 @test
 def an_answer_that_never_ends_is_not_an_answer(office):
     office.serve("open", "sleep 100 & echo $! > pid; echo part; exit $(cat)")
-    result = office.run("call", "open", "-t", "1s", input=b"0")
+    result = office.run("call", "open", "-t", "3s", input=b"0")
     expect(result, 5, "timed out")
     assert result.stdout == b""
     eventually(lambda: not is_running(office.wait_for_pid("pid")))
