@@ -6,7 +6,7 @@
   refused. Between chains, only the call that completed the deadlock is.
 - **Should a call wait for a process that its script left printing?** It does, as a shell's `$(...)`
   would, since stopping that process could cut the answer off. So `daemon &` in a script makes its
-  call time out, unless it's `daemon > /dev/null &`. The other choice is to fail such a call at once.
+  call time out, unless it's `daemon > /dev/null &`. The other choice is to fail the call at once.
 - **When is a worker "waiting"?** Nobody can see whether a script will wait for a call that it made
   in the background. A worker counts as waiting for as long as any call below its own is open.
 - **Should a call wait for a worker to appear?** It doesn't. A service that no living worker offers

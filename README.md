@@ -40,9 +40,10 @@ A script makes calls of its own with `fcall call`, and they become its children.
 outermost first), `FCALL_FOLDER` and `FCALL_CALL`. If its call ends first, it gets SIGTERM, and 2s
 later it's killed with all that it started.
 
-Each script runs under a *keeper*, a small process that stops it in the same way, about 250ms later,
-if its worker is frozen. That has two limits. If a worker freezes during the 2s, the kill can take a
-minute. And if the worker and the keeper are both frozen, the script runs until either is continued.
+Each script runs under a *keeper* (`fcall keep`), a small process that stops it in the same way,
+about 250ms later, if its worker is frozen. That has two limits. If a worker freezes during the 2s,
+the kill can take a minute. And if the worker and the keeper are both frozen, the script runs until
+either is continued.
 
 **`fcall call SERVICE`** sends standard input, and prints the answer. The script's standard error
 and the tree go to standard error.
@@ -54,7 +55,7 @@ and the tree go to standard error.
 | Exit code | Outcome in the report | Meaning |
 |-|-|-|
 | 0 | `answered` | |
-| 1 | `failed`, `crashed` | The script exited with another code, or was killed. |
+| 1 | `failed`, `crashed` | The script exited with another code, or it or its keeper was killed. |
 | 2 | | The command line is wrong. |
 | 3 | `no_worker` | No living worker offers the service. The script never ran. |
 | 4 | `cycle`, `deadlock` | Its workers are all waiting, among its ancestors or across chains. The script never ran. |
@@ -82,23 +83,60 @@ The last process to leave a chain removes it, and workers sweep up after any tha
 
 ## What's proved
 
+Each proof is about what one process does, given what it read from the folder and the clock.
+
+**One outcome**
+- fcall never renames or saves over a file, apart from a report. The only file that it rewrites is a
+  ticket, after locking it and then seeing that it's still in the queue.
+- A chain is only removed under an exclusive lock. Apart from that, an outcome is never among the
+  files that are removed when a call is settled or its streams are freed.
+- Whoever settles a call gets back the outcome in its file, and not the one that it proposed. A
+  caller that has made its call reports the outcome in that file.
+- A worker starts a keeper at most once for each claim, after winning it and finding the call open.
+  A keeper starts the script at most once, on that call's input, after finding the call open again.
+
+**Deadlines**
 - A child's deadline is its own limit or its parent's deadline, whichever is sooner, and is no later
   than any ancestor's. Its ancestry is its parent's, and the parent.
-- Given the living workers, the rule for a single call refuses it exactly when none offers its
-  service, or all that do are among its ancestors.
-- Given the queued calls and the living workers, a call is only picked to break a deadlock if it
-  could never be served: every worker for it is waiting on a call that's stuck in the same way.
-- Given the time and who is alive, the rule for cutting a call short does so exactly when its
-  deadline has come, its parent has ended, or its caller or worker is lost.
-- A worker starts a script at most once for each claim, and only after that claim has succeeded and
-  it has found the call still open.
-- A caller prints an answer only after reading that its own call was answered.
+- A call that's made with `FCALL_CALL` set has the ancestry in that parent's files, and no later a
+  deadline than the one there. No call has longer than its `--timeout`.
+- A look at a call lets it go on only if it has no outcome, time left, a caller, no lost worker and
+  no parent that has ended. It only cuts the call short for one of those reasons.
+- While a caller waits for the outcome, it never asks to sleep past the deadline.
+
+**Refusals**
+- A caller whose call is queued looks at the workers before it first waits. It refuses the call only
+  if two looks both find that none offers the service, or that all who do are among its ancestors.
+  If the two looks agree on that, it does try to refuse it.
+- A call is only refused for a deadlock if it's among calls that could never be served, since every
+  worker for each is waiting on one of them. Each was seen to be still queued, with time left and no
+  ended ancestor, and two looks agreed on the workers.
+- No other code refuses a call, or settles one as refused.
+
+**Answers**
+- A keeper only reports success if the script exited with 0, and it then heard that the output had
+  ended. A worker only answers a call after that report, and after reading the output to its end.
+  Each piece that it reads is added to a file that was newly made for that call.
+- A caller prints an answer only after reading that its own call was answered. It prints the whole
+  of that call's output file, once, if nothing changes the file meanwhile. It can't exit with 0 from
+  a call that it made unless it has.
 
 ## What's only tested
 
-Everything that rests on the system: finding a call's parent, the queue and who is alive, that one
-worker wins a claim and one outcome stands, that an answer is whole and is never another call's, and
-that abandoned work is stopped. Those are tested on a simulated machine with kills, power cuts and
-disk faults, and with real processes that are killed and frozen. That every deadlock is broken, by
-refusing only the calls that complete one, and the tree's times are compared with plain models.
-A request's deadline is also checked against its ancestors' whenever it's read.
+- **That those steps add up across processes,** so that one worker wins a claim, one outcome stands
+  and a refused call never runs. That rests on the system's locks, and on a disk that can rename
+  without replacing, as Linux's local ones can. Tests stop a process before each of its file
+  operations while another acts, simulate kills, power cuts and disk faults, and kill real workers.
+- **The folder's contents:** that each call's files have names of their own, that they read back as
+  written, and finding the queue and who is alive. A look at the workers takes time, so a call could
+  be wrongly refused if its last free worker were replaced during the first look, and again during
+  the second.
+- **That things happen soon:** that abandoned work is stopped, that a caller returns on time, and
+  that a call is refused when it becomes hopeless later. Real workers, keepers and callers are
+  killed and frozen for that. The minute's limit on a kill is tested in slow/, outside the gate.
+- **The pipes between a worker, its keeper and its script,** and so that an answer which goes on
+  after its script is whole. Only real processes try that.
+- That every deadlock is broken, by refusing only the calls that complete one, and the tree's times.
+  Those are compared with plain models.
+
+A request's deadline is also checked at run time against its ancestors', whenever it's read.
