@@ -373,9 +373,10 @@ test "whatever fails, nothing runs twice, no answer is wrong and the folder reco
     result = simulate(() => ask("claim -t 5s", "mark=claim a call=estimate mark=estimate b"))
     if result.exit_code == 0 { expect result.stdout == "a\nb\n" }
 
-    // A caller that's killed or can't use the disk may have printed its answer first.
+    // A caller that's killed, by SIGKILL or SIGTERM, or can't use the disk may have printed its
+    // answer first.
     if result.stdout != "" {
-      expect result.stdout == "a\nb\n" and result.exit_code is 0 | 8 | 137
+      expect result.stdout == "a\nb\n" and result.exit_code is 0 | 8 | 137 | 143
     }
 
     _ = start_worker("-o claim")
