@@ -1,3 +1,6 @@
+import clock { FakeRandom }
+import system { FakeDisk }
+import unix { FakeProcess }
 import server/scenarios { run_command }
 import ./offers { Offer }
 import ./races { interrupt, queue_call, top }
@@ -34,4 +37,29 @@ test "a call isn't refused while its only worker is being replaced" with scenari
     _ = run_command("")
     expect chain.ending_of(chain.root)?.outcome == :no_worker
   })
+}
+
+test "a call isn't refused while its only worker is replaced twice"
+    with Fs, Disk, FileInfo, FileControl = FakeDisk.new(),
+      Process = FakeProcess.new(),
+      Random = FakeRandom.new() {
+  first = Offer.publish(top, ["coverage"])
+  chain = Chain.create(top)
+  request = Request.outermost(chain.root, "coverage", chains.now(), 1h)
+  _caller = queue_call(chain, request)
+  (is_refused, _) = simulate(
+    only: [],
+    () => tasks.all(
+      () => refuse_if_hopeless(top, chain, request),
+      () => {
+        second = Offer.publish(top, ["coverage"])
+        first.withdraw()
+        third = Offer.publish(top, ["coverage"])
+        second.withdraw()
+        third
+      },
+    ),
+  )
+
+  expect not is_refused
 }
