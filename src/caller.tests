@@ -3,7 +3,7 @@ import system { FakeDisk }
 import unix { FakeProcess }
 import server/scenarios { run_command }
 import ./offers { Offer }
-import ./races { interrupt, queue_call, top }
+import ./races { Relay, during_relay, interrupt, queue_call, top }
 
 // Does what the caller of the one queued call does every so often.
 fn survey() -> u8 {
@@ -62,4 +62,15 @@ test "a call isn't refused while its only worker is replaced twice"
   )
 
   expect not is_refused
+}
+
+test "however workers come and go, a call isn't refused while one offers it" (runners: Relay)
+    with Fs, Disk, FileInfo, FileControl = FakeDisk.new(),
+      Process = FakeProcess.new(),
+      Random = FakeRandom.new() {
+  chain = Chain.create(top)
+  request = Request.outermost(chain.root, "coverage", chains.now(), 1h)
+  _caller = queue_call(chain, request)
+  during_relay("coverage", runners, () => { _ = refuse_if_hopeless(top, chain, request) })
+  expect chain.ending_of(chain.root) is none
 }

@@ -1,9 +1,12 @@
+import clock { FakeRandom }
+import system { FakeDisk }
 import tasks
+import unix { FakeProcess }
 import server/scenarios { run_command }
 import ./calls { Outcome }
 import ./names { Service }
 import ./offers { Offer }
-import ./races { interrupt, queue_call, top }
+import ./races { Relay, during_relay, interrupt, queue_call, top }
 
 fn look_for_deadlocks() -> u8 {
   break_deadlocks(top) catch e { panic("{e}") }
@@ -97,4 +100,13 @@ test "there's no deadlock if a spare worker takes one of the calls as its last" 
 
     expect first.outcome() is none and second.outcome() is none
   })
+}
+
+test "however workers come and go, there's no deadlock while one is spare" (runners: Relay)
+    with Fs, Disk, FileInfo, FileControl = FakeDisk.new(),
+      Process = FakeProcess.new(),
+      Random = FakeRandom.new() {
+  (first, second) = (Waiter("claim", "coverage"), Waiter("coverage", "claim"))
+  during_relay("coverage", runners, () => break_deadlocks(top))
+  expect first.outcome() is none and second.outcome() is none
 }

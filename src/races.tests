@@ -1,11 +1,14 @@
 // These tests stop one process before each of its file operations in turn, and change the folder
 // while it's stopped. That reaches the narrow races that a random order of tasks doesn't.
 import io
+import json
 import sim
+import tasks
 import server/scenarios { run_command }
 import ./calls { Outcome, Request }
 import ./chains { Chain }
-import ./names { WorkerId }
+import ./names { Service, WorkerId }
+import ./offers { Worker }
 import ./tickets { Ticket }
 
 pub const top: Path = "/shared"
@@ -36,6 +39,52 @@ pub fn queue_call(chain: Chain, request: Request) -> io.File {
   caller = chain.open_call(request)
   Ticket.of(request).add(top)
   caller
+}
+
+// A worker in a relay. One that's early has made its file long before it offers anything, and one
+// that's killed leaves its file behind. Looks go through the workers in order of `pid`.
+pub data Runner { pid: Pid, is_early: Bool, is_killed: Bool }
+
+pub type Pid = Int where 1 <= it <= 3
+
+pub type Relay = [Runner; 12]
+
+// Calls `look` a few times while each runner takes over from the one before, and the simulation
+// mixes their file operations with its. Some runner offers the service the whole time.
+pub fn during_relay<E>(service: Service, runners: Relay, look: concurrent fn() fails E) {
+  ids = List.filled_by(runners.size, at => "{runners[at].pid}-{at.hex(8)}")
+  io.make_folders("{top}/workers")
+  for at, runner in runners {
+    if runner.is_early { _ = io.open_to_write("{top}/workers/{ids[at]}") }
+  }
+
+  first = start_offering(ids[0], service)
+  _ = simulate(
+    only: [],
+    () => tasks.all(
+      () => {
+        for _ in 0..4 { look() }
+      },
+      () => {
+        var files = List<io.File>()
+        for at in 0..runners.size - 1 {
+          _ = tasks.sleep(1ms)
+          files.push(start_offering(ids[at + 1], service))
+          if not runners[at].is_killed { io.remove("{top}/workers/{ids[at]}", durable: false) }
+          if at == 0 { first.unlock() } else { files[at - 1].unlock() }
+        }
+
+        files
+      },
+    ),
+  )
+}
+
+fn start_offering(id: Str, service: Service) -> io.File {
+  file = io.open_to_write("{top}/workers/{id}", durable: false)
+  file.lock()
+  file.add(json.encode(Worker { id: WorkerId(id), services: [service] }))
+  file
 }
 
 // The ways for a process to decide something about a queued call.
