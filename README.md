@@ -106,8 +106,8 @@ Each proof is about what one process does, given what it read from the folder an
 
 **Refusals**
 - A caller whose call is queued looks at the workers before it first waits. It refuses the call only
-  if two looks both find that none offers the service, or that all who do are among its ancestors.
-  If the two looks agree on that, it does try to refuse it.
+  if two looks are the same, and find that none offers the service, or that all who do are among its
+  ancestors. After two such looks, it does try to refuse it.
 - A call is only refused for a deadlock if it's among calls that could never be served, since every
   worker for each is waiting on one of them. Each was seen to be still queued, with time left and no
   ended ancestor, and two looks agreed on the workers.
@@ -128,9 +128,8 @@ Each proof is about what one process does, given what it read from the folder an
   without replacing, as Linux's local ones can. Tests stop a process before each of its file
   operations while another acts, simulate kills, power cuts and disk faults, and kill real workers.
 - **The folder's contents:** that each call's files have names of their own, that they read back as
-  written, and finding the queue and who is alive. A look at the workers takes time, so a call could
-  be wrongly refused if its last free worker were replaced during the first look, and again during
-  the second.
+  written, and finding the queue and who is alive. A look at the workers takes time, so tests replace
+  workers throughout the two looks, to see that no call is refused while one of them is free.
 - **That things happen soon:** that abandoned work is stopped, that a caller returns on time, and
   that a call is refused when it becomes hopeless later. Real workers, keepers and callers are
   killed and frozen for that. The minute's limit on a kill is tested in slow/, outside the gate.

@@ -222,12 +222,14 @@ spec fn is_hopeless(request: Request, workers: [Worker]) -> Bool {
 
 // Returns whether the call was refused.
 fn refuse_if_hopeless(top: Path, chain: Chain, request: Request) -> Bool {
-  // Only this call is refused, and only after two looks found no worker that could get to it.
+  // Only this call is refused, and only after two equal looks found no worker that could get to it.
   claim before Chain.refuse(_, refused, _) {
     refused == Ticket.of(request)
-      and offers.living_workers.calls.size >= 2
-      and every offers.living_workers(folder) returned seen {
-        folder == top and is_hopeless(request, seen)
+      and offers.roster.calls.size >= 2
+      and every offers.roster(folder) returned seen {
+        folder == top
+          and is_hopeless(request, seen.living)
+          and every offers.roster(_) returned again { again == seen }
       }
   }
 
@@ -235,19 +237,17 @@ fn refuse_if_hopeless(top: Path, chain: Chain, request: Request) -> Bool {
   claim if succeeds {
     Chain.refuse(_, Ticket.of(request), _) called
       or io.exists(Ticket.of(request).path(top)) returned false
-      or any offers.living_workers(_) returned seen {
-        not is_hopeless(request, seen)
-          or any offers.living_workers(_) returned again { again != seen }
+      or any offers.roster(_) returned seen {
+        not is_hopeless(request, seen.living)
+          or any offers.roster(_) returned again { again != seen }
       }
   }
 
   ticket = Ticket.of(request)
   if not io.exists(ticket.path(top)) { return false }
-  workers = offers.living_workers(top)
-  outcome = deadlocks.refusal(request, workers) else return false
-
-  // A single look can miss both a worker that's leaving and the one that replaces it.
-  offers.living_workers(top) == workers and chain.refuse(ticket, outcome)
+  workers = offers.roster(top)
+  outcome = deadlocks.refusal(request, workers.living) else return false
+  offers.roster(top) == workers and chain.refuse(ticket, outcome)
 }
 
 // Copies what the script has written to standard error, if it was ever started.

@@ -166,7 +166,7 @@ fn keep(top: Path, options: Keep) -> u8 {
 }
 
 fn list_workers(top: Path) -> u8 {
-  for living in offers.living_workers(top) {
+  for living in offers.roster(top).living {
     Console.print("{Text(living.id)} {living.services.join(" ")}")
   }
 

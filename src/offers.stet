@@ -52,16 +52,29 @@ pub fn remove_dead(top: Path) {
   }
 }
 
-pub fn living_workers(top: Path) -> List<Worker> {
-  var living = List<Worker>()
+// What a look found of each worker that was listed. A worker only moves on, from starting to living
+// to gone, and its id isn't used again. So although a look takes time, two that are equal show the
+// workers as they all were at one instant. Equal `living` alone doesn't, since each look can miss
+// both a worker that's leaving and the one that replaces it.
+pub data Roster { starting: List<WorkerId>, living: List<Worker>, gone: List<WorkerId> }
+
+pub fn roster(top: Path) -> Roster {
+  var found = Roster { starting: [], living: [], gone: [] }
   for id in listed_ids(top) {
     path = offer_path(top, id)
-    if not locks.is_held(path) { continue }
-    contents = io.read_text(path) catch io.Error { reason: :missing, .. } { continue }
+    contents = io.read(path) catch io.Error { reason: :missing, .. } {
+      found.gone.push(id)
+      continue
+    }
 
-    // A worker that's still writing its file doesn't offer anything yet.
-    if json.try_decode<Worker>(contents) is some(worker) { living.push(worker) }
+    worker = json.decode<Worker>(contents) catch _ {
+      found.starting.push(id)
+      continue
+    }
+
+    // The file was locked before it was written, so it's only unlocked now if its worker is gone.
+    if locks.is_held(path) { found.living.push(worker) } else { found.gone.push(id) }
   }
 
-  living
+  found
 }

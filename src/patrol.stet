@@ -21,19 +21,21 @@ pub fn break_deadlocks(top: Path) {
   // workers that two looks agreed on.
   claim before Chain.refuse(_, refused, outcome) {
     outcome is :deadlock
-      and offers.living_workers.calls.size >= 2
+      and offers.roster.calls.size >= 2
       and any deadlocks.victims(waiting, workers) returned victims {
         victims.any(victim => refused == Ticket.of(victim))
           and (every request in waiting { is_still_waiting(top, request) returned true })
-          and every offers.living_workers(_) returned seen { seen == workers }
+          and every offers.roster(_) returned seen {
+            seen.living == workers and every offers.roster(_) returned again { again == seen }
+          }
       }
   }
 
   queued = tickets.list(top).filter_map(ticket => nested_request(top, ticket))
   if queued.is_empty() { return }
-  workers = offers.living_workers(top)
-  stuck = deadlocks.stuck_calls(queued, workers)
-  if stuck.is_empty() or offers.living_workers(top) != workers { return }
+  workers = offers.roster(top)
+  stuck = deadlocks.stuck_calls(queued, workers.living)
+  if stuck.is_empty() or offers.roster(top) != workers { return }
 
   var confirmed = List<Request>()
   for request in stuck {
@@ -42,7 +44,7 @@ pub fn break_deadlocks(top: Path) {
     if is_still_waiting(top, request) { confirmed.push(request) }
   }
 
-  for victim in deadlocks.victims(confirmed, workers) {
+  for victim in deadlocks.victims(confirmed, workers.living) {
     joined = Chain.join(top, victim.address.root) else continue
     _ = joined.visit(chain => chain.refuse(Ticket.of(victim), :deadlock))
   }
