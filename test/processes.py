@@ -248,6 +248,19 @@ def ctrl_c_reports_the_outcome_and_then_ends_the_caller_by_its_signal(office):
 
 
 @test
+def ctrl_c_ends_a_caller_whose_answer_has_just_come(office):
+    office.serve("brief", "echo $$ > pid; until [ -e go ]; do sleep 0.01; done; echo done")
+    caller = office.start("call", "brief")
+    office.wait_for_pid("pid")
+    caller.send_signal(signal.SIGSTOP)
+    open(office.path("go"), "w").close()
+    eventually(lambda: "answered" in office.read("log"))
+    caller.send_signal(signal.SIGINT)
+    caller.send_signal(signal.SIGCONT)
+    expect(finish(caller), -signal.SIGINT)
+
+
+@test
 def an_answer_that_cannot_be_saved_whole_is_a_failure(office):
     worker = office.serve("long", "head -c $(cat) /dev/zero; exit 0")
     resource.prlimit(worker.pid, resource.RLIMIT_FSIZE, (100_000, 100_000))
