@@ -120,6 +120,15 @@ fn make_call(top: Path, chain: Chain, request: Request, order: Order) -> u8 {
   claim before print_answer(from, answered) { from.root == chain.root and answered == request }
   claim never uses io.write_stdout except [print_answer]
 
+  // A signal that's caught isn't forgotten, whatever the outcome.
+  claim if succeeds {
+    every SignalQueue.next(_, _) returned caught {
+      if caught is some(kind) {
+        result != 0 and if kind is :int { result == 130 }
+      }
+    }
+  }
+
   _presence = chain.open_call(request)
 
   (ending, signal) = if save_input(chain, request) {

@@ -182,6 +182,21 @@ test "abandoned work is stopped all the way down" with scenarios {
   })
 }
 
+test "whenever a signal comes, a caller doesn't succeed, and Ctrl-C ends it" with scenarios {
+  with_folder(() => {
+    _ = start_worker("-o claim")
+    process = start_command("call claim", piped_input: "sleep=1 exit={each(0, 3)}".bytes)
+    step = each(0..=60)
+    if process.wait_for_exit(step * 20ms) is not none { return }
+    expect step < 60  // So no time was left out.
+
+    signal: unix.SignalKind = each(:int, :term, :hup)
+    process.signal(signal)
+    code = process.wait_for_exit(5s) else panic("the caller is still running")
+    expect if signal is :int { code == 130 } else { code != 0 }
+  })
+}
+
 test "a script whose call is over can't make another" with scenarios {
   with_folder(() => {
     _ = start_office()
