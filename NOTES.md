@@ -29,8 +29,8 @@
 - A request is empty if standard input is a terminal. Otherwise all of it is read before the call is
   queued, and that time counts as queued, and against the deadline. A signal during that read ends
   the caller as it would any program, with no message.
-- So does a signal that comes after the call has its outcome. Part or all of the answer may have
-  been printed by then, and the exit code isn't 0.
+- A signal that comes after the call has its outcome doesn't change that outcome, but the exit code
+  isn't 0, and Ctrl-C still ends the caller. None, part or all of the answer has been printed then.
 - A call in a script reads what's left of the script's own input, unless it's given another.
 - A failed script's output is dropped. Its standard error is passed on when the call ends.
 - A script that's seen to end after its deadline has timed out, even if it exited with 0.

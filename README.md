@@ -120,6 +120,7 @@ Each proof is about what one process does, given what it read from the folder an
 - A caller prints an answer only after reading that its own call was answered. It prints the whole
   of that call's output file, once, if nothing changes the file meanwhile. It can't exit with 0 from
   a call that it made unless it has.
+- A call during which a signal was read doesn't give 0. For SIGINT it gives 130, unless fcall fails.
 
 ## What's only tested
 
@@ -133,6 +134,8 @@ Each proof is about what one process does, given what it read from the folder an
 - **That things happen soon:** that abandoned work is stopped, that a caller returns on time, and
   that a call is refused when it becomes hopeless later. Real workers, keepers and callers are
   killed and frozen for that. The minute's limit on a kill is tested in slow/, outside the gate.
+- **That a caller reads every signal.** One can still be missed in the instant when it stops
+  catching them, after its call has an outcome.
 - **The pipes between a worker, its keeper and its script,** and so that an answer which goes on
   after its script is whole. Only real processes try that.
 - That every deadlock is broken, by refusing only the calls that complete one, and the tree's times.

@@ -38,7 +38,8 @@ spec fn is_child_of(request: Request, parent: CallId) -> Bool {
   }
 }
 
-// Makes a call, and returns the exit code for its outcome, or SIGINT's if that canceled it.
+// Makes a call, and returns the exit code for its outcome. It's the signal's own code after SIGINT,
+// and after any signal that came too late to cancel an answered call.
 pub fn call(top: Path, order: Order) -> u8 {
   // A script's call has the ancestry in its parent's files, and no later a deadline.
   claim before Chain.open_call(_, request) {
@@ -134,24 +135,26 @@ fn make_call(top: Path, chain: Chain, request: Request, order: Order) -> u8 {
   (ending, signal) = if save_input(chain, request) {
     sockets.receive_signals([:term, :int, :hup], signals => {
       Ticket.of(request).add(top)
-      wait_for_ending(top, chain, request, signals)
+      (found, caught) = wait_for_ending(top, chain, request, signals)
+
+      // A signal that's still unread here would be dropped.
+      (found, caught else signals.next(wait: 0s))
     })
   } else {
     (chain.settle(Ticket.of(request), :timed_out), none)
   }
 
   pass_on_errors(chain, request)
-  if ending.outcome is :answered { print_answer(chain, request) }
+  if ending.outcome is :answered and signal is none { print_answer(chain, request) }
   chain.discard_streams(request.address.call)
   if order.shows_tree or order.report is not none {
     present_tree(order, trees.read_tree(chain, request, ending))
   }
 
   code = announce(request.service, ending.outcome)
-  if ending.outcome is :canceled and signal is some(:int) {
-    SignalKind.int.exit_code()
-  } else {
-    code
+  match signal {
+    some(kind) if kind is :int or code == 0 => kind.exit_code()
+    else => code
   }
 }
 
@@ -202,9 +205,14 @@ fn wait_for_ending(
     last Chain.ending_of(_, request.address.call) returned some(found) and found == result.0
   }
 
+  claim if succeeds {
+    every SignalQueue.next(_, _) returned caught { caught is none or caught == result.1 }
+  }
+
   var signal: SignalKind? = none, next_survey: Uptime? = none
   loop {
     invariant next_survey is none or refuse_if_hopeless(top, _, request) returned _
+    invariant every SignalQueue.next(_, _) returned caught { caught is none or caught == signal }
 
     if chain.review(request) is some(ending) { return (ending, signal) }
     if signal is not none { return (chain.settle(Ticket.of(request), :canceled), signal) }
