@@ -1,5 +1,6 @@
 #!/usr/bin/env python3
 """Tests what the simulated machine can't show: real locks, signals and process trees."""
+import json
 import os
 import resource
 import signal
@@ -173,6 +174,18 @@ def a_call_left_in_the_background_ends_with_its_parent(office):
     office.serve("estimate", "sleep 100 & echo $! > pid; wait")
     assert office.run("call", "claim").stdout == b"done\n"
     eventually(lambda: not is_running(office.wait_for_pid("pid")))
+
+
+@test
+def a_call_that_is_killed_in_the_queue_is_not_charged_with_its_parents_time(office):
+    office.serve("estimate", "true").send_signal(signal.SIGSTOP)
+    office.serve("claim", """
+        fcall call estimate &
+        until ls "$FCALL_FOLDER/queue" | grep -q estimate; do sleep 0.01; done
+        kill -9 $!; sleep 3""")
+    expect(office.run("call", "claim", "--report", "tree.json"), 0)
+    claim, estimate = json.loads(office.read("tree.json"))
+    assert estimate["outcome"] == "caller_lost" and claim["times_ms"]["own"] > 1500, claim
 
 
 @test
