@@ -9,9 +9,10 @@ import server/scenarios {
   write_file,
 }
 import ./answer_end { AnswerEnd }
+import ./calls
 import ./timings { Span }
 
-// The scripts that have been run, which the step `mark=NAME` records.
+// The scripts that have been run, which the steps `mark=NAME` and `mark_call` record.
 shared port Marks = MarkList { add, all }
 
 type MarkList { made: List<Text> = [] }
@@ -40,6 +41,7 @@ fn play() -> u8 {
       ("exit", some(code)) => return u8(code.to_int() else return 99)
       ("warn", some(message)) => io.print_error(message)
       ("mark", some(name)) => Marks.add(name)
+      ("mark_call", none) => Marks.add(Env.get_any("FCALL_CALL") else "unset")
       ("show", some(name)) => Console.print(Env.get_any(name) else "unset")
       ("call", some(arguments)) => return call_from_script(arguments, steps[at + 1..].join(" "))
       else => Console.print(step)
@@ -321,6 +323,39 @@ test "the tree of a call that's cut short has the calls that were still open" wi
       } else {
         [:timed_out, :timed_out, :timed_out]
       }
+  })
+}
+
+// How far a call has got, and what can keep its caller from ending it.
+type Stage = reading_input | queued | running
+type Mishap = killed | frozen
+
+test "a call ends in the tree when it was abandoned, however far it had got" with scenarios {
+  with_folder(() => {
+    _ = start_office()
+    (stage, mishap) = (each(Stage.all), each(Mishap.all))
+    if stage is :queued {
+      _ = start_command("call estimate", piped_input: "sleep=7".bytes)
+    }
+
+    parent = start_command("call claim --report tree.json", piped_input: "mark_call sleep=10".bytes)
+    wait(1s)
+    arguments = "FCALL_CALL={Marks.all()[0]} call estimate -t 3s"
+    child = start_command(arguments)
+    child.type_text("sleep=60")
+    if stage is not :reading_input { child.close_input() }
+    wait(2s)
+    child.signal(if mishap is :killed { :kill } else { :stop })
+
+    expect parent.wait_for_exit(20s) == 0
+    [above, below] = saved_tree() else panic("the tree has two calls")
+    (outcome, life): (calls.Outcome, Duration) = match mishap {
+      :killed => (:caller_lost, 2s)
+      :frozen => (:timed_out, 3s)
+    }
+
+    expect below.outcome == outcome and life - 100ms < below.times.total < life + 500ms
+    expect above.times.below == below.times.total
   })
 }
 
