@@ -41,8 +41,9 @@
   killed, the call has `crashed`.
 - A call whose parent is already over fails at once, and a script's call to another folder is a
   wrong command line. With `FCALL_CALL` unset, a call starts a new chain, with no ancestry.
-- A deadlock between chains takes about 250ms to notice, and so does the loss of a queued call's
-  last worker.
+- A deadlock between chains takes about 250ms to notice. So does the loss of a queued call's last
+  worker, and that of the caller of a script's call which no worker has claimed. If the script ends
+  sooner, the tree says that such a call ended with its parent.
 - A worker logs a line for each call. It exits with 8 if someone removes its file from workers/.
 - Calls don't survive a restart of the machine, and none is run after one.
 - Sweeping only removes names that have the form of fcall's own ids.

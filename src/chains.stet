@@ -321,3 +321,13 @@ pub fn Chain.review(self, request: Request) -> Ending? {
   signs = Signs { now: now(), has_parent_ended, is_caller_lost, is_worker_lost }
   @settle(Ticket.of(request), try calls.verdict(request.deadline, signs))
 }
+
+// Reviews the calls that a call's script has made, and adds those that are over to `ended`, which
+// are skipped. Until a worker claims one, nobody else would notice that its caller has dropped out.
+pub fn Chain.review_children(self, call: CallId, edit ended: Set<CallId>) {
+  for id in @children_of(call) {
+    if ended.has(id) { continue }
+    request = @request_of(id) else fail @missing(id, :request)
+    if @review(request) is not none { ended.add(id) }
+  }
+}

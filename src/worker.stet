@@ -5,7 +5,7 @@ import tasks
 import ./calls { Request }
 import ./chains { Chain, Ending }
 import ./doorbell { Doorbell }
-import ./names { Service }
+import ./names { CallId, Service }
 import ./offers { Offer }
 import ./patrol
 import ./scripts { Script }
@@ -14,8 +14,8 @@ import ./tickets { Ticket }
 // How often a running call is reviewed.
 pub const review_interval = 25ms
 
-// How often a worker whose script makes calls looks for a deadlock.
-const deadlock_interval = 250ms
+// How often a worker whose script makes calls reviews those, and looks for a deadlock.
+const search_interval = 250ms
 
 // How often a worker that's between calls removes leftovers.
 const sweep_interval = 5s
@@ -121,7 +121,7 @@ fn Server.supervise(
     if proposed is :answered { last Script.follow returned some(:answered) }
   }
 
-  var next_search = chains.now() + deadlock_interval
+  var next_search = chains.now() + search_interval, ended_children = Set<CallId>()
   loop {
     result = script.follow(chain, request.address.call, review_interval)
     signal = signals.next(wait: 0s)
@@ -136,9 +136,13 @@ fn Server.supervise(
     if is_giving_up { return chain.settle(Ticket.of(request), :worker_lost) }
 
     if chains.now() >= next_search and chain.has_children(request.address.call) {
-      // Trouble with other chains' files is no reason to fail this call.
+      // Trouble with other calls' files is no reason to fail this one.
+      chain.review_children(request.address.call, edit ended_children) catch e {
+        Log.line("fcall: couldn't review a script's calls: {e}")
+      }
+
       patrol.break_deadlocks(@top) catch e { Log.line("fcall: couldn't look for deadlocks: {e}") }
-      next_search = chains.now() + deadlock_interval
+      next_search = chains.now() + search_interval
     }
   }
 }
