@@ -289,3 +289,15 @@ def a_script_may_clean_up_when_its_worker_fails(office):
     resource.prlimit(worker.pid, resource.RLIMIT_FSIZE, (100_000, 100_000))
     expect(office.run("call", "long"), 7, "its worker failed")
     assert office.read("cleaned") == "yes\n"
+
+
+@test
+def a_script_may_print_as_it_cleans_up(office):
+    office.serve("tidy", """
+        trap 'seq 50000 >&2 && echo yes > cleaned; exit' TERM
+        echo $$ > pid; sleep 100 & wait""")
+    caller = office.start("call", "tidy")
+    pid = office.wait_for_pid("pid")
+    caller.terminate()
+    eventually(lambda: not is_running(pid))
+    assert office.read("cleaned") == "yes\n"
