@@ -33,6 +33,8 @@
   isn't 0, and Ctrl-C still ends the caller. None, part or all of the answer has been printed then.
 - A call in a script reads what's left of the script's own input, unless it's given another.
 - A failed script's output is dropped. Its standard error is passed on when the call ends.
+- What a script prints after its call has ended is dropped. If its worker has been killed, printing
+  gets it SIGPIPE, and if that's frozen, a full pipe holds it up until it's killed.
 - A script that's seen to end after its deadline has timed out, even if it exited with 0.
 - Once a script has failed or its answer is whole, the processes that it left behind get 250ms to
   finish, and are then stopped as the script would be. So a call that's left in the background is

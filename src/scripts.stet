@@ -144,7 +144,19 @@ fn outcome_of(status: Status?) -> Outcome {
   }
 }
 
+// Drops what's printed for up to the grace period, since a full pipe would hold up the cleaning up.
+fn Recorder.drain(self) {
+  var chunk = List<u8>()
+  tasks.limit_waits(grace, () => {
+    while tasks.yield_now() and Net.read(@pipe, edit chunk, 1 << 16) is :ok(_) { chunk.clear() }
+  })
+}
+
 pub fn Script.stop(self) {
   Net.close(@hold)
-  _ = exec.stop(@keeper, :term, grace)
+  _ = tasks.all(
+    () => exec.stop(@keeper, :term, grace),
+    () => @output.drain(),
+    () => @errors.drain(),
+  )
 }
