@@ -50,10 +50,14 @@ pub fn call(top: Path, order: Order) -> u8 {
     }
   }
 
-  // Nor does it have longer than its caller asked for.
+  // It's for the service that its caller named, and has no longer than that asked for.
   claim before Chain.open_call(_, request) {
-    if order.timeout is some(limit) { request.deadline <= request.made + limit }
+    request.service == order.service
+      and (last chains.now() returned now and request.made == now)
+      and if order.timeout is some(limit) { request.deadline <= request.made + limit }
   }
+
+  claim if succeeds and result == 0 { make_call returned 0 }
 
   // One call is queued at most, and it's the one that was opened.
   claim Ticket.add.calls.size <= 1

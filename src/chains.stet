@@ -233,6 +233,8 @@ pub fn Chain.claim_call(self, ticket: Ticket, worker: WorkerId) -> io.File? {
 // Gives a call this outcome only if no worker has claimed it. The ticket itself becomes the
 // outcome, so a call that's refused has never run, and never will. Returns whether it was refused.
 pub fn Chain.refuse(self, ticket: Ticket, outcome: Outcome) -> Bool {
+  claim before Chain.take_ticket(_, taken, to, _) { taken == ticket and to is :outcome }
+
   @take_ticket(ticket, :outcome, json.encode(Ending { outcome, at: now() })) is not none
 }
 
@@ -280,6 +282,18 @@ fn Chain.is_worker_lost(self, call: CallId) -> Bool {
 
 // Whether a call has an outcome, or will get one for the loss of a process.
 pub fn Chain.has_ended(self, call: CallId) -> Bool {
+  claim if succeeds {
+    if result {
+      io.exists(@path(call, :outcome)) returned true
+        or Chain.is_caller_lost(_, call) returned true
+        or Chain.is_worker_lost(_, call) returned true
+    } else {
+      io.exists(@path(call, :outcome)) returned false
+        and Chain.is_caller_lost(_, call) returned false
+        and Chain.is_worker_lost(_, call) returned false
+    }
+  }
+
   io.exists(@path(call, :outcome)) or @is_caller_lost(call) or @is_worker_lost(call)
 }
 

@@ -12,6 +12,10 @@ import ./names { Address }
 import ./worker
 
 pub fn keep(top: Path, address: Address, command: Command) {
+  claim before Chain.leave_status(_, call, status) {
+    call == address.call and last run(_, address, _) returned some(status)
+  }
+
   // A script may signal its whole process group, as `kill 0` does, and the keeper is in it.
   sockets.receive_signals([:term, :int, :hup, :quit, :usr1, :usr2], _ => {
     joined = Chain.join(top, address.root) else return

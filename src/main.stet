@@ -62,6 +62,8 @@ claim never uses Chain.take_ticket except [Chain.claim_call, Chain.refuse]
 claim never uses Script.start except [worker.Server.claim_and_run]
 claim never uses exec.start_detached except [keeper.run]
 
+claim before Chain.refuse(_, _, outcome) { outcome is :no_worker | :cycle | :deadlock }
+
 claim before Chain.settle(_, _, proposed) {
   proposed is not :no_worker | :cycle | :deadlock
     and if proposed is :answered { last Script.follow returned some(:answered) }
@@ -123,6 +125,12 @@ fn call(top: Path, inherited: Path?, service: Service, options: Call) -> u8 {
       }
   }
 
+  claim before caller.call(_, order) {
+    order.service == service and order.timeout == options.timeout
+  }
+
+  claim if succeeds and result == 0 { caller.call returned 0 }
+
   var parent: Address? = none
   if Env.get("FCALL_CALL") is some(text) and not text.is_empty() {
     parent = Address.parse(text) else return usage_error("FCALL_CALL doesn't name a call")
@@ -174,6 +182,9 @@ fn list_workers(top: Path) -> u8 {
 }
 
 fn main() -> u8 {
+  claim every call(_, _, _, _) returned code { result == code }
+  claim if call failed _ { result != 0 }
+
   options = cli.read<Options>("fcall") catch e { return cli.report(e) }
   inherited = settings.path("FCALL_FOLDER") catch e { return settings.report(e) }
   top = options.folder?.path()

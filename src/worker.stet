@@ -79,7 +79,9 @@ fn Server.claim_and_run(edit self, chain: Chain, ticket: Ticket, signals: Signal
   // A script starts once, after this worker has won the ticket and found the call still open.
   claim Script.start.calls.size <= 1
   claim before Script.start(_, _, _, started) {
-    Chain.claim_call(_, ticket, _) returned some(_) and last Chain.review(_, started) returned none
+    Chain.claim_call(_, ticket, _) returned some(_)
+      and last Chain.request_of(_, ticket.address.call) returned some(started)
+      and last Chain.review(_, started) returned none
   }
 
   if chain.is_caller_lost(ticket.address.call) {
