@@ -88,8 +88,8 @@ Each proof is about what one process does, given what it read from the folder an
 **One outcome**
 - fcall never renames or saves over a file, apart from a report. The only file that it rewrites is a
   ticket, after locking it and then seeing that it's still in the queue.
-- A chain is only removed under an exclusive lock. Apart from that, an outcome is never among the
-  files that are removed when a call is settled or its streams are freed.
+- A chain is only removed after getting an exclusive lock on it. Apart from that, an outcome is never
+  among the files that are removed when a call is settled or its streams are freed.
 - Whoever settles a call gets back the outcome in its file, and not the one that it proposed. A
   caller that has made its call reports the outcome in that file.
 - A worker starts a keeper at most once for each claim, after winning it and finding the call open.
@@ -125,9 +125,10 @@ Each proof is about what one process does, given what it read from the folder an
 ## What's only tested
 
 - **That those steps add up across processes,** so that one worker wins a claim, one outcome stands
-  and a refused call never runs. That rests on the system's locks, and on a disk that can rename
-  without replacing, as Linux's local ones can. Tests stop a process before each of its file
-  operations while another acts, simulate kills, power cuts and disk faults, and kill real workers.
+  and a refused call never runs. That rests on the system's locks, on each being kept for long
+  enough, and on a disk that can rename without replacing, as Linux's local ones can. Tests stop a
+  process before each of its file operations while another acts, simulate kills, power cuts and disk
+  faults, and kill real workers.
 - **The folder's contents:** that each call's files have names of their own, that they read back as
   written, and finding the queue and who is alive. A look at the workers takes time, so tests replace
   workers throughout the two looks, to see that no call is refused while one of them is free.

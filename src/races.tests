@@ -142,3 +142,27 @@ test "a process that's slow at any step can't change a claim or an outcome that 
       == ender.map(((name, _)) => Outcome.worker_failed(name))
   })
 }
+
+fn slow_sweeper() -> u8 {
+  chains.remove_abandoned(top) catch e { panic("{e}") }
+  0
+}
+
+test "a chain isn't removed from under someone who joins it at the last moment" with scenarios {
+  scenarios.run(slow_sweeper, autostart: false, () => {
+    root = {
+      chain = Chain.create(top)
+      request = Request.outermost(chain.root, "coverage", chains.now(), 1h)
+      _caller = queue_call(chain, request)
+      _ = chain.settle(Ticket.of(request), :canceled)
+      copy chain.root
+    }
+
+    (_, joined) = interrupt("", 40, () => Chain.join(top, root))
+    if joined is some(some(chain)) {
+      expect chain.ending_of(root)?.outcome == :canceled
+    } else {
+      expect io.list_names("{top}/chains") == []
+    }
+  })
+}
