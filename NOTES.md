@@ -7,6 +7,17 @@
 - **Should a call wait for a process that its script left printing?** It does, as a shell's `$(...)`
   would, since stopping that process could cut the answer off. So `daemon &` in a script makes its
   call time out, unless it's `daemon > /dev/null &`. The other choice is to fail the call at once.
+- **Should a call wait while its script's leftovers are stopped?** It does, so that their standard
+  error isn't lost. After `daemon > /dev/null &` that's 250ms, or 2.25s if it ignores SIGTERM. With
+  less time left the call times out, though its script had answered or failed. The other choice is
+  to end the call first, and drop what they write.
+- **Are the limits on rule 6 acceptable?** README.md gives three, and each needs one of fcall's own
+  processes to be frozen or killed. The minute's delay could be avoided by leaving every stop to the
+  keeper, but all abandoned scripts would then run for 250ms longer before their SIGTERM.
+- **Is there a limit on what a script may print?** There's none but the disk. All of its standard
+  error is passed on, so a flood of that, or a slow reader, keeps a caller past its deadline.
+- **Is the folder shared between users?** It's taken to be one user's. Its files get their modes
+  from the umask, so with the usual one, another user's worker couldn't claim a call.
 - **When is a worker "waiting"?** Nobody can see whether a script will wait for a call that it made
   in the background. A worker counts as waiting for as long as any call below its own is open.
 - **Should a call wait for a worker to appear?** It doesn't. A service that no living worker offers
@@ -41,8 +52,11 @@
   canceled, unless it prints to the answer.
 - A script isn't the leader of its process group, which it shares with its keeper. If the keeper is
   killed, the call has `crashed`.
-- A call whose parent is already over fails at once, and a script's call to another folder is a
-  wrong command line. With `FCALL_CALL` unset, a call starts a new chain, with no ancestry.
+- A call whose parent is already over fails at once. A script's call to another `--folder` is a
+  wrong command line, and one that changes `FCALL_FOLDER` to another folder finds no parent there,
+  so it fails too. With `FCALL_CALL` unset, a call starts a new chain, with no ancestry.
+- If the answer can't be printed, as after `| head`, there's no tree, and no report is saved. A
+  report that can't be saved is only found out after the call. Both exit with 8.
 - A deadlock between chains takes about 250ms to notice. So does the loss of a queued call's last
   worker, and that of the caller of a script's call which no worker has claimed. If the script ends
   sooner, the tree says that such a call ended with its parent.

@@ -41,9 +41,12 @@ outermost first), `FCALL_FOLDER` and `FCALL_CALL`. If its call ends first, it ge
 later it's killed with all that it started.
 
 Each script runs under a *keeper* (`fcall keep`), a small process that stops it in the same way,
-about 250ms later, if its worker is frozen. That has two limits. If a worker freezes during the 2s,
-the kill can take a minute. And if the worker and the keeper are both frozen, the script runs until
-either is continued.
+about 250ms later, if its worker is frozen. Stopping a script has three limits:
+
+- If a worker freezes during the 2s, the kill can take a minute.
+- If the worker and the keeper are both frozen, the script runs until either is continued.
+- The keeper's parent, `stet-exec`, tracks the script's processes. If that's frozen or gets SIGKILL,
+  the call still ends by its deadline, but they aren't stopped.
 
 **`fcall call SERVICE`** sends standard input, and prints the answer. The script's standard error
 and the tree go to standard error.
@@ -92,7 +95,7 @@ Each proof is about what one process does, given what it read from the folder an
   among the files that are removed when a call is settled or its streams are freed.
 - Whoever settles a call gets back the outcome in its file, and not the one that it proposed. A
   caller that has made its call reports the outcome in that file.
-- A worker starts a keeper at most once for each claim, after winning it and finding the call open.
+- A worker starts a keeper at most once for each claim, after winning it and finding that call open.
   A keeper starts the script at most once, on that call's input, after finding the call open again.
 
 **Deadlines**
@@ -111,7 +114,7 @@ Each proof is about what one process does, given what it read from the folder an
 - A call is only refused for a deadlock if it's among calls that could never be served, since every
   worker for each is waiting on one of them. Each was seen to be still queued, with time left and no
   ended ancestor, and two looks agreed on the workers.
-- No other code refuses a call, or settles one as refused.
+- No other code refuses a call, or settles one as refused, and a refusal has no other outcome.
 
 **Answers**
 - A keeper only reports success if the script exited with 0, and it then heard that the output had
