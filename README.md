@@ -91,8 +91,8 @@ Each proof is about what one process does, given what it read from the folder an
 **One outcome**
 - fcall never renames or saves over a file, apart from a report. The only file that it rewrites is a
   ticket, after locking it and then seeing that it's still in the queue.
-- A chain is only removed after getting an exclusive lock on it. Apart from that, an outcome is never
-  among the files that are removed when a call is settled or its streams are freed.
+- A chain is only removed after getting an exclusive lock on it. Apart from that, an outcome is
+  never among the files that are removed when a call is settled or its streams are freed.
 - Whoever settles a call gets back the outcome in its file, and not the one that it proposed. A
   caller that has made its call reports the outcome in that file.
 - A worker starts a keeper at most once for each claim, after winning it and finding that call open.
@@ -123,7 +123,8 @@ Each proof is about what one process does, given what it read from the folder an
 - A caller prints an answer only after reading that its own call was answered. It prints the whole
   of that call's output file, once, if nothing changes the file meanwhile. It can't exit with 0 from
   a call that it made unless it has.
-- A call during which a signal was read doesn't give 0. For SIGINT it gives 130, unless fcall fails.
+- A caller that has read a signal doesn't give 0. For SIGINT it gives 130, unless fcall itself
+  fails.
 
 ## What's only tested
 

@@ -58,6 +58,9 @@ pub fn call(top: Path, order: Order) -> u8 {
   }
 
   claim if succeeds and result == 0 { make_call returned 0 }
+  claim if succeeds {
+    every make_call(_, _, _, _) returned code { result == code }
+  }
 
   // One call is queued at most, and it's the one that was opened.
   claim Ticket.add.calls.size <= 1

@@ -130,6 +130,9 @@ fn call(top: Path, inherited: Path?, service: Service, options: Call) -> u8 {
   }
 
   claim if succeeds and result == 0 { caller.call returned 0 }
+  claim if succeeds {
+    every caller.call(_, _) returned code { result == code }
+  }
 
   var parent: Address? = none
   if Env.get("FCALL_CALL") is some(text) and not text.is_empty() {
