@@ -1,5 +1,6 @@
 """Helpers for the scripts that drive the built program with real processes and signals."""
 import contextlib
+import fcntl
 import os
 import signal
 import subprocess
@@ -7,6 +8,11 @@ import tempfile
 import time
 
 PROGRAM = os.path.abspath(os.environ["PROGRAM"])
+
+
+def keep_load_apart():
+    """Scripts run side by side. Those that load the machine, or time the program, take turns."""
+    fcntl.flock(os.open(PROGRAM, os.O_RDONLY), fcntl.LOCK_EX)
 
 
 def eventually(condition, seconds=20):
@@ -50,6 +56,14 @@ class Office:
     def run(self, *arguments, input=b""):
         process = self.start(*arguments, stdin=subprocess.PIPE)
         return finish(process, input)
+
+    def ask(self, service, timeout, within):
+        """Returns the exit code, answer and errors of a call that has to take under `within` s."""
+        started = time.monotonic()
+        result = self.run("call", service, "--tree", "off", "--timeout", timeout)
+        took = time.monotonic() - started
+        assert took < within, (took, result.returncode, result.stderr[-200:])
+        return result.returncode, result.stdout, result.stderr
 
     def serve(self, service, script, shell="sh"):
         """Starts a worker that runs a shell script, and waits for its offer."""

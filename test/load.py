@@ -9,7 +9,9 @@ import re
 import signal
 import threading
 
-from harness import eventually, expect, finish, test
+from harness import eventually, expect, finish, keep_load_apart, test
+
+keep_load_apart()
 
 
 def call_with_tree(office, name, *arguments, input=b""):
