@@ -1,5 +1,9 @@
 #!/usr/bin/env python3
 """Tests what becomes of a call whose script leaves processes running."""
+import concurrent.futures
+import itertools
+import json
+
 from harness import eventually, is_running, keep_load_apart, test
 
 keep_load_apart()
@@ -7,8 +11,8 @@ keep_load_apart()
 STUBBORN = "(trap '' TERM; exec sleep 100) > /dev/null & echo $! > pid"
 
 
-def expect_gone(office, seconds):
-    pid = office.wait_for_pid("pid")
+def expect_gone(office, seconds, name="pid"):
+    pid = office.wait_for_pid(name)
     eventually(lambda: not is_running(pid), seconds)
 
 
@@ -37,3 +41,85 @@ def nor_does_a_failure(office):
 def a_leftovers_prompt_errors_are_passed_on(office):
     office.serve("s", "(sleep 0.1; echo late >&2) > /dev/null & echo ok")
     assert office.ask("s", "5s", within=0.9) == (0, b"ok\n", "late\n")
+
+
+# How a script can end, and the exit code, answer and last words that its caller then gets.
+ENDINGS = {
+    "exit 0": (0, b"ok\n", ""),
+    "exit 3": (1, b"", "fcall: {}: failed with exit code 3\n"),
+    "kill -9 $$": (1, b"", "fcall: {}: killed by signal 9\n"),
+}
+
+# These ignore SIGTERM or don't. They keep the errors open or not, leave the group, stop, or print.
+LEFTOVERS = [
+    f"({trap} {body})"
+    for trap in ("", "trap '' TERM;")
+    for body in (
+        "exec sleep 100",
+        "exec sleep 100 2>&-",
+        "exec setsid sleep 100",
+        "exec sh -c 'kill -STOP $$'",
+        "while :; do echo more; echo more >&2; sleep 0.05 & wait; done",
+    )
+]
+
+# A script ends at once, or with less time to spare than its leftovers get.
+PACES = {":": ("5s", 0.9), "sleep $((FCALL_REMAINING_MS - 180))e-3": ("700ms", 1.2)}
+
+
+@test
+def whatever_a_script_leaves_running_its_caller_gets_its_outcome_in_time(office):
+    cases = list(itertools.product(ENDINGS, LEFTOVERS, PACES))
+    for n, (ending, leftover, pace) in enumerate(cases):
+        # A script that fails has no answer, so its leftovers may keep the output too.
+        redirect = "> /dev/null" if ending == "exit 0" else ""
+        office.serve(f"s{n}", f"""
+            {leftover} {redirect} & echo $! > pid{n}
+            {pace}; echo ok; echo own >&2; {ending}""")
+
+    def check(n):
+        ending, _, pace = cases[n]
+        code, answer, errors = office.ask(f"s{n}", *PACES[pace])
+        right_code, right_answer, last_words = ENDINGS[ending]
+        got = code, answer, errors.replace("more\n", "")
+        assert got == (right_code, right_answer, "own\n" + last_words.format(f"s{n}")), cases[n]
+
+    with concurrent.futures.ThreadPoolExecutor(4) as pool:
+        list(pool.map(check, range(len(cases))))
+    for n in range(len(cases)):
+        expect_gone(office, 3, f"pid{n}")
+
+
+@test
+def nothing_that_happens_while_leftovers_are_waited_for_changes_the_outcome(office):
+    mishaps = [("KILL", "worker"), ("STOP", "worker"), ("TERM", "caller")]
+    for n, (kind, victim) in enumerate(mishaps):
+        worker = office.serve(f"s{n}", f"""
+            (sleep 0.15; kill -{kind} $(cat {victim}); sleep 100) > /dev/null & echo ok""")
+        caller = office.start("call", f"s{n}", "-t", "1s", "--report", "tree.json")
+        for name, process in ("worker", worker), ("caller", caller):
+            with open(office.path(name), "w") as file:
+                file.write(str(process.pid))
+        caller.wait(2)
+        assert json.loads(office.read("tree.json"))[0]["outcome"] == "answered", (kind, victim)
+
+
+@test
+def a_leftover_has_its_time_to_finish_and_to_clean_up_though_the_call_is_over(office):
+    office.serve("s", """
+        (
+            trap 'echo term >> steps; sleep 1; seq 50000 >&2 && echo cleaned >> steps' TERM
+            sleep 0.17; echo finished >> steps
+            while :; do sleep 0.05 & wait; done
+        ) > /dev/null &
+        echo $! > pid; echo ok""")
+    assert office.ask("s", "150ms", within=0.9) == (0, b"ok\n", "")
+    expect_gone(office, 3)
+    assert office.read("steps").split() == ["finished", "term", "cleaned"]
+
+
+@test
+def a_quick_call_that_is_left_in_the_background_is_still_served(office):
+    office.serve("note", "echo noted")
+    office.serve("s", "(sleep 0.05; fcall call note) >&2 & echo ok")
+    assert office.ask("s", "5s", within=0.9) == (0, b"ok\n", "noted\n")
