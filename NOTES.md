@@ -7,10 +7,12 @@
 - **Should a call wait for a process that its script left printing?** It does, as a shell's `$(...)`
   would, since stopping that process could cut the answer off. So `daemon &` in a script makes its
   call time out, unless it's `daemon > /dev/null &`. The other choice is to fail the call at once.
-- **Should a call wait while its script's leftovers are stopped?** It does, so that their standard
-  error isn't lost. After `daemon > /dev/null &` that's 250ms, or 2.25s if it ignores SIGTERM. With
-  less time left the call times out, though its script had answered or failed. The other choice is
-  to end the call first, and drop what they write.
+- **Should a worker take its next call while leftovers are being stopped?** It doesn't, so that no
+  script meets what the one before it left. A leftover that ignores SIGTERM keeps its worker for 2s
+  after the answer, and a call that's queued meanwhile can time out without having run.
+- **Does rule 8 have to hold if the keeper is killed,** as by a script's `kill -9 0`? It doesn't. The
+  system only tells how a keeper died once all of the script's processes have gone, which can take
+  2.25s, and with less time left the call times out.
 - **Are the limits on rule 6 acceptable?** README.md gives three, and each needs one of fcall's own
   processes to be frozen or killed. The minute's delay could be avoided by leaving every stop to the
   keeper, but all abandoned scripts would then run for 250ms longer before their SIGTERM.
@@ -34,6 +36,8 @@
 5. The answer that I get is the whole answer to my call, and never a late one to another.
 6. Once I give up, die or run out of time, all the work that was being done for me is stopped.
 7. I never wait past my deadline, whoever has died or frozen.
+8. If my script answers or fails in time, I get that outcome by my deadline, whatever it left
+   running in the background.
 
 ## Other rules
 - A service's name is 1 to 128 ASCII letters, digits, dots, hyphens or underscores.
@@ -49,7 +53,9 @@
 - A script that's seen to end after its deadline has timed out, even if it exited with 0.
 - Once a script has failed or its answer is whole, the processes that it left behind get 250ms to
   finish, and are then stopped as the script would be. So a call that's left in the background is
-  canceled, unless it prints to the answer.
+  canceled, unless it prints to the answer. If the call ends in those 250ms, by its deadline, a
+  signal or the loss of a process, it has the script's outcome, and they keep the rest of that time.
+  If its worker freezes in them, the caller gets that outcome at its deadline.
 - A script isn't the leader of its process group, which it shares with its keeper. If the keeper is
   killed, the call has `crashed`.
 - A call whose parent is already over fails at once. A script's call to another `--folder` is a

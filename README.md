@@ -40,6 +40,11 @@ A script makes calls of its own with `fcall call`, and they become its children.
 outermost first), `FCALL_FOLDER` and `FCALL_CALL`. If its call ends first, it gets SIGTERM, and 2s
 later it's killed with all that it started.
 
+Once a script has failed, or has exited with 0 and its answer is whole, the processes that it left
+behind can't change its outcome. The caller waits for them and their standard error for about 250ms
+at most, and never past its deadline. Then they get SIGTERM, and 2s later they're killed. The worker
+takes its next call when they've gone.
+
 Each script runs under a *keeper* (`fcall keep`), a small process that stops it in the same way,
 about 250ms later, if its worker is frozen. Stopping a script has three limits:
 
@@ -79,6 +84,7 @@ in place of `FCALL_FOLDER`. Anyone who can write to the folder can read, serve o
     chains/ROOT/CALL/request   its ancestry and deadline, locked while its caller lives
                      claim     the ticket, once a worker has locked and renamed it
                      outcome   put there by a rename that can't replace, so the first one stands
+                     reserved  the outcome of a script that finished in time, for whoever settles it
                      status    how the script ended, which its keeper leaves for the worker
                      input, output, errors, children/
 
@@ -95,6 +101,9 @@ Each proof is about what one process does, given what it read from the folder an
   never among the files that are removed when a call is settled or its streams are freed.
 - Whoever settles a call gets back the outcome in its file, and not the one that it proposed. A
   caller that has made its call reports the outcome in that file.
+- Whoever settles a call first looks for an outcome that's reserved for it, and if there's one,
+  writes that in place of its own. A worker only reserves what it saw of that call's script, after
+  then finding the call still open, and does so before it gives the script's leftovers their 250ms.
 - A worker starts a keeper at most once for each claim, after winning it and finding that call open.
   A keeper starts the script at most once, on that call's input, after finding the call open again.
 
@@ -118,8 +127,9 @@ Each proof is about what one process does, given what it read from the folder an
 
 **Answers**
 - A keeper only reports success if the script exited with 0, and it then heard that the output had
-  ended. A worker only answers a call after that report, and after reading the output to its end.
-  Each piece that it reads is added to a file that was newly made for that call.
+  ended. A worker only answers a call, or reserves that outcome, after that report, and after
+  reading the output to its end. Each piece that it reads is added to a file that was newly made for
+  that call.
 - A caller prints an answer only after reading that its own call was answered. It prints the whole
   of that call's output file, once, if nothing changes the file meanwhile. It can't exit with 0 from
   a call that it made unless it has.
@@ -142,7 +152,8 @@ Each proof is about what one process does, given what it read from the folder an
 - **That a caller reads every signal.** One can still be missed in the instant when it stops
   catching them, after its call has an outcome.
 - **The pipes between a worker, its keeper and its script,** and so that an answer which goes on
-  after its script is whole. Only real processes try that.
+  after its script is whole, and that a worker sees a script's end without waiting for its
+  leftovers. Only real processes try that.
 - That every deadlock is broken, by refusing only the calls that complete one, and the tree's times.
   Those are compared with plain models.
 

@@ -1,5 +1,5 @@
 // Tells a keeper when its script's answer is whole, which is when every process has closed the
-// script's output. Only the worker reads that pipe, so it says so by closing the keeper's input.
+// script's output. Only the worker reads that pipe, so it says so by ending the keeper's input.
 import exec
 import system
 

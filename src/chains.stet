@@ -21,6 +21,7 @@ pub type Part =
   | errors    // the script's standard error
   | status    // the script's Status, which its keeper leaves for the worker
   | children  // a folder with an empty file for each call that the script made
+  | reserved  // the Ending that it's going to have, once its script has finished in time
   | outcome   // the Ending, which is never replaced
 
 pub data Claim { worker: WorkerId, at: Uptime }
@@ -131,12 +132,36 @@ fn Chain.load<T: Json + Owned>(self, call: CallId, which: Part) -> T? {
 pub fn Chain.request_of(self, call: CallId) -> Request? { @load<Request>(call, :request) }
 pub fn Chain.claim_of(self, call: CallId) -> Claim? { @load<Claim>(call, :claim) }
 pub fn Chain.ending_of(self, call: CallId) -> Ending? { @load<Ending>(call, :outcome) }
+fn Chain.reservation_of(self, call: CallId) -> Ending? { @load<Ending>(call, :reserved) }
 pub fn Chain.status_of(self, call: CallId) -> Status? { @load<Status>(call, :status) }
 
-pub fn Chain.leave_status(self, call: CallId, status: Status) {
-  file = io.create_new(@path(call, :status), replacing: none)
-  file.add(json.encode(status))
+// Writes one of a call's files, unless it's there already.
+fn Chain.put<T: Json>(self, call: CallId, which: Part, value: T) {
+  // The file is written in full before it's put in place, and only a draft is ever removed.
+  claim before io.rename_new(from, to, _) {
+    to == @path(call, which)
+      and any io.create_new(written, _) returned _ { written == from }
+      and io.File.add returned _
+      and io.File.close returned _
+  }
+
+  claim before io.remove(removed, _) {
+    any io.create_new(written, _) returned _ { removed == written }
+  }
+
+  draft: Path = "{@folder(call)}/draft-{codec.hex(Random.bytes(8))}"
+  file = io.create_new(draft, replacing: none)
+  file.add(json.encode(value))
   file.close()
+  io.rename_new(draft, @path(call, which), durable: false) catch io.Error { reason: :exists, .. } {
+    io.remove(draft, durable: false)
+  }
+}
+
+pub fn Chain.leave_status(self, call: CallId, status: Status) {
+  claim before Chain.put<Status>(_, target, which, _) { target == call and which is :status }
+
+  @put(call, :status, status)
 }
 
 pub fn Chain.missing(self, call: CallId, which: Part) -> io.Error {
@@ -238,14 +263,24 @@ pub fn Chain.refuse(self, ticket: Ticket, outcome: Outcome) -> Bool {
   @take_ticket(ticket, :outcome, json.encode(Ending { outcome, at: now() })) is not none
 }
 
-// Gives a call this outcome unless it has one, and returns the one that it has.
+// Leaves a call open, but has whoever settles it give it this outcome, even at its deadline.
+pub fn Chain.reserve(self, call: CallId, outcome: Outcome) {
+  claim before Chain.put<Ending>(_, target, which, ending) {
+    target == call and which is :reserved and ending.outcome == outcome
+  }
+
+  claim if succeeds { Chain.put<Ending> returned _ }
+
+  @put(call, :reserved, Ending { outcome, at: now() })
+}
+
+// Gives a call this outcome, unless it has one or one is reserved, and returns the one that it has.
 pub fn Chain.settle(self, ticket: Ticket, proposed: Outcome) -> Ending {
-  // The outcome is written in full before it's put in place, and only a draft is ever removed.
-  claim before io.rename_new(from, to, _) {
-    to == @path(ticket.address.call, :outcome)
-      and any io.create_new(written, _) returned _ { written == from }
-      and io.File.add returned _
-      and io.File.close returned _
+  claim before Chain.put<Ending>(_, call, which, ending) {
+    call == ticket.address.call
+      and which is :outcome
+      and last Chain.reservation_of(_, call) returned found
+      and ending.outcome == if found is some(reserved) { reserved.outcome } else { proposed }
   }
 
   claim before io.remove(removed, _) {
@@ -258,18 +293,8 @@ pub fn Chain.settle(self, ticket: Ticket, proposed: Outcome) -> Ending {
   }
 
   call = ticket.address.call
-  draft: Path = "{@folder(call)}/draft-{codec.hex(Random.bytes(8))}"
-  file = io.create_new(draft, replacing: none)
-  file.add(json.encode(Ending { outcome: proposed, at: now() }))
-  file.close()
-  io.rename_new(
-    draft,
-    @path(call, :outcome),
-    durable: false,
-  ) catch io.Error { reason: :exists, .. } {
-    io.remove(draft, durable: false)
-  }
-
+  outcome = @reservation_of(call)?.outcome else proposed
+  @put(call, :outcome, Ending { outcome, at: now() })
   ticket.remove(@top)
   @ending_of(call) else fail @missing(call, :outcome)
 }

@@ -69,6 +69,27 @@ test "a call ends when its caller or its worker lets go, or its time is up" {
   expect chain.review(request)?.outcome == expected
 }
 
+test "a reserved outcome stands however the call then ends, but doesn't replace one" {
+  chain = Chain.create(top)
+  (request, caller) = queue_call(chain)
+  worker = chain.claim_call(Ticket.of(request), WorkerId("w"))
+  outcome: Outcome = each(:answered, :failed(3))
+  is_late = each(false, true)
+  if not is_late { chain.reserve(chain.root, outcome) }
+  expect chain.review(request) is none
+
+  cause: Outcome = each(:caller_lost, :worker_lost, :timed_out, :canceled)
+  if cause is :caller_lost { caller.unlock() }
+  if cause is :worker_lost and worker is some(file) { file.unlock() }
+  if cause is :timed_out { _ = tasks.sleep(1h) }
+  if cause is :canceled { _ = chain.settle(Ticket.of(request), :canceled) }
+  ending = chain.review(request)
+  expect ending?.outcome == if is_late { cause } else { outcome }
+
+  chain.reserve(chain.root, :crashed(9))
+  expect chain.settle(Ticket.of(request), :crashed(9)) == ending
+}
+
 // The claims name files by `Chain.path`, so they rely on this.
 test "each part of each call has a file of its own" {
   chain = Chain.create(top)

@@ -42,11 +42,11 @@ claim never uses files except [
 
 claim never uses io.open_to_write except [Chain.take_ticket]
 claim never uses io.File.resize except [Chain.take_ticket]
-claim never uses io.rename_new except [Chain.take_ticket, Chain.settle]
+claim never uses io.rename_new except [Chain.take_ticket, Chain.put]
 claim never uses io.remove_tree except [chains.remove_if_unused]
 
 claim never uses io.remove except [
-  Chain.settle,
+  Chain.put,
   Chain.discard_streams,
   Ticket.remove,
   Offer.withdraw,
@@ -59,6 +59,8 @@ claim never uses io.save_or_print except [caller.present_tree]
 claim never uses Chain.open_call except [caller.call]
 claim never uses Chain.refuse except [caller.refuse_if_hopeless, patrol.break_deadlocks]
 claim never uses Chain.take_ticket except [Chain.claim_call, Chain.refuse]
+claim never uses Chain.put except [Chain.leave_status, Chain.reserve, Chain.settle]
+claim never uses Chain.reserve except [worker.Server.supervise]
 claim never uses Script.start except [worker.Server.claim_and_run]
 claim never uses exec.start_detached except [keeper.run]
 
@@ -67,6 +69,11 @@ claim before Chain.refuse(_, _, outcome) { outcome is :no_worker | :cycle | :dea
 claim before Chain.settle(_, _, proposed) {
   proposed is not :no_worker | :cycle | :deadlock
     and if proposed is :answered { last Script.follow returned some(:answered) }
+}
+
+claim before Chain.reserve(_, _, outcome) {
+  outcome is :answered | :failed(_) | :crashed(_) | :worker_failed(_)
+    and if outcome is :answered { last Script.follow returned some(:answered) }
 }
 
 // Lets scripts call one another through a shared folder.

@@ -11,9 +11,12 @@ import ./names { CallId }
 // How long a script has to clean up, between SIGTERM and SIGKILL.
 const grace = 2s
 
-// How long the processes that a script leaves behind have to finish once its answer is whole, as
-// `tee` in `2> >(tee log)` does.
+// How long the processes that a script leaves behind have to finish once it has failed or its
+// answer is whole, as `tee` in `2> >(tee log)` does.
 const linger = 250ms
+
+// How long it should take at most until they've all gone, with a second to spare.
+pub const leftovers_limit = linger + grace + 1s
 
 fn variables(top: Path, request: Request) -> List<exec.Variable> {
   ancestry = request.ancestors.map(ancestor => Text(ancestor.service)).join(" ")
@@ -32,7 +35,8 @@ fn variables(top: Path, request: Request) -> List<exec.Variable> {
 // it had written, and a script that ignored a full disk would pass part of an answer for the whole.
 type Recorder { pipe: net.ConnId, file: io.File }
 
-// `hold` is the keeper's input. Until it's closed, the keeper waits for the rest of the answer.
+// `hold` is the keeper's input. Until this side of it is shut, the keeper waits for the rest of the
+// answer. The other side closes when the keeper exits, whatever the script has left running.
 pub type Script { keeper: exec.Child, hold: net.ConnId, output: Recorder, errors: Recorder }
 
 // Each call has its own process, pipes and files, so nothing that's printed can reach another.
@@ -48,7 +52,7 @@ pub fn Script.start(command: Command, top: Path, chain: Chain, request: Request)
   errors = io.create_new(chain.path(call, :errors), replacing: none)
   words: List<Text> = ["keep", "--"] + command.words()
   options = exec.Start {
-    input: :pipe,
+    input: :socket_pair,
     output: :pipe,
     error: :pipe,
     env: variables(top, request),
@@ -64,7 +68,7 @@ pub fn Script.start(command: Command, top: Path, chain: Chain, request: Request)
     :failed(reason) => fail error.other("the script's keeper didn't start: {reason}")
   }
 
-  hold = Exec.stream(keeper, :input) else panic("the input is a pipe")
+  hold = Exec.stream(keeper, :input) else panic("the input is a socket")
   output_pipe = Exec.stream(keeper, :output) else panic("the output is a pipe")
   errors_pipe = Exec.stream(keeper, :error) else panic("the errors are a pipe")
   Script {
@@ -106,27 +110,53 @@ fn Recorder.record(self) -> Bool {
 }
 
 fn Script.record_answer(self) -> Bool {
-  claim before Net.close(_) { Recorder.record(@output) returned true }
+  claim before Net.shutdown(_) { Recorder.record(@output) returned true }
 
   is_whole = @output.record()
-  if is_whole { Net.close(@hold) }
+  if is_whole { Net.shutdown(@hold) }
   is_whole
 }
 
-// Saves what the script prints for up to `limit`. Returns how it ended once all of that is saved,
-// and none before then.
+// Saves what the script prints for up to `limit`. Returns how it ended once it has failed or its
+// whole answer is saved, and none before then.
 pub fn Script.follow(self, chain: Chain, call: CallId, limit: Duration) -> Outcome? {
   claim if succeeds and result is some(:answered) {
     Recorder.record(@output) returned true and Chain.status_of(_, call) returned some(:exited(0))
   }
 
-  end = tasks.limit_waits(limit, () => {
-    if tasks.all(() => @record_answer(), () => @errors.record()) != (true, true) { return none }
-    some(exec.wait_for_end(@keeper))
-  })
+  claim if succeeds and result is some(outcome) {
+    outcome is :answered | :failed(_) | :crashed(_) | :worker_failed(_)
+  }
 
-  match try end {
-    :exited(0) => outcome_of(chain.status_of(call))
+  (found, _, _) = tasks.limit_waits(
+    limit,
+    () => tasks.all(
+      () => {
+        outcome = @wait_for_keeper(chain, call)
+        if outcome is not none { tasks.cancel_siblings() }
+        outcome
+      },
+      () => @record_answer(),
+      () => @errors.record(),
+    ),
+  )
+
+  // The keeper's word alone doesn't show that the answer is all saved.
+  if found is some(:answered) and not tasks.limit_waits(limit, () => @output.record()) {
+    return none
+  }
+
+  found
+}
+
+// Returns how the script ended once its keeper has gone, or none if the task's time runs out first.
+fn Script.wait_for_keeper(self, chain: Chain, call: CallId) -> Outcome? {
+  if Net.wait_for_close(@hold) is :timed_out | :canceled { return none }
+  if as_cleanup(() => chain.status_of(call)) is some(status) { return outcome_of(status) }
+
+  // How the keeper itself ended is only known once all of the script's processes have gone.
+  match exec.wait_for_end(@keeper) {
+    :exited(0) => outcome_of(as_cleanup(() => chain.status_of(call)))
     :exited(code) => :worker_failed("the script's keeper exited with {code}")
     :killed(signal) => :crashed(signal)
     :timed_out => none
@@ -144,19 +174,42 @@ fn outcome_of(status: Status?) -> Outcome {
   }
 }
 
-// Drops what's printed for up to the grace period, since a full pipe would hold up the cleaning up.
-fn Recorder.drain(self) {
+// Drops what's printed for up to `limit`, since a full pipe would hold up the process that prints.
+fn Recorder.drain(self, limit: Duration) {
   var chunk = List<u8>()
-  tasks.limit_waits(grace, () => {
+  tasks.limit_waits(limit, () => {
     while tasks.yield_now() and Net.read(@pipe, edit chunk, 1 << 16) is :ok(_) { chunk.clear() }
   })
+}
+
+// Saves the last of a finished script's errors, while its leftovers have their time to finish.
+pub fn Script.record_leftovers(self) {
+  _ = tasks.limit_waits(
+    linger,
+    () => tasks.all(
+      () => Net.is_open(@errors.pipe) and @errors.record(),
+      () => @output.drain(linger),
+      () => Exec.wait_without_reaping(@keeper),
+    ),
+  )
+}
+
+// Returns whether a finished script's leftovers have gone within `limit`. Their tree stops them.
+pub fn Script.wait_for_leftovers(self, limit: Duration) -> Bool {
+  (end, _, _) = tasks.all(
+    () => tasks.limit_waits(limit, () => exec.wait_for_end(@keeper)),
+    () => @output.drain(limit),
+    () => @errors.drain(limit),
+  )
+
+  end is not :timed_out
 }
 
 pub fn Script.stop(self) {
   Net.close(@hold)
   _ = tasks.all(
     () => exec.stop(@keeper, :term, grace),
-    () => @output.drain(),
-    () => @errors.drain(),
+    () => @output.drain(grace),
+    () => @errors.drain(grace),
   )
 }

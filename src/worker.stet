@@ -2,7 +2,7 @@
 import exec
 import sockets { SignalQueue }
 import tasks
-import ./calls { Request }
+import ./calls { Outcome, Request }
 import ./chains { Chain, Ending }
 import ./doorbell { Doorbell }
 import ./names { CallId, Service }
@@ -120,8 +120,19 @@ fn Server.supervise(
 ) -> Ending {
   // A call is only answered if its script has ended well and all of its output has been saved.
   claim before Chain.settle(_, _, proposed) {
-    if proposed is :answered { last Script.follow returned some(:answered) }
+    proposed is not :no_worker | :cycle | :deadlock
+      and if proposed is :answered { last Script.follow returned some(:answered) }
   }
+
+  // The outcome that's reserved is the script's, and the call was still open after that was seen.
+  claim before Chain.reserve(_, call, outcome) {
+    call == request.address.call
+      and last Script.follow(_, _, call) returned some(outcome)
+      and after Script.follow returned some(_) { Chain.review(_, request) returned none }
+  }
+
+  // It's reserved before any of the script's leftovers is waited for.
+  claim before Script.record_leftovers(_) { Chain.reserve returned _ }
 
   var next_search = chains.now() + search_interval, ended_children = Set<CallId>()
   loop {
@@ -134,7 +145,7 @@ fn Server.supervise(
 
     // This comes first, so that a script that ends after its deadline has timed out.
     if chain.review(request) is some(ending) { return ending }
-    if result is some(outcome) { return chain.settle(Ticket.of(request), outcome) }
+    if result is some(outcome) { return @finish(chain, request, script, outcome, signals) }
     if is_giving_up { return chain.settle(Ticket.of(request), :worker_lost) }
 
     if chains.now() >= next_search and chain.has_children(request.address.call) {
@@ -147,4 +158,26 @@ fn Server.supervise(
       next_search = chains.now() + search_interval
     }
   }
+}
+
+// Ends the call of a script that has finished in time, and waits until its leftovers are stopped.
+fn Server.finish(
+  edit self,
+  chain: Chain,
+  request: Request,
+  script: Script,
+  outcome: Outcome,
+  signals: SignalQueue,
+) -> Ending {
+  // The call stays open for a moment, for the leftovers' errors and for any calls that they make.
+  chain.reserve(request.address.call, outcome)
+  limit = chains.now() + scripts.leftovers_limit
+  script.record_leftovers() catch e { Log.line("fcall: couldn't save a script's last errors: {e}") }
+  ending = chain.settle(Ticket.of(request), outcome)
+
+  while not script.wait_for_leftovers(review_interval) and chains.now() < limit {
+    if signals.next(wait: 0s) is not none { @stop_offering() }
+  }
+
+  ending
 }

@@ -123,3 +123,13 @@ def a_quick_call_that_is_left_in_the_background_is_still_served(office):
     office.serve("note", "echo noted")
     office.serve("s", "(sleep 0.05; fcall call note) >&2 & echo ok")
     assert office.ask("s", "5s", within=0.9) == (0, b"ok\n", "noted\n")
+
+
+@test
+def a_worker_that_is_told_to_stop_withdraws_at_once_but_sees_its_leftovers_out(office):
+    worker = office.serve("s", f"{STUBBORN}; echo ok")
+    assert office.ask("s", "5s", within=0.9) == (0, b"ok\n", "")
+    worker.terminate()
+    eventually(lambda: not office.run("workers").stdout, 1)
+    assert is_running(office.wait_for_pid("pid"))
+    assert worker.wait(5) == 0 and not is_running(office.wait_for_pid("pid"))
