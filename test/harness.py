@@ -77,6 +77,10 @@ class Office:
             return file.read()
         return ""
 
+    def write(self, name, text):
+        with open(self.path(name), "w") as file:
+            file.write(text)
+
     def wait_for_pid(self, name):
         return int(eventually(lambda: self.read(name).strip()))
 

@@ -97,9 +97,8 @@ def nothing_that_happens_while_leftovers_are_waited_for_changes_the_outcome(offi
         worker = office.serve(f"s{n}", f"""
             (sleep 0.15; kill -{kind} $(cat {victim}); sleep 100) > /dev/null & echo ok""")
         caller = office.start("call", f"s{n}", "-t", "1s", "--report", "tree.json")
-        for name, process in ("worker", worker), ("caller", caller):
-            with open(office.path(name), "w") as file:
-                file.write(str(process.pid))
+        office.write("worker", str(worker.pid))
+        office.write("caller", str(caller.pid))
         caller.wait(2)
         assert json.loads(office.read("tree.json"))[0]["outcome"] == "answered", (kind, victim)
 
