@@ -16,8 +16,6 @@
 - **Are the limits on rule 6 acceptable?** README.md gives three, and each needs one of fcall's own
   processes to be frozen or killed. The minute's delay could be avoided by leaving every stop to the
   keeper, but all abandoned scripts would then run for 250ms longer before their SIGTERM.
-- **Is there a limit on what a script may print?** There's none but the disk. All of its standard
-  error is passed on, so a flood of that, or a slow reader, keeps a caller past its deadline.
 - **Is the folder shared between users?** It's taken to be one user's. Its files get their modes
   from the umask, so with the usual one, another user's worker couldn't claim a call.
 - **When is a worker "waiting"?** Nobody can see whether a script will wait for a call that it made
@@ -35,9 +33,10 @@
    never while some worker could still get to it.
 5. The answer that I get is the whole answer to my call, and never a late one to another.
 6. Once I give up, die or run out of time, all the work that was being done for me is stopped.
-7. I never wait past my deadline, whoever has died or frozen.
+7. I never wait past my deadline, whoever has died or frozen, unless I'm slow to read what I get.
 8. If my script answers or fails in time, I get that outcome by my deadline, whatever it left
    running in the background.
+9. However much a script prints as errors, its call stores and passes on no more than 1 MiB of them.
 
 ## Other rules
 - A service's name is 1 to 128 ASCII letters, digits, dots, hyphens or underscores.
@@ -48,6 +47,8 @@
   isn't 0, and Ctrl-C still ends the caller. None, part or all of the answer has been printed then.
 - A call in a script reads what's left of the script's own input, unless it's given another.
 - A failed script's output is dropped. Its standard error is passed on when the call ends.
+- The cut at 1 MiB counts bytes, so it may split a character. A line about a cut that one of the
+  script's own calls prints is part of the script's errors, and may itself be dropped.
 - What a script prints after its call has ended is dropped. If its worker has been killed, printing
   gets it SIGPIPE, and if that's frozen, a full pipe holds it up until it's killed.
 - A script that's seen to end after its deadline has timed out, even if it exited with 0.

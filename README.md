@@ -56,6 +56,12 @@ about 250ms later, if its worker is frozen. Stopping a script has three limits:
 **`fcall call SERVICE`** sends standard input, and prints the answer. The script's standard error
 and the tree go to standard error.
 
+Only the first 1 MiB (1,048,576 bytes) of a call's standard error is kept, including what the
+script's own calls pass on. The rest is dropped without holding the script up, and the caller then
+adds the line `fcall: SERVICE: standard error was cut after 1 MiB`. An answer has no limit but the
+disk. A reader that's slow to take the answer or the errors holds the caller up, even past its
+deadline, as it would any program.
+
 - `--timeout` is 60s by default. In a script it's all that the parent has left, and never more.
 - `--tree on` or `off` chooses whether to print the tree. By default only an outermost call does.
 - `--report FILE` saves the tree as a JSON list, in the same order, with each call's `depth`.
@@ -86,6 +92,7 @@ in place of `FCALL_FOLDER`. Anyone who can write to the folder can read, serve o
                      outcome   put there by a rename that can't replace, so the first one stands
                      reserved  the outcome of a script that finished in time, for whoever settles it
                      status    how the script ended, which its keeper leaves for the worker
+                     cut       an empty file, if some of the script's errors were dropped
                      input, output, errors, children/
 
 The last process to leave a chain removes it, and workers sweep up after any that were killed.
@@ -136,6 +143,10 @@ Each proof is about what one process does, given what it read from the folder an
 - A caller that has read a signal doesn't give 0. For SIGINT it gives 130, unless fcall itself
   fails.
 
+**Errors**
+- A worker never adds to a call's errors so that they're over 1 MiB, by the size that it has just
+  read. It adds each piece whole or as much as fits, and only marks them as cut if one didn't fit.
+
 ## What's only tested
 
 - **That those steps add up across processes,** so that one worker wins a claim, one outcome stands
@@ -154,6 +165,8 @@ Each proof is about what one process does, given what it read from the folder an
 - **The pipes between a worker, its keeper and its script,** and so that an answer which goes on
   after its script is whole, and that a worker sees a script's end without waiting for its
   leftovers. Only real processes try that.
+- That no piece of a script's errors is skipped, and that its caller passes on those that were kept
+  and says when they were cut.
 - That every deadlock is broken, by refusing only the calls that complete one, and the tree's times.
   Those are compared with plain models.
 

@@ -282,8 +282,20 @@ fn pass_on_errors(chain: Chain, request: Request) {
     return
   }
 
+  // This comes first, since the worker may still be adding to the file until it leaves the mark.
+  is_cut = chain.has(request.address.call, :cut)
+
   // If standard error can't be written, there's nowhere to say so.
-  errors.read_with(chunk => { _ = Stderr.write(chunk) })
+  var is_mid_line = false
+  errors.read_with(chunk => {
+    _ = Stderr.write(chunk)
+    is_mid_line = not chunk.ends_with("\n")
+  })
+
+  if is_cut {
+    if is_mid_line { _ = Stderr.write("\n") }
+    Log.line("fcall: {request.service}: standard error was cut after 1 MiB")
+  }
 }
 
 fn print_answer(chain: Chain, request: Request) {

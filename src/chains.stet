@@ -18,7 +18,8 @@ pub type Part =
   | input     // the script's standard input
   | claim     // the ticket once a worker has renamed it, with a Claim in it, which it keeps locked
   | output    // the script's standard output
-  | errors    // the script's standard error
+  | errors    // the script's standard error, up to a limit
+  | cut       // a mark that it went over that limit
   | status    // the script's Status, which its keeper leaves for the worker
   | children  // a folder with an empty file for each call that the script made
   | reserved  // the Ending that it's going to have, once its script has finished in time
@@ -163,6 +164,13 @@ pub fn Chain.leave_status(self, call: CallId, status: Status) {
 
   @put(call, :status, status)
 }
+
+// A mark is an empty file, which is never taken back.
+pub fn Chain.leave_mark(self, call: CallId, which: Part) {
+  if not @has(call, which) { io.create_new(@path(call, which), replacing: none).close() }
+}
+
+pub fn Chain.has(self, call: CallId, which: Part) -> Bool { io.exists(@path(call, which)) }
 
 pub fn Chain.missing(self, call: CallId, which: Part) -> io.Error {
   io.error(@path(call, which), :missing)

@@ -18,6 +18,9 @@ const linger = 250ms
 // How long it should take at most until they've all gone, with a second to spare.
 pub const leftovers_limit = linger + grace + 1s
 
+// How much of a call's standard error is kept.
+const max_error_bytes = 1 << 20
+
 fn variables(top: Path, request: Request) -> List<exec.Variable> {
   ancestry = request.ancestors.map(ancestor => Text(ancestor.service)).join(" ")
   remaining = max(request.deadline - chains.now(), 0s)
@@ -35,9 +38,12 @@ fn variables(top: Path, request: Request) -> List<exec.Variable> {
 // it had written, and a script that ignored a full disk would pass part of an answer for the whole.
 type Recorder { pipe: net.ConnId, file: io.File }
 
+// The same for standard error, of which only the start is kept.
+type ErrorRecorder { pipe: net.ConnId, file: io.File }
+
 // `hold` is the keeper's input. Until this side of it is shut, the keeper waits for the rest of the
 // answer. The other side closes when the keeper exits, whatever the script has left running.
-pub type Script { keeper: exec.Child, hold: net.ConnId, output: Recorder, errors: Recorder }
+pub type Script { keeper: exec.Child, hold: net.ConnId, output: Recorder, errors: ErrorRecorder }
 
 // Each call has its own process, pipes and files, so nothing that's printed can reach another.
 pub fn Script.start(command: Command, top: Path, chain: Chain, request: Request) -> Script {
@@ -75,7 +81,7 @@ pub fn Script.start(command: Command, top: Path, chain: Chain, request: Request)
     keeper,
     hold,
     output: Recorder { pipe: output_pipe, file: output },
-    errors: Recorder { pipe: errors_pipe, file: errors },
+    errors: ErrorRecorder { pipe: errors_pipe, file: errors },
   }
 }
 
@@ -109,6 +115,50 @@ fn Recorder.record(self) -> Bool {
   false
 }
 
+// Returns at the end of the stream, or when the task's time runs out.
+fn ErrorRecorder.record(self, chain: Chain, call: CallId) {
+  // The file never grows past 1 MiB.
+  claim before io.File.add(file, bytes) {
+    last io.File.size(measured) returned size
+      and measured.name == file.name
+      and (bytes.is_empty() or size + bytes.size <= 1_048_576)
+  }
+
+  // Each piece is kept whole, or else as much of its start as fits.
+  claim before io.File.add(_, bytes) {
+    last Net.read(@pipe, chunk) returned :ok(_)
+      and last io.File.size returned size
+      and chunk.starts_with(bytes)
+      and (bytes == chunk or size + bytes.size >= 1_048_576)
+  }
+
+  // The errors only count as cut if a piece didn't fit.
+  claim before Chain.leave_mark(_, marked, which) {
+    marked == call
+      and which is :cut
+      and last Net.read(@pipe, chunk) returned :ok(_)
+      and last io.File.add(_, bytes) returned _
+      and bytes.size < chunk.size
+  }
+
+  var chunk = List<u8>()
+  while tasks.yield_now() {
+    chunk.clear()
+    match Net.read(@pipe, edit chunk, 1 << 16) {
+      :ok(_) => {}
+      :closed | :timed_out | :canceled => return
+      :malformed => fail error.other("the script's errors couldn't be read")
+    }
+
+    room = max(max_error_bytes - @file.size(), 0)
+    @file.add(chunk.first_items(room))
+    if chunk.size > room {
+      as_cleanup(() => chain.leave_mark(call, :cut))
+      return drain(@pipe, forever)
+    }
+  }
+}
+
 fn Script.record_answer(self) -> Bool {
   claim before Net.shutdown(_) { Recorder.record(@output) returned true }
 
@@ -137,7 +187,7 @@ pub fn Script.follow(self, chain: Chain, call: CallId, limit: Duration) -> Outco
         outcome
       },
       () => @record_answer(),
-      () => @errors.record(),
+      () => @errors.record(chain, call),
     ),
   )
 
@@ -175,20 +225,20 @@ fn outcome_of(status: Status?) -> Outcome {
 }
 
 // Drops what's printed for up to `limit`, since a full pipe would hold up the process that prints.
-fn Recorder.drain(self, limit: Duration) {
+fn drain(pipe: net.ConnId, limit: Duration) {
   var chunk = List<u8>()
   tasks.limit_waits(limit, () => {
-    while tasks.yield_now() and Net.read(@pipe, edit chunk, 1 << 16) is :ok(_) { chunk.clear() }
+    while tasks.yield_now() and Net.read(pipe, edit chunk, 1 << 16) is :ok(_) { chunk.clear() }
   })
 }
 
 // Saves the last of a finished script's errors, while its leftovers have their time to finish.
-pub fn Script.record_leftovers(self) {
+pub fn Script.record_leftovers(self, chain: Chain, call: CallId) {
   _ = tasks.limit_waits(
     linger,
     () => tasks.all(
-      () => Net.is_open(@errors.pipe) and @errors.record(),
-      () => @output.drain(linger),
+      () => if Net.is_open(@errors.pipe) { @errors.record(chain, call) },
+      () => drain(@output.pipe, linger),
       () => Exec.wait_without_reaping(@keeper),
     ),
   )
@@ -198,8 +248,8 @@ pub fn Script.record_leftovers(self) {
 pub fn Script.wait_for_leftovers(self, limit: Duration) -> Bool {
   (end, _, _) = tasks.all(
     () => tasks.limit_waits(limit, () => exec.wait_for_end(@keeper)),
-    () => @output.drain(limit),
-    () => @errors.drain(limit),
+    () => drain(@output.pipe, limit),
+    () => drain(@errors.pipe, limit),
   )
 
   end is not :timed_out
@@ -209,7 +259,7 @@ pub fn Script.stop(self) {
   Net.close(@hold)
   _ = tasks.all(
     () => exec.stop(@keeper, :term, grace),
-    () => @output.drain(grace),
-    () => @errors.drain(grace),
+    () => drain(@output.pipe, grace),
+    () => drain(@errors.pipe, grace),
   )
 }

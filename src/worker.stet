@@ -132,7 +132,7 @@ fn Server.supervise(
   }
 
   // It's reserved before any of the script's leftovers is waited for.
-  claim before Script.record_leftovers(_) { Chain.reserve returned _ }
+  claim before Script.record_leftovers(_, _, _) { Chain.reserve returned _ }
 
   var next_search = chains.now() + search_interval, ended_children = Set<CallId>()
   loop {
@@ -172,7 +172,10 @@ fn Server.finish(
   // The call stays open for a moment, for the leftovers' errors and for any calls that they make.
   chain.reserve(request.address.call, outcome)
   limit = chains.now() + scripts.leftovers_limit
-  script.record_leftovers() catch e { Log.line("fcall: couldn't save a script's last errors: {e}") }
+  script.record_leftovers(chain, request.address.call) catch e {
+    Log.line("fcall: couldn't save a script's last errors: {e}")
+  }
+
   ending = chain.settle(Ticket.of(request), outcome)
 
   while not script.wait_for_leftovers(review_interval) and chains.now() < limit {
