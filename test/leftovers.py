@@ -132,3 +132,19 @@ def a_worker_that_is_told_to_stop_withdraws_at_once_but_sees_its_leftovers_out(o
     eventually(lambda: not office.run("workers").stdout, 1)
     assert is_running(office.wait_for_pid("pid"))
     assert worker.wait(5) == 0 and not is_running(office.wait_for_pid("pid"))
+
+
+TIMED_OUT = "fcall: s: timed out\n"
+HELD = "fcall: s: timed out: the script exited, but a process that it left still holds its output\n"
+
+
+@test
+def a_timeout_says_when_a_leftover_held_the_answer_open(office):
+    office.serve("s", "sleep 100 & echo ok")
+    assert office.ask("s", "1s", within=1.5) == (5, b"", HELD)
+
+
+@test
+def a_slow_script_has_just_timed_out(office):
+    office.serve("s", "sleep 100 & sleep 100")
+    assert office.ask("s", "1s", within=1.5) == (5, b"", TIMED_OUT)
