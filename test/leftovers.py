@@ -4,7 +4,7 @@ import concurrent.futures
 import itertools
 import json
 
-from harness import eventually, is_running, keep_load_apart, test
+from harness import eventually, finish, is_running, keep_load_apart, test
 
 keep_load_apart()
 
@@ -148,3 +148,36 @@ def a_timeout_says_when_a_leftover_held_the_answer_open(office):
 def a_slow_script_has_just_timed_out(office):
     office.serve("s", "sleep 100 & sleep 100")
     assert office.ask("s", "1s", within=1.5) == (5, b"", TIMED_OUT)
+
+
+@test
+def a_leftover_is_blamed_exactly_when_nothing_else_kept_the_answer_back(office):
+    cases = {
+        "yes & exit 0": HELD,
+        "setsid sleep 100 2>&- & exit 0": HELD,
+        "sleep 100 & sleep 0.35": HELD,
+        "sleep 0.6 & echo ok": HELD,
+        "exec >&-; sleep 100": TIMED_OUT,
+        "trap 'exit 0' TERM; (trap '' TERM; sleep 100) & wait": TIMED_OUT,
+        "sleep 100 & exit 3": "fcall: s: failed with exit code 3\n",
+        "sleep 0.2 & exit 0": "",
+        "(sleep 0.2; kill $(cat caller); sleep 100) & exit 0": "fcall: s: canceled\n",
+        # Nothing holds the output here, but nobody is there to see it end.
+        "kill -STOP $(cat worker); echo ok": TIMED_OUT,
+    }
+    for script, message in cases.items():
+        worker = office.serve("s", script)
+        office.write("worker", str(worker.pid))
+        caller = office.start("call", "s", "-t", "500ms", "--tree", "off")
+        office.write("caller", str(caller.pid))
+        assert finish(caller).stderr == message, script
+        worker.kill()
+        worker.wait()
+
+
+@test
+def the_tree_and_the_report_only_say_that_such_a_call_timed_out(office):
+    office.serve("s", "sleep 100 & echo ok")
+    result = office.run("call", "s", "-t", "500ms", "--report", "tree.json")
+    assert result.stderr.endswith("  timed out\n" + HELD), result
+    assert json.loads(office.read("tree.json"))[0]["outcome"] == "timed_out"
