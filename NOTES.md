@@ -4,9 +4,6 @@
 - **Is a deadlock between separate chains refused too?** SPEC.md's rule only covers workers among a
   call's own ancestors, but its first line speaks of "workers all waiting on each other". Both are
   refused. Between chains, only the call that completed the deadlock is.
-- **Should a call wait for a process that its script left printing?** It does, as a shell's `$(...)`
-  would, since stopping that process could cut the answer off. So `daemon &` in a script makes its
-  call time out, unless it's `daemon > /dev/null &`. The other choice is to fail the call at once.
 - **Should a worker take its next call while leftovers are being stopped?** It doesn't, so that no
   script meets what the one before it left. A leftover that ignores SIGTERM keeps its worker for 2s
   after the answer, and a call that's queued meanwhile can time out without having run.
@@ -52,6 +49,8 @@
 - What a script prints after its call has ended is dropped. If its worker has been killed, printing
   gets it SIGPIPE, and if that's frozen, a full pipe holds it up until it's killed.
 - A script that's seen to end after its deadline has timed out, even if it exited with 0.
+- A timeout is only put down to a leftover if the worker saw it holding the output, which takes up to
+  about 25ms. That isn't taken back if the worker or the keeper then freezes.
 - Once a script has failed or its answer is whole, the processes that it left behind get 250ms to
   finish, and are then stopped as the script would be. So a call that's left in the background is
   canceled, unless it prints to the answer. If the call ends in those 250ms, by its deadline, a

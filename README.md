@@ -31,9 +31,12 @@ time that the script had calls open `below` it.
 **`fcall serve --offer SERVICE PROGRAM [ARGUMENT...]`** is one worker. It takes one call at a time,
 oldest first, and runs the program with the request on standard input. If that exits with 0, its
 output is the answer. As with a shell's `$(...)`, that ends when every process has closed it, so
-redirect the output of any that shouldn't be waited for. Repeat `--offer` for several services, and
-start more workers to serve more calls at once. At SIGTERM, SIGINT or SIGHUP a worker withdraws its
-offer and finishes its call, and at a second signal it gives the call up.
+redirect the output of any that shouldn't be waited for. Otherwise the call ends with `timed out: the
+script exited, but a process that it left still holds its output`.
+
+Repeat `--offer` for several services, and start more workers to serve more calls at once. At
+SIGTERM, SIGINT or SIGHUP a worker withdraws its offer and finishes its call, and at a second signal
+it gives the call up.
 
 A script makes calls of its own with `fcall call`, and they become its children. It gets
 `FCALL_SERVICE`, `FCALL_REMAINING_MS` (as of its start), `FCALL_ANCESTRY` (the services above it,
@@ -92,6 +95,8 @@ in place of `FCALL_FOLDER`. Anyone who can write to the folder can read, serve o
                      outcome   put there by a rename that can't replace, so the first one stands
                      reserved  the outcome of a script that finished in time, for whoever settles it
                      status    how the script ended, which its keeper leaves for the worker
+                     exited    an empty file, once the keeper has seen the script exit with 0
+                     held      an empty file, if the worker then found its output still open
                      cut       an empty file, if some of the script's errors were dropped
                      input, output, errors, children/
 
@@ -167,6 +172,7 @@ Each proof is about what one process does, given what it read from the folder an
   leftovers. Only real processes try that.
 - That no piece of a script's errors is skipped, and that its caller passes on those that were kept
   and says when they were cut.
+- That a timeout is put down to a leftover when one held the answer open, and not otherwise.
 - That every deadlock is broken, by refusing only the calls that complete one, and the tree's times.
   Those are compared with plain models.
 

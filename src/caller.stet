@@ -117,7 +117,7 @@ fn make_call(top: Path, chain: Chain, request: Request, order: Order) -> u8 {
   claim if succeeds and result == 0 { print_answer(chain, request) returned _ }
 
   // The exit code is that of the outcome in this call's file, which is what everyone else reads.
-  claim before announce(_, outcome) {
+  claim before announce(_, outcome, _) {
     any Chain.ending_of(_, call) returned some(found) {
       call == request.address.call and found.outcome == outcome
     }
@@ -158,7 +158,8 @@ fn make_call(top: Path, chain: Chain, request: Request, order: Order) -> u8 {
     present_tree(order, trees.read_tree(chain, request, ending))
   }
 
-  code = announce(request.service, ending.outcome)
+  is_held = ending.outcome is :timed_out and chain.has(request.address.call, :held)
+  code = announce(request.service, ending.outcome, is_held)
   match signal {
     some(kind) if kind is :int or code == 0 => kind.exit_code()
     else => code
@@ -171,8 +172,15 @@ fn present_tree(order: Order, tree: List<Span>) {
 }
 
 // Says what went wrong, if anything did, and returns the exit code.
-fn announce(service: Service, outcome: Outcome) -> u8 {
-  if outcome is not :answered { Log.line("fcall: {service}: {outcome}") }
+fn announce(service: Service, outcome: Outcome, is_output_held: Bool = false) -> u8 {
+  if is_output_held {
+    Log.line(
+      "fcall: {service}: {outcome}: the script exited, but a process that it left still holds its output"
+    )
+  } else if outcome is not :answered {
+    Log.line("fcall: {service}: {outcome}")
+  }
+
   calls.exit_code(outcome)
 }
 

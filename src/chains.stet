@@ -20,6 +20,8 @@ pub type Part =
   | output    // the script's standard output
   | errors    // the script's standard error, up to a limit
   | cut       // a mark that it went over that limit
+  | exited    // a mark, which its keeper leaves as soon as the script has exited with 0
+  | held      // a mark, which its worker leaves if the output is still open after that
   | status    // the script's Status, which its keeper leaves for the worker
   | children  // a folder with an empty file for each call that the script made
   | reserved  // the Ending that it's going to have, once its script has finished in time

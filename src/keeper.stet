@@ -41,6 +41,10 @@ fn run(chain: Chain, address: Address, command: Command) -> Status? {
     exec.wait_for_end returned :exited(0) and AnswerEnd.wait returned :reached
   }
 
+  claim before Chain.leave_mark(_, call, which) {
+    call == address.call and which is :exited and exec.wait_for_end returned :exited(0)
+  }
+
   request = try chain.request_of(address.call)
 
   // The worker's SIGTERM may have come while the keeper was starting, and the script would miss it.
@@ -63,6 +67,7 @@ fn run(chain: Chain, address: Address, command: Command) -> Status? {
 
   // Exiting would stop the processes that the script left behind, which may still be printing.
   if status is :exited(0) {
+    chain.leave_mark(address.call, :exited)
     _ = try while_open(chain, request, () => wait_for_end_of_answer())
   }
 

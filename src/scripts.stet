@@ -224,6 +224,11 @@ fn outcome_of(status: Status?) -> Outcome {
   }
 }
 
+// Whether the script has exited with 0, and a process that it left is keeping its output open.
+pub fn Script.is_output_held(self, chain: Chain, call: CallId) -> Bool {
+  chain.has(call, :exited) and not tasks.limit_waits(1ms, () => @record_answer())
+}
+
 // Drops what's printed for up to `limit`, since a full pipe would hold up the process that prints.
 fn drain(pipe: net.ConnId, limit: Duration) {
   var chunk = List<u8>()

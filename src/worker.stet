@@ -148,6 +148,11 @@ fn Server.supervise(
     if result is some(outcome) { return @finish(chain, request, script, outcome, signals) }
     if is_giving_up { return chain.settle(Ticket.of(request), :worker_lost) }
 
+    // The caller may be the one to find that time is up, so it's told of this beforehand.
+    if script.is_output_held(chain, request.address.call) {
+      chain.leave_mark(request.address.call, :held)
+    }
+
     if chains.now() >= next_search and chain.has_children(request.address.call) {
       // Trouble with other calls' files is no reason to fail this one.
       chain.review_children(request.address.call, edit ended_children) catch e {
