@@ -1,26 +1,12 @@
 # Notes
 
 ## Open questions
-- **Is a deadlock between separate chains refused too?** SPEC.md's rule only covers workers among a
-  call's own ancestors, but its first line speaks of "workers all waiting on each other". Both are
-  refused. Between chains, only the call that completed the deadlock is.
 - **Should a worker take its next call while leftovers are being stopped?** It doesn't, so that no
   script meets what the one before it left. A leftover that ignores SIGTERM keeps its worker for 2s
   after the answer, and a call that's queued meanwhile can time out without having run.
-- **Does rule 8 have to hold if the keeper is killed,** as by a script's `kill -9 0`? It doesn't. The
-  system only tells how a keeper died once all of the script's processes have gone, which can take
+- **Does rule 8 have to hold if the keeper is killed,** as by a script's `kill -9 0`? It doesn't.
+  fcall only learns how a keeper died once all of the script's processes have gone, which can take
   2.25s, and with less time left the call times out.
-- **Are the limits on rule 6 acceptable?** README.md gives three, and each needs one of fcall's own
-  processes to be frozen or killed. The minute's delay could be avoided by leaving every stop to the
-  keeper, but all abandoned scripts would then run for 250ms longer before their SIGTERM.
-- **Is the folder shared between users?** It's taken to be one user's. Its files get their modes
-  from the umask, so with the usual one, another user's worker couldn't claim a call.
-- **When is a worker "waiting"?** Nobody can see whether a script will wait for a call that it made
-  in the background. A worker counts as waiting for as long as any call below its own is open.
-- **Should a call wait for a worker to appear?** It doesn't. A service that no living worker offers
-  fails at once, so to replace a worker, start the new one first.
-- **Is the folder shared between machines?** It's taken to be on one machine. Deadlines use the
-  time since boot, which no change of date can move, and which another machine can't read.
 
 ## Rules that must always hold
 1. My call has exactly one outcome, and everyone who looks at it sees the same one.
@@ -29,13 +15,19 @@
 4. A call is refused when every worker able to serve it is waiting among its own ancestors, and
    never while some worker could still get to it.
 5. The answer that I get is the whole answer to my call, and never a late one to another.
-6. Once I give up, die or run out of time, all the work that was being done for me is stopped.
+6. Once I give up, die or run out of time, all the work that was being done for me is stopped,
+   within the three limits that README.md gives.
 7. I never wait past my deadline, whoever has died or frozen, unless I'm slow to read what I get.
 8. If my script answers or fails in time, I get that outcome by my deadline, whatever it left
    running in the background.
 9. However much a script prints as errors, its call stores and passes on no more than 1 MiB of them.
 
 ## Other rules
+- A deadlock between separate chains is refused too. Only the call that completed it is.
+- A worker counts as waiting for as long as any call below its own is open, even one that its script
+  made in the background.
+- A service that no living worker offers fails at once, so to replace a worker, start the new one
+  first.
 - A service's name is 1 to 128 ASCII letters, digits, dots, hyphens or underscores.
 - A request is empty if standard input is a terminal. Otherwise all of it is read before the call is
   queued, and that time counts as queued, and against the deadline. A signal during that read ends
@@ -49,15 +41,15 @@
 - What a script prints after its call has ended is dropped. If its worker has been killed, printing
   gets it SIGPIPE, and if that's frozen, a full pipe holds it up until it's killed.
 - A script that's seen to end after its deadline has timed out, even if it exited with 0.
-- A timeout is only put down to a leftover if the worker saw it holding the output, which takes up to
-  about 25ms. That isn't taken back if the worker or the keeper then freezes.
+- A timeout is only put down to a leftover if the worker saw it holding the output, which takes up
+  to about 25ms. That isn't taken back if the worker or the keeper then freezes.
 - Once a script has failed or its answer is whole, the processes that it left behind get 250ms to
   finish, and are then stopped as the script would be. So a call that's left in the background is
   canceled, unless it prints to the answer. If the call ends in those 250ms, by its deadline, a
   signal or the loss of a process, it has the script's outcome, and they keep the rest of that time.
   If its worker freezes in them, the caller gets that outcome at its deadline.
 - A script isn't the leader of its process group, which it shares with its keeper. If the keeper is
-  killed, the call has `crashed`.
+  killed before it has said how the script ended, the call has `crashed`.
 - A call whose parent is already over fails at once. A script's call to another `--folder` is a
   wrong command line, and one that changes `FCALL_FOLDER` to another folder finds no parent there,
   so it fails too. With `FCALL_CALL` unset, a call starts a new chain, with no ancestry.

@@ -31,8 +31,8 @@ time that the script had calls open `below` it.
 **`fcall serve --offer SERVICE PROGRAM [ARGUMENT...]`** is one worker. It takes one call at a time,
 oldest first, and runs the program with the request on standard input. If that exits with 0, its
 output is the answer. As with a shell's `$(...)`, that ends when every process has closed it, so
-redirect the output of any that shouldn't be waited for. Otherwise the call ends with `timed out: the
-script exited, but a process that it left still holds its output`.
+redirect the output of any that shouldn't be waited for. If one holds it until the deadline, the
+caller says `timed out: the script exited, but a process that it left still holds its output`.
 
 Repeat `--offer` for several services, and start more workers to serve more calls at once. At
 SIGTERM, SIGINT or SIGHUP a worker withdraws its offer and finishes its call, and at a second signal
@@ -46,7 +46,8 @@ later it's killed with all that it started.
 Once a script has failed, or has exited with 0 and its answer is whole, the processes that it left
 behind can't change its outcome. The caller waits for them and their standard error for about 250ms
 at most, and never past its deadline. Then they get SIGTERM, and 2s later they're killed. The worker
-takes its next call when they've gone.
+takes its next call when they've gone. If the script's keeper (below) is killed, the call waits for
+that too, and may time out.
 
 Each script runs under a *keeper* (`fcall keep`), a small process that stops it in the same way,
 about 250ms later, if its worker is frozen. Stopping a script has three limits:
@@ -84,7 +85,10 @@ deadline, as it would any program.
 After 1 or 5 to 8 the script may have done some or all of its work. No call is ever retried.
 
 **`fcall workers`** lists the living workers and their services. Every command takes `--folder DIR`
-in place of `FCALL_FOLDER`. Anyone who can write to the folder can read, serve or spoil any call.
+in place of `FCALL_FOLDER`.
+
+The folder belongs to one user on one machine. Its files get their modes from the umask, and
+deadlines use the time since boot. Anyone who can write to it can read, serve or spoil any call.
 
 ## In the folder
 
@@ -149,8 +153,8 @@ Each proof is about what one process does, given what it read from the folder an
   fails.
 
 **Errors**
-- A worker never adds to a call's errors so that they're over 1 MiB, by the size that it has just
-  read. It adds each piece whole or as much as fits, and only marks them as cut if one didn't fit.
+- Recording a script's errors never takes their file over 1 MiB, by the size that was just read.
+  Each piece is added whole or as far as it fits, and they're only marked as cut if one didn't fit.
 
 ## What's only tested
 
