@@ -1,29 +1,37 @@
 # Notes
 
 ## Open questions
-- **Should a worker take its next call while leftovers are being stopped?** It doesn't, so that no
-  script meets what the one before it left. A leftover that ignores SIGTERM keeps its worker for 2s
-  after the answer, and a call that's queued meanwhile can time out without having run.
-- **Does rule 8 have to hold if the keeper is killed,** as by a script's `kill -9 0`? It doesn't.
-  fcall only learns how a keeper died once all of the script's processes have gone, which can take
-  2.25s, and with less time left the call times out.
+- **Is a need met if it's left when the worker takes the call?** It is. `FCALL_REMAINING_MS` is then
+  as of that moment, and the script runs a few milliseconds later, or more if the worker or its
+  keeper is held up. So a need should allow for that. A later check could only fail a call that a
+  quicker worker might have served, since a call that's claimed never returns to the queue.
 
 ## Rules that must always hold
 1. My call has exactly one outcome, and everyone who looks at it sees the same one.
 2. My call's script runs at most once, and never if the call was refused.
 3. A call that my script makes never has a later deadline than mine.
 4. A call is refused when every worker able to serve it is waiting among its own ancestors, and
-   never while some worker could still get to it.
+   never while some worker could still get to it and start it in time.
 5. The answer that I get is the whole answer to my call, and never a late one to another.
 6. Once I give up, die or run out of time, all the work that was being done for me is stopped,
    within the three limits that README.md gives.
 7. I never wait past my deadline, whoever has died or frozen, unless I'm slow to read what I get.
 8. If my script answers or fails in time, I get that outcome by my deadline, whatever it left
-   running in the background.
+   running in the background, unless its keeper is killed.
 9. However much a script prints as errors, its call stores and passes on no more than 1 MiB of them.
+10. My script never starts with less time than its worker needs: its `FCALL_REMAINING_MS` is at
+    least that.
+11. My script's call with `--spare` ends at least that long before the script's own deadline, or at
+    once if it's already later than that.
 
 ## Other rules
 - A deadlock between separate chains is refused too. Only the call that completed it is.
+- A call is refused as `too_late` when some living workers outside its ancestors offer its service,
+  but each needs more than it has left. A worker like that is no way out of a deadlock either.
+- A need is compared with the whole milliseconds that are left, so `1.5ms` works as `2ms`. A worker
+  may repeat an offer with the same need, however that's written.
+- Only its own caller refuses a call as `too_late`. If that's frozen until the deadline, the call
+  has timed out.
 - A worker counts as waiting for as long as any call below its own is open, even one that its script
   made in the background.
 - A service that no living worker offers fails at once, so to replace a worker, start the new one
@@ -31,7 +39,8 @@
 - A service's name is 1 to 128 ASCII letters, digits, dots, hyphens or underscores.
 - A request is empty if standard input is a terminal. Otherwise all of it is read before the call is
   queued, and that time counts as queued, and against the deadline. A signal during that read ends
-  the caller as it would any program, with no message.
+  the caller as it would any program, with no message. A call that's `too_late` is refused without
+  waiting for the rest, and reads none of it if that's so from the start.
 - A signal that comes after the call has its outcome doesn't change that outcome, but the exit code
   isn't 0, and Ctrl-C still ends the caller. None, part or all of the answer has been printed then.
 - A call in a script reads what's left of the script's own input, unless it's given another.
@@ -48,11 +57,15 @@
   canceled, unless it prints to the answer. If the call ends in those 250ms, by its deadline, a
   signal or the loss of a process, it has the script's outcome, and they keep the rest of that time.
   If its worker freezes in them, the caller gets that outcome at its deadline.
+- A worker takes no call until its last script's leftovers have gone, so a call that's queued
+  meanwhile can run out of time without having run.
 - A script isn't the leader of its process group, which it shares with its keeper. If the keeper is
-  killed before it has said how the script ended, the call has `crashed`.
-- A call whose parent is already over fails at once. A script's call to another `--folder` is a
-  wrong command line, and one that changes `FCALL_FOLDER` to another folder finds no parent there,
-  so it fails too. With `FCALL_CALL` unset, a call starts a new chain, with no ancestry.
+  killed before it has said how the script ended, the call has `crashed`. That's only known once all
+  of the script's processes have gone, which can take 2.25s, and with less left the call times out.
+- A call whose parent is already over fails at once, with a `limit_ms` of 0. A script's call to
+  another `--folder` is a wrong command line, and one that changes `FCALL_FOLDER` to another folder
+  finds no parent there, so it fails too. With `FCALL_CALL` unset, a call starts a new chain, with
+  no ancestry.
 - If the answer can't be printed, as after `| head`, there's no tree, and no report is saved. A
   report that can't be saved is only found out after the call. Both exit with 8.
 - A deadlock between chains takes about 250ms to notice. So does the loss of a queued call's last
