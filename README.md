@@ -68,7 +68,8 @@ deadline, as it would any program.
 
 - `--timeout` is 60s by default. In a script it's all that the parent has left, and never more.
 - `--tree on` or `off` chooses whether to print the tree. By default only an outermost call does.
-- `--report FILE` saves the tree as a JSON list, in the same order, with each call's `depth`.
+- `--report FILE` saves the tree as a JSON list, in the same order, with each call's `depth` and
+  `limit_ms`, which is the time from when it was made to its deadline, or 0 if it had none left.
 
 | Exit code | Outcome in the report | Meaning |
 |-|-|-|

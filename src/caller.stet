@@ -100,6 +100,7 @@ fn reject_orphan(order: Order) -> u8 {
       worker: none,
       outcome: :parent_ended,
       start: 0s,
+      limit: 0s,
       times: Times { total: 0s, queued: 0s, own: 0s, below: 0s },
     },
   ])

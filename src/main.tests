@@ -308,6 +308,21 @@ test "the tree says where the time went" with scenarios {
   })
 }
 
+test "the report gives each call's limit" with scenarios {
+  with_folder(() => {
+    _ = start_office()
+    steps = "sleep=1 call=coverage call=estimate,-t,2500us"
+    _ = ask("claim -t 10s --report tree.json", steps)
+    [own, inherited, short] = saved_tree() else panic("the tree has three calls")
+    expect (own.limit, inherited.limit, short.limit) == (10s, 10s - inherited.start, 2500us)
+    expect (read_file("tree.json") else "").contains(`"limit_ms":10000,`)
+
+    stale = ask("claim", "show=FCALL_CALL").stdout.trim()
+    _ = run_command("FCALL_CALL={stale} call estimate --report tree.json")
+    expect saved_tree().map(span => span.limit) == [0s]
+  })
+}
+
 test "the tree of a call that's cut short has the calls that were still open" with scenarios {
   with_folder(() => {
     _ = start_office()

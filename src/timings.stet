@@ -18,11 +18,13 @@ pub data Span {
   worker: WorkerId?,
   outcome: Outcome,
   start: Milliseconds,  // since the start of the tree's first call
+  limit: Milliseconds,  // from when it was made to its deadline, or 0 if it had no time left
   times: Times,
 }
 
 pub Span is Json {
   start as "start_ms"
+  limit as "limit_ms"
   times as "times_ms"
 }
 

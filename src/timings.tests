@@ -37,6 +37,7 @@ test "a tree is a table, with each call indented under its parent" {
     worker: WorkerId("71-ab"),
     outcome: :failed(3),
     start: 0ms,
+    limit: 5s,
     times: split(between(0, 1200), 2ms, [between(20, 25)]),
   }
 

@@ -27,6 +27,7 @@ pub fn read_tree(chain: Chain, request: Request, ending: Ending) -> List<Span> {
       worker: claimed?.worker,
       outcome: ended.ending.outcome,
       start: ended.request.made - request.made,
+      limit: max(ended.request.deadline - ended.request.made, 0s),
       times: timings.split(ended.life(), claimed?.at, children.map(child => child.life())),
     })
 
