@@ -11,7 +11,7 @@ import ./caller
 import ./chains { Chain }
 import ./keeper
 import ./names { Address, Service }
-import ./offers { Offer }
+import ./offers { Need, Offer }
 import ./patrol
 import ./scripts { Script }
 import ./tickets { Ticket }
@@ -95,16 +95,46 @@ data Call {
 }
 
 data Serve {
-  offer: Services,  // a service to offer
+  offer: Offerings,  // a service to offer, and any time that it needs, as in estimate=300ms
   program: cli.Setting,
   arguments: cli.Rest,
-}
+} where has_one_need_each(offer), "a service is offered twice with different needs"
 
 data Keep { program: cli.Setting, arguments: cli.Rest }
 
 type When = auto | on | off
 type Timeout = Duration where it > 0s, "has to be more than 0s"
-type Services = List<Service> where it.size > 0, "is needed"
+type Offerings = List<Offering> where it.size > 0, "is needed"
+
+data Offering { service: Service, need: Timeout? }
+
+// A need is read as an option's value, so that it's written just as --timeout is.
+data NeedOption { need: Timeout }
+
+NeedOption is cli.Cli
+
+Offering is Shown {
+  fn text(self) -> Text {
+    if @need is some(need) { "{@service}={need}" } else { @service }
+  }
+}
+
+Offering is FromText {
+  misfit =
+    "has to be 1 to 128 letters, digits, dots, - or _, and after any =, a time of more than 0s"
+
+  fn read(text: Str) -> Offering? {
+    (name, rest) = text.cut('=')
+    service = try Service.of(Text(name))
+    written = rest else return Offering { service, need: none }
+    option = cli.parse<NeedOption>("fcall", ["--need={written}"]) catch _ { return none }
+    Offering { service, need: option.need }
+  }
+}
+
+fn has_one_need_each(offered: [Offering]) -> Bool {
+  offered.all(one => offered.all(other => one.service != other.service or one.need == other.need))
+}
 
 Options is cli.Cli { folder as "-d --folder DIR", command as "COMMAND" }
 
@@ -113,7 +143,7 @@ Call is cli.Cli {
 }
 
 Serve is cli.Cli {
-  offer as "-o --offer SERVICE", program as "PROGRAM", arguments as "ARGUMENT"
+  offer as "-o --offer SERVICE[=NEED]", program as "PROGRAM", arguments as "ARGUMENT"
 }
 
 Keep is cli.Cli { program as "PROGRAM", arguments as "ARGUMENT" }
@@ -172,7 +202,11 @@ fn serve(top: Path, options: Serve) -> u8 {
     return io.report(2, "fcall: can't run {options.program.text()}: {e}")
   }
 
-  worker.serve(top, options.offer, script)
+  services = options.offer.map(offered => offered.service)
+  needs =
+    options.offer.filter_map(offered => Need { service: offered.service, time: try offered.need })
+
+  worker.serve(top, services, needs, script)
   0
 }
 
@@ -185,7 +219,12 @@ fn keep(top: Path, options: Keep) -> u8 {
 
 fn list_workers(top: Path) -> u8 {
   for living in offers.roster(top).living {
-    Console.print("{Text(living.id)} {living.services.join(" ")}")
+    offered = living.services.map(service => {
+      need = living.need_for(service)
+      if need > 0s { "{service}={need.ms()}ms" } else { Text(service) }
+    })
+
+    Console.print("{Text(living.id)} {offered.join(" ")}")
   }
 
   0

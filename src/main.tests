@@ -103,6 +103,36 @@ test "a wrong command line exits with 2" with scenarios {
   })
 }
 
+test "a worker's needs are listed in milliseconds, rounded up" with scenarios {
+  with_folder(() => {
+    _ = start_worker("-o a=0.5s -o b -o c=1us -o d=1001us -o e=1h30m")
+    _ = start_worker("-o a=1s -o a=1000ms -o b -o b")
+    expect offered() == ["a=1000ms a=1000ms b b", "a=500ms b c=1ms d=2ms e=5400000ms"]
+  })
+}
+
+test "a need is a time of more than 0s, and a worker has one for each service" with scenarios {
+  with_folder(() => {
+    offer = each(
+      "s=",
+      "s=0s",
+      "s=-1s",
+      "s=soon",
+      "s=300",
+      "s=1500ns",
+      "s=1s=1s",
+      "=1s",
+      "a/b=1s",
+      "s=1s --offer s=2s",
+      "s --offer s=1s",
+      "s=1s --offer t --offer s",
+      "s=1100us --offer s=1200us",
+    )
+
+    expect run_command("serve --offer {offer} play").exit_code == 2
+  })
+}
+
 test "a caller gets the answer, or the script's failure and none of its output" with scenarios {
   with_folder(() => {
     _ = start_worker("-o coverage")

@@ -2,18 +2,28 @@
 import codec
 import io
 import json { Json }
+import time
 import unix
 import ./locks
 import ./names { Service, WorkerId }
 
-pub data Worker { id: WorkerId, services: List<Service> }
+// The time that a call to `service` has to have left for a worker to take it.
+pub data Need { service: Service, time: time.Milliseconds }
+
+pub data Worker { id: WorkerId, services: List<Service>, needs: List<Need> = [] }
 
 pub Worker is Json { is_saved = true }
+
+// Returns 0s if it needs none. It's rounded up, since a script is told of whole milliseconds.
+pub fn Worker.need_for(self, service: Service) -> Duration {
+  need = @needs.first_where(need => need.service == service) else return 0s
+  need.time.round_up(1ms)
+}
 
 // The offer stands until this is dropped.
 pub type Offer { pub readonly worker: Worker, path: Path, file: io.File }
 
-pub fn Offer.publish(top: Path, services: [Service]) -> Offer {
+pub fn Offer.publish(top: Path, services: [Service], needs: [Need] = []) -> Offer {
   io.make_folders("{top}/workers", durable: false)
   loop {
     id = WorkerId("{Process.pid()}-{codec.hex(Random.bytes(4))}")
@@ -22,7 +32,7 @@ pub fn Offer.publish(top: Path, services: [Service]) -> Offer {
 
     // Until it's locked, the file looks like a dead worker's, and others may lock or remove it.
     if locks.try_lock(file) and io.exists(path) {
-      worker = Worker { id, services: copy services }
+      worker = Worker { id, services: copy services, needs: copy needs }
       file.add(json.encode(worker))
       return Offer { worker, path, file }
     }

@@ -26,3 +26,8 @@ test "a worker is starting until its file is whole, and gone once that's unlocke
   file.unlock()
   expect roster(top) == Roster { starting: [], living: [], gone: [worker.id] }
 }
+
+test "a worker from before there were needs has none" {
+  worker = json.decode<Worker>(`{"id":"1-0a1b2c3d","services":["coverage"]}`)
+  expect worker.need_for("coverage") == 0s
+}

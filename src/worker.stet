@@ -6,7 +6,7 @@ import ./calls { Outcome, Request }
 import ./chains { Chain, Ending }
 import ./doorbell { Doorbell }
 import ./names { CallId, Service }
-import ./offers { Offer }
+import ./offers { Need, Offer }
 import ./patrol
 import ./scripts { Script }
 import ./tickets { Ticket }
@@ -23,10 +23,10 @@ const sweep_interval = 5s
 type Server { top: Path, command: Command, offer: Offer, is_stopping: Bool = false }
 
 // Serves calls until a signal comes.
-pub fn serve(top: Path, services: [Service], command: Command) {
+pub fn serve(top: Path, services: [Service], needs: [Need], command: Command) {
   sockets.receive_signals([:term, :int, :hup], signals => {
     var bell = Doorbell.install(top)
-    var server = Server { top, command, offer: Offer.publish(top, services) }
+    var server = Server { top, command, offer: Offer.publish(top, services, needs) }
     var next_sweep = chains.now()
     while not server.is_stopping {
       server.offer.confirm()
