@@ -69,6 +69,12 @@ pub fn Request.child(
   }
 }
 
+// Whether a worker with this need may still start the call. A need of 0s is none, and is always
+// met.
+pub fn Request.has_time_for(self, need: Duration, now: Uptime) -> Bool {
+  need <= 0s or @deadline - now >= need
+}
+
 pub type Outcome =
   | answered  // The script exited with 0, and what it printed is the answer.
   | failed(Int)  // The script exited with this code.

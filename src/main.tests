@@ -280,6 +280,33 @@ test "a call fails at once if nobody offers its service, or when the last worker
   })
 }
 
+fn start_call(arguments: Str, steps: Str) -> HostProcess {
+  process = start_command("call --tree off {arguments}", piped_input: steps.bytes)
+  wait(200ms)
+  process
+}
+
+test "calls that a worker passes over keep their places for one that needs less" with scenarios {
+  with_folder(() => {
+    _ = start_worker("-o claim=30s -o coverage")
+    _ = start_worker("-o claim={each("1s", "1us")}")
+    short = List.filled_by(3, n => start_call("claim -t 20s", "mark=short{n} sleep=5"))
+    expect ask("claim -t 50s", "mark=long").exit_code == 0
+    expect ask("coverage -t 1s", "mark=other").exit_code == 0
+    for process in short { expect process.wait_for_exit(20s) == 0 }
+    expect Marks.all() == ["short0", "long", "other", "short1", "short2"]
+  })
+}
+
+test "a script is told of at least its worker's need, and may use all of its call's time"
+    with scenarios {
+  with_folder(() => {
+    _ = start_worker("-o claim=1s")
+    result = ask("claim -t 5s", "show=FCALL_REMAINING_MS sleep=4")
+    expect result.exit_code == 0 and result.stdout.trim().to_int() is some(ms) and 4500 < ms < 5000
+  })
+}
+
 test "a service can call itself as deep as it has workers, and is then refused" with scenarios {
   with_folder(() => {
     for _ in 0..2 { _ = start_worker("-o claim") }

@@ -21,9 +21,9 @@ pub const leftovers_limit = linger + grace + 1s
 // How much of a call's standard error is kept.
 const max_error_bytes = 1 << 20
 
-fn variables(top: Path, request: Request) -> List<exec.Variable> {
+fn variables(top: Path, request: Request, measured: Duration?) -> List<exec.Variable> {
   ancestry = request.ancestors.map(ancestor => Text(ancestor.service)).join(" ")
-  remaining = max(request.deadline - chains.now(), 0s)
+  remaining = measured else max(request.deadline - chains.now(), 0s)
   [
     // The path is absolute, since the script may change its working folder.
     exec.Variable { name: "FCALL_FOLDER", value: io.real_path(top) },
@@ -46,7 +46,22 @@ type ErrorRecorder { pipe: net.ConnId, file: io.File }
 pub type Script { keeper: exec.Child, hold: net.ConnId, output: Recorder, errors: ErrorRecorder }
 
 // Each call has its own process, pipes and files, so nothing that's printed can reach another.
-pub fn Script.start(command: Command, top: Path, chain: Chain, request: Request) -> Script {
+// `measured` is the time that the call was found to have left, if its worker had to check that.
+pub fn Script.start(
+  command: Command,
+  top: Path,
+  chain: Chain,
+  request: Request,
+  measured: Duration?,
+) -> Script {
+  claim before exec.start(_, options) {
+    if measured is some(left) {
+      options.env.last() is some(told)
+        and told.name == "FCALL_REMAINING_MS"
+        and told.value == "{left.ms()}"
+    }
+  }
+
   claim if succeeds {
     any io.create_new(path, _) returned file {
       path == chain.path(request.address.call, :output) and file.name == result.output.file.name
@@ -61,7 +76,7 @@ pub fn Script.start(command: Command, top: Path, chain: Chain, request: Request)
     input: :socket_pair,
     output: :pipe,
     error: :pipe,
-    env: variables(top, request),
+    env: variables(top, request, measured),
     // Whatever the script starts ends with it, even if this worker is killed.
     group: :tree(linger),
     ends_group: :after(grace),

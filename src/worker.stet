@@ -20,7 +20,15 @@ const search_interval = 250ms
 // How often a worker that's between calls removes leftovers.
 const sweep_interval = 5s
 
-type Server { top: Path, command: Command, offer: Offer, is_stopping: Bool = false }
+// `passed_over` has the queued calls that were found to have too little time for this worker. They
+// never gain any, so they aren't read again each time that another arrives.
+type Server {
+  top: Path,
+  command: Command,
+  offer: Offer,
+  is_stopping: Bool = false,
+  passed_over: Set<CallId> = Set(),
+}
 
 // Serves calls until a signal comes.
 pub fn serve(top: Path, services: [Service], needs: [Need], command: Command) {
@@ -53,8 +61,12 @@ fn Server.stop_offering(edit self) {
 
 // Returns false if there was no call to claim.
 fn Server.serve_oldest(edit self, signals: SignalQueue) -> Bool {
-  for ticket in tickets.list(@top) {
+  queued = tickets.list(@top)
+  queued_calls = queued.map(ticket => ticket.address.call)
+  @passed_over = Set.of(queued_calls.filter(call => @passed_over.has(call)))
+  for ticket in queued {
     if not @offer.worker.services.has(ticket.service) { continue }
+    if @passed_over.has(ticket.address.call) { continue }
     was_served = @try_to_serve(ticket, signals) catch e {
       Log.line("fcall: {ticket.service} {ticket.address.text()}: {e}")
       false
@@ -78,29 +90,75 @@ fn Server.try_to_serve(edit self, ticket: Ticket, signals: SignalQueue) -> Bool 
 fn Server.claim_and_run(edit self, chain: Chain, ticket: Ticket, signals: SignalQueue) -> Bool {
   // A script starts once, after this worker has won the ticket and found the call still open.
   claim Script.start.calls.size <= 1
-  claim before Script.start(_, _, _, started) {
+  claim before Script.start(_, _, _, started, _) {
     Chain.claim_call(_, ticket, _) returned some(_)
       and last Chain.request_of(_, ticket.address.call) returned some(started)
       and last Chain.review(_, started) returned none
   }
 
-  if chain.is_caller_lost(ticket.address.call) {
+  // A call is only claimed if it had the worker's need left at the last look at the clock.
+  spec needed = (old @offer).worker.need_for(ticket.service)
+  claim before Chain.claim_call(_, _, _) {
+    if needed > 0s {
+      last Chain.request_of(_, ticket.address.call) returned some(request)
+        and last chains.now() returned now
+        and request.deadline - now >= needed
+    }
+  }
+
+  // The script is told of the time that was found then, which is no less than the need.
+  claim before Script.start(_, _, _, _, measured) {
+    if needed > 0s {
+      measured is some(left)
+        and left >= needed
+        and any Chain.request_of(_, call) returned some(request) {
+          call == ticket.address.call
+            and any chains.now() returned now { left == request.deadline - now }
+        }
+    }
+  }
+
+  call = ticket.address.call
+  if chain.is_caller_lost(call) {
     ticket.remove(@top)
     return false
   }
 
+  // This comes before the claim, which can't be undone, so that the call keeps its place.
+  need = @offer.worker.need_for(ticket.service)
+  var measured: Duration? = none
+  if need > 0s {
+    request = chain.request_of(call) else fail chain.missing(call, :request)
+    now = chains.now()
+    if not request.has_time_for(need, now) {
+      @passed_over.add(call)
+      return false
+    }
+
+    measured = request.deadline - now
+  }
+
   _presence = chain.claim_call(ticket, @offer.worker.id) else return false
-  ending = @run(chain, ticket, signals) catch e { chain.settle(ticket, :worker_failed("{e}")) }
+  ending = @run(chain, ticket, measured, signals) catch e {
+    chain.settle(ticket, :worker_failed("{e}"))
+  }
+
   Log.line("fcall: {ticket.service} {ticket.address.text()}: {ending.outcome}")
   true
 }
 
-fn Server.run(edit self, chain: Chain, ticket: Ticket, signals: SignalQueue) -> Ending {
+fn Server.run(
+  edit self,
+  chain: Chain,
+  ticket: Ticket,
+  measured: Duration?,
+  signals: SignalQueue,
+) -> Ending {
   call = ticket.address.call
   request = chain.request_of(call) else fail chain.missing(call, :request)
   if chain.review(request) is some(ending) { return ending }
 
-  script = Script.start(@command, @top, chain, request)
+  script = Script.start(@command, @top, chain, request, measured)
   ending = @supervise(chain, request, script, signals) catch e {
     script.stop()
     fail e
