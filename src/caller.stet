@@ -17,6 +17,9 @@ import ./trees
 // How often a queued call checks that some worker could still serve it.
 const survey_interval = 250ms
 
+// How soon it checks again if it seemed hopeless, but the workers changed or its ticket was in use.
+const retry_interval = 25ms
+
 // `parent` is the call whose script is making this one, and `report` is where to save the tree.
 pub data Order {
   service: Service,
@@ -234,53 +237,76 @@ fn wait_for_ending(
     if signal is not none { return (chain.settle(Ticket.of(request), :canceled), signal) }
 
     now = chains.now()
-    if now >= (next_survey else now) {
-      next_survey = now + survey_interval
-      if refuse_if_hopeless(top, chain, request) { continue }
-    }
+    if now >= (next_survey else now) { next_survey = refuse_if_hopeless(top, chain, request) }
+    due = next_survey else continue
 
     pause = ((now - request.made) / 16).clamp(1ms, 50ms)
-    signal = signals.next(wait: min(pause, request.deadline - chains.now()))
+    signal = signals.next(wait: min(pause, min(due, request.deadline) - chains.now()))
   }
 }
 
-// Every worker that offers the call's service is among its ancestors, if there's any.
-spec fn is_hopeless(request: Request, workers: [Worker]) -> Bool {
+// Every worker that offers the call's service, if there's any, is among its ancestors or needs more
+// time than it has left.
+spec fn is_hopeless(request: Request, workers: [Worker], now: Uptime) -> Bool {
   every worker in workers {
-    if worker.services.has(request.service) {
-      any ancestor in request.ancestors { ancestor.worker == worker.id }
+    if deadlocks.is_candidate(worker, request) { deadlocks.needs_too_much(worker, request, now) }
+  }
+}
+
+// A look at the workers finds a reason to refuse a call, or says when to look again.
+type Survey = hopeless(Outcome) | again(Uptime)
+
+fn survey(top: Path, request: Request) -> Survey {
+  // The clock is read first, so the call has no more time than this when the workers are seen.
+  now = chains.now()
+  workers = offers.roster(top)
+  if deadlocks.refusal(request, workers.living, now) is some(outcome) {
+    return if offers.roster(top) == workers {
+      :hopeless(outcome)
+    } else {
+      :again(now + retry_interval)
     }
   }
+
+  last_start = deadlocks.last_start(request, workers.living) else panic("a worker could start it")
+  :again(min(now + survey_interval, last_start + 1us))
 }
 
-// Returns whether the call was refused.
-fn refuse_if_hopeless(top: Path, chain: Chain, request: Request) -> Bool {
-  // Only this call is refused, and only after two equal looks found no worker that could get to it.
+// Returns when to try again, or none if the call was refused.
+fn refuse_if_hopeless(top: Path, chain: Chain, request: Request) -> Uptime? {
+  // Only this call is refused, and only after two equal looks found no worker that could get to it
+  // and start it in time.
   claim before Chain.refuse(_, refused, _) {
     refused == Ticket.of(request)
       and offers.roster.calls.size >= 2
+      and last chains.now() returned now
       and every offers.roster(folder) returned seen {
         folder == top
-          and is_hopeless(request, seen.living)
+          and is_hopeless(request, seen.living, now)
           and every offers.roster(_) returned again { again == seen }
       }
   }
 
-  // And it is refused, unless it has left the queue, or the workers changed or one could get to it.
+  // And it is refused, unless it has left the queue, or the workers changed or one could start it.
   claim if succeeds {
     Chain.refuse(_, Ticket.of(request), _) called
       or io.exists(Ticket.of(request).path(top)) returned false
       or any offers.roster(_) returned seen {
-        not is_hopeless(request, seen.living)
+        (any chains.now() returned now { not is_hopeless(request, seen.living, now) })
           or any offers.roster(_) returned again { again != seen }
       }
   }
 
   ticket = Ticket.of(request)
-  if not io.exists(ticket.path(top)) { return false }
-  workers = offers.roster(top)
-  outcome = deadlocks.refusal(request, workers.living) else return false
-  offers.roster(top) == workers and chain.refuse(ticket, outcome)
+  if not io.exists(ticket.path(top)) { return chains.now() + survey_interval }
+  match survey(top, request) {
+    :again(at) => at
+    :hopeless(outcome) => if chain.refuse(ticket, outcome) {
+      none
+    } else {
+      chains.now() + retry_interval
+    }
+  }
 }
 
 // Copies what the script has written to standard error, if it was ever started.

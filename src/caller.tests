@@ -2,11 +2,11 @@ import clock { FakeRandom }
 import system { FakeDisk }
 import unix { FakeProcess }
 import server/scenarios { run_command }
-import ./offers { Offer }
+import ./offers { Need, Offer }
 import ./races { Relay, during_relay, interrupt, queue_call, top }
 
 // Does what the caller of the one queued call does every so often.
-fn survey() -> u8 {
+fn survey_queued_call() -> u8 {
   {
     address = tickets.list(top)[0].address
     chain = Chain.join(top, address.root) else panic("the chain is in use")
@@ -19,7 +19,7 @@ fn survey() -> u8 {
 }
 
 test "a call isn't refused while its only worker is being replaced" with scenarios {
-  scenarios.run(survey, autostart: false, () => {
+  scenarios.run(survey_queued_call, autostart: false, () => {
     leaving = Offer.publish(top, ["coverage"])
     chain = Chain.create(top)
     _caller = queue_call(chain, Request.outermost(chain.root, "coverage", chains.now(), 1h))
@@ -47,7 +47,7 @@ test "a call isn't refused while its only worker is replaced twice"
   chain = Chain.create(top)
   request = Request.outermost(chain.root, "coverage", chains.now(), 1h)
   _caller = queue_call(chain, request)
-  (is_refused, _) = simulate(
+  (next_survey, _) = simulate(
     only: [],
     () => tasks.all(
       () => refuse_if_hopeless(top, chain, request),
@@ -61,13 +61,25 @@ test "a call isn't refused while its only worker is replaced twice"
     ),
   )
 
-  expect not is_refused
+  expect next_survey is not none
 }
 
 test "however workers come and go, a call isn't refused while one offers it" (runners: Relay)
     with Fs, Disk, FileInfo, FileControl = FakeDisk.new(),
       Process = FakeProcess.new(),
       Random = FakeRandom.new() {
+  chain = Chain.create(top)
+  request = Request.outermost(chain.root, "coverage", chains.now(), 1h)
+  _caller = queue_call(chain, request)
+  during_relay("coverage", runners, () => { _ = refuse_if_hopeless(top, chain, request) })
+  expect chain.ending_of(chain.root) is none
+}
+
+test "a call isn't too late while its only quick worker is being replaced" (runners: Relay)
+    with Fs, Disk, FileInfo, FileControl = FakeDisk.new(),
+      Process = FakeProcess.new(),
+      Random = FakeRandom.new() {
+  _slow = Offer.publish(top, ["coverage"], [Need { service: "coverage", time: 2h }])
   chain = Chain.create(top)
   request = Request.outermost(chain.root, "coverage", chains.now(), 1h)
   _caller = queue_call(chain, request)

@@ -88,6 +88,7 @@ pub type Outcome =
   | parent_ended  // A call above it is over, so nobody needs its answer.
   | caller_lost
   | worker_lost
+  | too_late  // It has too little time left for any worker to start it.
 
 pub Outcome is Json
 
@@ -101,6 +102,7 @@ pub Outcome is Shown {
       :no_worker => "no worker offers this service"
       :cycle => "refused, since every worker for it is waiting among its ancestors"
       :deadlock => "refused, since it would leave workers all waiting on each other"
+      :too_late => "refused, since too little time is left"
       :timed_out => "timed out"
       :canceled => "canceled"
       :parent_ended => "canceled, since the call above it is over"
@@ -119,6 +121,7 @@ pub table exit_code(outcome: Outcome) -> u8 {
   :timed_out                                 => 5
   :canceled or :parent_ended or :caller_lost => 6
   :worker_lost or :worker_failed(_)          => 7
+  :too_late                                  => 9
 }
 
 // What can be seen of a call that has no outcome yet.

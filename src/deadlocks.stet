@@ -1,5 +1,5 @@
 // Decides which queued calls can never be served. Nothing here touches the system.
-import ./calls { Outcome, Request }
+import ./calls { Outcome, Request, Uptime }
 import ./offers { Worker }
 
 fn can_serve(worker: Worker, request: Request) -> Bool { worker.services.has(request.service) }
@@ -9,24 +9,49 @@ fn is_waiting_for(worker: Worker, request: Request) -> Bool {
   request.ancestors.any(ancestor => ancestor.worker == worker.id)
 }
 
+fn is_quick_enough(worker: Worker, request: Request, now: Uptime) -> Bool {
+  request.has_time_for(worker.need_for(request.service), now)
+}
+
+// Whether a worker offers a call's service, and isn't among its ancestors.
+pub spec fn is_candidate(worker: Worker, request: Request) -> Bool {
+  worker.services.has(request.service)
+    and every ancestor in request.ancestors { ancestor.worker != worker.id }
+}
+
+pub spec fn needs_too_much(worker: Worker, request: Request, now: Uptime) -> Bool {
+  need = worker.need_for(request.service)
+  need > 0s and need > request.deadline - now
+}
+
+fn candidates(request: Request, workers: [Worker]) -> List<Worker> {
+  workers.filter(worker => can_serve(worker, request) and not is_waiting_for(worker, request))
+}
+
 // Returns the reason to refuse a call whatever else is queued, given the living workers.
-pub fn refusal(request: Request, workers: [Worker]) -> Outcome? {
-  // It's let in exactly when some worker offers the service and isn't among its ancestors.
+pub fn refusal(request: Request, workers: [Worker], now: Uptime) -> Outcome? {
+  // It's let in exactly when some worker outside its ancestors could start it in time.
   claim (result is none) == any worker in workers {
-    worker.services.has(request.service)
-      and every ancestor in request.ancestors { ancestor.worker != worker.id }
+    is_candidate(worker, request) and not needs_too_much(worker, request, now)
   }
 
+  // The needs have no part in `no_worker` or `cycle`.
   claim (result is some(:no_worker))
     == every worker in workers { not worker.services.has(request.service) }
-  claim result is none | some(:no_worker) | some(:cycle)
+  claim (result is some(:no_worker) | some(:cycle))
+    == every worker in workers { not is_candidate(worker, request) }
+  claim result is none | some(:no_worker) | some(:cycle) | some(:too_late)
 
   if not workers.any(worker => can_serve(worker, request)) { return :no_worker }
-  if workers.any(worker => can_serve(worker, request) and not is_waiting_for(worker, request)) {
-    return none
-  }
+  outside = candidates(request, workers)
+  if outside.is_empty() { return :cycle }
+  if outside.any(worker => is_quick_enough(worker, request, now)) { none } else { :too_late }
+}
 
-  :cycle
+// Returns the last moment at which one of these workers could start a call, if any could.
+pub fn last_start(request: Request, workers: [Worker]) -> Uptime? {
+  needs = candidates(request, workers).map(worker => worker.need_for(request.service))
+  request.deadline - try needs.min()
 }
 
 // Each of these calls needs a worker that's waiting for one of them, so none can ever be served.
@@ -44,12 +69,12 @@ spec fn is_deadlocked(queued: [Request], workers: [Worker]) -> Bool {
 
 // Returns the calls that are in a deadlock, or queued behind one. It keeps dropping those that some
 // worker could get to, which may free the workers above them in turn.
-pub fn stuck_calls(queued: [Request], workers: [Worker]) -> List<Request> {
+pub fn stuck_calls(queued: [Request], workers: [Worker], now: Uptime) -> List<Request> {
   claim is_deadlocked(result, workers)
   claim every request in result { queued.has(request) }
 
   // A call that has a refusal of its own is about to go, so it holds up nobody.
-  var stuck = queued.filter(request => refusal(request, workers) is none)
+  var stuck = queued.filter(request => refusal(request, workers, now) is none)
   loop {
     free = workers.filter(worker => not stuck.any(request => is_waiting_for(worker, request)))
     if stuck.all(request => not free.any(worker => can_serve(worker, request))) { return stuck }
@@ -59,13 +84,13 @@ pub fn stuck_calls(queued: [Request], workers: [Worker]) -> List<Request> {
 
 // Returns the calls to refuse so that all the others can go on. `queued` is oldest first, and a
 // call is refused if it completes a deadlock with older ones that aren't.
-pub fn victims(queued: [Request], workers: [Worker]) -> List<Request> {
-  claim every victim in result { stuck_calls(queued, workers).has(victim) }
+pub fn victims(queued: [Request], workers: [Worker], now: Uptime) -> List<Request> {
+  claim every victim in result { stuck_calls(queued, workers, now).has(victim) }
 
   var kept = List<Request>(), refused = List<Request>()
-  for request in stuck_calls(queued, workers) {
+  for request in stuck_calls(queued, workers, now) {
     kept.push(request)
-    if not stuck_calls(kept, workers).is_empty() {
+    if not stuck_calls(kept, workers, now).is_empty() {
       _ = kept.pop()
       refused.push(request)
     }

@@ -1,11 +1,17 @@
 import ./names { CallId, Service, WorkerId }
+import ./offers { Need }
 
 // In these tests a worker's id and a service are each one letter.
 fn worker_of(id: Str, services: Str) -> Worker {
   Worker { id: WorkerId(id), services: services.char_list().map(letter => Service("{letter}")) }
 }
 
-// Returns a call to `service`, made below scripts that the workers in `above` are running.
+fn Worker.needing(self, service: Service, time: Duration) -> Worker {
+  Worker { ..self, needs: @needs + [Need { service, time }] }
+}
+
+// Returns a call to `service`, made below scripts that the workers in `above` are running. Its
+// deadline is 60s.
 fn call_below(above: Str, service: Service, number: Int = 0) -> Request {
   var request = Request.outermost(CallId("{number}"), service, 0s, none)
   for id in above.chars {
@@ -17,22 +23,45 @@ fn call_below(above: Str, service: Service, number: Int = 0) -> Request {
 
 test "a call is refused when every worker for it is among its ancestors" {
   workers = [worker_of("A", "xy"), worker_of("B", "y"), worker_of("C", "z")]
-  expect refusal(call_below("", "x"), workers) is none
-  expect refusal(call_below("A", "x"), workers) == :cycle
-  expect refusal(call_below("AC", "y"), workers) is none
-  expect refusal(call_below("ACB", "y"), workers) == :cycle
-  expect refusal(call_below("A", "w"), workers) == :no_worker
-  expect refusal(call_below("", "x"), []) == :no_worker
+  expect refusal(call_below("", "x"), workers, 0s) is none
+  expect refusal(call_below("A", "x"), workers, 0s) == :cycle
+  expect refusal(call_below("AC", "y"), workers, 0s) is none
+  expect refusal(call_below("ACB", "y"), workers, 0s) == :cycle
+  expect refusal(call_below("A", "w"), workers, 0s) == :no_worker
+  expect refusal(call_below("", "x"), [], 0s) == :no_worker
+}
+
+test "a call is too late once every worker outside its ancestors needs more than it has" {
+  quick = worker_of("A", "xy").needing("x", 10s)
+  workers = [quick, worker_of("B", "x").needing("x", 30s)]
+  for (above, last) in [("", 50s), ("B", 50s), ("A", 30s)] {
+    request = call_below(above, "x")
+    expect last_start(request, workers) == last
+    expect refusal(request, workers, last) is none
+    expect refusal(request, workers, last + 1us) == :too_late
+  }
+
+  now = each(0s, 55s, 60s, forever)
+  expect refusal(call_below("AB", "x"), workers, now) == :cycle
+  expect refusal(call_below("", "w"), workers, now) == :no_worker
+  expect refusal(call_below("", "y"), workers, now) is none
+  expect refusal(call_below("", "x"), [worker_of("A", "x").needing("x", forever)], now) == :too_late
+}
+
+test "only whole milliseconds count toward a need" {
+  workers = [worker_of("A", "x").needing("x", 1500us)]
+  expect refusal(call_below("", "x"), workers, 60s - 2ms) is none
+  expect refusal(call_below("", "x"), workers, 60s - 1999us) == :too_late
 }
 
 test "of two workers that call each other, the later call is refused, and not one behind them" {
   workers = [worker_of("A", "x"), worker_of("B", "y"), worker_of("C", "z")]
   (first, second, behind) =
     (call_below("A", "y", 1), call_below("B", "x", 2), call_below("C", "x", 3))
-  expect victims([first, second, behind], workers) == [second]
-  expect victims([behind, second, first], workers) == [first]
-  expect victims([first, behind], workers) == []
-  expect victims([first, second], workers + [worker_of("D", "x")]) == []
+  expect victims([first, second, behind], workers, 0s) == [second]
+  expect victims([behind, second, first], workers, 0s) == [first]
+  expect victims([first, behind], workers, 0s) == []
+  expect victims([first, second], workers + [worker_of("D", "x")], 0s) == []
 }
 
 type Letter = a | b | c | d
@@ -71,7 +100,7 @@ test "every deadlock is broken, by refusing only calls that complete one" (
     queued.push(call_below(above, Service(call.service.name), number))
   }
 
-  refused = victims(queued, workers)
+  refused = victims(queued, workers, 0s)
   expect can_all_finish(queued.filter(request => not refused.has(request)), workers)
   for at, request in queued {
     older = queued[..at].filter(other => not refused.has(other))

@@ -64,10 +64,10 @@ claim never uses Chain.reserve except [worker.Server.supervise]
 claim never uses Script.start except [worker.Server.claim_and_run]
 claim never uses exec.start_detached except [keeper.run]
 
-claim before Chain.refuse(_, _, outcome) { outcome is :no_worker | :cycle | :deadlock }
+claim before Chain.refuse(_, _, outcome) { outcome is :no_worker | :cycle | :deadlock | :too_late }
 
 claim before Chain.settle(_, _, proposed) {
-  proposed is not :no_worker | :cycle | :deadlock
+  proposed is not :no_worker | :cycle | :deadlock | :too_late
     and if proposed is :answered { last Script.follow returned some(:answered) }
 }
 

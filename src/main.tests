@@ -307,6 +307,55 @@ test "a script is told of at least its worker's need, and may use all of its cal
   })
 }
 
+const too_late = CommandResult {
+  exit_code: 9,
+  stderr: "fcall: claim: refused, since too little time is left\n",
+}
+
+test "a call that's too short from the start is refused at once, and never runs" with scenarios {
+  with_folder(() => {
+    _ = start_worker("-o claim=5s")
+    expect ask("claim -t 4s --report tree.json", "mark=ran") == too_late
+    [span] = saved_tree() else panic("the tree has one call")
+    expect span.outcome == :too_late and span.worker is none and span.limit == 4s
+    expect span.times.total < 50ms and Marks.all() == []
+    expect timings.table_of([span]).ends_with("refused, since too little time is left\n")
+  })
+}
+
+test "a queued call is refused as soon as it runs too short, however small the need"
+    with scenarios {
+  with_folder(() => {
+    need = each(20ms, 1s, 1130ms)
+    _ = start_worker("-o claim={need}")
+    _ = start_call("claim", "sleep=50")
+    expect ask("claim -t 3s --report tree.json") == too_late
+    expect 3s - need < saved_tree()[0].times.total < 3s - need + 50ms
+  })
+}
+
+test "a call waits for a quick worker that's busy, and is too late once that's lost"
+    with scenarios {
+  with_folder(() => {
+    quick = start_worker("-o claim")
+    _ = start_call("claim", "sleep=50")
+    _ = start_worker("-o claim=30s")
+    process = start_call("claim -t 20s", "mark=ran")
+    expect process.wait_for_exit(3s) is none
+    quick.signal(each(:term, :kill))
+    expect process.wait_for_exit(350ms) == 9 and Marks.all() == []
+  })
+}
+
+test "a cycle is still a cycle, until a slow worker outside it offers the service" with scenarios {
+  with_folder(() => {
+    _ = start_worker("-o a -o b{each("", "=30s")}")
+    expect ask("a -t 2s", "call=b").stderr.ends_with("failed with exit code 4\n")
+    _ = start_worker("-o b=30s")
+    expect ask("a -t 2s", "call=b").stderr.ends_with("failed with exit code 9\n")
+  })
+}
+
 test "a service can call itself as deep as it has workers, and is then refused" with scenarios {
   with_folder(() => {
     for _ in 0..2 { _ = start_worker("-o claim") }

@@ -22,7 +22,7 @@ pub fn break_deadlocks(top: Path) {
   claim before Chain.refuse(_, refused, outcome) {
     outcome is :deadlock
       and offers.roster.calls.size >= 2
-      and any deadlocks.victims(waiting, workers) returned victims {
+      and any deadlocks.victims(waiting, workers, _) returned victims {
         victims.any(victim => refused == Ticket.of(victim))
           and (every request in waiting { is_still_waiting(top, request) returned true })
           and every offers.roster(_) returned seen {
@@ -33,8 +33,9 @@ pub fn break_deadlocks(top: Path) {
 
   queued = tickets.list(top).filter_map(ticket => nested_request(top, ticket))
   if queued.is_empty() { return }
+  now = chains.now()
   workers = offers.roster(top)
-  stuck = deadlocks.stuck_calls(queued, workers.living)
+  stuck = deadlocks.stuck_calls(queued, workers.living, now)
   if stuck.is_empty() or offers.roster(top) != workers { return }
 
   var confirmed = List<Request>()
@@ -44,7 +45,7 @@ pub fn break_deadlocks(top: Path) {
     if is_still_waiting(top, request) { confirmed.push(request) }
   }
 
-  for victim in deadlocks.victims(confirmed, workers.living) {
+  for victim in deadlocks.victims(confirmed, workers.living, now) {
     joined = Chain.join(top, victim.address.root) else continue
     _ = joined.visit(chain => chain.refuse(Ticket.of(victim), :deadlock))
   }

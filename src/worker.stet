@@ -178,7 +178,7 @@ fn Server.supervise(
 ) -> Ending {
   // A call is only answered if its script has ended well and all of its output has been saved.
   claim before Chain.settle(_, _, proposed) {
-    proposed is not :no_worker | :cycle | :deadlock
+    proposed is not :no_worker | :cycle | :deadlock | :too_late
       and if proposed is :answered { last Script.follow returned some(:answered) }
   }
 
