@@ -9,8 +9,8 @@ fn is_waiting_for(worker: Worker, request: Request) -> Bool {
   request.ancestors.any(ancestor => ancestor.worker == worker.id)
 }
 
-fn is_quick_enough(worker: Worker, request: Request, now: Uptime) -> Bool {
-  request.has_time_for(worker.need_for(request.service), now)
+fn can_start(worker: Worker, request: Request, now: Uptime) -> Bool {
+  can_serve(worker, request) and request.has_time_for(worker.need_for(request.service), now)
 }
 
 // Whether a worker offers a call's service, and isn't among its ancestors.
@@ -45,7 +45,7 @@ pub fn refusal(request: Request, workers: [Worker], now: Uptime) -> Outcome? {
   if not workers.any(worker => can_serve(worker, request)) { return :no_worker }
   outside = candidates(request, workers)
   if outside.is_empty() { return :cycle }
-  if outside.any(worker => is_quick_enough(worker, request, now)) { none } else { :too_late }
+  if outside.any(worker => can_start(worker, request, now)) { none } else { :too_late }
 }
 
 // Returns the last moment at which one of these workers could start a call, if any could.
@@ -54,11 +54,12 @@ pub fn last_start(request: Request, workers: [Worker]) -> Uptime? {
   request.deadline - try needs.min()
 }
 
-// Each of these calls needs a worker that's waiting for one of them, so none can ever be served.
-spec fn is_deadlocked(queued: [Request], workers: [Worker]) -> Bool {
+// Every worker that could start one of these calls in time is waiting for one of them, so none can
+// ever be served.
+spec fn is_deadlocked(queued: [Request], workers: [Worker], now: Uptime) -> Bool {
   every request in queued {
     every worker in workers {
-      if worker.services.has(request.service) {
+      if worker.services.has(request.service) and not needs_too_much(worker, request, now) {
         any other in queued {
           any ancestor in other.ancestors { ancestor.worker == worker.id }
         }
@@ -70,15 +71,18 @@ spec fn is_deadlocked(queued: [Request], workers: [Worker]) -> Bool {
 // Returns the calls that are in a deadlock, or queued behind one. It keeps dropping those that some
 // worker could get to, which may free the workers above them in turn.
 pub fn stuck_calls(queued: [Request], workers: [Worker], now: Uptime) -> List<Request> {
-  claim is_deadlocked(result, workers)
+  claim is_deadlocked(result, workers, now)
   claim every request in result { queued.has(request) }
 
   // A call that has a refusal of its own is about to go, so it holds up nobody.
   var stuck = queued.filter(request => refusal(request, workers, now) is none)
   loop {
     free = workers.filter(worker => not stuck.any(request => is_waiting_for(worker, request)))
-    if stuck.all(request => not free.any(worker => can_serve(worker, request))) { return stuck }
-    stuck.retain(request => not free.any(worker => can_serve(worker, request)))
+    if stuck.all(request => not free.any(worker => can_start(worker, request, now))) {
+      return stuck
+    }
+
+    stuck.retain(request => not free.any(worker => can_start(worker, request, now)))
   }
 }
 

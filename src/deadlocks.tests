@@ -64,16 +64,37 @@ test "of two workers that call each other, the later call is refused, and not on
   expect victims([first, second], workers + [worker_of("D", "x")], 0s) == []
 }
 
+test "a worker that needs more than a call has left is no way out of a deadlock" {
+  workers = [worker_of("A", "x"), worker_of("B", "y"), worker_of("C", "x").needing("x", 30s)]
+  (first, second) = (call_below("A", "y", 1), call_below("B", "x", 2))
+  expect victims([first, second], workers, 30s) == []
+  expect victims([first, second], workers, 31s) == [second]
+}
+
+test "a call that's too late anyway holds up nobody" {
+  workers = [worker_of("A", "x"), worker_of("B", "y").needing("y", 30s)]
+  (first, second) = (call_below("A", "y", 1), call_below("B", "x", 2))
+  expect victims([first, second], workers, 30s) == [second]
+  expect victims([first, second], workers, 31s) == []
+}
+
 type Letter = a | b | c | d
 data DrawnCall { above: Letter, also_above: Letter?, service: Letter }
 
 // Plays the queue out: any call that's left is served if a worker for it has no call left below.
-// A call whose only workers are its own ancestors, or that has none, is refused by its caller.
-fn can_all_finish(queued: [Request], workers: [Worker]) -> Bool {
+// Only workers whose need it has left count. A call whose only such workers are its own ancestors,
+// or that has none, is refused by its caller.
+fn can_all_finish(queued: [Request], workers: [Worker], time_left: Duration) -> Bool {
   var left = copy queued
   while not left.is_empty() {
     at = left.find_where(request => {
-      able = workers.filter(worker => worker.services.has(request.service)).map(worker => worker.id)
+      able = workers
+        .filter(worker => {
+          worker.services.has(request.service)
+            and worker.needs.all(need => need.service != request.service or need.time <= time_left)
+        })
+        .map(worker => worker.id)
+
       own = request.ancestors.map(ancestor => ancestor.worker)
       waiting = left.flat_map(other => other.ancestors.map(ancestor => ancestor.worker))
       able.all(id => own.has(id)) or able.any(id => not waiting.has(id))
@@ -87,10 +108,12 @@ fn can_all_finish(queued: [Request], workers: [Worker]) -> Bool {
 
 test "every deadlock is broken, by refusing only calls that complete one" (
   offered: [(Letter, Letter?); 4],
+  needy: [Letter?; 4],
   drawn: [DrawnCall?; 7],
 ) {
   workers = List.filled_by(4, at => {
-    worker_of(Letter.all[at].name, "{offered[at].0.name}{offered[at].1?.name else ""}")
+    worker = worker_of(Letter.all[at].name, "{offered[at].0.name}{offered[at].1?.name else ""}")
+    if needy[at] is some(service) { worker.needing(Service(service.name), 30s) } else { worker }
   })
 
   var queued = List<Request>()
@@ -100,10 +123,11 @@ test "every deadlock is broken, by refusing only calls that complete one" (
     queued.push(call_below(above, Service(call.service.name), number))
   }
 
-  refused = victims(queued, workers, 0s)
-  expect can_all_finish(queued.filter(request => not refused.has(request)), workers)
+  time_left = each(60s, 30s, 29s)
+  refused = victims(queued, workers, 60s - time_left)
+  expect can_all_finish(queued.filter(request => not refused.has(request)), workers, time_left)
   for at, request in queued {
     older = queued[..at].filter(other => not refused.has(other))
-    expect refused.has(request) == not can_all_finish(older + [request], workers)
+    expect refused.has(request) == not can_all_finish(older + [request], workers, time_left)
   }
 }

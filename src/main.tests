@@ -496,6 +496,18 @@ test "when two chains wait on each other, the later call is refused and the othe
   })
 }
 
+test "an idle worker that needs too much doesn't keep a deadlock from being broken" with scenarios {
+  with_folder(() => {
+    for offers in ["-o a -o x", "-o b -o y"] { _ = start_worker(offers) }
+    slow = start_worker("-o x=30s -o y=30s")
+    first = start_call("a -t 20s", "sleep=1 call=y ok")
+    second = start_call("b -t 20s", "sleep=2 call=x ok")
+    expect second.wait_for_exit(3s) == 1 and second.stderr().ends_with("failed with exit code 4\n")
+    expect first.wait_for_exit(1s) == 0 and first.stdout() == "ok\n"
+    expect slow.stderr() == ""
+  })
+}
+
 fn files_in(folder: Str) -> List<Text> {
   main_host().edit_disk(disk => disk.files.keys().filter(path => path.contains("shared/{folder}/")))
 }

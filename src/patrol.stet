@@ -22,8 +22,9 @@ pub fn break_deadlocks(top: Path) {
   claim before Chain.refuse(_, refused, outcome) {
     outcome is :deadlock
       and offers.roster.calls.size >= 2
-      and any deadlocks.victims(waiting, workers, _) returned victims {
+      and any deadlocks.victims(waiting, workers, time) returned victims {
         victims.any(victim => refused == Ticket.of(victim))
+          and chains.now() returned time
           and (every request in waiting { is_still_waiting(top, request) returned true })
           and every offers.roster(_) returned seen {
             seen.living == workers and every offers.roster(_) returned again { again == seen }
@@ -33,6 +34,8 @@ pub fn break_deadlocks(top: Path) {
 
   queued = tickets.list(top).filter_map(ticket => nested_request(top, ticket))
   if queued.is_empty() { return }
+
+  // With a later time, a worker that had since taken a call could seem too slow for it.
   now = chains.now()
   workers = offers.roster(top)
   stuck = deadlocks.stuck_calls(queued, workers.living, now)
