@@ -141,9 +141,19 @@ fn make_call(top: Path, chain: Chain, request: Request, order: Order) -> u8 {
     }
   }
 
+  // A call that's turned away never has a ticket, so no worker can run it.
+  claim before Chain.turn_away(_, _) { Ticket.add never called }
+  claim before Ticket.add(_, _) { Chain.turn_away never called }
+
   _presence = chain.open_call(request)
 
-  (ending, signal) = if save_input(chain, request) {
+  // This comes first, or its parent's worker could time out a call that's too late from the start.
+  admission = turn_away_if_late(top, chain, request)
+  chain.list_under_parent(request)
+
+  (ending, signal) = if save_input(top, chain, request, admission) is some(early) {
+    (early, none)
+  } else {
     sockets.receive_signals([:term, :int, :hup], signals => {
       Ticket.of(request).add(top)
       (found, caught) = wait_for_ending(top, chain, request, signals)
@@ -151,8 +161,6 @@ fn make_call(top: Path, chain: Chain, request: Request, order: Order) -> u8 {
       // A signal that's still unread here would be dropped.
       (found, caught else signals.next(wait: 0s))
     })
-  } else {
-    (chain.settle(Ticket.of(request), :timed_out), none)
   }
 
   pass_on_errors(chain, request)
@@ -188,19 +196,53 @@ fn announce(service: Service, outcome: Outcome, is_output_held: Bool = false) ->
   calls.exit_code(outcome)
 }
 
-// Returns false if the deadline comes before the end of the input.
-fn save_input(chain: Chain, request: Request) -> Bool {
+// A call that isn't queued yet has either ended, or may go on until it's checked again.
+type Admission = ended(Ending) | until(Uptime)
+
+// Refuses a call that isn't queued yet, if it's too late. Other refusals wait until it's queued.
+fn turn_away_if_late(top: Path, chain: Chain, request: Request) -> Admission {
+  claim before Chain.turn_away(_, call) {
+    call == request.address.call and was_found_hopeless(top, request)
+  }
+
+  match survey(top, request) {
+    :hopeless(:too_late) => :ended(chain.turn_away(request.address.call))
+    :hopeless(_) => :until(chains.now() + survey_interval)
+    :again(at) => :until(at)
+  }
+}
+
+// Returns how the call ended, if it did before the end of its input.
+fn save_input(top: Path, chain: Chain, request: Request, first: Admission) -> Ending? {
   file = io.create_new(chain.path(request.address.call, :input), replacing: none)
-  if not Terminal.is_terminal(:input) {
-    tasks.limit_waits(request.deadline - chains.now(), () => {
-      while io.read_stdin_chunk() is some(chunk) { file.add(chunk) }
-    }) catch io.Error { reason: :busy | :canceled, .. } {
-      return false
+  var admission = first
+  loop {
+    due = match admission {
+      :ended(ending) => return ending
+      :until(at) => at
     }
+
+    if Terminal.is_terminal(:input) or copy_input(file, min(due, request.deadline)) { break }
+    if due >= request.deadline { return chain.settle(Ticket.of(request), :timed_out) }
+    admission = turn_away_if_late(top, chain, request)
   }
 
   file.close()
-  true
+  none
+}
+
+// Returns false if `until` comes before the end of the input. Nothing is lost then.
+fn copy_input(file: io.File, until: Uptime) -> Bool {
+  loop {
+    chunk = tasks.limit_waits(until - chains.now(), () => io.read_stdin_chunk()) catch io.Error {
+      reason: :busy | :canceled,
+      ..,
+    } {
+      return false
+    }
+
+    file.add(chunk else return true)
+  }
 }
 
 // No event tells of a lock's release, so a caller has to poll anyway. It does so often at first,
@@ -253,6 +295,17 @@ spec fn is_hopeless(request: Request, workers: [Worker], now: Uptime) -> Bool {
   }
 }
 
+// Two equal looks found no worker that could get to the call and start it in time.
+spec fn was_found_hopeless(top: Path, request: Request) -> Bool {
+  offers.roster.calls.size >= 2
+    and last chains.now() returned now
+    and every offers.roster(folder) returned seen {
+      folder == top
+        and is_hopeless(request, seen.living, now)
+        and every offers.roster(_) returned again { again == seen }
+    }
+}
+
 // A look at the workers finds a reason to refuse a call, or says when to look again.
 type Survey = hopeless(Outcome) | again(Uptime)
 
@@ -274,17 +327,9 @@ fn survey(top: Path, request: Request) -> Survey {
 
 // Returns when to try again, or none if the call was refused.
 fn refuse_if_hopeless(top: Path, chain: Chain, request: Request) -> Uptime? {
-  // Only this call is refused, and only after two equal looks found no worker that could get to it
-  // and start it in time.
+  // Only this call is refused, and only if it's hopeless.
   claim before Chain.refuse(_, refused, _) {
-    refused == Ticket.of(request)
-      and offers.roster.calls.size >= 2
-      and last chains.now() returned now
-      and every offers.roster(folder) returned seen {
-        folder == top
-          and is_hopeless(request, seen.living, now)
-          and every offers.roster(_) returned again { again == seen }
-      }
+    refused == Ticket.of(request) and was_found_hopeless(top, request)
   }
 
   // And it is refused, unless it has left the queue, or the workers changed or one could start it.

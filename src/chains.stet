@@ -212,13 +212,15 @@ pub fn Chain.open_call(self, request: Request) -> io.File {
   file = io.create_new(@path(call, :request), replacing: none)
   file.lock(0s)
   file.add(json.encode(request))
-  if request.ancestors.last() is some(parent) {
-    siblings = @path(parent.call, :children)
-    io.make_folders(siblings, durable: false)
-    io.create_new("{siblings}/{Text(call)}", replacing: none).close()
-  }
-
   file
+}
+
+// Puts a call in its parent's tree. Other processes may settle it from then on.
+pub fn Chain.list_under_parent(self, request: Request) {
+  parent = request.ancestors.last() else return
+  siblings = @path(parent.call, :children)
+  io.make_folders(siblings, durable: false)
+  io.create_new("{siblings}/{Text(request.address.call)}", replacing: none).close()
 }
 
 spec fn is_locked_in_queue(name: Str, ticket: Path) -> Bool {
@@ -271,6 +273,16 @@ pub fn Chain.refuse(self, ticket: Ticket, outcome: Outcome) -> Bool {
   claim before Chain.take_ticket(_, taken, to, _) { taken == ticket and to is :outcome }
 
   @take_ticket(ticket, :outcome, json.encode(Ending { outcome, at: now() })) is not none
+}
+
+// Refuses a call as too late before it has a ticket, and returns the outcome that it then has.
+pub fn Chain.turn_away(self, call: CallId) -> Ending {
+  claim before Chain.put<Ending>(_, target, which, ending) {
+    target == call and which is :outcome and ending.outcome is :too_late
+  }
+
+  @put(call, :outcome, Ending { outcome: :too_late, at: now() })
+  @ending_of(call) else fail @missing(call, :outcome)
 }
 
 // Leaves a call open, but has whoever settles it give it this outcome, even at its deadline.

@@ -58,8 +58,9 @@ claim never uses io.save_or_print except [caller.present_tree]
 // Calls are only made, refused, started and answered by the functions that have claims on that.
 claim never uses Chain.open_call except [caller.call]
 claim never uses Chain.refuse except [caller.refuse_if_hopeless, patrol.break_deadlocks]
+claim never uses Chain.turn_away except [caller.turn_away_if_late]
 claim never uses Chain.take_ticket except [Chain.claim_call, Chain.refuse]
-claim never uses Chain.put except [Chain.leave_status, Chain.reserve, Chain.settle]
+claim never uses Chain.put except [Chain.leave_status, Chain.reserve, Chain.settle, Chain.turn_away]
 claim never uses Chain.reserve except [worker.Server.supervise]
 claim never uses Script.start except [worker.Server.claim_and_run]
 claim never uses exec.start_detached except [keeper.run]

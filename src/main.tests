@@ -323,6 +323,37 @@ test "a call that's too short from the start is refused at once, and never runs"
   })
 }
 
+test "a call is too late, and not timed out, however short its limit" with scenarios {
+  with_folder(() => {
+    _ = start_worker("-o claim=5s")
+    expect ask("claim -t {each("1us", "1ms", "10ms")}") == too_late
+  })
+}
+
+test "a call that's too late doesn't wait for the end of its input" with scenarios {
+  with_folder(() => {
+    _ = start_worker("-o claim=5s")
+    (limit, life): (Duration, Duration) = each((4s, 0s), (6100ms, 1100ms))
+    expect start_command("call claim -t {limit} --report tree.json").wait_for_exit(2s) == 9
+    expect life <= saved_tree()[0].times.total < life + 50ms
+  })
+}
+
+test "slow input arrives whole, and times out as ever if no need is in the way" with scenarios {
+  with_folder(() => {
+    _ = start_worker("-o claim=5s -o coverage")
+    process = start_command("call claim")
+    for word in ["a ", "b ", "c"] {
+      process.type_text(word)
+      wait(600ms)
+    }
+
+    process.close_input()
+    expect process.wait_for_exit(1s) == 0 and process.stdout() == "a\nb\nc\n"
+    expect start_command("call {each("coverage", "unoffered")} -t 1s").wait_for_exit(2s) == 5
+  })
+}
+
 test "a queued call is refused as soon as it runs too short, however small the need"
     with scenarios {
   with_folder(() => {
