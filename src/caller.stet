@@ -24,15 +24,17 @@ const retry_interval = 25ms
 pub data Order {
   service: Service,
   timeout: Duration?,
+  spare: Duration?,
   parent: Address?,
   shows_tree: Bool,
   report: Path?,
 }
 
-spec fn is_child_of(request: Request, parent: CallId) -> Bool {
+spec fn is_child_of(request: Request, parent: CallId, spare: Duration) -> Bool {
   any Chain.request_of(_, call) returned some(above) {
     call == parent
       and request.deadline <= above.deadline
+      and request.deadline <= above.deadline - spare
       and request.ancestors.last() is some(nearest)
       and request.ancestors == above.ancestors + [nearest]
       and nearest.call == above.address.call
@@ -44,10 +46,11 @@ spec fn is_child_of(request: Request, parent: CallId) -> Bool {
 // Makes a call, and returns the exit code for its outcome. It's the signal's own code after SIGINT,
 // and after any signal that came too late to cancel an answered call.
 pub fn call(top: Path, order: Order) -> u8 {
-  // A script's call has the ancestry in its parent's files, and no later a deadline.
+  // A script's call has the ancestry in its parent's files, and a deadline that's no later, less
+  // any time that it's to spare.
   claim before Chain.open_call(_, request) {
     if order.parent is some(parent) {
-      is_child_of(request, parent.call)
+      is_child_of(request, parent.call, order.spare else 0s)
     } else {
       request.ancestors.is_empty()
     }
@@ -90,7 +93,14 @@ fn child_request(chain: Chain, parent: CallId, order: Order) -> Request? {
   if chain.has_ended(parent) { return none }
   request = try chain.request_of(parent)
   claimed = try chain.claim_of(parent)
-  request.child(claimed.worker, chains.new_call_id(), order.service, chains.now(), order.timeout)
+  request.child(
+    claimed.worker,
+    chains.new_call_id(),
+    order.service,
+    chains.now(),
+    order.timeout,
+    order.spare else 0s,
+  )
 }
 
 // Ends a call whose parent is already over. It leaves no files, since its chain may be gone.
@@ -148,7 +158,7 @@ fn make_call(top: Path, chain: Chain, request: Request, order: Order) -> u8 {
   _presence = chain.open_call(request)
 
   // This comes first, or its parent's worker could time out a call that's too late from the start.
-  admission = turn_away_if_late(top, chain, request)
+  admission = admit(top, chain, request, order)
   chain.list_under_parent(request)
 
   (ending, signal) = if save_input(top, chain, request, admission) is some(early) {
@@ -198,6 +208,23 @@ fn announce(service: Service, outcome: Outcome, is_output_held: Bool = false) ->
 
 // A call that isn't queued yet has either ended, or may go on until it's checked again.
 type Admission = ended(Ending) | until(Uptime)
+
+// Refuses a new call if --spare has left it no time, whoever offers its service, or if it's too
+// late.
+fn admit(top: Path, chain: Chain, request: Request, order: Order) -> Admission {
+  spec is_spent = order.spare is not none and request.deadline <= request.made
+  claim before Chain.turn_away(_, call) {
+    call == request.address.call and (is_spent or was_found_hopeless(top, request))
+  }
+
+  claim if succeeds and is_spent { result is :ended(_) and Chain.turn_away returned _ }
+
+  if order.spare is not none and request.deadline <= request.made {
+    return :ended(chain.turn_away(request.address.call))
+  }
+
+  turn_away_if_late(top, chain, request)
+}
 
 // Refuses a call that isn't queued yet, if it's too late. Other refusals wait until it's queued.
 fn turn_away_if_late(top: Path, chain: Chain, request: Request) -> Admission {

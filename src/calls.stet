@@ -37,7 +37,8 @@ pub fn Request.outermost(id: CallId, service: Service, now: Uptime, timeout: Dur
   }
 }
 
-// Returns a call that's made by this one's script, which `worker` is running.
+// Returns a call that's made by this one's script, which `worker` is running. The script keeps
+// `spare` of its time for itself.
 pub fn Request.child(
   self,
   worker: WorkerId,
@@ -45,14 +46,16 @@ pub fn Request.child(
   service: Service,
   now: Uptime,
   timeout: Duration?,
+  spare: Duration = 0s,
 ) -> Request {
+  require spare >= 0s
   claim result.deadline <= @deadline
 
-  // It has all the time that's left, unless it asks for less.
-  claim if timeout is some(limit) and now + limit < @deadline {
+  // It has all the time that's left and isn't spared, unless it asks for less.
+  claim if timeout is some(limit) and now + limit < @deadline - spare {
     result.deadline == now + limit
   } else {
-    result.deadline == @deadline
+    result.deadline == @deadline - spare
   }
 
   claim result.ancestors
@@ -60,11 +63,12 @@ pub fn Request.child(
       + [Ancestor { call: @address.call, service: @service, worker, deadline: @deadline }]
 
   parent = Ancestor { call: @address.call, service: @service, worker, deadline: @deadline }
+  latest = @deadline - spare
   Request {
     address: Address { root: @address.root, call: id },
     service,
     made: now,
-    deadline: if timeout is some(limit) { min(now + limit, @deadline) } else { @deadline },
+    deadline: if timeout is some(limit) { min(now + limit, latest) } else { latest },
     ancestors: @ancestors + [parent],
   }
 }

@@ -11,6 +11,16 @@ test "a child gets its own limit or what its parent has left, whichever is less"
   expect child_of(parent, 200s, 1s).deadline == 110s
 }
 
+test "a child that spares time ends that long before its parent, and so do those below it" {
+  parent = Request.outermost(CallId("0"), "claim", 100s, 10s)
+  (timeout, spare, deadline): (Duration?, Duration, Duration) =
+    each((none, 2s, 108s), (1h, 2s, 108s), (4s, 2s, 108s), (1s, 2s, 105s), (1s, 200s, -90s))
+
+  child = parent.child(WorkerId("w"), CallId("1"), "estimate", 104s, timeout, spare)
+  expect child.deadline == deadline and child_of(child, 104s, 1h).deadline == deadline
+  expect json.try_decode<Request>(json.encode(child)) == child
+}
+
 test "a request reads back with its ancestry" {
   root = Request.outermost(CallId("0"), "claim", 1234ms, each(none, 1500us, forever))
   grandchild = child_of(child_of(root, 2s, none), 3s, none)

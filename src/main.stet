@@ -58,7 +58,7 @@ claim never uses io.save_or_print except [caller.present_tree]
 // Calls are only made, refused, started and answered by the functions that have claims on that.
 claim never uses Chain.open_call except [caller.call]
 claim never uses Chain.refuse except [caller.refuse_if_hopeless, patrol.break_deadlocks]
-claim never uses Chain.turn_away except [caller.turn_away_if_late]
+claim never uses Chain.turn_away except [caller.admit, caller.turn_away_if_late]
 claim never uses Chain.take_ticket except [Chain.claim_call, Chain.refuse]
 claim never uses Chain.put except [Chain.leave_status, Chain.reserve, Chain.settle, Chain.turn_away]
 claim never uses Chain.reserve except [worker.Server.supervise]
@@ -91,6 +91,7 @@ type Command =
 
 data Call {
   timeout: Timeout?,   // the time limit (default: 60s, or in a script all that its call has left)
+  spare: Timeout?,     // in a script, end this long before the script's own deadline
   tree: When = :auto,  // print where the time went. With auto, a script's calls don't
   report: cli.File?,   // save that tree as JSON
 }
@@ -140,7 +141,10 @@ fn has_one_need_each(offered: [Offering]) -> Bool {
 Options is cli.Cli { folder as "-d --folder DIR", command as "COMMAND" }
 
 Call is cli.Cli {
-  timeout as "-t --timeout DURATION", tree as "--tree", report as "--report FILE"
+  timeout as "-t --timeout DURATION"
+  spare as "--spare DURATION"
+  tree as "--tree"
+  report as "--report FILE"
 }
 
 Serve is cli.Cli {
@@ -164,7 +168,7 @@ fn call(top: Path, inherited: Path?, service: Service, options: Call) -> u8 {
   }
 
   claim before caller.call(_, order) {
-    order.service == service and order.timeout == options.timeout
+    order.service == service and order.timeout == options.timeout and order.spare == options.spare
   }
 
   claim if succeeds and result == 0 { caller.call returned 0 }
@@ -189,7 +193,15 @@ fn call(top: Path, inherited: Path?, service: Service, options: Call) -> u8 {
   }
 
   report = options.report?.path()
-  order = caller.Order { service, timeout: options.timeout, parent, shows_tree, report }
+  order = caller.Order {
+    service,
+    timeout: options.timeout,
+    spare: options.spare,
+    parent,
+    shows_tree,
+    report,
+  }
+
   code = caller.call(top, order)
 
   // A shell only stops its own script at Ctrl-C if the command was ended by the signal.

@@ -100,6 +100,7 @@ test "a wrong command line exits with 2" with scenarios {
   with_folder(() => {
     arguments = each("", "serve play", "serve -o a", "serve -o a/b play", "call", "call a -t 0s")
     expect run_command(arguments).exit_code == 2
+    expect run_command("call a --spare={each("0s", "-1s", "soon", "")}").exit_code == 2
   })
 }
 
@@ -238,6 +239,7 @@ test "a script whose call is over can't make another" with scenarios {
       stderr: "fcall: estimate: canceled, since the call above it is over\n",
     }
 
+    expect run_command("FCALL_CALL={stale} call estimate --spare 1h").exit_code == 6
     expect run_command("FCALL_CALL={stale} call estimate -d /elsewhere").exit_code == 2
     expect run_command("FCALL_CALL=nonsense call estimate").exit_code == 2
   })
@@ -384,6 +386,42 @@ test "a cycle is still a cycle, until a slow worker outside it offers the servic
     expect ask("a -t 2s", "call=b").stderr.ends_with("failed with exit code 4\n")
     _ = start_worker("-o b=30s")
     expect ask("a -t 2s", "call=b").stderr.ends_with("failed with exit code 9\n")
+  })
+}
+
+test "a script has the time that it spared, once the calls below it have timed out" with scenarios {
+  with_folder(() => {
+    _ = start_office()
+    result =
+      ask("claim -t 10s --report tree.json", "call=coverage,--spare,3s call=estimate sleep=60")
+    expect result.stderr.ends_with("fcall: claim: failed with exit code 5\n")
+    expect saved_tree().map(span => span.start + span.limit) == [10s, 7s, 7s]
+    expect 7s < saved_tree()[0].times.total < 7500ms
+  })
+}
+
+test "a call that --spare leaves no time is refused, whoever offers its service" with scenarios {
+  with_folder(() => {
+    _ = start_office()
+    (service, spare) = (each("estimate", "claim", "unoffered"), each("10s", "30000y"))
+    result = ask("claim -t 10s --report tree.json", "call={service},--spare,{spare} mark=ran")
+    expect result.stderr.lines() == [
+      "fcall: {service}: refused, since too little time is left",
+      "fcall: claim: failed with exit code 9",
+    ]
+
+    [_, span] = saved_tree() else panic("the tree has two calls")
+    expect (span.depth, span.outcome, span.limit) == (1, :too_late, 0s) and span.worker is none
+    expect span.times.total < 50ms and Marks.all() == []
+  })
+}
+
+test "--spare does nothing in an outermost call" with scenarios {
+  with_folder(() => {
+    _ = start_worker("-o claim")
+    expect ask("claim -t 5s --spare 1h --report tree.json", "ok")
+      == CommandResult { stdout: "ok\n" }
+    expect saved_tree()[0].limit == 5s
   })
 }
 
