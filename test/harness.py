@@ -65,10 +65,11 @@ class Office:
         assert took < within, (took, result.returncode, result.stderr[-200:])
         return result.returncode, result.stdout, result.stderr
 
-    def serve(self, service, script, shell="sh"):
+    def serve(self, services, script, shell="sh"):
         """Starts a worker that runs a shell script, and waits for its offer."""
+        offers = [word for service in services.split() for word in ("--offer", service)]
         with open(self.path("log"), "ab") as log:
-            worker = self.start("serve", "-o", service, shell, "-c", script, stdout=log, stderr=log)
+            worker = self.start("serve", *offers, shell, "-c", script, stdout=log, stderr=log)
         eventually(lambda: f"\n{worker.pid}-" in "\n" + self.run("workers").stdout.decode())
         return worker
 

@@ -1,0 +1,138 @@
+#!/usr/bin/env python3
+"""Tests workers' needs and --spare with real processes, and times them."""
+import concurrent.futures
+import json
+import time
+
+from harness import eventually, expect, is_running, keep_load_apart, test
+
+keep_load_apart()
+
+TOO_LATE = "fcall: s: refused, since too little time is left\n"
+
+
+def ask_together(office, *calls):
+    """Makes each (delay, service, timeout), and returns its exit code, output and time to end."""
+    started = time.monotonic()
+
+    def ask(delay, service, timeout):
+        time.sleep(delay)
+        return *office.ask(service, timeout, within=20), time.monotonic() - started
+
+    with concurrent.futures.ThreadPoolExecutor(len(calls)) as pool:
+        return list(pool.map(ask, *zip(*calls)))
+
+
+def expect_endings(results, endings):
+    """Compares calls, in the order that they ended, with each (exit code, answer, seconds)."""
+    results = sorted(results, key=lambda result: result[3])
+    assert [result[:2] for result in results] == [ending[:2] for ending in endings], results
+    for result, ending in zip(results, endings):
+        assert ending[2] <= result[3] < ending[2] + 0.3, results
+
+
+def report_of(office, *arguments):
+    result = office.run("call", *arguments, "--tree", "off", "--report", "tree.json")
+    return result, json.loads(office.read("tree.json"))
+
+
+@test
+def a_call_with_less_than_the_need_is_refused_and_one_with_more_is_run(office):
+    worker = office.serve("s=0.5s", "echo ran >> runs; echo $FCALL_REMAINING_MS")
+    name, offer = office.run("workers").stdout.decode().split()
+    assert name.startswith(f"{worker.pid}-") and offer == "s=500ms"
+
+    assert office.ask("s", "400ms", within=0.3) == (9, b"", TOO_LATE)
+    _, [span] = report_of(office, "s", "--timeout", "400ms")
+    assert (span["outcome"], span.get("worker"), span["limit_ms"]) == ("too_late", None, 400), span
+    assert office.read("runs") == ""
+    assert 500 <= int(office.ask("s", "2s", within=1)[1]) <= 2000
+
+
+def make_four_calls(office, offer):
+    office.serve(offer, "echo ran >> runs; sleep 1; echo ok")
+    return ask_together(office, *[(0, "s", "2700ms")] * 4)
+
+
+@test
+def queued_calls_are_refused_when_they_run_too_short(office):
+    endings = [(0, b"ok\n", 1), (9, b"", 1.5), (9, b"", 1.5), (0, b"ok\n", 2)]
+    expect_endings(make_four_calls(office, "s=1200ms"), endings)
+    assert office.read("runs") == "ran\n" * 2
+
+
+@test
+def without_a_need_they_time_out(office):
+    endings = [(0, b"ok\n", 1), (0, b"ok\n", 2), (5, b"", 2.7), (5, b"", 2.7)]
+    expect_endings(make_four_calls(office, "s"), endings)
+    assert office.read("runs") == "ran\n" * 3
+
+
+@test
+def a_careful_worker_leaves_short_calls_to_a_rough_one(office):
+    office.serve("s=3s", "echo careful")
+    office.serve("s", "sleep 0.5; echo rough")
+    results = ask_together(office, (0, "s", "2s"), (0, "s", "2s"), (0.1, "s", "5s"))
+    expect_endings(results, [(0, b"careful\n", 0.1), (0, b"rough\n", 0.5), (0, b"rough\n", 1)])
+    assert results[2][1] == b"careful\n"
+
+
+FALLBACK = 'fcall call estimate --spare 300ms || echo "refer $?"'
+
+
+@test
+def a_claim_falls_back_when_its_estimate_hangs(office):
+    office.serve("claim", FALLBACK)
+    office.serve("estimate", "echo $$ > pid; exec sleep 100")
+    expect_endings(ask_together(office, (0, "claim", "1s")), [(0, b"refer 5\n", 0.7)])
+    eventually(lambda: not is_running(office.wait_for_pid("pid")), seconds=1)
+
+    result, [_, span] = report_of(office, "claim", "--timeout", "200ms")
+    assert (result.returncode, result.stdout) == (0, b"refer 9\n"), result
+    found = [span[field] for field in ("service", "depth", "outcome", "limit_ms")]
+    assert found == ["estimate", 1, "too_late", 0], span
+
+
+@test
+def a_claim_falls_back_at_once_when_its_estimate_needs_too_much(office):
+    office.serve("claim", FALLBACK)
+    office.serve("estimate=800ms", "sleep 100")
+    assert office.ask("claim", "1s", within=0.3)[:2] == (0, b"refer 9\n")
+
+
+@test
+def a_call_gets_what_is_not_spared_or_its_own_timeout(office):
+    office.serve("left", "echo $FCALL_REMAINING_MS")
+    office.serve("outer", "fcall call left --spare 1s $(cat)")
+    for more, limit in (b"", 2000), (b"--timeout 10s", 2000), (b"--timeout 500ms", 500):
+        left = int(office.run("call", "outer", "--timeout", "3s", input=more).stdout)
+        assert limit - 200 < left < limit, (more, left)
+    assert 300 < int(office.run("call", "left", "--spare", "1s", "--timeout", "500ms").stdout) < 500
+
+
+@test
+def a_cycle_is_too_late_once_a_slow_worker_is_outside_it(office):
+    office.serve("a b", "fcall call b; echo $?")
+    assert office.ask("a", "2s", within=0.3)[:2] == (0, b"4\n")
+    office.serve("b=30s", "fcall call b; echo $?")
+    assert office.ask("a", "2s", within=0.3)[:2] == (0, b"9\n")
+
+
+@test
+def a_slow_worker_is_no_way_out_of_a_deadlock(office):
+    script = """case $FCALL_SERVICE in
+        a) sleep 0.3; fcall call y;; b) sleep 0.6; fcall call x;; *) echo ok;; esac"""
+    office.serve("a x", script)
+    office.serve("b y", script)
+    office.serve("x=30s y=30s", f"echo ran >> runs; {script}")
+    a, b = ask_together(office, (0, "a", "5s"), (0, "b", "5s"))
+    assert a[:2] == (0, b"ok\n") and b[:2] == (1, b"") and b[3] < 1.3, (a, b)
+    assert b[2].startswith("fcall: x: refused, since it would leave workers all waiting"), b
+    assert office.read("runs") == ""
+
+
+@test
+def a_wrong_need_or_spare_is_a_wrong_command_line(office):
+    for offers in "s=", "s=0s", "s=soon", "=1s", "s=1s --offer s=2s", "s --offer s=1s":
+        expect(office.run("serve", "--offer", *offers.split(), "true"), 2)
+    expect(office.run("call", "s", "--spare", "0s"), 2)
