@@ -2,9 +2,12 @@
 """Tests workers' needs and --spare with real processes, and times them."""
 import concurrent.futures
 import json
+import os
+import signal
+import subprocess
 import time
 
-from harness import eventually, expect, is_running, keep_load_apart, test
+from harness import eventually, expect, finish, is_running, keep_load_apart, test
 
 keep_load_apart()
 
@@ -136,3 +139,84 @@ def a_wrong_need_or_spare_is_a_wrong_command_line(office):
     for offers in "s=", "s=0s", "s=soon", "=1s", "s=1s --offer s=2s", "s --offer s=1s":
         expect(office.run("serve", "--offer", *offers.split(), "true"), 2)
     expect(office.run("call", "s", "--spare", "0s"), 2)
+
+
+@test
+def on_a_busy_day_calls_are_answered_or_refused_and_not_killed_partway(office):
+    for _ in range(2):
+        office.serve("s=400ms", "echo $FCALL_REMAINING_MS >> runs; sleep 0.1")
+    codes = [result[0] for result in ask_together(office, *[(n / 30, "s", "1s") for n in range(225)])]
+    runs = [int(left) for left in office.read("runs").split()]
+    assert set(codes) == {0, 9} and codes.count(0) == len(runs) >= 110, codes
+    assert min(runs) >= 400, runs
+    eventually(lambda: not office.leftovers())
+
+
+def ask_around_the_need(office):
+    """Makes calls whose time falls below 1s as a worker is looking at them."""
+    limits = [f"{1_000_000 + 20 * n}us" for n in range(400)]
+    with concurrent.futures.ThreadPoolExecutor(2) as pool:
+        return list(pool.map(lambda limit: office.ask("s", limit, within=2), limits))
+
+
+@test
+def a_call_at_the_edge_of_the_need_has_all_of_it_or_never_runs(office):
+    office.serve("s=1s", "echo ran >> runs; echo $FCALL_REMAINING_MS")
+    results = ask_around_the_need(office)
+    answers = [int(answer) for code, answer, _ in results if code == 0]
+    assert all(result[0] == 0 or result == (9, b"", TOO_LATE) for result in results), results
+    assert all(left >= 1000 for left in answers), answers
+    assert office.read("runs") == "ran\n" * len(answers)
+
+
+@test
+def nor_is_it_refused_while_another_worker_needs_less(office):
+    office.serve("s=1s", '[ "$FCALL_REMAINING_MS" -ge 1000 ]')
+    office.serve("s=1ms", "true")
+    assert set(ask_around_the_need(office)) == {(0, b"", "")}
+
+
+def count_reads(process):
+    with open(f"/proc/{process.pid}/io") as counts:
+        return int(dict(line.split(": ") for line in counts)["syscr"])
+
+
+@test
+def calls_that_are_passed_over_do_not_keep_a_worker_busy(office):
+    careful = office.serve("s=1h", "echo careful")
+    rough = office.serve("s", "echo rough")
+    rough.send_signal(signal.SIGSTOP)
+    callers = []
+    for _ in range(200):
+        callers.append(office.start("call", "s"))
+        time.sleep(0.005)
+    eventually(lambda: len(os.listdir(office.path("shared/queue"))) == 200)
+    time.sleep(2)
+
+    # To read each request again whenever it woke would take tens of thousands.
+    assert count_reads(careful) < 3000, count_reads(careful)
+    assert office.ask("s", "2h", within=1) == (0, b"careful\n", "")
+    rough.send_signal(signal.SIGCONT)
+    assert all(finish(caller).stdout == b"rough\n" for caller in callers)
+
+
+@test
+def a_call_with_no_time_is_never_timed_out_by_its_parents_worker(office):
+    office.serve("claim", """
+        for _ in 1 2 3 4; do
+            for _ in $(seq 250); do fcall call estimate --spare 1h 2> /dev/null; done &
+        done; wait""")
+    _, tree = report_of(office, "claim")
+    assert [span["outcome"] for span in tree] == ["answered"] + ["too_late"] * 1000
+
+
+@test
+def input_that_stalls_between_looks_at_the_workers_arrives_whole(office):
+    office.serve("s=1s", "cat")
+    pieces = [os.urandom(100_000) for _ in range(5)]
+    caller = office.start("call", "s", stdin=subprocess.PIPE)
+    for piece in pieces:
+        caller.stdin.write(piece)
+        caller.stdin.flush()
+        time.sleep(0.25)
+    assert finish(caller).stdout == b"".join(pieces)
