@@ -8,8 +8,8 @@ export FCALL_FOLDER
 workers=
 trap 'kill $workers; wait; rm -r "$FCALL_FOLDER"' EXIT
 trap exit INT TERM
-for service in claim coverage estimate parts; do
-  fcall serve --offer "$service" "$demo/$service" 2>> "$FCALL_FOLDER/log" &
+for offer in claim coverage estimate=400ms parts; do
+  fcall serve --offer "$offer" "$demo/${offer%=*}" 2>> "$FCALL_FOLDER/log" &
   workers="$workers $!"
 done
 

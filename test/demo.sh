@@ -14,7 +14,7 @@ exit code 1
 == P-200 bumper
 exit code 1
 == P-100 tailfin
-exit code 5
+refer to an adjuster
 END
 
 grep -q '^policy P-999 has lapsed$' err
