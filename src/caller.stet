@@ -161,7 +161,12 @@ fn make_call(top: Path, chain: Chain, request: Request, order: Order) -> u8 {
   admission = admit(top, chain, request, order)
   chain.list_under_parent(request)
 
-  (ending, signal) = if save_input(top, chain, request, admission) is some(early) {
+  unqueued: Ending? = match admission {
+    :ended(refused) => refused
+    :until(at) => save_input(top, chain, request, at)
+  }
+
+  (ending, signal) = if unqueued is some(early) {
     (early, none)
   } else {
     sockets.receive_signals([:term, :int, :hup], signals => {
@@ -229,7 +234,9 @@ fn admit(top: Path, chain: Chain, request: Request, order: Order) -> Admission {
 // Refuses a call that isn't queued yet, if it's too late. Other refusals wait until it's queued.
 fn turn_away_if_late(top: Path, chain: Chain, request: Request) -> Admission {
   claim before Chain.turn_away(_, call) {
-    call == request.address.call and was_found_hopeless(top, request)
+    call == request.address.call
+      and was_found_hopeless(top, request)
+      and last deadlocks.refusal(request, _, _) returned some(:too_late)
   }
 
   match survey(top, request) {
@@ -240,18 +247,15 @@ fn turn_away_if_late(top: Path, chain: Chain, request: Request) -> Admission {
 }
 
 // Returns how the call ended, if it did before the end of its input.
-fn save_input(top: Path, chain: Chain, request: Request, first: Admission) -> Ending? {
+fn save_input(top: Path, chain: Chain, request: Request, first_check: Uptime) -> Ending? {
   file = io.create_new(chain.path(request.address.call, :input), replacing: none)
-  var admission = first
-  loop {
-    due = match admission {
-      :ended(ending) => return ending
-      :until(at) => at
-    }
-
-    if Terminal.is_terminal(:input) or copy_input(file, min(due, request.deadline)) { break }
+  var due = first_check
+  while not (Terminal.is_terminal(:input) or copy_input(file, min(due, request.deadline))) {
     if due >= request.deadline { return chain.settle(Ticket.of(request), :timed_out) }
-    admission = turn_away_if_late(top, chain, request)
+    match turn_away_if_late(top, chain, request) {
+      :ended(ending) => return ending
+      :until(at) => due = at
+    }
   }
 
   file.close()
@@ -354,9 +358,11 @@ fn survey(top: Path, request: Request) -> Survey {
 
 // Returns when to try again, or none if the call was refused.
 fn refuse_if_hopeless(top: Path, chain: Chain, request: Request) -> Uptime? {
-  // Only this call is refused, and only if it's hopeless.
-  claim before Chain.refuse(_, refused, _) {
-    refused == Ticket.of(request) and was_found_hopeless(top, request)
+  // Only this call is refused, only if it's hopeless, and for the reason that was found.
+  claim before Chain.refuse(_, refused, outcome) {
+    refused == Ticket.of(request)
+      and was_found_hopeless(top, request)
+      and last deadlocks.refusal(request, _, _) returned some(outcome)
   }
 
   // And it is refused, unless it has left the queue, or the workers changed or one could start it.

@@ -57,6 +57,7 @@ claim never uses io.save_or_print except [caller.present_tree]
 
 // Calls are only made, refused, started and answered by the functions that have claims on that.
 claim never uses Chain.open_call except [caller.call]
+claim never uses Ticket.add except [caller.call]
 claim never uses Chain.refuse except [caller.refuse_if_hopeless, patrol.break_deadlocks]
 claim never uses Chain.turn_away except [caller.admit, caller.turn_away_if_late]
 claim never uses Chain.take_ticket except [Chain.claim_call, Chain.refuse]

@@ -16,6 +16,14 @@ pub Worker is Json { is_saved = true }
 
 // Returns 0s if it needs none. It's rounded up, since a script is told of whole milliseconds.
 pub fn Worker.need_for(self, service: Service) -> Duration {
+  claim if @needs.any(need => need.service == service) {
+    any need in @needs {
+      need.service == service and need.time <= result <= need.time + 999us
+    }
+  } else {
+    result == 0s
+  }
+
   need = @needs.first_where(need => need.service == service) else return 0s
   need.time.round_up(1ms)
 }
