@@ -30,8 +30,8 @@
   but each needs more than it has left. A worker like that is no way out of a deadlock either.
 - A need is compared with the whole milliseconds that are left, so `1.5ms` works as `2ms`. A worker
   may repeat an offer with the same need, however that's written.
-- Only its own caller refuses a call as `too_late`. If that's frozen until the deadline, the call
-  has timed out.
+- Only its own caller refuses a call as `too_late`. If that's frozen or held up until the
+  deadline, the call has timed out.
 - A worker counts as waiting for as long as any call below its own is open, even one that its script
   made in the background.
 - A service that no living worker offers fails at once, so to replace a worker, start the new one

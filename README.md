@@ -2,7 +2,7 @@
 
 Lets scripts call one another through request and reply files in a shared folder, on one Linux
 machine and with no server. Deadlines and cancellation pass down the chain of calls, and a call that
-would leave workers waiting on each other is refused.
+would leave workers waiting on each other, or that nobody can start in time, is refused.
 
     stet release -o out/fcall
     PATH="$PWD/out:$PATH"
@@ -18,7 +18,8 @@ The demo starts an insurer's four scripts, and makes four claims. The first prin
         parts   144ms  230ms     0ms  230ms    0ms  28592-d9e04f3f  answered
 
 A call's total is the time that it was `queued`, the time that its script ran on its `own`, and the
-time that the script had calls open `below` it.
+time that the script had calls open `below` it. The last claim's estimate hangs, so it falls back to
+`refer to an adjuster`.
 
 ## Use
 
@@ -67,6 +68,7 @@ disk. A reader that's slow to take the answer or the errors holds the caller up,
 deadline, as it would any program.
 
 - `--timeout` is 60s by default. In a script it's all that the parent has left, and never more.
+- `--spare DURATION` keeps time for the script that makes the call (below).
 - `--tree on` or `off` chooses whether to print the tree. By default only an outermost call does.
 - `--report FILE` saves the tree as a JSON list, in the same order, with each call's `depth` and
   `limit_ms`, which is the time from when it was made to its deadline, or 0 if it had none left.
@@ -82,6 +84,7 @@ deadline, as it would any program.
 | 6 | `canceled`, `parent_ended`, `caller_lost` | The caller got a signal or died, or a call above it is over. After Ctrl-C the code is 130. |
 | 7 | `worker_lost`, `worker_failed` | The worker died, or couldn't start the script or save its output. |
 | 8 | | fcall couldn't use the folder, or its own input or output. |
+| 9 | `too_late` | Too little time is left to start it. The script never ran, so it's safe to call again. |
 
 After 1 or 5 to 8 the script may have done some or all of its work. No call is ever retried.
 
@@ -91,9 +94,45 @@ in place of `FCALL_FOLDER`.
 The folder belongs to one user on one machine. Its files get their modes from the umask, and
 deadlines use the time since boot. Anyone who can write to it can read, serve or spoil any call.
 
+## When time is short
+
+**A worker can say how much time it needs** for each service, so that it doesn't start what would
+be killed partway:
+
+    fcall serve --offer estimate=300ms --offer coverage ./office
+
+It takes the oldest call that has at least its need left. The ones that it passes over keep their
+places for workers that need less, and without `=` a worker needs none. `fcall workers` shows a need
+in milliseconds, rounded up.
+
+The script's `FCALL_REMAINING_MS` is at least the need, and it may use all of its call's time. With a
+need, that number is as of when the worker took the call, so allow a few milliseconds for the script
+to start, and more on a machine that's overloaded.
+
+If some living workers outside a call's ancestors offer its service, but each of them, busy or idle,
+needs more than it has left, it's refused as `too_late`, with exit code 9:
+
+    fcall: estimate: refused, since too little time is left
+
+That's at once if it's so from the start. Otherwise it's within about 50ms of running too short, or
+250ms of losing the last worker that was quick enough. Needs don't change when a call gets
+`no_worker` or `cycle`, and a worker that needs too much is no way out of a `deadlock`.
+
+**A script can keep time for itself,** so that it can fall back on something else:
+
+    fcall call estimate --spare 300ms || echo "refer to an adjuster"
+
+That call's deadline is 300ms before the script's, or the end of its own `--timeout` if that's
+sooner, and the calls below it inherit it. If that leaves no time at all, it's `too_late` at once,
+whoever offers the service. The script's 300ms include the moment that the caller takes to exit. In
+an outermost call `--spare` does nothing, so you can try a script by hand.
+
+Needs and `--spare` are written as `--timeout` is, and have to be more than 0s. A worker can't offer
+a service twice with different needs.
+
 ## In the folder
 
-    workers/ID                 a worker's services, locked while it lives
+    workers/ID                 a worker's services and needs, locked while it lives
     queue/CALL.ROOT.SERVICE    a ticket for each call that's waiting
     chains/ROOT/CALL/request   its ancestry and deadline, locked while its caller lives
                      claim     the ticket, once a worker has locked and renamed it
@@ -125,21 +164,27 @@ Each proof is about what one process does, given what it read from the folder an
   A keeper starts the script at most once, on that call's input, after finding the call open again.
 
 **Deadlines**
-- A child's deadline is its own limit or its parent's deadline, whichever is sooner, and is no later
-  than any ancestor's. Its ancestry is its parent's, and the parent.
+- A child's deadline is its own limit or its parent's deadline less any `--spare`, whichever is
+  sooner, and is no later than any ancestor's. Its ancestry is its parent's, and the parent.
 - A call that's made with `FCALL_CALL` set has the ancestry in that parent's files, and no later a
-  deadline than the one there. No call has longer than its `--timeout`.
+  deadline than the one there, less any `--spare`. No call has longer than its `--timeout`.
+- A worker with a need only claims a call that had that much left at its last look at the clock. It
+  starts the keeper with the time that it found as `FCALL_REMAINING_MS`.
 - A look at a call lets it go on only if it has no outcome, time left, a caller, no lost worker and
   no parent that has ended. It only cuts the call short for one of those reasons.
 - While a caller waits for the outcome, it never asks to sleep past the deadline.
 
 **Refusals**
 - A caller whose call is queued looks at the workers before it first waits. It refuses the call only
-  if two looks are the same, and find that none offers the service, or that all who do are among its
-  ancestors. After two such looks, it does try to refuse it.
+  if two looks are the same, and find that each who offers the service, if any does, is among its
+  ancestors or needs more than it has left. After two such looks, it does try to refuse it.
+- That refusal is `no_worker` if none offers the service, and otherwise `cycle` if all who do are
+  among its ancestors, whatever their needs. Any other is `too_late`.
+- A call that isn't queued yet is only refused as `too_late`, after two such looks or because
+  `--spare` left it no time. A call that's refused then is never queued, so no worker can claim it.
 - A call is only refused for a deadlock if it's among calls that could never be served, since every
-  worker for each is waiting on one of them. Each was seen to be still queued, with time left and no
-  ended ancestor, and two looks agreed on the workers.
+  worker for each is waiting on one of them or needs more than it has left. Each was seen to be still
+  queued, with time left and no ended ancestor, and two looks agreed on the workers.
 - No other code refuses a call, or settles one as refused, and a refusal has no other outcome.
 
 **Answers**
@@ -175,10 +220,14 @@ Each proof is about what one process does, given what it read from the folder an
 - **The pipes between a worker, its keeper and its script,** and so that an answer which goes on
   after its script is whole, and that a worker sees a script's end without waiting for its
   leftovers. Only real processes try that.
+- That needs get from the command line to the worker and its callers, that a worker takes the oldest
+  call that it has time for, and that passing over the others doesn't keep it busy.
+- That a call which is too late from the start is refused before its input is read, and that the
+  keeper hands `FCALL_REMAINING_MS` on to the script.
 - That no piece of a script's errors is skipped, and that its caller passes on those that were kept
   and says when they were cut.
 - That a timeout is put down to a leftover when one held the answer open, and not otherwise.
 - That every deadlock is broken, by refusing only the calls that complete one, and the tree's times.
-  Those are compared with plain models.
+  Those are compared with plain models. The report's `limit_ms` is tested by examples.
 
 A request's deadline is also checked at run time against its ancestors', whenever it's read.
