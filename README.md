@@ -105,9 +105,9 @@ It takes the oldest call that has at least its need left. The ones that it passe
 places for workers that need less, and without `=` a worker needs none. `fcall workers` shows a need
 in milliseconds, rounded up.
 
-The script's `FCALL_REMAINING_MS` is at least the need, and it may use all of its call's time. With a
-need, that number is as of when the worker took the call, so allow a few milliseconds for the script
-to start, and more on a machine that's overloaded.
+The script's `FCALL_REMAINING_MS` is at least the need, and it may use all of its call's time. With
+a need, that number is as of when the worker took the call, so allow a few milliseconds for the
+script to start, and more on a machine that's overloaded.
 
 If some living workers outside a call's ancestors offer its service, but each of them, busy or idle,
 needs more than it has left, it's refused as `too_late`, with exit code 9:
@@ -183,8 +183,8 @@ Each proof is about what one process does, given what it read from the folder an
 - A call that isn't queued yet is only refused as `too_late`, after two such looks or because
   `--spare` left it no time. A call that's refused then is never queued, so no worker can claim it.
 - A call is only refused for a deadlock if it's among calls that could never be served, since every
-  worker for each is waiting on one of them or needs more than it has left. Each was seen to be still
-  queued, with time left and no ended ancestor, and two looks agreed on the workers.
+  worker for each is waiting on one of them or needs more than it has left. Each was seen to be
+  still queued, with time left and no ended ancestor, and two looks agreed on the workers.
 - No other code refuses a call, or settles one as refused, and a refusal has no other outcome.
 
 **Answers**
@@ -210,8 +210,9 @@ Each proof is about what one process does, given what it read from the folder an
   process before each of its file operations while another acts, simulate kills, power cuts and disk
   faults, and kill real workers.
 - **The folder's contents:** that each call's files have names of their own, that they read back as
-  written, and finding the queue and who is alive. A look at the workers takes time, so tests replace
-  workers throughout the two looks, to see that no call is refused while one of them is free.
+  written, and finding the queue and who is alive. A look at the workers takes time, so tests
+  replace workers throughout the two looks, to see that no call is refused while one of them is
+  free.
 - **That things happen soon:** that abandoned work is stopped, that a caller returns on time, and
   that a call is refused when it becomes hopeless later. Real workers, keepers and callers are
   killed and frozen for that. The minute's limit on a kill is tested in slow/, outside the gate.

@@ -362,7 +362,8 @@ fn refuse_if_hopeless(top: Path, chain: Chain, request: Request) -> Uptime? {
   claim before Chain.refuse(_, refused, outcome) {
     refused == Ticket.of(request)
       and was_found_hopeless(top, request)
-      and last deadlocks.refusal(request, _, _) returned some(outcome)
+      and last deadlocks.refusal(request, workers, _) returned some(outcome)
+      and every offers.roster(_) returned seen { seen.living == workers }
   }
 
   // And it is refused, unless it has left the queue, or the workers changed or one could start it.

@@ -136,7 +136,8 @@ Offering is FromText {
 }
 
 fn has_one_need_each(offered: [Offering]) -> Bool {
-  offered.all(one => offered.all(other => one.service != other.service or one.need == other.need))
+  needs = Map.of(offered, offering => (offering.service, offering.need else 0s))
+  offered.all(offering => needs.get(offering.service) == (offering.need else 0s))
 }
 
 Options is cli.Cli { folder as "-d --folder DIR", command as "COMMAND" }

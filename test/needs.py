@@ -145,7 +145,8 @@ def a_wrong_need_or_spare_is_a_wrong_command_line(office):
 def on_a_busy_day_calls_are_answered_or_refused_and_not_killed_partway(office):
     for _ in range(2):
         office.serve("s=400ms", "echo $FCALL_REMAINING_MS >> runs; sleep 0.1")
-    codes = [result[0] for result in ask_together(office, *[(n / 30, "s", "1s") for n in range(225)])]
+    calls = [(n / 30, "s", "1s") for n in range(225)]
+    codes = [result[0] for result in ask_together(office, *calls)]
     runs = [int(left) for left in office.read("runs").split()]
     assert set(codes) == {0, 9} and codes.count(0) == len(runs) >= 110, codes
     assert min(runs) >= 400, runs
