@@ -1,17 +1,17 @@
 # Notes
 
 ## Open questions
-- **Is a need met if it's left when the worker takes the call?** It is. `FCALL_REMAINING_MS` is then
-  as of that moment, and the script runs a few milliseconds later, or more if the worker or its
-  keeper is held up. So a need should allow for that. A later check could only fail a call that a
-  quicker worker might have served, since a call that's claimed never returns to the queue.
+- **Is a worker with `--jobs` "waiting among a call's ancestors" if it has a place left?** No. The
+  ticket doesn't say, but rule 4 forbids refusing a call that a worker could still get to, and one
+  worker with N jobs is to stand in for N workers. So it only counts as waiting once all N of its
+  places are, and a script can call a service of its own worker, N calls deep.
 
 ## Rules that must always hold
 1. My call has exactly one outcome, and everyone who looks at it sees the same one.
 2. My call's script runs at most once, and never if the call was refused.
 3. A call that my script makes never has a later deadline than mine.
-4. A call is refused when every worker able to serve it is waiting among its own ancestors, and
-   never while some worker could still get to it and start it in time.
+4. A call is refused when every worker able to serve it is waiting among its own ancestors, in
+   all of its places, and never while some worker could still get to it and start it in time.
 5. The answer that I get is the whole answer to my call, and never a late one to another.
 6. Once I give up, die or run out of time, all the work that was being done for me is stopped,
    within the three limits that README.md gives.
@@ -23,17 +23,22 @@
     least that.
 11. My script's call with `--spare` ends at least that long before the script's own deadline, or at
     once if it's already later than that.
+12. My worker never has more scripts running than its `--jobs`, within the same three limits.
+13. Stopping one call's script never stops or delays an unrelated call that the same worker is
+    running.
 
 ## Other rules
 - A deadlock between separate chains is refused too. Only the call that completed it is.
-- A call is refused as `too_late` when some living workers outside its ancestors offer its service,
-  but each needs more than it has left. A worker like that is no way out of a deadlock either.
+- A call is refused as `too_late` when some living workers with a place outside its ancestors offer
+  its service, but each needs more than it has left. A worker like that is no way out of a deadlock
+  either.
+- A need is met if that much time is left when the worker takes the call.
 - A need is compared with the whole milliseconds that are left, so `1.5ms` works as `2ms`. A worker
   may repeat an offer with the same need, however that's written.
 - Only its own caller refuses a call as `too_late`. If that's frozen or held up until the
   deadline, the call has timed out.
-- A worker counts as waiting for as long as any call below its own is open, even one that its script
-  made in the background.
+- A worker's place counts as waiting for as long as any call below its own is open, even one that
+  its script made in the background. A script holds one place, however many calls it has open.
 - A service that no living worker offers fails at once, so to replace a worker, start the new one
   first.
 - A service's name is 1 to 128 ASCII letters, digits, dots, hyphens or underscores.
@@ -57,8 +62,10 @@
   canceled, unless it prints to the answer. If the call ends in those 250ms, by its deadline, a
   signal or the loss of a process, it has the script's outcome, and they keep the rest of that time.
   If its worker freezes in them, the caller gets that outcome at its deadline.
-- A worker takes no call until its last script's leftovers have gone, so a call that's queued
-  meanwhile can run out of time without having run.
+- A place takes no call until its last script and that one's leftovers have gone, so a call that's
+  queued meanwhile can run out of time without having run.
+- Calls are taken oldest first, but the scripts of those that are taken together start in any order.
+- A worker that has withdrawn its offer takes no more calls, even from its own scripts.
 - A script isn't the leader of its process group, which it shares with its keeper. If the keeper is
   killed before it has said how the script ended, the call has `crashed`. That's only known once all
   of the script's processes have gone, which can take 2.25s, and with less left the call times out.
@@ -71,6 +78,7 @@
 - A deadlock between chains takes about 250ms to notice. So does the loss of a queued call's last
   worker, and that of the caller of a script's call which no worker has claimed. If the script ends
   sooner, the tree says that such a call ended with its parent.
-- A worker logs a line for each call. It exits with 8 if someone removes its file from workers/.
+- A worker logs a line for each call. If someone removes its file from workers/, or it can't read
+  the queue, it finishes the calls that it's running, and exits with 8.
 - Calls don't survive a restart of the machine, and none is run after one.
 - Sweeping only removes names that have the form of fcall's own ids.
