@@ -318,8 +318,8 @@ fn wait_for_ending(
   }
 }
 
-// Every worker that offers the call's service, if there's any, is among its ancestors or needs more
-// time than it has left.
+// Every worker that offers the call's service, if there's any, has all of its places among its
+// ancestors or needs more time than it has left.
 spec fn is_hopeless(request: Request, workers: [Worker], now: Uptime) -> Bool {
   every worker in workers {
     if deadlocks.is_candidate(worker, request) { deadlocks.needs_too_much(worker, request, now) }

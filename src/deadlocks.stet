@@ -1,22 +1,35 @@
 // Decides which queued calls can never be served. Nothing here touches the system.
 import ./calls { Outcome, Request, Uptime }
+import ./names { CallId }
 import ./offers { Worker }
 
 fn can_serve(worker: Worker, request: Request) -> Bool { worker.services.has(request.service) }
 
-// A worker runs one script at a time, so it's of no use to others while it waits for a call.
-fn is_waiting_for(worker: Worker, request: Request) -> Bool {
-  request.ancestors.any(ancestor => ancestor.worker == worker.id)
+// A place runs one script at a time, so it's of no use to others while it waits for a call.
+fn has_place_outside(worker: Worker, request: Request) -> Bool {
+  request.ancestors.count(ancestor => ancestor.worker == worker.id) < worker.jobs
+}
+
+// Returns a worker's calls that are waiting for any of `queued`. Each holds one of its places.
+fn waiting_calls(worker: Worker, queued: [Request]) -> Set<CallId> {
+  var waiting = Set<CallId>()
+  for request in queued {
+    for ancestor in request.ancestors {
+      if ancestor.worker == worker.id { waiting.add(ancestor.call) }
+    }
+  }
+
+  waiting
 }
 
 fn can_start(worker: Worker, request: Request, now: Uptime) -> Bool {
   can_serve(worker, request) and request.has_time_for(worker.need_for(request.service), now)
 }
 
-// Whether a worker offers a call's service, and isn't among its ancestors.
+// Whether a worker offers a call's service, and has a place that none of its ancestors holds.
 pub spec fn is_candidate(worker: Worker, request: Request) -> Bool {
   worker.services.has(request.service)
-    and every ancestor in request.ancestors { ancestor.worker != worker.id }
+    and worker.jobs > request.ancestors.count(ancestor => ancestor.worker == worker.id)
 }
 
 pub spec fn needs_too_much(worker: Worker, request: Request, now: Uptime) -> Bool {
@@ -25,12 +38,12 @@ pub spec fn needs_too_much(worker: Worker, request: Request, now: Uptime) -> Boo
 }
 
 fn candidates(request: Request, workers: [Worker]) -> List<Worker> {
-  workers.filter(worker => can_serve(worker, request) and not is_waiting_for(worker, request))
+  workers.filter(worker => can_serve(worker, request) and has_place_outside(worker, request))
 }
 
 // Returns the reason to refuse a call whatever else is queued, given the living workers.
 pub fn refusal(request: Request, workers: [Worker], now: Uptime) -> Outcome? {
-  // It's let in exactly when some worker outside its ancestors could start it in time.
+  // It's let in exactly when some place outside its ancestors could start it in time.
   claim (result is none) == any worker in workers {
     is_candidate(worker, request) and not needs_too_much(worker, request, now)
   }
@@ -54,22 +67,20 @@ pub fn last_start(request: Request, workers: [Worker]) -> Uptime? {
   request.deadline - try needs.min()
 }
 
-// Every worker that could start one of these calls in time is waiting for one of them, so none can
-// ever be served.
+// Every worker that could start one of these calls in time is waiting for them in all of its
+// places, so none can ever be served.
 spec fn is_deadlocked(queued: [Request], workers: [Worker], now: Uptime) -> Bool {
   every request in queued {
     every worker in workers {
       if worker.services.has(request.service) and not needs_too_much(worker, request, now) {
-        any other in queued {
-          any ancestor in other.ancestors { ancestor.worker == worker.id }
-        }
+        waiting_calls(worker, queued).size >= worker.jobs
       }
     }
   }
 }
 
 // Returns the calls that are in a deadlock, or queued behind one. It keeps dropping those that some
-// worker could get to, which may free the workers above them in turn.
+// worker could get to, which may free the places above them in turn.
 pub fn stuck_calls(queued: [Request], workers: [Worker], now: Uptime) -> List<Request> {
   claim is_deadlocked(result, workers, now)
   claim every request in result { queued.has(request) }
@@ -77,7 +88,7 @@ pub fn stuck_calls(queued: [Request], workers: [Worker], now: Uptime) -> List<Re
   // A call that has a refusal of its own is about to go, so it holds up nobody.
   var stuck = queued.filter(request => refusal(request, workers, now) is none)
   loop {
-    free = workers.filter(worker => not stuck.any(request => is_waiting_for(worker, request)))
+    free = workers.filter(worker => waiting_calls(worker, stuck).size < worker.jobs)
     if stuck.all(request => not free.any(worker => can_start(worker, request, now))) {
       return stuck
     }

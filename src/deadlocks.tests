@@ -1,9 +1,10 @@
 import ./names { CallId, Service, WorkerId }
-import ./offers { Need }
+import ./offers { Jobs, Need }
 
 // In these tests a worker's id and a service are each one letter.
-fn worker_of(id: Str, services: Str) -> Worker {
-  Worker { id: WorkerId(id), services: services.char_list().map(letter => Service("{letter}")) }
+fn worker_of(id: Str, services: Str, jobs: Jobs = 1) -> Worker {
+  offered = services.char_list().map(letter => Service("{letter}"))
+  Worker { id: WorkerId(id), services: offered, jobs }
 }
 
 fn Worker.needing(self, service: Service, time: Duration) -> Worker {
@@ -15,7 +16,8 @@ fn Worker.needing(self, service: Service, time: Duration) -> Worker {
 fn call_below(above: Str, service: Service, number: Int = 0) -> Request {
   var request = Request.outermost(CallId("{number}"), service, 0s, none)
   for id in above.chars {
-    request = request.child(WorkerId("{id}"), CallId("{number}{id}"), service, 0s, none)
+    call = CallId("{Text(request.address.call)}{id}")
+    request = request.child(WorkerId("{id}"), call, service, 0s, none)
   }
 
   request
@@ -78,6 +80,31 @@ test "a call that's too late anyway holds up nobody" {
   expect victims([first, second], workers, 31s) == []
 }
 
+test "a worker is only among a call's ancestors once all of its places are" {
+  jobs: Jobs = each(1, 2, 3, 64)
+  workers = [worker_of("A", "x", jobs), worker_of("B", "y")]
+  expect refusal(call_below("A".repeat(jobs - 1) + "B", "x"), workers, 0s) is none
+  expect refusal(call_below("A".repeat(jobs) + "B", "x"), workers, 0s) == :cycle
+}
+
+test "a place that's left on a call's own worker counts for its need" {
+  workers = [worker_of("A", "x", 2).needing("x", 10s), worker_of("B", "x").needing("x", 30s)]
+  expect last_start(call_below("A", "x"), workers) == 50s
+  expect last_start(call_below("AA", "x"), workers) == 30s
+  expect refusal(call_below("AB", "x"), workers, 51s) == :too_late
+}
+
+test "a worker's places can wait on each other, and a script with many calls holds only one" {
+  (first, second) = (call_below("A", "x", 1), call_below("A", "x", 2))
+  expect victims([first, second], [worker_of("A", "x", 2)], 0s) == [second]
+  expect victims([first, second], [worker_of("A", "x", 3)], 0s) == []
+
+  parent = Request.outermost(CallId("1"), "x", 0s, none)
+  sibling = parent.child(WorkerId("A"), CallId("sibling"), "x", 0s, none)
+  expect victims([first, sibling], [worker_of("A", "x", 2)], 0s) == []
+  expect victims([first, sibling, second], [worker_of("A", "x", 2)], 0s) == [second]
+}
+
 type Letter = a | b | c | d
 data DrawnCall { above: Letter, also_above: Letter?, service: Letter }
 
@@ -129,5 +156,68 @@ test "every deadlock is broken, by refusing only calls that complete one" (
   for at, request in queued {
     older = queued[..at].filter(other => not refused.has(other))
     expect refused.has(request) == not can_all_finish(older + [request], workers, time_left)
+  }
+}
+
+type FewJobs = Int where 1 <= it <= 3
+
+// A script that runs in one of a worker's places, and was called by the one at `parent`, if that's
+// an earlier one. It may have calls queued.
+data DrawnScript { worker: Letter, parent: Position, wants: [Letter?; 2] }
+
+type Position = Int where 0 <= it < 8
+
+// Returns the calls that the scripts have queued. With `are_apart`, each place is a worker.
+fn queued_by(scripts: [DrawnScript], workers: [Worker], are_apart: Bool) -> List<Request> {
+  var running = List<(Request, WorkerId)>(), taken = [0; 4], queued = List<Request>()
+  for number, script in scripts {
+    at = Int(script.worker)
+    if taken[at] == workers[at].jobs { continue }
+    id = if are_apart { WorkerId("{script.worker.name}{taken[at]}") } else { workers[at].id }
+    taken[at] += 1
+
+    call = CallId("{number}")
+    request = match running.get(script.parent) {
+      some((parent, above)) => parent.child(above, call, "any", 0s, none)
+      none => Request.outermost(call, "any", 0s, none)
+    }
+
+    for n, wanted in script.wants {
+      service = wanted else continue
+      queued.push(request.child(id, CallId("{number}.{n}"), Service(service.name), 0s, none))
+    }
+
+    running.push((request, id))
+  }
+
+  queued
+}
+
+test "a worker with several jobs has the calls refused that as many workers would" (
+  offered: [(Letter, Letter, FewJobs, Bool); 4],
+  scripts: [DrawnScript; 12],
+) {
+  workers = List.filled_by(4, at => {
+    (first, second, jobs, is_needy) = offered[at]
+    worker = worker_of(Letter.all[at].name, "{first.name}{second.name}", jobs)
+    if is_needy { worker.needing(Service(first.name), 30s) } else { worker }
+  })
+
+  singles = workers.flat_map(worker => {
+    List.filled_by(worker.jobs, n => Worker {
+      ..worker,
+      id: WorkerId("{Text(worker.id)}{n}"),
+      jobs: 1,
+    })
+  })
+
+  time_left = each(60s, 29s)
+  now = 60s - time_left
+  (queued, apart) = (queued_by(scripts, workers, false), queued_by(scripts, workers, true))
+  refused = victims(queued, workers, now).map(victim => victim.address)
+  for at, request in apart {
+    expect refusal(queued[at], workers, now) == refusal(request, singles, now)
+    older = apart[..at].filter(other => not refused.has(other.address))
+    expect refused.has(request.address) == not can_all_finish(older + [request], singles, time_left)
   }
 }

@@ -10,7 +10,10 @@ import ./names { Service, WorkerId }
 // The time that a call to `service` has to have left for a worker to take it.
 pub data Need { service: Service, time: time.Milliseconds }
 
-pub data Worker { id: WorkerId, services: List<Service>, needs: List<Need> = [] }
+// How many places a worker has. Each runs one call at a time.
+pub type Jobs = Int where 1 <= it <= 64
+
+pub data Worker { id: WorkerId, services: List<Service>, needs: List<Need> = [], jobs: Jobs = 1 }
 
 pub Worker is Json { is_saved = true }
 
@@ -31,7 +34,7 @@ pub fn Worker.need_for(self, service: Service) -> Duration {
 // The offer stands until this is dropped.
 pub type Offer { pub readonly worker: Worker, path: Path, file: io.File }
 
-pub fn Offer.publish(top: Path, services: [Service], needs: [Need] = []) -> Offer {
+pub fn Offer.publish(top: Path, services: [Service], needs: [Need] = [], jobs: Jobs = 1) -> Offer {
   io.make_folders("{top}/workers", durable: false)
   loop {
     id = WorkerId("{Process.pid()}-{codec.hex(Random.bytes(4))}")
@@ -40,7 +43,7 @@ pub fn Offer.publish(top: Path, services: [Service], needs: [Need] = []) -> Offe
 
     // Until it's locked, the file looks like a dead worker's, and others may lock or remove it.
     if locks.try_lock(file) and io.exists(path) {
-      worker = Worker { id, services: copy services, needs: copy needs }
+      worker = Worker { id, services: copy services, needs: copy needs, jobs }
       file.add(json.encode(worker))
       return Offer { worker, path, file }
     }

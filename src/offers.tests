@@ -31,3 +31,7 @@ test "a worker from before there were needs has none" {
   worker = json.decode<Worker>(`{"id":"1-0a1b2c3d","services":["coverage"]}`)
   expect worker.need_for("coverage") == 0s
 }
+
+test "a worker from before there were jobs has one" {
+  expect json.decode<Worker>(`{"id":"1-0a1b2c3d","services":["coverage"],"needs":[]}`).jobs == 1
+}
