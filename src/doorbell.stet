@@ -27,14 +27,18 @@ fn without_watch() -> Doorbell {
   Doorbell { watcher: none }
 }
 
-// Returns when there may be a new ticket, or the task is canceled.
-pub fn Doorbell.wait(edit self) {
-  watcher = @watcher else {
-    _ = tasks.sleep(poll_interval)
-    return
+// Calls `ring` at once, and then whenever there may be a new ticket, until the task is canceled.
+pub fn Doorbell.listen(self, ring: fn()) {
+  while not tasks.is_canceled() {
+    ring()
+    if @watcher is some(watcher) {
+      if not tasks.limit_waits(longest_wait, () => wait_for_ticket(watcher)) {
+        return without_watch().listen(ring)
+      }
+    } else {
+      _ = tasks.sleep(poll_interval)
+    }
   }
-
-  if not tasks.limit_waits(longest_wait, () => wait_for_ticket(watcher)) { self = without_watch() }
 }
 
 // Returns false if the watch has broken.

@@ -606,6 +606,16 @@ test "a worker whose offer is removed says so and exits" with scenarios {
   })
 }
 
+test "a worker whose watch breaks polls the queue" with scenarios {
+  with_folder(() => {
+    server = start_worker("-o claim")
+    unix.Watch.read.answer_next(:failed(:other))
+    wait(2s)
+    expect ask("claim -t 500ms", "polled").stdout == "polled\n"
+    expect server.stderr().starts_with("fcall: polling the queue")
+  })
+}
+
 test "an idle worker doesn't wait for its timer to see a call" with scenarios {
   with_folder(() => {
     _ = start_worker("-o claim")

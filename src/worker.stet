@@ -4,6 +4,7 @@ import sockets { SignalQueue }
 import tasks
 import ./calls { Outcome, Request }
 import ./chains { Chain, Ending }
+import ./desk { Desk }
 import ./doorbell { Doorbell }
 import ./names { CallId, Service }
 import ./offers { Need, Offer }
@@ -17,77 +18,96 @@ pub const review_interval = 25ms
 // How often a worker whose script makes calls reviews those, and looks for a deadlock.
 const search_interval = 250ms
 
-// How often a worker that's between calls removes leftovers.
-const sweep_interval = 5s
-
 // `passed_over` has the queued calls that were found to have too little time for this worker. They
 // never gain any, so they aren't read again each time that another arrives.
-type Server {
-  top: Path,
-  command: Command,
-  offer: Offer,
-  is_stopping: Bool = false,
-  passed_over: Set<CallId> = Set(),
-}
+type Server { top: Path, command: Command, offer: read Offer, passed_over: Set<CallId> = Set() }
 
 // Serves calls until a signal comes.
 pub fn serve(top: Path, services: [Service], needs: [Need], command: Command) {
   sockets.receive_signals([:term, :int, :hup], signals => {
-    var bell = Doorbell.install(top)
-    var server = Server { top, command, offer: Offer.publish(top, services, needs) }
-    var next_sweep = chains.now()
-    while not server.is_stopping {
-      server.offer.confirm()
-      if chains.now() >= next_sweep {
-        patrol.sweep(top) catch e { Log.line("fcall: couldn't clean up: {e}") }
-        next_sweep = chains.now() + sweep_interval
-      }
+    bell = Doorbell.install(top)
+    offer = Offer.publish(top, services, needs)
+    with Desk = desk.State.new() {
+      tasks.cancel_when(
+        () => serve_in_place(top, command, offer),
+        () => {
+          _ = tasks.all(
+            () => bell.listen(() => Desk.ring()),
+            () => listen_for_signals(signals, offer),
+          )
+        },
+      )
 
-      signal = if server.serve_oldest(signals) {
-        signals.next(wait: 0s)
-      } else {
-        tasks.race(() => bell.wait(), () => signals.next()).1
-      }
-
-      if signal is not none { server.stop_offering() }
+      if Desk.failure() is some(problem) { fail problem }
     }
   })
 }
 
-fn Server.stop_offering(edit self) {
-  @is_stopping = true
-  @offer.withdraw()
+fn listen_for_signals(signals: SignalQueue, offer: Offer) {
+  while signals.next() is not none {
+    Desk.add_signal()
+    stop_offering(offer)
+  }
+}
+
+// Call this once the desk is closed. The last place may be leaving then, which cancels this task.
+fn stop_offering(offer: Offer) {
+  as_cleanup(() => offer.withdraw()) catch e { Desk.add_failure(e) }
+}
+
+// Serves one call after another, until the desk is closed.
+fn serve_in_place(top: Path, command: Command, offer: Offer) {
+  var server = Server { top, command, offer }
+  while desk.wait_for_turn() {
+    {
+      while server.serve_oldest() {}
+    } catch e {
+      Desk.add_failure(e)
+      stop_offering(offer)
+    }
+  }
 }
 
 // Returns false if there was no call to claim.
-fn Server.serve_oldest(edit self, signals: SignalQueue) -> Bool {
+fn Server.serve_oldest(edit self) -> Bool {
+  // The worker removes its own offer once the desk is closed.
+  @offer.confirm() catch e {
+    if Desk.is_closed() { return false } else { fail e }
+  }
+
+  if Desk.start_sweep(chains.now()) {
+    patrol.sweep(@top) catch e { Log.line("fcall: couldn't clean up: {e}") }
+  }
+
   queued = tickets.list(@top)
   queued_calls = queued.map(ticket => ticket.address.call)
   @passed_over = Set.of(queued_calls.filter(call => @passed_over.has(call)))
   for ticket in queued {
+    // This comes after the listing, so no call that's made after the offer has gone is taken.
+    if Desk.is_closed() { break }
     if not @offer.worker.services.has(ticket.service) { continue }
     if @passed_over.has(ticket.address.call) { continue }
-    was_served = @try_to_serve(ticket, signals) catch e {
+    was_served = @try_to_serve(ticket) catch e {
       Log.line("fcall: {ticket.service} {ticket.address.text()}: {e}")
       false
     }
 
-    if was_served or @is_stopping { return true }
+    if was_served { return true }
   }
 
   false
 }
 
-fn Server.try_to_serve(edit self, ticket: Ticket, signals: SignalQueue) -> Bool {
+fn Server.try_to_serve(edit self, ticket: Ticket) -> Bool {
   joined = Chain.join(@top, ticket.address.root) else {
     ticket.remove(@top)
     return false
   }
 
-  joined.visit(chain => @claim_and_run(chain, ticket, signals))
+  joined.visit(chain => @claim_and_run(chain, ticket))
 }
 
-fn Server.claim_and_run(edit self, chain: Chain, ticket: Ticket, signals: SignalQueue) -> Bool {
+fn Server.claim_and_run(edit self, chain: Chain, ticket: Ticket) -> Bool {
   // A script starts once, after this worker has won the ticket and found the call still open.
   claim Script.start.calls.size <= 1
   claim before Script.start(_, _, _, started, _) {
@@ -139,27 +159,19 @@ fn Server.claim_and_run(edit self, chain: Chain, ticket: Ticket, signals: Signal
   }
 
   _presence = chain.claim_call(ticket, @offer.worker.id) else return false
-  ending = @run(chain, ticket, measured, signals) catch e {
-    chain.settle(ticket, :worker_failed("{e}"))
-  }
+  ending = @run(chain, ticket, measured) catch e { chain.settle(ticket, :worker_failed("{e}")) }
 
   Log.line("fcall: {ticket.service} {ticket.address.text()}: {ending.outcome}")
   true
 }
 
-fn Server.run(
-  edit self,
-  chain: Chain,
-  ticket: Ticket,
-  measured: Duration?,
-  signals: SignalQueue,
-) -> Ending {
+fn Server.run(self, chain: Chain, ticket: Ticket, measured: Duration?) -> Ending {
   call = ticket.address.call
   request = chain.request_of(call) else fail chain.missing(call, :request)
   if chain.review(request) is some(ending) { return ending }
 
   script = Script.start(@command, @top, chain, request, measured)
-  ending = @supervise(chain, request, script, signals) catch e {
+  ending = @supervise(chain, request, script) catch e {
     script.stop()
     fail e
   }
@@ -169,13 +181,7 @@ fn Server.run(
 }
 
 // Waits until the call has an outcome. The script may still be running then.
-fn Server.supervise(
-  edit self,
-  chain: Chain,
-  request: Request,
-  script: Script,
-  signals: SignalQueue,
-) -> Ending {
+fn Server.supervise(self, chain: Chain, request: Request, script: Script) -> Ending {
   // A call is only answered if its script has ended well and all of its output has been saved.
   claim before Chain.settle(_, _, proposed) {
     proposed is not :no_worker | :cycle | :deadlock | :too_late
@@ -195,16 +201,13 @@ fn Server.supervise(
   var next_search = chains.now() + search_interval, ended_children = Set<CallId>()
   loop {
     result = script.follow(chain, request.address.call, review_interval)
-    signal = signals.next(wait: 0s)
-
-    // The first signal lets this call finish, and a second doesn't.
-    is_giving_up = signal is not none and @is_stopping
-    if signal is not none { @stop_offering() }
 
     // This comes first, so that a script that ends after its deadline has timed out.
     if chain.review(request) is some(ending) { return ending }
-    if result is some(outcome) { return @finish(chain, request, script, outcome, signals) }
-    if is_giving_up { return chain.settle(Ticket.of(request), :worker_lost) }
+    if result is some(outcome) { return @finish(chain, request, script, outcome) }
+
+    // The first signal lets this call finish, and a second doesn't.
+    if Desk.signals() > 1 { return chain.settle(Ticket.of(request), :worker_lost) }
 
     // The caller may be the one to find that time is up, so it's told of this beforehand.
     if script.is_output_held(chain, request.address.call) {
@@ -224,14 +227,7 @@ fn Server.supervise(
 }
 
 // Ends the call of a script that has finished in time, and waits until its leftovers are stopped.
-fn Server.finish(
-  edit self,
-  chain: Chain,
-  request: Request,
-  script: Script,
-  outcome: Outcome,
-  signals: SignalQueue,
-) -> Ending {
+fn Server.finish(self, chain: Chain, request: Request, script: Script, outcome: Outcome) -> Ending {
   // The call stays open for a moment, for the leftovers' errors and for any calls that they make.
   chain.reserve(request.address.call, outcome)
   limit = chains.now() + scripts.leftovers_limit
@@ -241,9 +237,7 @@ fn Server.finish(
 
   ending = chain.settle(Ticket.of(request), outcome)
 
-  while not script.wait_for_leftovers(review_interval) and chains.now() < limit {
-    if signals.next(wait: 0s) is not none { @stop_offering() }
-  }
+  while not script.wait_for_leftovers(review_interval) and chains.now() < limit {}
 
   ending
 }

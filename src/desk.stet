@@ -1,0 +1,66 @@
+// What the tasks of one worker share: news of the queue, and whether it's to stop.
+import io
+import tasks
+import ./calls { Uptime }
+
+// How often a worker that has room for a call removes leftovers.
+const sweep_interval = 5s
+
+pub locked port Desk = State {
+  ring,
+  answer_bell,
+  start_sweep,
+  add_signal,
+  signals,
+  add_failure,
+  failure,
+  is_closed,
+}
+
+pub type State {
+  is_rung: Bool = false,
+  next_sweep: Uptime = 0s,
+  signal_count: Int = 0,
+  first_failure: io.Error? = none,
+}
+
+const changed = tasks.Notify.new()
+
+pub fn State.new() -> State { State {} }
+
+// Has one free place look at the queue, now or as soon as there's one.
+fn State.ring(edit self) {
+  @is_rung = true
+  changed.wake_one()
+}
+
+fn State.answer_bell(edit self) -> Bool { replace(edit @is_rung, false) }
+
+// Returns whether a sweep is due. The next isn't until some time later.
+fn State.start_sweep(edit self, now: Uptime) -> Bool {
+  if now < @next_sweep { return false }
+  @next_sweep = now + sweep_interval
+  true
+}
+
+fn State.add_signal(edit self) {
+  @signal_count += 1
+  changed.wake_all()
+}
+
+fn State.signals(self) -> Int { @signal_count }
+
+fn State.add_failure(edit self, take problem: io.Error) {
+  if @first_failure is none { @first_failure = problem }
+  changed.wake_all()
+}
+
+fn State.failure(self) -> io.Error? { @first_failure }
+
+// Whether the worker is to take no more calls.
+fn State.is_closed(self) -> Bool { @signal_count > 0 or @first_failure is not none }
+
+// Returns true when it's this place's turn to look at the queue, or false once the desk is closed.
+pub fn wait_for_turn() -> Bool {
+  changed.wait_until(() => Desk.is_closed() or Desk.answer_bell()) and not Desk.is_closed()
+}
