@@ -11,7 +11,7 @@ import ./caller
 import ./chains { Chain }
 import ./keeper
 import ./names { Address, Service }
-import ./offers { Need, Offer }
+import ./offers { Jobs, Need, Offer }
 import ./patrol
 import ./scripts { Script }
 import ./tickets { Ticket }
@@ -99,6 +99,7 @@ data Call {
 
 data Serve {
   offer: Offerings,  // a service to offer, and any time that it needs, as in estimate=300ms
+  jobs: Jobs = 1,    // how many calls to run at once
   program: cli.Setting,
   arguments: cli.Rest,
 } where has_one_need_each(offer), "a service is offered twice with different needs"
@@ -150,7 +151,10 @@ Call is cli.Cli {
 }
 
 Serve is cli.Cli {
-  offer as "-o --offer SERVICE[=NEED]", program as "PROGRAM", arguments as "ARGUMENT"
+  offer as "-o --offer SERVICE[=NEED]"
+  jobs as "--jobs N"
+  program as "PROGRAM"
+  arguments as "ARGUMENT"
 }
 
 Keep is cli.Cli { program as "PROGRAM", arguments as "ARGUMENT" }
@@ -221,7 +225,7 @@ fn serve(top: Path, options: Serve) -> u8 {
   needs =
     options.offer.filter_map(offered => Need { service: offered.service, time: try offered.need })
 
-  worker.serve(top, services, needs, script)
+  worker.serve(top, services, needs, options.jobs, script)
   0
 }
 
@@ -239,7 +243,8 @@ fn list_workers(top: Path) -> u8 {
       if need > 0s { "{service}={need.ms()}ms" } else { Text(service) }
     })
 
-    Console.print("{Text(living.id)} {offered.join(" ")}")
+    jobs = if living.jobs > 1 { " ({living.jobs} jobs)" } else { "" }
+    Console.print("{Text(living.id)} {offered.join(" ")}{jobs}")
   }
 
   0

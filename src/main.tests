@@ -577,6 +577,71 @@ test "an idle worker that needs too much doesn't keep a deadlock from being brok
   })
 }
 
+test "a worker has 1 to 64 jobs, and is listed with them if it has several" with scenarios {
+  with_folder(() => {
+    for jobs in [1, 2, 64] { _ = start_worker("-o a=1s -o b --jobs {jobs}") }
+    expect offered() == ["a=1000ms b", "a=1000ms b (2 jobs)", "a=1000ms b (64 jobs)"]
+    expect run_command("serve -o a --jobs={each("0", "-1", "65", "1.5", "two", "")} play").exit_code
+      == 2
+  })
+}
+
+test "a worker runs as many calls as it has jobs, over all of its services, oldest first"
+    with scenarios {
+  with_folder(() => {
+    jobs = each(1, 2, 3)
+    _ = start_worker("-o s0 -o s1 --jobs {jobs}")
+    callers = List.filled_by(5, n => start_call("s{n % 2}", "mark=begin{n} sleep=5 mark=end {n}"))
+    for n, process in callers {
+      expect process.wait_for_exit(1m) == 0 and process.stdout() == "{n}\n"
+    }
+
+    marks = Marks.all()
+    running = List.filled_by(marks.size, at => at - 2 * marks[..at].count(mark => mark == "end"))
+    expect running.max() == jobs
+    expect marks.filter(mark => mark != "end") == List.filled_by(5, n => "begin{n}")
+  })
+}
+
+test "a worker finishes all of its calls after one signal, and gives them all up at a second"
+    with scenarios {
+  with_folder(() => {
+    server = start_worker("-o claim --jobs 3")
+    callers = List.filled_by(2, n => start_call("claim", "sleep={5 + 4 * n}"))
+    server.signal(:term)
+    wait(1s)
+    expect offered() == [] and ask("claim").exit_code == 3
+
+    is_repeated = each(false, true)
+    if is_repeated { server.signal(:term) }
+    for process in callers {
+      expect process.wait_for_exit(1m) == if is_repeated { 7 } else { 0 }
+    }
+
+    expect server.wait_for_exit(5s) == 0
+  })
+}
+
+test "a service can call itself as deep as its worker has jobs" with scenarios {
+  with_folder(() => {
+    _ = start_worker("-o claim --jobs 3")
+    expect ask("claim", "call=claim call=claim bottom").stdout == "bottom\n"
+    expect ask("claim", "call=claim call=claim call=claim bottom").stderr.starts_with(
+      "fcall: claim: refused, since every worker for it is waiting among its ancestors\n"
+    )
+  })
+}
+
+test "when a worker's places all wait for it, the last call is refused and the others go on"
+    with scenarios {
+  with_folder(() => {
+    _ = start_worker("-o claim -o estimate --jobs 3")
+    callers = List.filled_by(3, n => start_call("claim", "sleep={2 + n} call=estimate ok"))
+    expect callers.map(process => process.wait_for_exit(10s)) == [some(0), some(0), some(1)]
+    expect callers[2].stderr().starts_with("fcall: estimate: refused, since it would leave workers")
+  })
+}
+
 fn files_in(folder: Str) -> List<Text> {
   main_host().edit_disk(disk => disk.files.keys().filter(path => path.contains("shared/{folder}/")))
 }
@@ -602,6 +667,16 @@ test "a worker whose offer is removed says so and exits" with scenarios {
   with_folder(() => {
     server = start_worker("-o claim")
     for path in files_in("workers") { remove_file(path) }
+    expect server.wait_for_exit(5s) == 8 and server.stderr().contains("no such file")
+  })
+}
+
+test "a worker whose offer is removed first finishes the calls that it's running" with scenarios {
+  with_folder(() => {
+    server = start_worker("-o claim --jobs 3")
+    callers = List.filled_by(2, n => start_call("claim", "sleep={5 + 4 * n}"))
+    for path in files_in("workers") { remove_file(path) }
+    for process in callers { expect process.wait_for_exit(1m) == 0 }
     expect server.wait_for_exit(5s) == 8 and server.stderr().contains("no such file")
   })
 }
@@ -652,6 +727,16 @@ test "whatever fails, nothing runs twice, no answer is wrong and the folder reco
 test "callers and workers at once, in any order, each get their own answer once" with scenarios {
   with_folder(() => {
     for _ in 0..2 { _ = start_worker("-o claim") }
+    answers = simulate(only: [], () => tasks.map_index(3, n => ask("claim", "mark={n} {n}")))
+    expect answers == List.filled_by(3, n => CommandResult { stdout: "{n}\n" })
+    expect Marks.all().sorted() == ["0", "1", "2"]
+  })
+}
+
+test "callers and one worker's places at once, in any order, each get their own answer once"
+    with scenarios {
+  with_folder(() => {
+    _ = start_worker("-o claim --jobs 2")
     answers = simulate(only: [], () => tasks.map_index(3, n => ask("claim", "mark={n} {n}")))
     expect answers == List.filled_by(3, n => CommandResult { stdout: "{n}\n" })
     expect Marks.all().sorted() == ["0", "1", "2"]

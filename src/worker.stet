@@ -1,4 +1,6 @@
-// The worker's side: claim one call at a time, run the script, and stop it if the call ends first.
+// The worker's side. Each of its places claims one call at a time, runs the script, and stops it if
+// the call ends first.
+import cores
 import exec
 import sockets { SignalQueue }
 import tasks
@@ -7,7 +9,7 @@ import ./chains { Chain, Ending }
 import ./desk { Desk }
 import ./doorbell { Doorbell }
 import ./names { CallId, Service }
-import ./offers { Need, Offer }
+import ./offers { Jobs, Need, Offer }
 import ./patrol
 import ./scripts { Script }
 import ./tickets { Ticket }
@@ -15,21 +17,24 @@ import ./tickets { Ticket }
 // How often a running call is reviewed.
 pub const review_interval = 25ms
 
-// How often a worker whose script makes calls reviews those, and looks for a deadlock.
+// How often a place whose script makes calls reviews those, and looks for a deadlock.
 const search_interval = 250ms
 
-// `passed_over` has the queued calls that were found to have too little time for this worker. They
-// never gain any, so they aren't read again each time that another arrives.
+// What one place serves with. `passed_over` has the queued calls that were found to have too little
+// time for this worker. They never gain any, so they aren't read again each time that another
+// arrives.
 type Server { top: Path, command: Command, offer: read Offer, passed_over: Set<CallId> = Set() }
 
 // Serves calls until a signal comes.
-pub fn serve(top: Path, services: [Service], needs: [Need], command: Command) {
+pub fn serve(top: Path, services: [Service], needs: [Need], jobs: Jobs, command: Command) {
   sockets.receive_signals([:term, :int, :hup], signals => {
     bell = Doorbell.install(top)
-    offer = Offer.publish(top, services, needs)
+    offer = Offer.publish(top, services, needs, jobs)
     with Desk = desk.State.new() {
       tasks.cancel_when(
-        () => serve_in_place(top, command, offer),
+        // Starting a process or freeing a large file holds up a whole thread, so each place has its
+        // own. Thread 0 is this one, which is left to listen.
+        () => cores.each(jobs + 1, thread => if thread > 0 { serve_in_place(top, command, offer) }),
         () => {
           _ = tasks.all(
             () => bell.listen(() => Desk.ring()),
@@ -159,6 +164,7 @@ fn Server.claim_and_run(edit self, chain: Chain, ticket: Ticket) -> Bool {
   }
 
   _presence = chain.claim_call(ticket, @offer.worker.id) else return false
+  Desk.ring()  // Another place may be free for the next call.
   ending = @run(chain, ticket, measured) catch e { chain.settle(ticket, :worker_failed("{e}")) }
 
   Log.line("fcall: {ticket.service} {ticket.address.text()}: {ending.outcome}")
