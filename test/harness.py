@@ -1,4 +1,5 @@
 """Helpers for the scripts that drive the built program with real processes and signals."""
+import concurrent.futures
 import contextlib
 import fcntl
 import os
@@ -57,17 +58,19 @@ class Office:
         process = self.start(*arguments, stdin=subprocess.PIPE)
         return finish(process, input)
 
-    def ask(self, service, timeout, within):
+    def ask(self, service, timeout, within, input=b""):
         """Returns the exit code, answer and errors of a call that has to take under `within` s."""
         started = time.monotonic()
-        result = self.run("call", service, "--tree", "off", "--timeout", timeout)
+        result = self.run("call", service, "--tree", "off", "--timeout", timeout, input=input)
         took = time.monotonic() - started
         assert took < within, (took, result.returncode, result.stderr[-200:])
         return result.returncode, result.stdout, result.stderr
 
-    def serve(self, services, script, shell="sh"):
+    def serve(self, services, script, shell="sh", jobs=None):
         """Starts a worker that runs a shell script, and waits for its offer."""
         offers = [word for service in services.split() for word in ("--offer", service)]
+        if jobs:
+            offers += ["--jobs", str(jobs)]
         with open(self.path("log"), "ab") as log:
             worker = self.start("serve", *offers, shell, "-c", script, stdout=log, stderr=log)
         eventually(lambda: f"\n{worker.pid}-" in "\n" + self.run("workers").stdout.decode())
@@ -97,6 +100,26 @@ def finish(process, input=None):
 
 def expect(result, code, message=""):
     assert result.returncode == code and message in result.stderr, result
+
+
+def ask_together(office, *calls):
+    """Makes each (delay, service, timeout[, input]). Returns its exit code, output and end time."""
+    started = time.monotonic()
+
+    def ask(delay, service, timeout, input=b""):
+        time.sleep(delay)
+        return *office.ask(service, timeout, within=20, input=input), time.monotonic() - started
+
+    with concurrent.futures.ThreadPoolExecutor(len(calls)) as pool:
+        return list(pool.map(ask, *zip(*calls)))
+
+
+def expect_endings(results, endings):
+    """Compares calls, in the order that they ended, with each (exit code, answer, seconds)."""
+    results = sorted(results, key=lambda result: result[3])
+    assert [result[:2] for result in results] == [ending[:2] for ending in endings], results
+    for result, ending in zip(results, endings):
+        assert ending[2] <= result[3] < ending[2] + 0.3, results
 
 
 def test(body):

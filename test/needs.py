@@ -7,31 +7,13 @@ import signal
 import subprocess
 import time
 
-from harness import eventually, expect, finish, is_running, keep_load_apart, test
+from harness import (
+    ask_together, eventually, expect, expect_endings, finish, is_running, keep_load_apart, test
+)
 
 keep_load_apart()
 
 TOO_LATE = "fcall: s: refused, since too little time is left\n"
-
-
-def ask_together(office, *calls):
-    """Makes each (delay, service, timeout), and returns its exit code, output and time to end."""
-    started = time.monotonic()
-
-    def ask(delay, service, timeout):
-        time.sleep(delay)
-        return *office.ask(service, timeout, within=20), time.monotonic() - started
-
-    with concurrent.futures.ThreadPoolExecutor(len(calls)) as pool:
-        return list(pool.map(ask, *zip(*calls)))
-
-
-def expect_endings(results, endings):
-    """Compares calls, in the order that they ended, with each (exit code, answer, seconds)."""
-    results = sorted(results, key=lambda result: result[3])
-    assert [result[:2] for result in results] == [ending[:2] for ending in endings], results
-    for result, ending in zip(results, endings):
-        assert ending[2] <= result[3] < ending[2] + 0.3, results
 
 
 def report_of(office, *arguments):

@@ -1,0 +1,126 @@
+#!/usr/bin/env python3
+"""Tests workers that have several jobs with real processes, and times them."""
+import concurrent.futures
+import json
+import re
+import signal
+import time
+
+from harness import (
+    ask_together, eventually, expect, expect_endings, finish, is_running, keep_load_apart, test
+)
+
+keep_load_apart()
+
+
+def echo_three(office, jobs, listed, times):
+    office.serve("s", "sleep 1; cat", jobs=jobs)
+    name, rest = office.run("workers").stdout.decode().split(" ", 1)
+    assert rest == listed, rest
+    started = time.monotonic()
+
+    def ask(word):
+        result = office.run("call", "s", "--tree", "off", "--report", word, input=word.encode())
+        assert (result.returncode, result.stdout) == (0, word.encode()), result
+        assert [span["worker"] for span in json.loads(office.read(word))] == [name]
+        return time.monotonic() - started
+
+    with concurrent.futures.ThreadPoolExecutor(3) as pool:
+        ended = sorted(pool.map(ask, "abc"))
+    assert all(due <= at < due + 0.3 for due, at in zip(times, ended)), ended
+
+
+@test
+def three_jobs_run_three_calls_at_once_as_one_worker(office):
+    echo_three(office, 3, "s (3 jobs)\n", [1, 1, 1])
+
+
+@test
+def one_job_runs_them_in_turn(office):
+    echo_three(office, 1, "s\n", [1, 2, 3])
+
+
+@test
+def calls_are_counted_over_all_services_and_taken_oldest_first(office):
+    office.serve("s t", "read n; echo $n >> began; sleep 1; echo ok", jobs=2)
+    calls = [(n / 10, service, "60s", b"%d\n" % (n + 1)) for n, service in enumerate("ststs")]
+    expect_endings(ask_together(office, *calls), [(0, b"ok\n", at) for at in (1, 1.1, 2, 2.1, 3)])
+    assert office.read("began").split() == list("12345")
+
+
+@test
+def a_call_that_times_out_leaves_the_other_alone(office):
+    office.serve("slow quick", """
+        echo $FCALL_SERVICE >&2
+        case $FCALL_SERVICE in
+            slow) sh -c 'echo $$ > pid; exec sleep 100';; quick) sleep 1; echo ok;;
+        esac""", jobs=2)
+    results = ask_together(office, (0, "slow", "500ms"), (0, "quick", "60s"))
+    expect_endings(results, [(5, b"", 0.5), (0, b"ok\n", 1)])
+    assert [result[2] for result in results] == ["slow\nfcall: slow: timed out\n", "quick\n"]
+    assert not is_running(office.wait_for_pid("pid"))
+
+
+@test
+def leftovers_keep_their_own_place_and_no_other(office):
+    office.serve("s", "(trap '' TERM; sleep 100) > /dev/null & echo ok", jobs=2)
+    started = time.monotonic()
+    results = [(*office.ask("s", "60s", within=5), time.monotonic() - started) for _ in range(3)]
+    expect_endings(results, [(0, b"ok\n", at) for at in (0.25, 0.5, 2.5)])
+
+
+@test
+def each_place_only_takes_a_call_that_has_the_need_left(office):
+    office.serve("s=1200ms", "echo ran >> runs; sleep 1; echo ok", jobs=2)
+    endings = [(0, b"ok\n", 1)] * 2 + [(9, b"", 1.5)] * 2 + [(0, b"ok\n", 2)] * 2
+    expect_endings(ask_together(office, *[(0, "s", "2700ms")] * 6), endings)
+    assert office.read("runs") == "ran\n" * 4
+
+
+def stop_during_two_calls(office, second_signal):
+    """Returns the worker, which is told to stop at 0.3s, and how its calls ended."""
+    worker = office.serve("s", "echo $$ >> pids; sleep 1; echo >> finished; echo ok", jobs=3)
+    with concurrent.futures.ThreadPoolExecutor() as pool:
+        results = pool.submit(ask_together, office, (0, "s", "60s"), (0, "s", "60s"))
+        time.sleep(0.3)
+        worker.terminate()
+        time.sleep(0.2)
+        assert office.run("workers").stdout == b""
+        expect(office.run("call", "s"), 3)
+        if second_signal:
+            time.sleep(0.1)
+            worker.send_signal(second_signal)
+        return worker, results.result()
+
+
+@test
+def at_one_signal_a_worker_finishes_every_call(office):
+    worker, results = stop_during_two_calls(office, None)
+    expect_endings(results, [(0, b"ok\n", 1)] * 2)
+    assert worker.wait(1) == 0
+
+
+@test
+def at_a_second_or_if_it_is_killed_they_are_all_stopped(office):
+    for second_signal, code in (signal.SIGTERM, 0), (signal.SIGKILL, -signal.SIGKILL):
+        worker, results = stop_during_two_calls(office, second_signal)
+        expect_endings(results, [(7, b"", 0.6)] * 2)
+        assert worker.wait(1) == code
+        eventually(lambda: not any(map(is_running, office.read("pids").split())))
+    assert len(office.read("pids").split()) == 4 and office.read("finished") == ""
+
+
+@test
+def jobs_are_a_whole_number_from_1_to_64(office):
+    for jobs in "0", "-1", "65", "1.5", "two":
+        expect(office.run("serve", "--offer", "s", "--jobs", jobs, "true"), 2, "--jobs")
+
+
+@test
+def sixty_four_calls_run_at_once_and_each_has_its_line_in_the_log(office):
+    office.serve("s", "sleep 1; echo ok", jobs=64)
+    results = ask_together(office, *[(0, "s", "60s")] * 64)
+    assert all(result[:3] == (0, b"ok\n", "") and result[3] < 2 for result in results), results
+    eventually(lambda: office.read("log").count("\n") == 64)
+    lines = set(office.read("log").splitlines())
+    assert len(lines) == 64 and all(re.fullmatch(r"fcall: s [0-9a-f.]{61}: answered", line) for line in lines)
