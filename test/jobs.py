@@ -1,7 +1,10 @@
 #!/usr/bin/env python3
 """Tests workers that have several jobs with real processes, and times them."""
 import concurrent.futures
+import fcntl
 import json
+import os
+import random
 import re
 import signal
 import time
@@ -123,4 +126,107 @@ def sixty_four_calls_run_at_once_and_each_has_its_line_in_the_log(office):
     assert all(result[:3] == (0, b"ok\n", "") and result[3] < 2 for result in results), results
     eventually(lambda: office.read("log").count("\n") == 64)
     lines = set(office.read("log").splitlines())
-    assert len(lines) == 64 and all(re.fullmatch(r"fcall: s [0-9a-f.]{61}: answered", line) for line in lines)
+    assert len(lines) == 64
+    assert all(re.fullmatch(r"fcall: s [0-9a-f.]{61}: answered", line) for line in lines), lines
+
+
+@test
+def however_calls_end_no_more_scripts_run_than_there_are_jobs(office):
+    # A script's lock lasts until all of its processes have gone, and there are only four.
+    office.serve("s", """
+        read number ending
+        for n in 1 2 3 4 none; do exec 9> lock$n; flock -n 9 && break; done
+        echo $n >> locks
+        trap '' TERM
+        case $ending in
+            slow) sleep 0.1;; leftover) sleep 0.3 > /dev/null & ;; fail) exit 1;;
+        esac
+        echo $number; echo $number >&2""", jobs=4)
+
+    def call(number):
+        ending = random.choice(["quick", "slow", "leftover", "fail"])
+        limit = "60s" if number % 2 else f"{random.randint(1, 300)}ms"
+        code, answer, errors = office.ask("s", limit, 60, f"{number} {ending}\n".encode())
+        if code == 5 and number % 2 == 0:
+            assert answer == b"" and errors.removeprefix(f"{number}\n") == "fcall: s: timed out\n"
+        elif ending == "fail":
+            assert (code, answer, errors) == (1, b"", "fcall: s: failed with exit code 1\n")
+        else:
+            assert (code, answer, errors) == (0, b"%d\n" % number, f"{number}\n")
+
+    with concurrent.futures.ThreadPoolExecutor(8) as pool:
+        list(pool.map(call, range(200)))
+    assert set(office.read("locks").split()) == set("1234")
+    eventually(lambda: not office.leftovers())
+
+
+@test
+def scripts_that_are_hard_to_stop_hold_up_no_other_call(office):
+    office.serve("hard quick", """
+        [ $FCALL_SERVICE = quick ] && exec echo ok
+        trap '' TERM; echo $$ >> pids; eval "$(cat)"; exec sleep 100""", jobs=6)
+    ways = [b"head -c 500M /dev/zero", b"yes >&2", b"kill -STOP 0", b"kill 0", b"setsid sleep 100"]
+    with concurrent.futures.ThreadPoolExecutor() as pool:
+        results = pool.submit(ask_together, office, *[(0, "hard", "1s", way) for way in ways])
+        pids = eventually(lambda: len(found := office.read("pids").split()) == 5 and found)
+        while any(map(is_running, pids)) or office.leftovers():
+            assert office.ask("quick", "300ms", within=1) == (0, b"ok\n", "")
+    assert [result[0] for result in results.result()] == [5] * 5
+
+
+@test
+def a_script_holds_nothing_of_a_call_that_started_beside_it(office):
+    office.serve("long quick", """
+        [ $FCALL_SERVICE = quick ] && exec echo ok
+        echo $$ >> pids; exec sleep 100""", jobs=64)
+    callers = [office.start("call", service) for service in ["long", "quick"] * 32]
+    assert all(finish(caller).stdout == b"ok\n" for caller in callers[1::2])
+    pids = eventually(lambda: len(found := office.read("pids").split()) == 32 and found)
+    eventually(lambda: all(sorted(os.listdir(f"/proc/{pid}/fd")) == list("012") for pid in pids))
+    eventually(lambda: len(office.leftovers()) == 32, seconds=2)
+
+
+@test
+def each_call_of_a_frozen_worker_is_stopped_at_its_own_deadline(office):
+    worker = office.serve("a b", "echo $$ > $FCALL_SERVICE; exec sleep 100", jobs=2)
+    callers = [office.start("call", "a", "-t", "1s"), office.start("call", "b", "-t", "2s")]
+    a, b = office.wait_for_pid("a"), office.wait_for_pid("b")
+    worker.send_signal(signal.SIGSTOP)
+    eventually(lambda: not is_running(a), seconds=2)
+    assert is_running(b)
+    eventually(lambda: not is_running(b), seconds=2)
+    assert [caller.wait(1) for caller in callers] == [5, 5]
+    worker.send_signal(signal.SIGCONT)
+    eventually(lambda: not office.leftovers())
+
+
+@test
+def a_chain_goes_as_deep_as_its_worker_has_jobs(office):
+    office.serve("dig", "fcall call dig", jobs=64)
+    expect(office.run("call", "dig", "--report", "tree.json"), 1, "waiting among its ancestors")
+    outcomes = [span["outcome"] for span in json.loads(office.read("tree.json"))]
+    assert len(outcomes) == 65 and outcomes[-1] == "cycle", outcomes
+
+
+@test
+def sixty_four_places_that_wait_for_each_other_are_freed_by_one_refusal(office):
+    office.serve("outer inner", """
+        [ $FCALL_SERVICE = inner ] && exit
+        echo >> ready
+        flock -s gate true
+        fcall call inner""", jobs=64)
+    with open(office.path("gate"), "w") as gate:
+        fcntl.flock(gate, fcntl.LOCK_EX)
+        callers = [office.start("call", "outer") for _ in range(64)]
+        eventually(lambda: len(office.read("ready")) == 64)
+    results = sorted((finish(caller) for caller in callers), key=lambda result: result.returncode)
+    assert [result.returncode for result in results] == [0] * 63 + [1], results
+    expect(results[-1], 1, "workers all waiting on each other")
+
+
+@test
+def a_script_that_makes_many_calls_to_its_own_worker_holds_one_place(office):
+    office.serve("fan echo", """
+        [ $FCALL_SERVICE = echo ] && sleep 0.05 && exec cat
+        for n in $(seq 20); do echo $n | fcall call echo & done; wait""", jobs=2)
+    assert sorted(map(int, office.run("call", "fan").stdout.split())) == list(range(1, 21))
