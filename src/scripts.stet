@@ -4,6 +4,7 @@ import exec
 import io
 import net
 import tasks
+import unix
 import ./calls { Outcome, Request }
 import ./chains { Chain, Status }
 import ./names { CallId }
@@ -41,9 +42,29 @@ type Recorder { pipe: net.ConnId, file: io.File }
 // The same for standard error, of which only the start is kept.
 type ErrorRecorder { pipe: net.ConnId, file: io.File }
 
+// The keeper's parent, stet-exec, which tracks the script's processes.
+type Tracker { pid: Pid, start_time: Int }
+
+type Pid = Int where it > 1
+
+// Returns none if the keeper has already gone.
+fn tracker_of(keeper: exec.Child) -> Tracker? {
+  :ok(kept) = Machine.process(try Pid.of(Exec.pid(keeper))) else return none
+  pid = try Pid.of(kept.parent)
+  :ok(parent) = Machine.process(pid) else return none
+  if parent.parent != unix.Process.pid() { return none }
+  Tracker { pid, start_time: try parent.start_time }
+}
+
 // `hold` is the keeper's input. Until this side of it is shut, the keeper waits for the rest of the
 // answer. The other side closes when the keeper exits, whatever the script has left running.
-pub type Script { keeper: exec.Child, hold: net.ConnId, output: Recorder, errors: ErrorRecorder }
+pub type Script {
+  keeper: exec.Child,
+  tracker: Tracker?,
+  hold: net.ConnId,
+  output: Recorder,
+  errors: ErrorRecorder,
+}
 
 // Each call has its own process, pipes and files, so nothing that's printed can reach another.
 // `measured` is the time that the call was found to have left, if its worker had to check that.
@@ -92,8 +113,10 @@ pub fn Script.start(
   hold = Exec.stream(keeper, :input) else panic("the input is a socket")
   output_pipe = Exec.stream(keeper, :output) else panic("the output is a pipe")
   errors_pipe = Exec.stream(keeper, :error) else panic("the errors are a pipe")
+  tracker = tracker_of(keeper)
   Script {
     keeper,
+    tracker,
     hold,
     output: Recorder { pipe: output_pipe, file: output },
     errors: ErrorRecorder { pipe: errors_pipe, file: errors },
@@ -276,6 +299,12 @@ pub fn Script.wait_for_leftovers(self, limit: Duration) -> Bool {
 }
 
 pub fn Script.stop(self) {
+  // The runtime waits for the tracker to pass each signal on, and holds up every thread meanwhile.
+  // So it mustn't be left frozen. This fails if it has gone, which holds up nothing.
+  if @tracker is some(tracker) {
+    _ = ProcessControl.signal_exact(tracker.pid, tracker.start_time, :cont)
+  }
+
   Net.close(@hold)
   _ = tasks.all(
     () => exec.stop(@keeper, :term, grace),

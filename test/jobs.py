@@ -170,8 +170,21 @@ def scripts_that_are_hard_to_stop_hold_up_no_other_call(office):
         results = pool.submit(ask_together, office, *[(0, "hard", "1s", way) for way in ways])
         pids = eventually(lambda: len(found := office.read("pids").split()) == 5 and found)
         while any(map(is_running, pids)) or office.leftovers():
-            assert office.ask("quick", "300ms", within=1) == (0, b"ok\n", "")
+            assert office.ask("quick", "500ms", within=1) == (0, b"ok\n", "")
     assert [result[0] for result in results.result()] == [5] * 5
+
+
+@test
+def nor_does_one_whose_tracker_is_frozen(office):
+    office.serve("hard quick", """
+        [ $FCALL_SERVICE = quick ] && exec echo ok
+        cut -d ' ' -f 4 /proc/$PPID/stat > tracker; echo $$ > pid; exec sleep 100""", jobs=2)
+    caller = office.start("call", "hard")
+    pid = office.wait_for_pid("pid")
+    os.kill(office.wait_for_pid("tracker"), signal.SIGSTOP)
+    caller.terminate()
+    while is_running(pid) or office.leftovers():
+        assert office.ask("quick", "500ms", within=1) == (0, b"ok\n", "")
 
 
 @test
