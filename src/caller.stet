@@ -68,6 +68,8 @@ pub fn call(top: Path, order: Order) -> u8 {
     every make_call(_, _, _, _) returned code { result == code }
   }
 
+  claim before Chain.settle(_, _, proposed) { proposed is not :answered }
+
   // One call is queued at most, and it's the one that was opened.
   claim Ticket.add.calls.size <= 1
   claim before Ticket.add(ticket, _) {

@@ -12,6 +12,12 @@ fn has_place_outside(worker: Worker, request: Request) -> Bool {
 
 // Returns a worker's calls that are waiting for any of `queued`. Each holds one of its places.
 fn waiting_calls(worker: Worker, queued: [Request]) -> Set<CallId> {
+  claim every call: CallId {
+    result.has(call) == any request in queued {
+      any ancestor in request.ancestors { ancestor.worker == worker.id and ancestor.call == call }
+    }
+  }
+
   var waiting = Set<CallId>()
   for request in queued {
     for ancestor in request.ancestors {
@@ -54,6 +60,13 @@ pub fn refusal(request: Request, workers: [Worker], now: Uptime) -> Outcome? {
   claim (result is some(:no_worker) | some(:cycle))
     == every worker in workers { not is_candidate(worker, request) }
   claim result is none | some(:no_worker) | some(:cycle) | some(:too_late)
+
+  // A worker with more jobs than the call has ancestors can always take it, if it needs no time.
+  claim every worker in workers {
+    if worker.services.has(request.service) and worker.needs.is_empty() {
+      result is none or worker.jobs <= request.ancestors.size
+    }
+  }
 
   if not workers.any(worker => can_serve(worker, request)) { return :no_worker }
   outside = candidates(request, workers)

@@ -16,6 +16,8 @@ pub fn keep(top: Path, address: Address, command: Command) {
     call == address.call and last run(_, address, _) returned some(status)
   }
 
+  claim before Chain.settle(_, _, proposed) { proposed is not :answered }
+
   // A script may signal its whole process group, as `kill 0` does, and the keeper is in it.
   sockets.receive_signals([:term, :int, :hup, :quit, :usr1, :usr2], _ => {
     joined = Chain.join(top, address.root) else return

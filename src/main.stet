@@ -63,17 +63,21 @@ claim never uses Chain.turn_away except [caller.admit, caller.turn_away_if_late]
 claim never uses Chain.take_ticket except [Chain.claim_call, Chain.refuse]
 claim never uses Chain.put except [Chain.leave_status, Chain.reserve, Chain.settle, Chain.turn_away]
 claim never uses Chain.reserve except [worker.Server.supervise]
+claim never uses Chain.settle except [caller.call, keeper.keep, worker.serve_in_place]
 claim never uses Script.start except [worker.Server.claim_and_run]
 claim never uses exec.start_detached except [keeper.run]
+
+// A process's id is only ever used to continue it.
+claim never uses unix.ProcessControl except [unix.ProcessControl.signal_exact]
+claim before unix.ProcessControl.signal_exact(_, _, kind) { kind is :cont }
 
 claim before Chain.refuse(_, _, outcome) { outcome is :no_worker | :cycle | :deadlock | :too_late }
 
 claim before Chain.settle(_, _, proposed) {
   proposed is not :no_worker | :cycle | :deadlock | :too_late
-    and if proposed is :answered { last Script.follow returned some(:answered) }
 }
 
-claim before Chain.reserve(_, _, outcome) {
+claim before Chain.reserve(_, _, outcome) inside worker.Server.supervise {
   outcome is :answered | :failed(_) | :crashed(_) | :worker_failed(_)
     and if outcome is :answered { last Script.follow returned some(:answered) }
 }

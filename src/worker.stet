@@ -62,6 +62,11 @@ fn stop_offering(offer: Offer) {
 
 // Serves one call after another, until the desk is closed.
 fn serve_in_place(top: Path, command: Command, offer: Offer) {
+  // A call is only answered by the place that has just seen its own script answer.
+  claim before Chain.settle(_, _, proposed) {
+    if proposed is :answered { last Script.follow returned some(:answered) }
+  }
+
   var server = Server { top, command, offer }
   while desk.wait_for_turn() {
     {
@@ -172,6 +177,9 @@ fn Server.claim_and_run(edit self, chain: Chain, ticket: Ticket) -> Bool {
 }
 
 fn Server.run(self, chain: Chain, ticket: Ticket, measured: Duration?) -> Ending {
+  // A place doesn't go on to another call without stopping this one's script, whatever fails.
+  claim after Script.start(_, _, _, _, _) returned _ { Script.stop called }
+
   call = ticket.address.call
   request = chain.request_of(call) else fail chain.missing(call, :request)
   if chain.review(request) is some(ending) { return ending }
