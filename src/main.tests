@@ -702,11 +702,9 @@ test "an idle worker doesn't wait for its timer to see a call" with scenarios {
   })
 }
 
-test "whatever fails, nothing runs twice, no answer is wrong and the folder recovers"
-    with scenarios {
-  set_time_limit(240s)
+fn call_amid_faults(workers: Int, jobs: Int) {
   with_folder(() => {
-    for _ in 0..2 { _ = start_worker("-o claim -o estimate") }
+    for _ in 0..workers { _ = start_worker("-o claim -o estimate --jobs {jobs}") }
     result = simulate(() => ask("claim -t 5s", "mark=claim a call=estimate mark=estimate b"))
     if result.exit_code == 0 { expect result.stdout == "a\nb\n" }
 
@@ -722,6 +720,17 @@ test "whatever fails, nothing runs twice, no answer is wrong and the folder reco
     expect Marks.all().size == Set.of(Marks.all()).size
     expect files_in("chains") == [] and files_in("queue") == []
   })
+}
+
+test "whatever fails, nothing runs twice, no answer is wrong and the folder recovers"
+    with scenarios {
+  set_time_limit(240s)
+  call_amid_faults(workers: 2, jobs: 1)
+}
+
+test "whatever fails, the same goes for one worker with two jobs" with scenarios {
+  set_time_limit(240s)
+  call_amid_faults(workers: 1, jobs: 2)
 }
 
 test "callers and workers at once, in any order, each get their own answer once" with scenarios {
