@@ -29,15 +29,15 @@ time that the script had calls open `below` it. The last claim's estimate hangs,
     echo hello | fcall call shout --timeout 5s
     kill $!
 
-**`fcall serve --offer SERVICE PROGRAM [ARGUMENT...]`** is one worker. It takes one call at a time,
-oldest first, and runs the program with the request on standard input. If that exits with 0, its
-output is the answer. As with a shell's `$(...)`, that ends when every process has closed it, so
-redirect the output of any that shouldn't be waited for. If one holds it until the deadline, the
-caller says `timed out: the script exited, but a process that it left still holds its output`.
+**`fcall serve --offer SERVICE PROGRAM [ARGUMENT...]`** is one worker. It takes the oldest call
+first, and runs the program with the request on standard input. If that exits with 0, its output is
+the answer. As with a shell's `$(...)`, that ends when every process has closed it, so redirect the
+output of any that shouldn't be waited for. If one holds it until the deadline, the caller says
+`timed out: the script exited, but a process that it left still holds its output`.
 
-Repeat `--offer` for several services, and start more workers to serve more calls at once. At
-SIGTERM, SIGINT or SIGHUP a worker withdraws its offer and finishes its call, and at a second signal
-it gives the call up.
+Repeat `--offer` for several services. A worker runs one call at a time, unless it has `--jobs`
+(below). At SIGTERM, SIGINT or SIGHUP it withdraws its offer and finishes every call that it's
+running, and at a second signal it gives them all up.
 
 A script makes calls of its own with `fcall call`, and they become its children. It gets
 `FCALL_SERVICE`, `FCALL_REMAINING_MS` (as of its start), `FCALL_ANCESTRY` (the services above it,
@@ -47,16 +47,17 @@ later it's killed with all that it started.
 Once a script has failed, or has exited with 0 and its answer is whole, the processes that it left
 behind can't change its outcome. The caller waits for them and their standard error for about 250ms
 at most, and never past its deadline. Then they get SIGTERM, and 2s later they're killed. The worker
-takes its next call when they've gone. If the script's keeper (below) is killed, the call waits for
-that too, and may time out.
+takes another call in its place when they've gone. If the script's keeper (below) is killed, the
+call waits for that too, and may time out.
 
 Each script runs under a *keeper* (`fcall keep`), a small process that stops it in the same way,
 about 250ms later, if its worker is frozen. Stopping a script has three limits:
 
 - If a worker freezes during the 2s, the kill can take a minute.
 - If the worker and the keeper are both frozen, the script runs until either is continued.
-- The keeper's parent, `stet-exec`, tracks the script's processes. If that's frozen or gets SIGKILL,
-  the call still ends by its deadline, but they aren't stopped.
+- The keeper's parent, `stet-exec`, tracks the script's processes. If that gets SIGKILL, or is
+  frozen and the worker can't continue it, the call still ends by its deadline, but they aren't
+  stopped.
 
 **`fcall call SERVICE`** sends standard input, and prints the answer. The script's standard error
 and the tree go to standard error.
@@ -88,11 +89,27 @@ deadline, as it would any program.
 
 After 1 or 5 to 8 the script may have done some or all of its work. No call is ever retried.
 
-**`fcall workers`** lists the living workers and their services. Every command takes `--folder DIR`
-in place of `FCALL_FOLDER`.
+**`fcall workers`** lists the living workers and their services, and ends the line of one that has
+several jobs with, say, `(8 jobs)`. Every command takes `--folder DIR` in place of `FCALL_FOLDER`.
 
 The folder belongs to one user on one machine. Its files get their modes from the umask, and
 deadlines use the time since boot. Anyone who can write to it can read, serve or spoil any call.
+
+## Several calls at once
+
+    fcall serve --jobs 8 --offer estimate ./estimate
+
+`--jobs N` gives a worker N *places*, from 1 to 64, and it has one by default. Each place runs one
+call at a time, for any of the worker's services. Whenever one is free, it takes the oldest call
+that has its need left.
+
+- Each call has its own script, answer, errors, deadline and line in the log, and stopping one
+  doesn't hold up the others. A script's leftovers keep its place until they've gone.
+- It's still one worker, with one id in trees and reports. If it's killed or frozen, that happens to
+  all of its calls.
+- Calls are refused as they would be by N workers. So wherever this page has a worker waiting, or
+  among a call's ancestors, that's in all of its places. A script can call a service of its own
+  worker, as long as there's a place that can get to the call.
 
 ## When time is short
 
@@ -132,7 +149,7 @@ a service twice with different needs.
 
 ## In the folder
 
-    workers/ID                 a worker's services and needs, locked while it lives
+    workers/ID                 a worker's services, needs and jobs, locked while it lives
     queue/CALL.ROOT.SERVICE    a ticket for each call that's waiting
     chains/ROOT/CALL/request   its ancestry and deadline, locked while its caller lives
                      claim     the ticket, once a worker has locked and renamed it
@@ -148,7 +165,7 @@ The last process to leave a chain removes it, and workers sweep up after any tha
 
 ## What's proved
 
-Each proof is about what one process does, given what it read from the folder and the clock.
+Each proof is about what one process, or one of a worker's places, does, given what it read from the folder and the clock.
 
 **One outcome**
 - fcall never renames or saves over a file, apart from a report. The only file that it rewrites is a
@@ -162,6 +179,7 @@ Each proof is about what one process does, given what it read from the folder an
   then finding the call still open, and does so before it gives the script's leftovers their 250ms.
 - A worker starts a keeper at most once for each claim, after winning it and finding that call open.
   A keeper starts the script at most once, on that call's input, after finding the call open again.
+- A place that has started a keeper takes the steps to stop it before it goes on, whatever fails.
 
 **Deadlines**
 - A child's deadline is its own limit or its parent's deadline less any `--spare`, whichever is
@@ -177,14 +195,16 @@ Each proof is about what one process does, given what it read from the folder an
 **Refusals**
 - A caller whose call is queued looks at the workers before it first waits. It refuses the call only
   if two looks are the same, and find that each who offers the service, if any does, is among its
-  ancestors or needs more than it has left. After two such looks, it does try to refuse it.
+  ancestors as many times as it has jobs, or needs more than it has left. After two such looks, it
+  does try to refuse it.
 - That refusal is `no_worker` if none offers the service, and otherwise `cycle` if all who do are
-  among its ancestors, whatever their needs. Any other is `too_late`.
+  among its ancestors in that way, whatever their needs. Any other is `too_late`.
 - A call that isn't queued yet is only refused as `too_late`, after two such looks or because
   `--spare` left it no time. A call that's refused then is never queued, so no worker can claim it.
 - A call is only refused for a deadlock if it's among calls that could never be served, since every
-  worker for each is waiting on one of them or needs more than it has left. Each was seen to be
-  still queued, with time left and no ended ancestor, and two looks agreed on the workers.
+  worker for each has as many different calls waiting on them as it has jobs, or needs more than it
+  has left. Each was seen to be still queued, with time left and no ended ancestor, and two looks
+  agreed on the workers.
 - No other code refuses a call, or settles one as refused, and a refusal has no other outcome.
 
 **Answers**
@@ -221,6 +241,10 @@ Each proof is about what one process does, given what it read from the folder an
 - **The pipes between a worker, its keeper and its script,** and so that an answer which goes on
   after its script is whole, and that a worker sees a script's end without waiting for its
   leftovers. Only real processes try that.
+- **That a worker never runs more scripts than it has jobs,** that it uses all of its places, and
+  that stopping one script delays no other. Real scripts time out, ignore SIGTERM, flood and freeze
+  beside others for that.
+- What a signal does to a worker's calls, and that its callers learn how many jobs it has.
 - That needs get from the command line to the worker and its callers, that a worker takes the oldest
   call that it has time for, and that passing over the others doesn't keep it busy.
 - That a call which is too late from the start is refused before its input is read, and that the
@@ -229,6 +253,7 @@ Each proof is about what one process does, given what it read from the folder an
   and says when they were cut.
 - That a timeout is put down to a leftover when one held the answer open, and not otherwise.
 - That every deadlock is broken, by refusing only the calls that complete one, and the tree's times.
-  Those are compared with plain models. The report's `limit_ms` is tested by examples.
+  Those are compared with plain models, in which a worker with N jobs is N workers. The report's
+  `limit_ms` is tested by examples.
 
 A request's deadline is also checked at run time against its ancestors', whenever it's read.
