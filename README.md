@@ -165,7 +165,8 @@ The last process to leave a chain removes it, and workers sweep up after any tha
 
 ## What's proved
 
-Each proof is about what one process, or one of a worker's places, does, given what it read from the folder and the clock.
+Each proof is about what one process, or one of a worker's places, does, given what it read from
+the folder and the clock.
 
 **One outcome**
 - fcall never renames or saves over a file, apart from a report. The only file that it rewrites is a
