@@ -165,63 +165,68 @@ The last process to leave a chain removes it, and workers sweep up after any tha
 
 ## What's proved
 
-Each proof is about what one process, or one of a worker's places, does, given what it read from
-the folder and the clock.
+Each proof is about what one process, or one of a worker's places, does with what it read from the
+folder and the clock. None says that what it read is still so when it acts.
 
 **One outcome**
-- fcall never renames or saves over a file, apart from a report. The only file that it rewrites is a
-  ticket, after locking it and then seeing that it's still in the queue.
-- A chain is only removed after getting an exclusive lock on it. Apart from that, an outcome is
-  never among the files that are removed when a call is settled or its streams are freed.
-- Whoever settles a call gets back the outcome in its file, and not the one that it proposed. A
-  caller that has made its call reports the outcome in that file.
-- Whoever settles a call first looks for an outcome that's reserved for it, and if there's one,
-  writes that in place of its own. A worker only reserves what it saw of that call's script, after
-  then finding the call still open, and does so before it gives the script's leftovers their 250ms.
-- A worker starts a keeper at most once for each claim, after winning it and finding that call open.
-  A keeper starts the script at most once, on that call's input, after finding the call open again.
-- A place that has started a keeper takes the steps to stop it before it goes on, whatever fails.
+- fcall never renames or saves over a file, apart from a report. It only rewrites a ticket, after
+  locking it and then seeing that it's still in the queue.
+- A chain is only removed after getting an exclusive lock on it. Ending a call or freeing its input
+  and output never removes an outcome.
+- A process that ends a call goes by the outcome that's then in the call's file, and not the one
+  that it proposed. So does the caller, when it chooses its message and exit code.
+- A worker reserves a script's outcome before it gives the leftovers their 250ms. It only reserves
+  what it saw of that script, and only if it then finds the call still open. A process that ends the
+  call first looks for a reserved outcome, and writes that in place of its own.
+- A worker starts at most one keeper for a call that it has won, and a keeper starts the script at
+  most once, on that call's input file. Each first checks that the call is still open.
+- A place that has started a keeper always runs the code that stops it, whatever fails. That this
+  code does stop the script is only tested.
 
 **Deadlines**
-- A child's deadline is its own limit or its parent's deadline less any `--spare`, whichever is
-  sooner, and is no later than any ancestor's. Its ancestry is its parent's, and the parent.
-- A call that's made with `FCALL_CALL` set has the ancestry in that parent's files, and no later a
-  deadline than the one there, less any `--spare`. No call has longer than its `--timeout`.
-- A worker with a need only claims a call that had that much left at its last look at the clock. It
-  starts the keeper with the time that it found as `FCALL_REMAINING_MS`.
-- A look at a call lets it go on only if it has no outcome, time left, a caller, no lost worker and
-  no parent that has ended. It only cuts the call short for one of those reasons.
+- No call has longer than its `--timeout`.
+- A script's call, which is one that's made with `FCALL_CALL` set, has a deadline no later than its
+  parent's less any `--spare`, and no later than any ancestor's. Its ancestry is its parent's, and
+  the parent.
+- The formula for that deadline gives the sooner of the call's own limit and its parent's deadline
+  less `--spare`. That a real call gets all of that time is only tested.
+- A worker with a need only takes a call that had that much left when it last read the clock. It
+  gives the keeper the time that it found, as `FCALL_REMAINING_MS`.
+- A check on a call lets it go on only if it has no outcome, has time left, and hasn't lost its
+  caller, worker or parent. The check cuts it short for no other reason.
 - While a caller waits for the outcome, it never asks to sleep past the deadline.
 
 **Refusals**
-- A caller whose call is queued looks at the workers before it first waits. It refuses the call only
-  if two looks are the same, and find that each who offers the service, if any does, is among its
-  ancestors as many times as it has jobs, or needs more than it has left. After two such looks, it
-  does try to refuse it.
-- That refusal is `no_worker` if none offers the service, and otherwise `cycle` if all who do are
-  among its ancestors in that way, whatever their needs. Any other is `too_late`.
+
+A worker is *no use* to a call if it doesn't offer the service, has all of its places among the
+call's ancestors, or needs more time than the call has left.
+- A caller only refuses its queued call if two looks at the workers agree, and find every one of no
+  use. It looks before it first waits, and does try to refuse the call if it finds that.
+- The reason that it chooses is `no_worker` if none offers the service, and `cycle` if all who do
+  have all of their places among its ancestors, whatever their needs. Otherwise it's `too_late`.
 - A call that isn't queued yet is only refused as `too_late`, after two such looks or because
-  `--spare` left it no time. A call that's refused then is never queued, so no worker can claim it.
-- A call is only refused for a deadlock if it's among calls that could never be served, since every
-  worker for each has as many different calls waiting on them as it has jobs, or needs more than it
-  has left. Each was seen to be still queued, with time left and no ended ancestor, and two looks
-  agreed on the workers.
-- No other code refuses a call, or settles one as refused, and a refusal has no other outcome.
+  `--spare` left it no time. It's then never queued, so no worker can take it.
+- A call is only refused as `deadlock` if it was seen among stuck calls: every worker that could
+  start one of them in time had all of its places waiting on them. Each was seen to be still queued,
+  with time left and no ended ancestor, and two looks agreed on the workers. **The deadlock may be
+  over by the time of the refusal.** With hundreds of calls queued, that can be seconds later
+  (REVIEWS.md).
+- No other code refuses a call.
 
 **Answers**
-- A keeper only reports success if the script exited with 0, and it then heard that the output had
-  ended. A worker only answers a call, or reserves that outcome, after that report, and after
-  reading the output to its end. Each piece that it reads is added to a file that was newly made for
-  that call.
+- A keeper only reports success if the script exited with 0, and it heard that the output had ended.
+- A worker only answers a call after that report, and after reading the output to its end. The code
+  that records the output saves each piece that it reads, in order, in a new file for that call.
+  That no other code reads and drops a piece is only tested.
 - A caller prints an answer only after reading that its own call was answered. It prints the whole
-  of that call's output file, once, if nothing changes the file meanwhile. It can't exit with 0 from
-  a call that it made unless it has.
-- A caller that has read a signal doesn't give 0. For SIGINT it gives 130, unless fcall itself
-  fails.
+  of that call's output file, once, if nothing changes the file meanwhile. A call can't exit with 0
+  unless it has printed that.
+- A caller that has read a signal doesn't exit with 0. For SIGINT its code is 130, unless fcall
+  itself fails.
 
 **Errors**
-- Recording a script's errors never takes their file over 1 MiB, by the size that was just read.
-  Each piece is added whole or as far as it fits, and they're only marked as cut if one didn't fit.
+- Recording a script's errors never takes their file over 1 MiB. Each piece is added whole or as far
+  as it fits, and they're only marked as cut if one didn't fit.
 
 ## What's only tested
 
@@ -234,6 +239,10 @@ the folder and the clock.
   written, and finding the queue and who is alive. A look at the workers takes time, so tests
   replace workers throughout the two looks, to see that no call is refused while one of them is
   free.
+- **That a failure is reported as the right one:** that a refusal is saved with the reason that was
+  chosen, and that each outcome has the right exit code, message and entry in the tree. That
+  includes the codes which say that the script never ran.
+- **That the whole request reaches the script.**
 - **That things happen soon:** that abandoned work is stopped, that a caller returns on time, and
   that a call is refused when it becomes hopeless later. Real workers, keepers and callers are
   killed and frozen for that. The minute's limit on a kill is tested in slow/, outside the gate.
@@ -255,6 +264,7 @@ the folder and the clock.
 - That a timeout is put down to a leftover when one held the answer open, and not otherwise.
 - That every deadlock is broken, by refusing only the calls that complete one, and the tree's times.
   Those are compared with plain models, in which a worker with N jobs is N workers. The report's
-  `limit_ms` is tested by examples.
+  `limit_ms` is tested by examples. With hundreds of calls queued, a deadlock can take minutes to
+  break, and more calls may be refused than had to be (REVIEWS.md).
 
 A request's deadline is also checked at run time against its ancestors', whenever it's read.
