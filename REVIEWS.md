@@ -107,3 +107,90 @@ I made seven slips in a copy, and all 102 claims were still proved. I didn't run
 
 README.md now says that those parts are only tested, and that a deadlock is proved of what was seen,
 which may be out of date by the time of the refusal.
+
+## 2027-01-09, second review, of 0f9ccd7
+
+Two more bugs, seen in the built program on four cores, with the folder on ext4. The code is as the
+first review found it, and I didn't try its three bugs again. I saw no answer go to the wrong call,
+no call that ran twice and no panic.
+
+### Bugs
+
+**4. After a script has made thousands of calls, its caller is seconds past its deadline, and a
+fallback is lost.** Nothing has to be queued: one call at a time is enough.
+- Input, in an empty folder:
+
+      export FCALL_FOLDER=$PWD/shared
+      fcall serve --offer item echo ok 2>> log &
+      fcall serve --offer batch sh -c 'while :; do fcall call item > /dev/null; done' 2>> log &
+      until [ $(fcall workers | wc -l) = 2 ]; do sleep 0.1; done
+      time fcall call batch < /dev/null 2> tree
+
+- Right: it returns at 60s. Rule 7 in NOTES.md says that I never wait past my deadline unless I'm
+  slow to read, and this prints to a file.
+- Seen: 62.2s and 62.7s, after 6,000 and 10,700 calls. With four such loops in the script and
+  several jobs for `item`, it took 64s to 72s. With one loop and the folder on tmpfs, it took 60.4s.
+- **It defeats `--spare`.** With the four loops, a third worker runs
+  `fcall call batch --spare 300ms --report r || echo fallback` for `claim`. By rule 11,
+  `fcall call claim --tree off` should print `fallback` at 59.7s. In three runs of three it printed
+  no answer, and exited with 5.
+- An answer is late too. When the script stops a second before its deadline and prints `done`,
+  `x=$(fcall call batch)` ends at 61.6s, or at 60.2s and 60.8s with `--tree off`. Rule 8 says by 60s.
+- With `--tree off`, a caller that timed out was on time in two runs. But in the one that I followed
+  up, the one-job worker of `batch` then took no call for 4s, so four calls to its other service,
+  each with `--timeout 1s`, timed out.
+
+**5. A slow reader of the answer changes the times and outcomes in the tree.**
+- Input: one worker runs `cat` for `note`. For `s`, another runs
+  `(sleep 9 | fcall call note) > /dev/null & sleep 0.1; seq 100000`. Run
+  `fcall call s --timeout 5s | (sleep 6; tail -1)`, whose reader is as slow as `less` might be.
+- Right: `note` was canceled at about 370ms, when `s` ended. NOTES.md says that "the tree says that
+  such a call ended with its parent", and so it does with `| tail -1`.
+- Seen: `s` was answered in 369ms, but `note` below it has `timed out`, after 5986ms in the queue.
+  With `sleep 3` it's canceled, after 3011ms. A call whose caller got `kill -9` in the queue just
+  before its script ended is shown in the same way.
+
+### For the owner to decide
+
+README.md or NOTES.md allows each of these. I saw each, and it could hurt a user.
+- **Closing a worker's terminal can kill its scripts partway.** One hangup brings a foreground
+  worker two SIGHUPs, from bash and from the system, and it takes the second as "give up". Its calls
+  exited with 7 in 15 tries of 15 on a plain terminal, and 2 of 5 at tmux's `kill-window`. So they
+  did at one Ctrl-C to `timeout 100 fcall serve ...`, in 2 of 5. Should signals that come within a
+  moment of each other count as one?
+- **A fallback can get an empty request, with no warning.** Take the script
+  `fcall call estimate --spare 300ms || fcall call rough`. If `estimate` is `too_late` from the
+  start, `rough` gets the script's input. If it's refused after waiting, with the same exit code 9
+  ("safe to call again"), or times out, `rough` gets nothing, and its answer is passed on as good.
+- **A call is refused as `deadlock` though the wait would end by itself.** One worker's script runs
+  `fcall call b --timeout 1s || true`, and then the only worker for `b`, in another chain, calls the
+  first with 60s left. That call is refused, though it could have started within a second. It's the
+  same if the first call is in the background and is never waited for. NOTES.md calls both
+  deadlocks, but its rule 4 says never "while some worker could still get to it".
+- **A canceled script can't make a call to undo its work.** In a `trap ... TERM`, `fcall call undo`
+  exits with 6 at once, though the script has 2s to clean up.
+- **A mistyped service can look like a timeout.** `sleep 2 | fcall call typo --timeout 1s` exits
+  with 5, which says that work may have been done, and not at once with 3.
+
+Neither page mentions these:
+- Each of a script's calls keeps about 24 KB of the disk until its whole chain ends: 40 MB after
+  1,700 calls, which took 9s.
+- A worker whose log goes to a pipe that nobody reads stops taking calls once that's full. They time
+  out, and aren't refused.
+- A script's `own` time includes the wait for its leftovers, so one that exits at once shows 254ms.
+- If a script's errors don't end with a newline, the tree's heading goes on the same line.
+- A script doesn't get its worker's variables whose names begin with `STET_`.
+
+### What held
+
+- 5,800 chains of three levels, with needs, `--spare` and short timeouts, while workers were
+  replaced 1,700 times and frozen as often. None got `no_worker`, `cycle` or `deadlock`, no refused
+  script ran, the reports agreed with the log, and nothing was left in the folder.
+- A chain 250 calls deep, whose last script had gone 0.3s after the first call was canceled.
+- Stopping processes that ignore SIGTERM and keep forking into new sessions, or were started by a
+  thread, or whose main thread has exited, or that have odd names. Also a worker inside a script.
+- Leftovers and cleanup under `setsid` and `timeout`, which got their time.
+- Ctrl-C to a worker on a terminal, with and without `| tee`, and a hangup to one in the background.
+- Needs and `--spare` of 292 years, services named `.`, `..`, `-x` and `help`, a folder reached by
+  `link/..`, and a caller under `nohup`, with little memory or stack, or from before `--jobs`.
+- A script's signal mask, limits, umask and CPUs, which are those of its worker's shell.
