@@ -58,6 +58,12 @@ class Office:
         process = self.start(*arguments, stdin=subprocess.PIPE)
         return finish(process, input)
 
+    def shell(self, script, stdin=subprocess.DEVNULL):
+        """Returns what a shell script prints, outside any call."""
+        return subprocess.run(
+            ["sh", "-c", script], cwd=self.home, env=self.env, stdin=stdin, capture_output=True
+        ).stdout
+
     def ask(self, service, timeout, within, input=b""):
         """Returns the exit code, answer and errors of a call that has to take under `within` s."""
         started = time.monotonic()
