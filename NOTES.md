@@ -26,6 +26,7 @@
 12. My worker never has more scripts running than its `--jobs`, within the same three limits.
 13. Stopping one call's script never stops or delays an unrelated call that the same worker is
     running.
+14. A call that isn't answered doesn't use up my script's request, within README.md's limits.
 
 ## Other rules
 - A deadlock between separate chains is refused too. Only the call that completed it is.
@@ -48,6 +49,7 @@
   waiting for the rest, and reads none of it if that's so from the start.
 - A signal that comes after the call has its outcome doesn't change that outcome, but the exit code
   isn't 0, and Ctrl-C still ends the caller. None, part or all of the answer has been printed then.
+  An input file is only used up if the caller had got as far as printing.
 - A call in a script reads what's left of the script's own input, unless it's given another.
 - A failed script's output is dropped. Its standard error is passed on when the call ends.
 - The cut at 1 MiB counts bytes, so it may split a character. A line about a cut that one of the

@@ -62,6 +62,18 @@ about 250ms later, if its worker is frozen. Stopping a script has three limits:
 **`fcall call SERVICE`** sends standard input, and prints the answer. The script's standard error
 and the tree go to standard error.
 
+If standard input is a file, as a script's own request is, only an answer uses it up. However else
+the call ends, even by SIGKILL, the file is left where it was for whatever reads it next. So in
+`fcall call estimate || fcall call rough`, both get the request. That has these limits:
+
+- A pipe, a socket or a device can't be put back, so what the call read of it is gone. Save it in a
+  file first. Some shells use a pipe for `<<` and `<<<`.
+- The caller has to open the file again through /proc. If it can't, as when another user opened the
+  file for it, it reads it as it would a pipe.
+- The position only moves once the call is answered. So calls that share a file at the same time
+  each send all that's left of it.
+- It moves just before the answer is printed, and stays there if the printing or the report fails.
+
 Only the first 1 MiB (1,048,576 bytes) of a call's standard error is kept, including what the
 script's own calls pass on. The rest is dropped without holding the script up, and the caller then
 adds the line `fcall: SERVICE: standard error was cut after 1 MiB`. An answer has no limit but the
@@ -221,6 +233,8 @@ call's ancestors, or needs more time than the call has left.
 - A caller prints an answer only after reading that its own call was answered. It prints the whole
   of that call's output file, once, if nothing changes the file meanwhile. A call can't exit with 0
   unless it has printed that.
+- A caller only runs the code that uses up an input file after reading that its own call was
+  answered, and can't exit with 0 unless it has.
 - A caller that has read a signal doesn't exit with 0. For SIGINT its code is 130, unless fcall
   itself fails.
 
@@ -242,7 +256,8 @@ call's ancestors, or needs more time than the call has left.
 - **That a failure is reported as the right one:** that a refusal is saved with the reason that was
   chosen, and that each outcome has the right exit code, message and entry in the tree. That
   includes the codes which say that the script never ran.
-- **That the whole request reaches the script.**
+- **That the whole request reaches the script,** that reading it from a file leaves that where it
+  was, and that an answer moves it to the request's end.
 - **That things happen soon:** that abandoned work is stopped, that a caller returns on time, and
   that a call is refused when it becomes hopeless later. Real workers, keepers and callers are
   killed and frozen for that. The minute's limit on a kill is tested in slow/, outside the gate.

@@ -8,6 +8,7 @@ import unix { SignalKind }
 import ./calls { Outcome, Request, Uptime }
 import ./chains { Chain, Ending }
 import ./deadlocks
+import ./input { Input }
 import ./names { Address, CallId, Service }
 import ./offers { Worker }
 import ./tickets { Ticket }
@@ -144,6 +145,14 @@ fn make_call(top: Path, chain: Chain, request: Request, order: Order) -> u8 {
   claim before print_answer(from, answered) { from.root == chain.root and answered == request }
   claim never uses io.write_stdout except [print_answer]
 
+  // Nor is a file on standard input used up unless this call was answered.
+  claim before Input.use_up(_) {
+    last Chain.ending_of(_, request.address.call) returned some(found)
+      and found.outcome is :answered
+  }
+
+  claim if succeeds and result == 0 { Input.use_up returned _ }
+
   // A signal that's caught isn't forgotten, whatever the outcome.
   claim if succeeds {
     every SignalQueue.next(_, _) returned caught {
@@ -163,9 +172,10 @@ fn make_call(top: Path, chain: Chain, request: Request, order: Order) -> u8 {
   admission = admit(top, chain, request, order)
   chain.list_under_parent(request)
 
+  var input = Input.open()
   unqueued: Ending? = match admission {
     :ended(refused) => refused
-    :until(at) => save_input(top, chain, request, at)
+    :until(at) => save_input(top, chain, request, edit input, at)
   }
 
   (ending, signal) = if unqueued is some(early) {
@@ -181,7 +191,11 @@ fn make_call(top: Path, chain: Chain, request: Request, order: Order) -> u8 {
   }
 
   pass_on_errors(chain, request)
-  if ending.outcome is :answered and signal is none { print_answer(chain, request) }
+  if ending.outcome is :answered and signal is none {
+    input.use_up()
+    print_answer(chain, request)
+  }
+
   chain.discard_streams(request.address.call)
   if order.shows_tree or order.report is not none {
     present_tree(order, trees.read_tree(chain, request, ending))
@@ -249,10 +263,16 @@ fn turn_away_if_late(top: Path, chain: Chain, request: Request) -> Admission {
 }
 
 // Returns how the call ended, if it did before the end of its input.
-fn save_input(top: Path, chain: Chain, request: Request, first_check: Uptime) -> Ending? {
+fn save_input(
+  top: Path,
+  chain: Chain,
+  request: Request,
+  edit input: Input,
+  first_check: Uptime,
+) -> Ending? {
   file = io.create_new(chain.path(request.address.call, :input), replacing: none)
   var due = first_check
-  while not (Terminal.is_terminal(:input) or copy_input(file, min(due, request.deadline))) {
+  while not copy_input(edit input, file, min(due, request.deadline)) {
     if due >= request.deadline { return chain.settle(Ticket.of(request), :timed_out) }
     match turn_away_if_late(top, chain, request) {
       :ended(ending) => return ending
@@ -265,9 +285,9 @@ fn save_input(top: Path, chain: Chain, request: Request, first_check: Uptime) ->
 }
 
 // Returns false if `until` comes before the end of the input. Nothing is lost then.
-fn copy_input(file: io.File, until: Uptime) -> Bool {
+fn copy_input(edit input: Input, file: io.File, until: Uptime) -> Bool {
   loop {
-    chunk = tasks.limit_waits(until - chains.now(), () => io.read_stdin_chunk()) catch io.Error {
+    chunk = tasks.limit_waits(until - chains.now(), () => input.next()) catch io.Error {
       reason: :busy | :canceled,
       ..,
     } {

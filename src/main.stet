@@ -9,6 +9,7 @@ import sockets
 import unix
 import ./caller
 import ./chains { Chain }
+import ./input { Input }
 import ./keeper
 import ./names { Address, Service }
 import ./offers { Jobs, Need, Offer }
@@ -66,6 +67,10 @@ claim never uses Chain.reserve except [worker.Server.supervise]
 claim never uses Chain.settle except [caller.call, keeper.keep, worker.serve_in_place]
 claim never uses Script.start except [worker.Server.claim_and_run]
 claim never uses exec.start_detached except [keeper.run]
+
+// A caller's input is only read as a stream, or used up, by the code that knows when it may be.
+claim never uses Stdin except [Input.next, Input.use_up, caller.print_answer, keeper.keep]
+claim never uses Input.use_up except [caller.make_call]
 
 // A process's id is only ever used to continue it.
 claim never uses unix.ProcessControl except [unix.ProcessControl.signal_exact]
