@@ -1,11 +1,16 @@
 #!/usr/bin/env python3
 """Times how a call ends when it has thousands of calls below it."""
 import json
+import os
+import signal
 import time
 
 from harness import eventually, keep_load_apart, test
 
 keep_load_apart()
+
+# slow/large_batches.sh sets this to the most that's promised.
+SIZE = int(os.environ.get("BATCH_SIZE", 2400))
 
 
 def start_batch_workers(office):
@@ -57,3 +62,94 @@ def a_script_has_the_time_that_it_spared_from_a_batch(office):
     assert office.ask("claim", "8s", within=8)[:2] == (0, b"fallback\n")
     expect_free_worker_and_clean_folder(office)
     expect_every_call(office, "r")
+
+
+# Each is a script that makes SIZE calls in all.
+SHAPES = {
+    "flat": f"repeat {SIZE} item",
+    "in_parts": f"for _ in $(seq 4); do echo repeat {SIZE // 4 - 1} item | fcall call part & done",
+    "in_pairs": f"repeat {SIZE // 2} pair",
+    "deep": f"echo 'echo repeat {SIZE - 2} item | fcall call part' | fcall call part",
+    "partly_queued": f"""
+        repeat {SIZE - 200} item
+        for _ in $(seq 200); do fcall call stalled > /dev/null 2>&1 & done
+        until [ $(ls $FCALL_FOLDER/queue | wc -l) = 200 ]; do sleep 0.1; done
+        echo > ready; read code < go; exit $code""",
+}
+
+PRELUDE = """repeat() {
+    seq $1 | xargs -P 4 -I {} fcall call $2 > /dev/null
+}
+"""
+
+
+def since_boot():
+    return time.clock_gettime(time.CLOCK_BOOTTIME)
+
+
+def expect_prompt_end(office, shape, outcome, end):
+    """Has `end` end a batch, given its caller and its worker. Returns when the caller has gone."""
+    helpers = [
+        office.serve("item", "true", jobs=4),
+        office.serve("pair", "exec fcall call item", jobs=4),
+        office.serve("part", PRELUDE + 'eval "$(cat)"', jobs=4),
+    ]
+    office.serve("stalled", "true").send_signal(signal.SIGSTOP)
+    worker = office.serve("other batch", PRELUDE + f"""
+        [ $FCALL_SERVICE = other ] && exec echo ok
+        {SHAPES[shape]}
+        wait; echo > ready; read code < go; exit $code""")
+    os.mkfifo(office.path("go"))
+    with open(office.path("tree"), "w") as tree:
+        caller = office.start("call", "batch", "-t", "10m", "--report", "r", stderr=tree)
+    eventually(lambda: office.read("ready"), seconds=300)
+    for helper in helpers:
+        helper.kill()
+    end(caller, worker)
+    caller.wait(20)
+    ended = since_boot()
+    if outcome is None:
+        return
+
+    # A call's id begins with when it was made.
+    first = json.loads(office.read("r"))[0]
+    late = ended - int(first["call"][:14], 16) / 1e6 - first["times_ms"]["total"] / 1e3
+    assert first["outcome"] == outcome and late < 0.25, (first, late)
+    if worker.poll() is None:
+        assert office.ask("other", "500ms", within=1) == (0, b"ok\n", "")
+    assert expect_every_call(office, "r") == SIZE + 1
+    assert office.read("tree").count("ms  ") == 5 * (SIZE + 1)
+    eventually(lambda: not office.leftovers(), seconds=10 + SIZE / 2000)
+    print(f"{late * 1000:.0f}ms after its outcome:", end=" ")
+
+
+@test
+def a_flat_batch_is_answered_by_a_worker_that_then_exits(office):
+    def end(_, worker):
+        worker.terminate()
+        office.write("go", "0\n")
+        assert worker.wait(1) == 0
+
+    expect_prompt_end(office, "flat", "answered", end)
+
+
+@test
+def a_batch_in_parts_fails(office):
+    expect_prompt_end(office, "in_parts", {"failed": 3}, lambda *_: office.write("go", "3\n"))
+
+
+@test
+def a_batch_of_pairs_loses_its_worker(office):
+    expect_prompt_end(office, "in_pairs", "worker_lost", lambda _, worker: worker.kill())
+
+
+@test
+def a_batch_is_canceled_with_calls_still_queued(office):
+    expect_prompt_end(office, "partly_queued", "canceled", lambda caller, _: caller.terminate())
+
+
+@test
+def a_deep_batch_loses_its_caller(office):
+    expect_prompt_end(office, "deep", None, lambda caller, _: caller.kill())
+    assert office.ask("other", "250ms", within=1) == (0, b"ok\n", "")
+    eventually(lambda: not office.leftovers(), seconds=10 + SIZE / 2000)
