@@ -16,6 +16,7 @@
 6. Once I give up, die or run out of time, all the work that was being done for me is stopped,
    within the three limits that README.md gives.
 7. I never wait past my deadline, whoever has died or frozen, unless I'm slow to read what I get.
+   With up to 20,000 calls below mine, my caller has ended within 250ms of its outcome.
 8. If my script answers or fails in time, I get that outcome by my deadline, whatever it left
    running in the background, unless its keeper is killed.
 9. However much a script prints as errors, its call stores and passes on no more than 1 MiB of them.

@@ -86,6 +86,13 @@ deadline, as it would any program.
 - `--report FILE` saves the tree as a JSON list, in the same order, with each call's `depth` and
   `limit_ms`, which is the time from when it was made to its deadline, or 0 if it had none left.
 
+With up to 20,000 calls below it, a caller has ended within 250ms of its outcome, with its tree and
+report whole. It reads each call as that ends, so one that's been frozen first has to catch up, at
+about 50ms for 1,000 calls. A larger tree is whole too, but each further 20,000 calls add about
+100ms after the outcome, even past the deadline, and 25 MB of memory. With no tree or report, it's
+about 15ms and little memory. Either way, each call keeps about 24 KB of the disk until its chain
+is removed, which takes about 3s for 20,000.
+
 | Exit code | Outcome in the report | Meaning |
 |-|-|-|
 | 0 | `answered` | |
@@ -173,7 +180,9 @@ a service twice with different needs.
                      cut       an empty file, if some of the script's errors were dropped
                      input, output, errors, children/
 
-The last process to leave a chain removes it, and workers sweep up after any that were killed.
+The last process to leave a chain removes it. If it has over 100 calls, that process starts
+`fcall sweep` to do so in the background, and doesn't wait. Workers sweep up after any of them that
+were killed.
 
 ## What's proved
 
@@ -261,6 +270,8 @@ call's ancestors, or needs more time than the call has left.
 - **That things happen soon:** that abandoned work is stopped, that a caller returns on time, and
   that a call is refused when it becomes hopeless later. Real workers, keepers and callers are
   killed and frozen for that. The minute's limit on a kill is tested in slow/, outside the gate.
+- **That a large tree is whole and on time,** and that its chain is removed without holding anyone
+  up. Trees of 20,000 calls are tested in slow/.
 - **That a caller reads every signal.** One can still be missed in the instant when it stops
   catching them, after its call has an outcome.
 - **The pipes between a worker, its keeper and its script,** and so that an answer which goes on

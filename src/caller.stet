@@ -13,7 +13,7 @@ import ./names { Address, CallId, Service }
 import ./offers { Worker }
 import ./tickets { Ticket }
 import ./timings { Span, Times }
-import ./trees
+import ./trees { Tree }
 
 // How often a queued call checks that some worker could still serve it.
 const survey_interval = 250ms
@@ -178,12 +178,18 @@ fn make_call(top: Path, chain: Chain, request: Request, order: Order) -> u8 {
     :until(at) => save_input(top, chain, request, edit input, at)
   }
 
+  var tree: Tree? = if order.shows_tree or order.report is not none {
+    Tree.below(request)
+  } else {
+    none
+  }
+
   (ending, signal) = if unqueued is some(early) {
     (early, none)
   } else {
     sockets.receive_signals([:term, :int, :hup], signals => {
       Ticket.of(request).add(top)
-      (found, caught) = wait_for_ending(top, chain, request, signals)
+      (found, caught) = wait_for_ending(top, chain, request, signals, edit tree)
 
       // A signal that's still unread here would be dropped.
       (found, caught else signals.next(wait: 0s))
@@ -197,9 +203,7 @@ fn make_call(top: Path, chain: Chain, request: Request, order: Order) -> u8 {
   }
 
   chain.discard_streams(request.address.call)
-  if order.shows_tree or order.report is not none {
-    present_tree(order, trees.read_tree(chain, request, ending))
-  }
+  if edit tree is some(wanted) { present_tree(order, wanted.finish(chain, request, ending)) }
 
   is_held = ending.outcome is :timed_out and chain.has(request.address.call, :held)
   code = announce(request.service, ending.outcome, is_held)
@@ -305,6 +309,7 @@ fn wait_for_ending(
   chain: Chain,
   request: Request,
   signals: SignalQueue,
+  edit tree: Tree?,
 ) -> (Ending, SignalKind?) {
   // No wait goes past the deadline, and none begins once the call is over.
   claim before SignalQueue.next(_, wait) {
@@ -333,7 +338,8 @@ fn wait_for_ending(
 
     now = chains.now()
     if now >= (next_survey else now) { next_survey = refuse_if_hopeless(top, chain, request) }
-    due = next_survey else continue
+    var due = next_survey else continue
+    if edit tree is some(wanted) { due = min(due, wanted.catch_up(chain)) }
 
     pause = ((now - request.made) / 16).clamp(1ms, 50ms)
     signal = signals.next(wait: min(pause, min(due, request.deadline) - chains.now()))

@@ -10,6 +10,7 @@ import unix
 import ./calls { Outcome, Request, Signs, Uptime }
 import ./locks
 import ./names { CallId, WorkerId }
+import ./sweeper
 import ./tickets { Ticket }
 
 // The files in a call's folder.
@@ -83,17 +84,26 @@ pub fn Chain.visit<T: Owned, E>(take self, work: fn(Chain) -> T fails E) -> T {
 fn Chain.leave(self) {
   {
     @lock.unlock()
-    remove_if_unused(chain_folder(@top, @root))
+    if remove_if_unused(chain_folder(@top, @root), small_chain) is :too_large {
+      sweeper.start(@top)
+    }
   } catch e {
     Log.line("fcall: couldn't clean up: {e}")
   }
 }
 
-// Removes the chains whose last user was killed, and the tickets of those that are gone.
-pub fn remove_abandoned(top: Path) {
+// The most calls that a chain can have for a caller or a worker to remove it, which takes about
+// 15ms.
+const small_chain = 100
+
+// Removes the chains that nobody is using, and the tickets of those that are gone. Only a sweeper
+// removes the large ones, and any other process starts one for them.
+pub fn remove_abandoned(top: Path, is_sweeper: Bool = false) {
+  most_calls: Size? = if is_sweeper { none } else { small_chain }
   folder_names = io.list_names("{top}/chains") catch io.Error { reason: :missing, .. } { [] }
   for name in folder_names {
-    if names.parse_call_id(name) is some(root) { remove_if_unused(chain_folder(top, root)) }
+    root = names.parse_call_id(name) else continue
+    if remove_if_unused(chain_folder(top, root), most_calls) is :too_large { sweeper.start(top) }
   }
 
   for ticket in tickets.list(top) {
@@ -104,7 +114,9 @@ pub fn remove_abandoned(top: Path) {
 // Without the slash, locking a folder that's gone would make a file of its name.
 fn lock_name(folder: Path) -> Path { "{folder}/" }
 
-fn remove_if_unused(folder: Path) {
+type Removal = done | in_use | too_large
+
+fn remove_if_unused(folder: Path, most_calls: Size?) -> Removal {
   // A chain's outcomes are only removed under an exclusive lock, so nobody is using it.
   claim before io.remove_tree(removed, _) {
     removed == folder and any io.lock(locked, _, is_shared) returned _ {
@@ -112,8 +124,13 @@ fn remove_if_unused(folder: Path) {
     }
   }
 
-  _lock = io.lock(lock_name(folder), 0s) catch io.Error { reason: :busy | :missing, .. } { return }
+  _lock = io.lock(lock_name(folder), 0s) catch io.Error { reason: :busy | :missing, .. } {
+    return :in_use
+  }
+
+  if most_calls is some(most) and io.list_names(folder).size > most { return :too_large }
   io.remove_tree(folder, durable: false)
+  :done
 }
 
 fn Chain.folder(self, call: CallId) -> Path { "{chain_folder(@top, @root)}/{Text(call)}" }

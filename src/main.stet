@@ -15,6 +15,7 @@ import ./names { Address, Service }
 import ./offers { Jobs, Need, Offer }
 import ./patrol
 import ./scripts { Script }
+import ./sweeper
 import ./tickets { Ticket }
 import ./worker
 
@@ -66,7 +67,7 @@ claim never uses Chain.put except [Chain.leave_status, Chain.reserve, Chain.sett
 claim never uses Chain.reserve except [worker.Server.supervise]
 claim never uses Chain.settle except [caller.call, keeper.keep, worker.serve_in_place]
 claim never uses Script.start except [worker.Server.claim_and_run]
-claim never uses exec.start_detached except [keeper.run]
+claim never uses exec.start_detached except [keeper.run, sweeper.detach]
 
 // A caller's input is only read as a stream, or used up, by the code that knows when it may be.
 claim never uses Stdin except [Input.next, Input.use_up, caller.print_answer, keeper.keep]
@@ -98,6 +99,7 @@ type Command =
   | serve(Serve)                  // offer services, and run a program for each call
   | workers                       // list the living workers and their services
   | keep(Keep)                    // (for a worker's own use) run the script of one call
+  | sweep(Sweep)                  // (for fcall's own use) remove the chains that are over
 
 data Call {
   timeout: Timeout?,   // the time limit (default: 60s, or in a script all that its call has left)
@@ -114,6 +116,10 @@ data Serve {
 } where has_one_need_each(offer), "a service is offered twice with different needs"
 
 data Keep { program: cli.Setting, arguments: cli.Rest }
+
+data Sweep {
+  detach: Bool,  // do it in the background
+}
 
 type When = auto | on | off
 type Timeout = Duration where it > 0s, "has to be more than 0s"
@@ -167,6 +173,7 @@ Serve is cli.Cli {
 }
 
 Keep is cli.Cli { program as "PROGRAM", arguments as "ARGUMENT" }
+Sweep is cli.Cli
 
 // The exit code when fcall can't use the folder or its own input or output.
 const io_error_code: u8 = 8
@@ -245,6 +252,15 @@ fn keep(top: Path, options: Keep) -> u8 {
   0
 }
 
+fn sweep(top: Path, options: Sweep) -> u8 {
+  if options.detach {
+    return if sweeper.detach() { 0 } else { io_error_code }
+  }
+
+  chains.remove_abandoned(top, is_sweeper: true)
+  0
+}
+
 fn list_workers(top: Path) -> u8 {
   for living in offers.roster(top).living {
     offered = living.services.map(service => {
@@ -275,6 +291,7 @@ fn main() -> u8 {
     :call(service, calling) => call(top, inherited, service, calling)
     :serve(serving) => serve(top, serving)
     :keep(keeping) => keep(top, keeping)
+    :sweep(sweeping) => sweep(top, sweeping)
     :workers => list_workers(top)
   } catch e {
     io.report(io_error_code, "fcall: {e}")

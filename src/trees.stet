@@ -1,38 +1,132 @@
-// Reads the tree of a call that has ended from its chain's files.
-import ./calls { Request }
-import ./chains { Chain, Ending }
+// Reads the tree of a call from its chain's files. A large one takes seconds, so the calls that
+// have ended are read while the caller waits.
+import ./calls { Outcome, Request, Uptime }
+import ./chains { Chain, Claim, Ending }
+import ./names { CallId, Service }
 import ./timings { Interval, Span }
 
-data EndedCall { request: Request, ending: Ending }
+// How often a waiting caller looks for calls that have ended, and for how long at a time.
+const read_interval = 250ms
+const longest_read = 10ms
 
-fn EndedCall.life(self) -> Interval { Interval { from: @request.made, to: @ending.at } }
+data EndedCall {
+  service: Service,
+  ancestors: Size,
+  life: Interval,
+  outcome: Outcome,
+  deadline: Uptime,
+  claimed: Claim?,
+  children: List<CallId>,
+}
 
-// Any call below `request` that's still open is settled here, since its parent has ended.
-pub fn read_tree(chain: Chain, request: Request, ending: Ending) -> List<Span> {
-  var tree = List<Span>(), unvisited: List<EndedCall> = [EndedCall { request, ending }]
-  while unvisited.pop() is some(ended) {
-    call = ended.request.address.call
-    children = chain.children_of(call).map(id => {
-      child = chain.request_of(id) else fail chain.missing(id, :request)
-      EndedCall { request: child, ending: chain.review(child) else panic("its parent has ended") }
-    })
+// What has been read of the calls below one. Each that's been `seen` is either `ended`, or in line
+// to be read in this round or the next.
+pub type Tree {
+  first: CallId,
+  seen: Set<CallId> = Set(),
+  ended: Map<CallId, EndedCall> = Map(),
+  this_round: List<CallId> = [],
+  next_round: List<CallId>,
+  due: Uptime,
+}
 
-    // A worker may claim a call just after it has ended, and then doesn't run it.
-    var claimed = chain.claim_of(call)
-    if claimed is some(late) and late.at > ended.ending.at { claimed = none }
-    tree.push(Span {
+pub fn Tree.below(request: Request) -> Tree {
+  first = request.address.call
+  Tree { first, next_round: [first], due: request.made + read_interval }
+}
+
+// Reads for a moment if that's due, and returns when it is next. It settles nothing.
+pub fn Tree.catch_up(edit self, chain: Chain) -> Uptime {
+  began = chains.now()
+  if began < @due { return @due }
+  if @this_round.is_empty() { swap(edit @this_round, edit @next_round) }
+  while chains.now() < began + longest_read {
+    call = @this_round.pop() else {
+      @due = chains.now() + read_interval
+      break
+    }
+
+    // A file that can't be read is no reason to stop waiting. If that lasts, `finish` fails.
+    has_ended = @read(chain, call) catch _ { false }
+    if not has_ended { @next_round.push(call) }
+  }
+
+  @due
+}
+
+// Returns whether the call has ended, and puts its new children in line.
+fn Tree.read(edit self, chain: Chain, call: CallId) -> Bool {
+  ending = if call == @first { none } else { chain.ending_of(call) }
+  children = chain.children_of(call)
+  for child in children {
+    if not @seen.has(child) {
+      @seen.add(child)
+      @this_round.push(child)
+    }
+  }
+
+  found = ending else return false
+  @ended[call] = ended_call(chain, request_of(chain, call), found, children)
+  true
+}
+
+fn request_of(chain: Chain, call: CallId) -> Request {
+  chain.request_of(call) else fail chain.missing(call, :request)
+}
+
+// List `children` after reading `ending`. Any call that's added later finds its parent over.
+fn ended_call(
+  chain: Chain,
+  request: Request,
+  ending: Ending,
+  take children: List<CallId>,
+) -> EndedCall {
+  // A worker may claim a call just after it has ended, and then doesn't run it.
+  var claimed = chain.claim_of(request.address.call)
+  if claimed is some(late) and late.at > ending.at { claimed = none }
+  EndedCall {
+    service: request.service,
+    ancestors: request.ancestors.size,
+    life: Interval { from: request.made, to: ending.at },
+    outcome: ending.outcome,
+    deadline: request.deadline,
+    claimed,
+    children,
+  }
+}
+
+// Returns the whole tree, once its first call has ended. Any call below that's still open is
+// settled here, since its parent has ended.
+pub fn Tree.finish(edit self, chain: Chain, request: Request, ending: Ending) -> List<Span> {
+  @ended[@first] = ended_call(chain, request, ending, chain.children_of(@first))
+  var spans = List<Span>(), unvisited: List<CallId> = [@first]
+  while unvisited.pop() is some(call) {
+    children = copy @ended_call(call).children
+    for id in children {
+      if @ended.has(id) { continue }
+      child = request_of(chain, id)
+      settled = chain.review(child) else panic("its parent has ended")
+      @ended[id] = ended_call(chain, child, settled, chain.children_of(id))
+    }
+
+    ended = @ended_call(call)
+    spans.push(Span {
       call,
-      service: ended.request.service,
-      depth: ended.request.ancestors.size - request.ancestors.size,
-      worker: claimed?.worker,
-      outcome: ended.ending.outcome,
-      start: ended.request.made - request.made,
-      limit: max(ended.request.deadline - ended.request.made, 0s),
-      times: timings.split(ended.life(), claimed?.at, children.map(child => child.life())),
+      service: ended.service,
+      depth: ended.ancestors - request.ancestors.size,
+      worker: ended.claimed?.worker,
+      outcome: ended.outcome,
+      start: ended.life.from - request.made,
+      limit: max(ended.deadline - ended.life.from, 0s),
+      times: timings.split(ended.life, ended.claimed?.at, children.map(id => @ended_call(id).life)),
     })
 
     unvisited.append(children.reversed())
   }
 
-  tree
+  spans
+}
+
+fn Tree.ended_call(self, call: CallId) -> read EndedCall {
+  @ended.get(call) else panic("a call is read before it's visited")
 }

@@ -88,7 +88,7 @@ def since_boot():
 
 
 def expect_prompt_end(office, shape, outcome, end):
-    """Has `end` end a batch, given its caller and its worker. Returns when the caller has gone."""
+    """Has `end` end a batch, given its caller and worker. With no outcome, returns the worker."""
     helpers = [
         office.serve("item", "true", jobs=4),
         office.serve("pair", "exec fcall call item", jobs=4),
@@ -106,10 +106,10 @@ def expect_prompt_end(office, shape, outcome, end):
     for helper in helpers:
         helper.kill()
     end(caller, worker)
-    caller.wait(20)
+    caller.wait()
     ended = since_boot()
     if outcome is None:
-        return
+        return worker
 
     # A call's id begins with when it was made.
     first = json.loads(office.read("r"))[0]
@@ -150,6 +150,9 @@ def a_batch_is_canceled_with_calls_still_queued(office):
 
 @test
 def a_deep_batch_loses_its_caller(office):
-    expect_prompt_end(office, "deep", None, lambda caller, _: caller.kill())
+    worker = expect_prompt_end(office, "deep", None, lambda caller, _: caller.kill())
     assert office.ask("other", "250ms", within=1) == (0, b"ok\n", "")
     eventually(lambda: not office.leftovers(), seconds=10 + SIZE / 2000)
+
+    # The worker was the last to leave the chain, and it has no process left to wait for.
+    assert office.shell(f"grep -l '^PPid:.{worker.pid}$' /proc/[0-9]*/status") == b""
