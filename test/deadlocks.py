@@ -1,0 +1,87 @@
+#!/usr/bin/env python3
+"""Times deadlocks of hundreds of calls, and the calls that are made beside them."""
+import json
+import time
+
+from harness import finish, keep_load_apart, test
+
+keep_load_apart()
+
+
+def start_workers(office, workers, jobs, calls_each):
+    script = f"""[ $FCALL_SERVICE = inner ] && exec echo ok
+        sleep 1; for i in $(seq {calls_each}); do fcall call inner < /dev/null & done; wait"""
+    for _ in range(workers):
+        office.serve("outer inner", script, jobs=jobs)
+
+
+def start_calls(office, count):
+    return [
+        office.start("call", "outer", "-t", "20s", "--tree", "off", "--report", f"r{number}")
+        for number in range(count)
+    ]
+
+
+def made(span):
+    """A call's id begins with when it was made, as the time since boot."""
+    return int(span["call"][:14], 16) / 1e6
+
+
+def ended(span):
+    return made(span) + span["times_ms"]["total"] / 1e3
+
+
+def finish_calls(office, callers, calls_each):
+    """Returns the calls that each script made, and those that were refused, by script."""
+    assert [finish(caller).returncode for caller in callers] == [0] * len(callers)
+    scripts = [json.loads(office.read(f"r{number}"))[1:] for number in range(len(callers))]
+    assert all(len(calls) == calls_each for calls in scripts)
+    assert {span["outcome"] for calls in scripts for span in calls} <= {"answered", "deadlock"}
+    refused = [[span for span in calls if span["outcome"] == "deadlock"] for calls in scripts]
+    return scripts, [calls for calls in refused if calls]
+
+
+def expect_broken(office, workers, jobs):
+    start_workers(office, workers, jobs, 20)
+    scripts, refused = finish_calls(office, start_calls(office, 64), 20)
+    formed = max(min(map(made, calls)) for calls in scripts)
+    took = min(max(map(ended, calls)) for calls in refused) - formed
+    assert took < 2.5, took
+    print(f"broken in {took:.1f}s:", end=" ")
+
+
+def expect_served(office, workers, jobs):
+    start_workers(office, workers, jobs, 20)
+    assert finish_calls(office, start_calls(office, 63), 20)[1] == []
+
+
+@test
+def a_deadlock_of_64_workers_and_1280_calls_is_broken(office):
+    expect_broken(office, 64, 1)
+
+
+@test
+def so_is_one_of_a_worker_with_64_jobs(office):
+    expect_broken(office, 1, 64)
+
+
+@test
+def the_one_free_worker_serves_a_long_queue(office):
+    expect_served(office, 64, 1)
+
+
+@test
+def so_does_the_one_free_place(office):
+    expect_served(office, 1, 64)
+
+
+@test
+def an_unrelated_call_is_answered_beside_a_deadlock(office):
+    start_workers(office, 64, 1, 10)
+    office.serve("ping", "echo pong")
+    office.serve("other", "fcall call ping; sleep 0.5; echo done")
+    started = time.monotonic()
+    callers = start_calls(office, 64)
+    time.sleep(max(0, started + 2 - time.monotonic()))
+    assert office.ask("other", "3s", within=3) == (0, b"pong\ndone\n", "")
+    finish_calls(office, callers, 10)
