@@ -2,6 +2,7 @@
 // the call ends first.
 import cores
 import exec
+import io
 import sockets { SignalQueue }
 import tasks
 import ./calls { Outcome, Request }
@@ -179,6 +180,10 @@ fn Server.claim_and_run(edit self, chain: Chain, ticket: Ticket) -> Bool {
 fn Server.run(self, chain: Chain, ticket: Ticket, measured: Duration?) -> Ending {
   // A place doesn't go on to another call without stopping this one's script, whatever fails.
   claim after Script.start(_, _, _, _, _) returned _ { Script.stop called }
+
+  // Nor does it list any calls or workers meanwhile. However many there are, it sees the script end.
+  claim never uses io.list_names
+  claim never uses io.list
 
   call = ticket.address.call
   request = chain.request_of(call) else fail chain.missing(call, :request)

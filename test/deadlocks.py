@@ -1,9 +1,11 @@
 #!/usr/bin/env python3
 """Times deadlocks of hundreds of calls, and the calls that are made beside them."""
 import json
+import os
+import signal
 import time
 
-from harness import finish, keep_load_apart, test
+from harness import count_reads, eventually, finish, keep_load_apart, test
 
 keep_load_apart()
 
@@ -85,3 +87,34 @@ def an_unrelated_call_is_answered_beside_a_deadlock(office):
     time.sleep(max(0, started + 2 - time.monotonic()))
     assert office.ask("other", "3s", within=3) == (0, b"pong\ndone\n", "")
     finish_calls(office, callers, 10)
+
+
+def expect_little_work(office, workers, jobs, calls_each):
+    """Counts the reads of a second, while every script waits for calls to a frozen worker."""
+    script = f"""for i in $(seq {calls_each}); do fcall call inner & echo $! >> pids; done; wait"""
+    busy = [office.serve("outer", script, jobs=jobs).pid for _ in range(workers)]
+    frozen = office.serve("inner", "true", jobs=4)
+    frozen.send_signal(signal.SIGSTOP)
+    callers = start_calls(office, workers * jobs)
+    queued = workers * jobs * calls_each
+    eventually(lambda: len(os.listdir(office.path("shared/queue"))) == queued)
+    time.sleep(1)
+
+    groups = busy, office.read("pids").split()
+    started, before = time.monotonic(), [sum(map(count_reads, pids)) for pids in groups]
+    time.sleep(1)
+    reads = [sum(map(count_reads, pids)) - count for pids, count in zip(groups, before)]
+    by_workers, by_callers = (count / (time.monotonic() - started) for count in reads)
+    assert by_workers < 12 * queued + 150 * workers * jobs, by_workers
+    assert by_callers < 60 * queued, by_callers
+    frozen.send_signal(signal.SIGCONT)
+    assert finish_calls(office, callers, calls_each)[1] == []
+
+
+# However a queue is shared out, it causes a few reads for each call and each place, and not for
+# each pair of them.
+for shape in (1, 1, 400), (1, 20, 20), (5, 4, 20), (40, 1, 10):
+
+    @test
+    def the_work_of_a_queue_is_in_proportion_to_its_length(office):
+        expect_little_work(office, *shape)

@@ -32,6 +32,11 @@ def is_running(pid):
         return False
 
 
+def count_reads(pid):
+    with open(f"/proc/{pid}/io") as counts:
+        return int(dict(line.split(": ") for line in counts)["syscr"])
+
+
 class Office:
     """A shared folder and the processes that use it. Scripts run in `home`, with fcall on PATH."""
 

@@ -8,7 +8,8 @@ import subprocess
 import time
 
 from harness import (
-    ask_together, eventually, expect, expect_endings, finish, is_running, keep_load_apart, test
+    ask_together, count_reads, eventually, expect, expect_endings, finish, is_running,
+    keep_load_apart, test
 )
 
 keep_load_apart()
@@ -159,11 +160,6 @@ def nor_is_it_refused_while_another_worker_needs_less(office):
     assert set(ask_around_the_need(office)) == {(0, b"", "")}
 
 
-def count_reads(process):
-    with open(f"/proc/{process.pid}/io") as counts:
-        return int(dict(line.split(": ") for line in counts)["syscr"])
-
-
 @test
 def calls_that_are_passed_over_do_not_keep_a_worker_busy(office):
     careful = office.serve("s=1h", "echo careful")
@@ -177,7 +173,7 @@ def calls_that_are_passed_over_do_not_keep_a_worker_busy(office):
     time.sleep(2)
 
     # To read each request again whenever it woke would take tens of thousands.
-    assert count_reads(careful) < 3000, count_reads(careful)
+    assert count_reads(careful.pid) < 3000, count_reads(careful.pid)
     assert office.ask("s", "2h", within=1) == (0, b"careful\n", "")
     rough.send_signal(signal.SIGCONT)
     assert all(finish(caller).stdout == b"rough\n" for caller in callers)
