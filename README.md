@@ -170,6 +170,7 @@ a service twice with different needs.
 
     workers/ID                 a worker's services, needs and jobs, locked while it lives
     queue/CALL.ROOT.SERVICE    a ticket for each call that's waiting
+    turns/round-N              an empty file, made by the worker that looks for deadlocks next
     chains/ROOT/CALL/request   its ancestry and deadline, locked while its caller lives
                      claim     the ticket, once a worker has locked and renamed it
                      outcome   put there by a rename that can't replace, so the first one stands

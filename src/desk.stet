@@ -1,7 +1,9 @@
-// What the tasks of one worker share: news of the queue, and whether it's to stop.
+// What the tasks of one worker share: news of the queue, its running calls, and whether it's to
+// stop.
 import io
 import tasks
 import ./calls { Uptime }
+import ./names { Address }
 
 // How often a worker that has room for a call removes leftovers.
 const sweep_interval = 5s
@@ -10,6 +12,11 @@ pub locked port Desk = State {
   ring,
   answer_bell,
   start_sweep,
+  add_running,
+  remove_running,
+  running,
+  remove_place,
+  has_places,
   add_signal,
   signals,
   add_failure,
@@ -18,6 +25,8 @@ pub locked port Desk = State {
 }
 
 pub type State {
+  places: Int,
+  running_calls: List<Address> = [],
   is_rung: Bool = false,
   next_sweep: Uptime = 0s,
   signal_count: Int = 0,
@@ -25,8 +34,9 @@ pub type State {
 }
 
 const changed = tasks.Notify.new()
+const emptied = tasks.Notify.new()
 
-pub fn State.new() -> State { State {} }
+pub fn State.new(places: Int) -> State { State { places } }
 
 // Has one free place look at the queue, now or as soon as there's one.
 fn State.ring(edit self) {
@@ -42,6 +52,18 @@ fn State.start_sweep(edit self, now: Uptime) -> Bool {
   @next_sweep = now + sweep_interval
   true
 }
+
+fn State.add_running(edit self, take call: Address) { @running_calls.push(call) }
+fn State.remove_running(edit self, call: Address) { @running_calls.retain(other => other != call) }
+fn State.running(self) -> List<Address> { @running_calls }
+
+// Call this when a place has finished its last call.
+fn State.remove_place(edit self) {
+  @places -= 1
+  emptied.wake_all()
+}
+
+fn State.has_places(self) -> Bool { @places > 0 }
 
 fn State.add_signal(edit self) {
   @signal_count += 1
@@ -63,4 +85,9 @@ fn State.is_closed(self) -> Bool { @signal_count > 0 or @first_failure is not no
 // Returns true when it's this place's turn to look at the queue, or false once the desk is closed.
 pub fn wait_for_turn() -> Bool {
   changed.wait_until(() => Desk.is_closed() or Desk.answer_bell()) and not Desk.is_closed()
+}
+
+// Returns true after `time`, or false as soon as every place has finished.
+pub fn stays_staffed(time: Duration) -> Bool {
+  not emptied.wait_until(time, () => not Desk.has_places())
 }

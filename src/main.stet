@@ -17,10 +17,11 @@ import ./patrol
 import ./scripts { Script }
 import ./sweeper
 import ./tickets { Ticket }
+import ./turns
 import ./worker
 
 // No file is ever replaced, apart from a report. Each way to change one that exists is kept to the
-// functions whose claims say when they may, or that only remove a ticket or an offer.
+// functions whose claims say when they may, or that only remove a ticket, an offer or a turn.
 claim never uses files except [
   files.read,
   io.create_new,
@@ -53,6 +54,7 @@ claim never uses io.remove except [
   Ticket.remove,
   Offer.withdraw,
   offers.remove_dead,
+  turns.remove_past,
 ]
 
 claim never uses io.save_or_print except [caller.present_tree]
@@ -65,7 +67,14 @@ claim never uses Chain.turn_away except [caller.admit, caller.turn_away_if_late]
 claim never uses Chain.take_ticket except [Chain.claim_call, Chain.refuse]
 claim never uses Chain.put except [Chain.leave_status, Chain.reserve, Chain.settle, Chain.turn_away]
 claim never uses Chain.reserve except [worker.Server.supervise]
-claim never uses Chain.settle except [caller.call, keeper.keep, worker.serve_in_place]
+
+claim never uses Chain.settle except [
+  caller.call,
+  keeper.keep,
+  patrol.make_rounds,
+  worker.serve_in_place,
+]
+
 claim never uses Script.start except [worker.Server.claim_and_run]
 claim never uses exec.start_detached except [keeper.run, sweeper.detach]
 

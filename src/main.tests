@@ -663,6 +663,23 @@ test "what killed processes leave is swept up, and nobody's own files are" with 
   })
 }
 
+test "a deadlock is broken whichever worker is frozen, and the turns are swept up" with scenarios {
+  with_folder(() => {
+    write_file("/shared/turns/notes.txt", "mine")
+    workers = start_office()
+    _ = start_call("claim", "sleep=2 call=coverage")
+    _ = start_call("coverage", "mark_call sleep=9")
+    wait(each(2s, 2125ms))
+    workers[each(0, 1)].signal(:stop)
+    expect run_command("FCALL_CALL={Marks.all()[0]} call claim -t 2s").exit_code == 4
+
+    for server in workers { server.signal(:kill) }
+    wait(250ms)  // A turn is kept until its round is over.
+    _ = start_worker("-o claim")
+    expect files_in("turns").size == 1 and read_file("/shared/turns/notes.txt") == "mine"
+  })
+}
+
 test "a worker whose offer is removed says so and exits" with scenarios {
   with_folder(() => {
     server = start_worker("-o claim")

@@ -3,13 +3,50 @@ import io
 import ./calls { Request }
 import ./chains { Chain }
 import ./deadlocks
+import ./desk { Desk }
+import ./names { CallId }
 import ./offers
 import ./tickets { Ticket }
+import ./turns
 
 // Removes what killed processes, or a power cut, have left behind.
 pub fn sweep(top: Path) {
   offers.remove_dead(top)
   chains.remove_abandoned(top)
+  turns.remove_past(top, chains.now())
+}
+
+// Once in each round, reviews the calls that this worker's scripts have made, and if there are any,
+// sees that someone looks for deadlocks. It returns when all of the worker's places have.
+pub fn make_rounds(top: Path) {
+  claim before Chain.settle(_, _, proposed) { proposed is not :answered }
+
+  // This has an entry for each running call whose script has made any.
+  var ended_children = Map<CallId, Set<CallId>>()
+  while desk.stays_staffed(turns.until_next_round(chains.now())) {
+    running = Desk.running()
+    ended_children.retain((call, _) => running.any(address => address.call == call))
+    for address in running {
+      {
+        joined = Chain.join(top, address.root) else continue
+        joined.visit(chain => if chain.has_children(address.call) {
+          chain.review_children(
+            address.call,
+            edit ended_children.get_or_insert(address.call, Set()),
+          )
+        })
+      } catch e {
+        Log.line("fcall: couldn't review a script's calls: {e}")
+      }
+    }
+
+    if ended_children.is_empty() { continue }
+    {
+      if turns.take_turn(top, chains.now()) { break_deadlocks(top) }
+    } catch e {
+      Log.line("fcall: couldn't look for deadlocks: {e}")
+    }
+  }
 }
 
 // Refuses the calls that have left workers waiting on each other.

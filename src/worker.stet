@@ -18,9 +18,6 @@ import ./tickets { Ticket }
 // How often a running call is reviewed.
 pub const review_interval = 25ms
 
-// How often a place whose script makes calls reviews those, and looks for a deadlock.
-const search_interval = 250ms
-
 // What one place serves with. `passed_over` has the queued calls that were found to have too little
 // time for this worker. They never gain any, so they aren't read again each time that another
 // arrives.
@@ -31,11 +28,15 @@ pub fn serve(top: Path, services: [Service], needs: [Need], jobs: Jobs, command:
   sockets.receive_signals([:term, :int, :hup], signals => {
     bell = Doorbell.install(top)
     offer = Offer.publish(top, services, needs, jobs)
-    with Desk = desk.State.new() {
+    with Desk = desk.State.new(jobs) {
       tasks.cancel_when(
         // Starting a process or freeing a large file holds up a whole thread, so each place has its
-        // own. Thread 0 is this one, which is left to listen.
-        () => cores.each(jobs + 1, thread => if thread > 0 { serve_in_place(top, command, offer) }),
+        // own, and so does the patrol. Thread 0 is this one, which is left to listen.
+        () => cores.each(jobs + 2, thread => match thread {
+          0 => {}
+          1 => patrol.make_rounds(top)
+          else => serve_in_place(top, command, offer)
+        }),
         () => {
           _ = tasks.all(
             () => bell.listen(() => Desk.ring()),
@@ -77,6 +78,8 @@ fn serve_in_place(top: Path, command: Command, offer: Offer) {
       stop_offering(offer)
     }
   }
+
+  Desk.remove_place()
 }
 
 // Returns false if there was no call to claim.
@@ -171,7 +174,13 @@ fn Server.claim_and_run(edit self, chain: Chain, ticket: Ticket) -> Bool {
 
   _presence = chain.claim_call(ticket, @offer.worker.id) else return false
   Desk.ring()  // Another place may be free for the next call.
-  ending = @run(chain, ticket, measured) catch e { chain.settle(ticket, :worker_failed("{e}")) }
+  Desk.add_running(ticket.address)
+  ending = @run(chain, ticket, measured) catch e {
+    Desk.remove_running(ticket.address)
+    chain.settle(ticket, :worker_failed("{e}"))
+  }
+
+  Desk.remove_running(ticket.address)
 
   Log.line("fcall: {ticket.service} {ticket.address.text()}: {ending.outcome}")
   true
@@ -181,7 +190,8 @@ fn Server.run(self, chain: Chain, ticket: Ticket, measured: Duration?) -> Ending
   // A place doesn't go on to another call without stopping this one's script, whatever fails.
   claim after Script.start(_, _, _, _, _) returned _ { Script.stop called }
 
-  // Nor does it list any calls or workers meanwhile. However many there are, it sees the script end.
+  // Nor does it list any calls or workers meanwhile. However many there are, it sees the script
+  // end.
   claim never uses io.list_names
   claim never uses io.list
 
@@ -217,7 +227,6 @@ fn Server.supervise(self, chain: Chain, request: Request, script: Script) -> End
   // It's reserved before any of the script's leftovers is waited for.
   claim before Script.record_leftovers(_, _, _) { Chain.reserve returned _ }
 
-  var next_search = chains.now() + search_interval, ended_children = Set<CallId>()
   loop {
     result = script.follow(chain, request.address.call, review_interval)
 
@@ -231,16 +240,6 @@ fn Server.supervise(self, chain: Chain, request: Request, script: Script) -> End
     // The caller may be the one to find that time is up, so it's told of this beforehand.
     if script.is_output_held(chain, request.address.call) {
       chain.leave_mark(request.address.call, :held)
-    }
-
-    if chains.now() >= next_search and chain.has_children(request.address.call) {
-      // Trouble with other calls' files is no reason to fail this one.
-      chain.review_children(request.address.call, edit ended_children) catch e {
-        Log.line("fcall: couldn't review a script's calls: {e}")
-      }
-
-      patrol.break_deadlocks(@top) catch e { Log.line("fcall: couldn't look for deadlocks: {e}") }
-      next_search = chains.now() + search_interval
     }
   }
 }
