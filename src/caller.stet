@@ -9,7 +9,7 @@ import ./calls { Outcome, Request, Uptime }
 import ./chains { Chain, Ending }
 import ./deadlocks
 import ./input { Input }
-import ./names { Address, CallId, Service }
+import ./names { Address, CallId, Service, WorkerId }
 import ./offers { Worker }
 import ./tickets { Ticket }
 import ./timings { Span, Times }
@@ -259,7 +259,8 @@ fn turn_away_if_late(top: Path, chain: Chain, request: Request) -> Admission {
       and last deadlocks.refusal(request, _, _) returned some(:too_late)
   }
 
-  match survey(top, request) {
+  var able: WorkerId? = none
+  match survey(top, request, edit able) {
     :hopeless(:too_late) => :ended(chain.turn_away(request.address.call))
     :hopeless(_) => :until(chains.now() + survey_interval)
     :again(at) => :until(at)
@@ -328,7 +329,7 @@ fn wait_for_ending(
     every SignalQueue.next(_, _) returned caught { caught is none or caught == result.1 }
   }
 
-  var signal: SignalKind? = none, next_survey: Uptime? = none
+  var signal: SignalKind? = none, next_survey: Uptime? = none, able: WorkerId? = none
   loop {
     invariant next_survey is none or refuse_if_hopeless(top, _, request) returned _
     invariant every SignalQueue.next(_, _) returned caught { caught is none or caught == signal }
@@ -337,7 +338,10 @@ fn wait_for_ending(
     if signal is not none { return (chain.settle(Ticket.of(request), :canceled), signal) }
 
     now = chains.now()
-    if now >= (next_survey else now) { next_survey = refuse_if_hopeless(top, chain, request) }
+    if now >= (next_survey else now) {
+      next_survey = refuse_if_hopeless(top, chain, request, edit able)
+    }
+
     var due = next_survey else continue
     if edit tree is some(wanted) { due = min(due, wanted.catch_up(chain)) }
 
@@ -368,9 +372,17 @@ spec fn was_found_hopeless(top: Path, request: Request) -> Bool {
 // A look at the workers finds a reason to refuse a call, or says when to look again.
 type Survey = hopeless(Outcome) | again(Uptime)
 
-fn survey(top: Path, request: Request) -> Survey {
+// One worker that could start the call is enough, and `able` is the last that was found. If every
+// queued caller looked at every worker, a long queue would take all of the machine's time.
+fn survey(top: Path, request: Request, edit able: WorkerId?) -> Survey {
   // The clock is read first, so the call has no more time than this when the workers are seen.
   now = chains.now()
+  found = offers.find(top, able, worker => deadlocks.refusal(request, [worker], now) is none)
+  if found is some(worker) {
+    able = worker.id
+    return :again(next_survey_of(request, [worker], now))
+  }
+
   workers = offers.roster(top)
   if deadlocks.refusal(request, workers.living, now) is some(outcome) {
     return if offers.roster(top) == workers {
@@ -380,12 +392,16 @@ fn survey(top: Path, request: Request) -> Survey {
     }
   }
 
-  last_start = deadlocks.last_start(request, workers.living) else panic("a worker could start it")
-  :again(min(now + survey_interval, last_start + 1us))
+  :again(next_survey_of(request, workers.living, now))
+}
+
+fn next_survey_of(request: Request, workers: [Worker], now: Uptime) -> Uptime {
+  last_start = deadlocks.last_start(request, workers) else panic("a worker could start it")
+  min(now + survey_interval, last_start + 1us)
 }
 
 // Returns when to try again, or none if the call was refused.
-fn refuse_if_hopeless(top: Path, chain: Chain, request: Request) -> Uptime? {
+fn refuse_if_hopeless(top: Path, chain: Chain, request: Request, edit able: WorkerId?) -> Uptime? {
   // Only this call is refused, only if it's hopeless, and for the reason that was found.
   claim before Chain.refuse(_, refused, outcome) {
     refused == Ticket.of(request)
@@ -398,6 +414,9 @@ fn refuse_if_hopeless(top: Path, chain: Chain, request: Request) -> Uptime? {
   claim if succeeds {
     Chain.refuse(_, Ticket.of(request), _) called
       or io.exists(Ticket.of(request).path(top)) returned false
+      or any offers.find(_, _, _) returned some(worker) {
+        any chains.now() returned now { not is_hopeless(request, [worker], now) }
+      }
       or any offers.roster(_) returned seen {
         (any chains.now() returned now { not is_hopeless(request, seen.living, now) })
           or any offers.roster(_) returned again { again != seen }
@@ -406,7 +425,7 @@ fn refuse_if_hopeless(top: Path, chain: Chain, request: Request) -> Uptime? {
 
   ticket = Ticket.of(request)
   if not io.exists(ticket.path(top)) { return chains.now() + survey_interval }
-  match survey(top, request) {
+  match survey(top, request, edit able) {
     :again(at) => at
     :hopeless(outcome) => if chain.refuse(ticket, outcome) {
       none

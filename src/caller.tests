@@ -5,13 +5,18 @@ import server/scenarios { run_command }
 import ./offers { Need, Offer }
 import ./races { Relay, during_relay, interrupt, queue_call, top }
 
+fn survey_once(chain: Chain, request: Request) -> Uptime? {
+  var able: WorkerId? = none
+  refuse_if_hopeless(top, chain, request, edit able)
+}
+
 // Does what the caller of the one queued call does every so often.
 fn survey_queued_call() -> u8 {
   {
     address = tickets.list(top)[0].address
     chain = Chain.join(top, address.root) else panic("the chain is in use")
     request = chain.request_of(address.call) else panic("the call is queued")
-    _ = refuse_if_hopeless(top, chain, request)
+    _ = survey_once(chain, request)
     0
   } catch e {
     panic("{e}")
@@ -50,7 +55,7 @@ test "a call isn't refused while its only worker is replaced twice"
   (next_survey, _) = simulate(
     only: [],
     () => tasks.all(
-      () => refuse_if_hopeless(top, chain, request),
+      () => survey_once(chain, request),
       () => {
         second = Offer.publish(top, ["coverage"])
         first.withdraw()
@@ -71,7 +76,7 @@ test "however workers come and go, a call isn't refused while one offers it" (ru
   chain = Chain.create(top)
   request = Request.outermost(chain.root, "coverage", chains.now(), 1h)
   _caller = queue_call(chain, request)
-  during_relay("coverage", runners, () => { _ = refuse_if_hopeless(top, chain, request) })
+  during_relay("coverage", runners, () => { _ = survey_once(chain, request) })
   expect chain.ending_of(chain.root) is none
 }
 
@@ -83,6 +88,6 @@ test "a call isn't too late while its only quick worker is being replaced" (runn
   chain = Chain.create(top)
   request = Request.outermost(chain.root, "coverage", chains.now(), 1h)
   _caller = queue_call(chain, request)
-  during_relay("coverage", runners, () => { _ = refuse_if_hopeless(top, chain, request) })
+  during_relay("coverage", runners, () => { _ = survey_once(chain, request) })
   expect chain.ending_of(chain.root) is none
 }

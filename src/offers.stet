@@ -99,3 +99,20 @@ pub fn roster(top: Path) -> Roster {
 
   found
 }
+
+// Returns a living worker that's `wanted`, if it comes across one. That's quick if `likely` still
+// is.
+pub fn find(top: Path, likely: WorkerId?, is_wanted: fn(Worker) -> Bool) -> Worker? {
+  if likely is some(id) and wanted_worker(top, id, is_wanted) is some(worker) { return worker }
+  for id in listed_ids(top) {
+    if wanted_worker(top, id, is_wanted) is some(worker) { return worker }
+  }
+
+  none
+}
+
+fn wanted_worker(top: Path, id: WorkerId, is_wanted: fn(Worker) -> Bool) -> Worker? {
+  contents = io.read(offer_path(top, id)) catch io.Error { reason: :missing, .. } { return none }
+  worker = json.decode<Worker>(contents) catch _ { return none }
+  if is_wanted(worker) and locks.is_held(offer_path(top, id)) { worker } else { none }
+}
