@@ -1,6 +1,6 @@
 // Decides which queued calls can never be served. Nothing here touches the system.
 import ./calls { Outcome, Request, Uptime }
-import ./names { CallId }
+import ./names { CallId, Service }
 import ./offers { Worker }
 
 fn can_serve(worker: Worker, request: Request) -> Bool { worker.services.has(request.service) }
@@ -125,4 +125,31 @@ pub fn victims(queued: [Request], workers: [Worker], now: Uptime) -> List<Reques
   }
 
   refused
+}
+
+// Calls are alike if they hold up the same places, and the same workers could start them. Workers
+// drop out in the order of their needs, so for one service it's enough to count them.
+fn kind_of(request: Request, workers: [Worker], now: Uptime) -> (CallId?, Service, Int) {
+  able = workers.count(worker => can_start(worker, request, now))
+  (request.ancestors.last()?.call, request.service, able)
+}
+
+// Each of `completing` would be stuck if only it and `others` were queued.
+pub data Deadlock { others: List<Request>, completing: List<Request> }
+
+// Returns the `victims`, with what holds them up. Calls that are alike share the fate of the
+// oldest, so the time that this takes depends on the number of scripts far more than on that of
+// their calls.
+pub fn find(queued: [Request], workers: [Worker], now: Uptime) -> List<Deadlock> {
+  kinds = queued.group_by(request => kind_of(request, workers, now))
+  oldest = kinds.map((_, alike) => alike[0])
+  refused = victims(oldest, workers, now)
+  refused.map(victim => {
+    beside = oldest.filter(request => request == victim or not refused.has(request))
+    Deadlock {
+      others: stuck_calls(beside, workers, now).filter(request => request != victim),
+      completing: kinds.get(kind_of(victim, workers, now))
+        else panic("it's the oldest of its kind"),
+    }
+  })
 }

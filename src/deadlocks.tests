@@ -221,3 +221,50 @@ test "a worker with several jobs has the calls refused that as many workers woul
     expect refused.has(request.address) == not can_all_finish(older + [request], singles, time_left)
   }
 }
+
+type TimeLeft = long | short
+
+test "a search that groups alike calls refuses the same ones, and says what holds each up" (
+  offered: [(Letter, Letter, FewJobs, Bool); 4],
+  scripts: [DrawnScript; 8],
+  repeats: [(u8, TimeLeft); 12],
+) {
+  workers = List.filled_by(4, at => {
+    (first, second, jobs, is_needy) = offered[at]
+    worker = worker_of(Letter.all[at].name, "{first.name}{second.name}", jobs)
+    if is_needy { worker.needing(Service(first.name), 30s) } else { worker }
+  })
+
+  // Scripts repeat their calls, with the same time left or with too little for a need.
+  var queued = queued_by(scripts, workers, false)
+  if queued.is_empty() { return }
+  for number, (pick, left) in repeats {
+    like = queued[Int(pick) % queued.size]
+    var again = Request.outermost(like.ancestors[0].call, "any", 0s, none)
+    for depth, ancestor in like.ancestors {
+      again = match like.ancestors.get(depth + 1) {
+        some(below) => again.child(ancestor.worker, below.call, "any", 0s, none)
+        none => again.child(
+          ancestor.worker,
+          CallId("again{number}"),
+          like.service,
+          0s,
+          if left is :short { 29s } else { 60s },
+        )
+      }
+    }
+
+    queued.insert(number % queued.size, again)
+  }
+
+  found = find(queued, workers, 0s)
+  expect found.flat_map(deadlock => deadlock.completing).map(victim => victim.address.call).sorted()
+    == victims(queued, workers, 0s).map(victim => victim.address.call).sorted()
+
+  for deadlock in found {
+    expect stuck_calls(deadlock.others, workers, 0s) == []
+    for victim in deadlock.completing {
+      expect stuck_calls(deadlock.others + [victim], workers, 0s).has(victim)
+    }
+  }
+}

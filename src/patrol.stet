@@ -1,11 +1,11 @@
 // What workers do for the whole folder, beside serving calls.
 import io
-import ./calls { Request }
+import ./calls { Request, Uptime }
 import ./chains { Chain }
-import ./deadlocks
+import ./deadlocks { Deadlock }
 import ./desk { Desk }
 import ./names { CallId }
-import ./offers
+import ./offers { Roster }
 import ./tickets { Ticket }
 import ./turns
 
@@ -50,53 +50,75 @@ pub fn make_rounds(top: Path) {
 }
 
 // Refuses the calls that have left workers waiting on each other.
-//
-// The folder can't be read in one instant. But a call never returns to the queue, so those that are
-// queued both before and after the workers are listed were all waiting together.
 pub fn break_deadlocks(top: Path) {
-  // A call is only refused if it's stuck among calls that were all seen to be still waiting, with
-  // workers that two looks agreed on.
-  claim before Chain.refuse(_, refused, outcome) {
-    outcome is :deadlock
-      and offers.roster.calls.size >= 2
-      and any deadlocks.victims(waiting, workers, time) returned victims {
-        victims.any(victim => refused == Ticket.of(victim))
-          and chains.now() returned time
-          and (every request in waiting { is_still_waiting(top, request) returned true })
-          and every offers.roster(_) returned seen {
-            seen.living == workers and every offers.roster(_) returned again { again == seen }
-          }
-      }
+  claim before refuse_if_stuck(_, _, workers, time) {
+    offers.roster(top) returned workers and chains.now() returned time
   }
 
-  queued = tickets.list(top).filter_map(ticket => nested_request(top, ticket))
+  claim never uses Chain.refuse except [refuse_if_stuck]
+
+  queued = waiting_calls(top)
   if queued.is_empty() { return }
 
   // With a later time, a worker that had since taken a call could seem too slow for it.
   now = chains.now()
   workers = offers.roster(top)
-  stuck = deadlocks.stuck_calls(queued, workers.living, now)
-  if stuck.is_empty() or offers.roster(top) != workers { return }
-
-  var confirmed = List<Request>()
-  for request in stuck {
-    invariant every kept in confirmed { is_still_waiting(top, kept) returned true }
-
-    if is_still_waiting(top, request) { confirmed.push(request) }
-  }
-
-  for victim in deadlocks.victims(confirmed, workers.living, now) {
-    joined = Chain.join(top, victim.address.root) else continue
-    _ = joined.visit(chain => chain.refuse(Ticket.of(victim), :deadlock))
+  for deadlock in deadlocks.find(queued, workers.living, now) {
+    refuse_if_stuck(top, deadlock, workers, now)
   }
 }
 
-// An outermost call has no worker waiting for it, so it can't be part of a deadlock.
-fn nested_request(top: Path, ticket: Ticket) -> Request? {
-  call = ticket.address.call
-  if call == ticket.address.root { return none }
-  joined = try Chain.join(top, ticket.address.root)
-  joined.visit(chain => if chain.is_caller_lost(call) { none } else { chain.request_of(call) })
+// The folder can't be read in one instant. But a call never returns to the queue, so those that are
+// queued both before and after the workers are listed were all waiting together.
+fn refuse_if_stuck(top: Path, deadlock: Deadlock, workers: Roster, now: Uptime) {
+  // A call is only refused if it's stuck among calls that were all seen to be still waiting, with
+  // workers that a second look agreed on.
+  claim before Chain.refuse(_, refused, outcome) {
+    outcome is :deadlock
+      and offers.roster(top) returned workers
+      and any deadlocks.stuck_calls(waiting, living, time) returned stuck {
+        stuck.any(victim => refused == Ticket.of(victim))
+          and living == workers.living
+          and time == now
+          and every request in waiting { is_still_waiting(top, request) returned true }
+      }
+  }
+
+  if offers.roster(top) != workers { return }
+  others = deadlock.others.filter(request => is_still_waiting(top, request))
+  for request in deadlock.completing {
+    if not is_still_waiting(top, request) { continue }
+    if not deadlocks.stuck_calls(copy others + [request], workers.living, now).has(request) {
+      continue
+    }
+
+    joined = Chain.join(top, request.address.root) else continue
+    _ = joined.visit(chain => chain.refuse(Ticket.of(request), :deadlock))
+  }
+}
+
+// Returns the queued calls that seem to be keeping scripts waiting, oldest first. An outermost call
+// has no worker waiting for it, so it can't be part of a deadlock.
+fn waiting_calls(top: Path) -> List<Request> {
+  nested =
+    tickets.list(top).map(ticket => ticket.address).filter(address => address.call != address.root)
+  var found = Map<CallId, Request>(), is_over = Map<CallId, Bool>()
+  for root, addresses in nested.group_by(address => address.root) {
+    joined = Chain.join(top, root) else continue
+    joined.visit(chain => {
+      for address in addresses {
+        if chain.has_ended(address.call) { continue }
+        request = chain.request_of(address.call) else continue
+        is_abandoned = request.ancestors.any(ancestor => {
+          is_over.get_or_insert_by(ancestor.call, () => chain.has_ended(ancestor.call))
+        })
+
+        if chains.now() < request.deadline and not is_abandoned { found[address.call] = request }
+      }
+    })
+  }
+
+  nested.filter_map(address => found.swap_remove(address.call))
 }
 
 // If any call above it has ended, that call's worker is about to be free.
