@@ -28,6 +28,8 @@
 13. Stopping one call's script never stops or delays an unrelated call that the same worker is
     running.
 14. A call that isn't answered doesn't use up my script's request, within README.md's limits.
+15. Other calls, whether queued or finished, don't cost my call an answer that its script gave in
+    time.
 
 ## Other rules
 - A deadlock between separate chains is refused too. Only the call that completed it is.
@@ -79,8 +81,8 @@
 - If the answer can't be printed, as after `| head`, there's no tree, and no report is saved. A
   report that can't be saved is only found out after the call. Both exit with 8.
 - A deadlock between chains takes about 250ms to notice. So does the loss of a queued call's last
-  worker, and that of the caller of a script's call which no worker has claimed. If the script ends
-  sooner, the tree says that such a call ended with its parent.
+  worker or its parent, and that of the caller of a script's call which no worker has claimed. If
+  the script ends sooner, the tree says that such a call ended with its parent.
 - A worker logs a line for each call. If someone removes its file from workers/, or it can't read
   the queue, it finishes the calls that it's running, and exits with 8.
 - Calls don't survive a restart of the machine, and none is run after one.

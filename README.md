@@ -130,6 +130,12 @@ that has its need left.
   among a call's ancestors, that's in all of its places. A script can call a service of its own
   worker, as long as there's a place that can get to the call.
 
+## Long queues
+
+Each queued caller wakes four times a second, to see that it still has a worker, and 1,280 of them
+take most of four cores. A deadlock of that size is broken within about 2s. If the folder can't have
+named pipes, callers wake twenty times a second, so only about a third as many can wait.
+
 ## When time is short
 
 **A worker can say how much time it needs** for each service, so that it doesn't start what would
@@ -172,6 +178,7 @@ a service twice with different needs.
     queue/CALL.ROOT.SERVICE    a ticket for each call that's waiting
     turns/round-N              an empty file, made by the worker that looks for deadlocks next
     chains/ROOT/CALL/request   its ancestry and deadline, locked while its caller lives
+                     pager     a named pipe, which wakes the caller when its ticket leaves the queue
                      claim     the ticket, once a worker has locked and renamed it
                      outcome   put there by a rename that can't replace, so the first one stands
                      reserved  the outcome of a script that finished in time, for whoever settles it

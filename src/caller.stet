@@ -11,6 +11,7 @@ import ./deadlocks
 import ./input { Input }
 import ./names { Address, CallId, Service, WorkerId }
 import ./offers { Worker }
+import ./pager { Pager }
 import ./tickets { Ticket }
 import ./timings { Span, Times }
 import ./trees { Tree }
@@ -188,8 +189,9 @@ fn make_call(top: Path, chain: Chain, request: Request, order: Order) -> u8 {
     (early, none)
   } else {
     sockets.receive_signals([:term, :int, :hup], signals => {
+      pager = Pager.install(chain.path(request.address.call, :pager))
       Ticket.of(request).add(top)
-      (found, caught) = wait_for_ending(top, chain, request, signals, edit tree)
+      (found, caught) = wait_for_ending(top, chain, request, signals, pager, edit tree)
 
       // A signal that's still unread here would be dropped.
       (found, caught else signals.next(wait: 0s))
@@ -304,12 +306,14 @@ fn copy_input(edit input: Input, file: io.File, until: Uptime) -> Bool {
 }
 
 // No event tells of a lock's release, so a caller has to poll anyway. It does so often at first,
-// which keeps short calls quick without using up the user's inotify instances.
+// which keeps short calls quick without using up the user's inotify instances. Until its pager has
+// rung, its call is in the queue, and it can sleep for longer.
 fn wait_for_ending(
   top: Path,
   chain: Chain,
   request: Request,
   signals: SignalQueue,
+  take pager: Pager?,
   edit tree: Tree?,
 ) -> (Ending, SignalKind?) {
   // No wait goes past the deadline, and none begins once the call is over.
@@ -330,6 +334,7 @@ fn wait_for_ending(
   }
 
   var signal: SignalKind? = none, next_survey: Uptime? = none, able: WorkerId? = none
+  var silent = pager
   loop {
     invariant next_survey is none or refuse_if_hopeless(top, _, request) returned _
     invariant every SignalQueue.next(_, _) returned caught { caught is none or caught == signal }
@@ -345,8 +350,18 @@ fn wait_for_ending(
     var due = next_survey else continue
     if edit tree is some(wanted) { due = min(due, wanted.catch_up(chain)) }
 
-    pause = ((now - request.made) / 16).clamp(1ms, 50ms)
-    signal = signals.next(wait: min(pause, min(due, request.deadline) - chains.now()))
+    age = now - request.made
+    pause = if silent is none { (age / 16).clamp(1ms, 50ms) } else { max(age, 50ms) }
+
+    // A wait can end just short of its time, and this loop would then spin until it's due.
+    wait = min(pause, min(due + 1ms, request.deadline) - chains.now())
+    if silent is some(listening) {
+      (caught, has_rung) = tasks.race(() => signals.next(wait), () => listening.wait())
+      signal = caught
+      if has_rung { silent = none }
+    } else {
+      signal = signals.next(wait)
+    }
   }
 }
 

@@ -10,6 +10,7 @@ import unix
 import ./calls { Outcome, Request, Signs, Uptime }
 import ./locks
 import ./names { CallId, WorkerId }
+import ./pager
 import ./sweeper
 import ./tickets { Ticket }
 
@@ -17,6 +18,7 @@ import ./tickets { Ticket }
 pub type Part =
   | request   // the Request, which the caller keeps locked
   | input     // the script's standard input
+  | pager     // a named pipe, which wakes the caller when its ticket has left the queue
   | claim     // the ticket once a worker has renamed it, with a Claim in it, which it keeps locked
   | output    // the script's standard output
   | errors    // the script's standard error, up to a limit
@@ -274,6 +276,7 @@ fn Chain.take_ticket(self, ticket: Ticket, to: Part, contents: Str) -> io.File? 
     return none
   }
 
+  pager.ring(@path(ticket.address.call, :pager))
   file
 }
 
@@ -335,6 +338,7 @@ pub fn Chain.settle(self, ticket: Ticket, proposed: Outcome) -> Ending {
   outcome = @reservation_of(call)?.outcome else proposed
   @put(call, :outcome, Ending { outcome, at: now() })
   ticket.remove(@top)
+  pager.ring(@path(call, :pager))
   @ending_of(call) else fail @missing(call, :outcome)
 }
 

@@ -13,6 +13,7 @@ import ./input { Input }
 import ./keeper
 import ./names { Address, Service }
 import ./offers { Jobs, Need, Offer }
+import ./pager { Pager }
 import ./patrol
 import ./scripts { Script }
 import ./sweeper
@@ -21,7 +22,8 @@ import ./turns
 import ./worker
 
 // No file is ever replaced, apart from a report. Each way to change one that exists is kept to the
-// functions whose claims say when they may, or that only remove a ticket, an offer or a turn.
+// functions whose claims say when they may, or that only remove a ticket, an offer or a turn. A
+// pager is a pipe, which keeps nothing.
 claim never uses files except [
   files.read,
   io.create_new,
@@ -41,6 +43,8 @@ claim never uses files except [
   exec.start,
   exec.start_detached,
   exec.check_exists,
+  Pager.install,
+  pager.ring,
 ]
 
 claim never uses io.open_to_write except [Chain.take_ticket]

@@ -1,5 +1,6 @@
 #!/usr/bin/env python3
 """Times deadlocks of hundreds of calls, and the calls that are made beside them."""
+import glob
 import json
 import os
 import signal
@@ -106,7 +107,7 @@ def expect_little_work(office, workers, jobs, calls_each):
     reads = [sum(map(count_reads, pids)) - count for pids, count in zip(groups, before)]
     by_workers, by_callers = (count / (time.monotonic() - started) for count in reads)
     assert by_workers < 12 * queued + 150 * workers * jobs, by_workers
-    assert by_callers < 60 * queued, by_callers
+    assert by_callers < 25 * queued, by_callers
     frozen.send_signal(signal.SIGCONT)
     assert finish_calls(office, callers, calls_each)[1] == []
 
@@ -118,3 +119,19 @@ for shape in (1, 1, 400), (1, 20, 20), (5, 4, 20), (40, 1, 10):
     @test
     def the_work_of_a_queue_is_in_proportion_to_its_length(office):
         expect_little_work(office, *shape)
+
+
+@test
+def a_caller_that_has_queued_for_long_is_woken_and_does_not_rely_on_that(office):
+    worker = office.serve("s", "echo ok")
+    for delay, is_lost in (0.55, False), (0.62, False), (0.69, False), (0.55, True):
+        worker.send_signal(signal.SIGSTOP)
+        caller = office.start("call", "s")
+        time.sleep(delay)
+        if is_lost:
+            os.remove(*glob.glob(office.path("shared/chains/*/*/pager")))
+        continued = time.monotonic()
+        worker.send_signal(signal.SIGCONT)
+        assert finish(caller).stdout == b"ok\n"
+        assert time.monotonic() - continued < (0.35 if is_lost else 0.15)
+        eventually(lambda: not office.leftovers())
