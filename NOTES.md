@@ -82,7 +82,8 @@
   report that can't be saved is only found out after the call. Both exit with 8.
 - A deadlock between chains takes about 250ms to notice. So does the loss of a queued call's last
   worker or its parent, and that of the caller of a script's call which no worker has claimed. If
-  the script ends sooner, the tree says that such a call ended with its parent.
+  the script ends sooner, the tree says that such a call ended with its parent. While a script's
+  worker is frozen, its queued calls can take 1s to notice.
 - A worker logs a line for each call. If someone removes its file from workers/, or it can't read
   the queue, it finishes the calls that it's running, and exits with 8.
 - Calls don't survive a restart of the machine, and none is run after one.

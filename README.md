@@ -132,9 +132,10 @@ that has its need left.
 
 ## Long queues
 
-Each queued caller wakes four times a second, to see that it still has a worker, and 1,280 of them
-take most of four cores. A deadlock of that size is broken within about 2s. If the folder can't have
-named pipes, callers wake twenty times a second, so only about a third as many can wait.
+On four cores, a deadlock of 64 scripts and 1,280 queued calls is broken within about 2s. While they
+wait, those calls take about half a core, and each script that's running about a fiftieth of one.
+Outermost calls that are queued take twice as much. If the folder can't have named pipes, callers
+have to poll, and a few hundred that are queued slow the whole machine.
 
 ## When time is short
 
@@ -178,7 +179,7 @@ a service twice with different needs.
     queue/CALL.ROOT.SERVICE    a ticket for each call that's waiting
     turns/round-N              an empty file, made by the worker that looks for deadlocks next
     chains/ROOT/CALL/request   its ancestry and deadline, locked while its caller lives
-                     pager     a named pipe, which wakes the caller when its ticket leaves the queue
+                     pager     a named pipe, which wakes the caller while it's queued
                      claim     the ticket, once a worker has locked and renamed it
                      outcome   put there by a rename that can't replace, so the first one stands
                      reserved  the outcome of a script that finished in time, for whoever settles it

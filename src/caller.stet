@@ -19,6 +19,10 @@ import ./trees { Tree }
 // How often a queued call checks that some worker could still serve it.
 const survey_interval = 250ms
 
+// The same for a script's call that has a pager. The patrol rings that if the call is hopeless or
+// over, so this only matters while the script's worker is frozen.
+const paged_survey_interval = 1s
+
 // How soon it checks again if it seemed hopeless, but the workers changed or its ticket was in use.
 const retry_interval = 25ms
 
@@ -262,7 +266,7 @@ fn turn_away_if_late(top: Path, chain: Chain, request: Request) -> Admission {
   }
 
   var able: WorkerId? = none
-  match survey(top, request, edit able) {
+  match survey(top, request, edit able, survey_interval) {
     :hopeless(:too_late) => :ended(chain.turn_away(request.address.call))
     :hopeless(_) => :until(chains.now() + survey_interval)
     :again(at) => :until(at)
@@ -306,8 +310,8 @@ fn copy_input(edit input: Input, file: io.File, until: Uptime) -> Bool {
 }
 
 // No event tells of a lock's release, so a caller has to poll anyway. It does so often at first,
-// which keeps short calls quick without using up the user's inotify instances. Until its pager has
-// rung, its call is in the queue, and it can sleep for longer.
+// which keeps short calls quick without using up the user's inotify instances. While its call is
+// queued it has the pager, and can sleep for longer.
 fn wait_for_ending(
   top: Path,
   chain: Chain,
@@ -334,7 +338,7 @@ fn wait_for_ending(
   }
 
   var signal: SignalKind? = none, next_survey: Uptime? = none, able: WorkerId? = none
-  var silent = pager
+  var listening = pager
   loop {
     invariant next_survey is none or refuse_if_hopeless(top, _, request) returned _
     invariant every SignalQueue.next(_, _) returned caught { caught is none or caught == signal }
@@ -342,23 +346,25 @@ fn wait_for_ending(
     if chain.review(request) is some(ending) { return (ending, signal) }
     if signal is not none { return (chain.settle(Ticket.of(request), :canceled), signal) }
 
+    if listening is not none and not io.exists(Ticket.of(request).path(top)) { listening = none }
+    is_patrolled = listening is not none and not request.ancestors.is_empty()
     now = chains.now()
     if now >= (next_survey else now) {
-      next_survey = refuse_if_hopeless(top, chain, request, edit able)
+      interval = if is_patrolled { paged_survey_interval } else { survey_interval }
+      next_survey = refuse_if_hopeless(top, chain, request, edit able, interval)
     }
 
-    var due = next_survey else continue
-    if edit tree is some(wanted) { due = min(due, wanted.catch_up(chain)) }
+    // A wait can end just short of its time, and this loop would then spin until it's due.
+    var due = (next_survey else continue) + 1ms
+    if listening is none and edit tree is some(wanted) { due = min(due, wanted.catch_up(chain)) }
 
     age = now - request.made
-    pause = if silent is none { (age / 16).clamp(1ms, 50ms) } else { max(age, 50ms) }
-
-    // A wait can end just short of its time, and this loop would then spin until it's due.
-    wait = min(pause, min(due + 1ms, request.deadline) - chains.now())
-    if silent is some(listening) {
-      (caught, has_rung) = tasks.race(() => signals.next(wait), () => listening.wait())
+    pause = if listening is none { (age / 16).clamp(1ms, 50ms) } else { max(age * 4, 50ms) }
+    wait = min(pause, min(due, request.deadline) - chains.now())
+    if listening is some(installed) {
+      (caught, has_rung) = tasks.race(() => signals.next(wait), () => installed.wait())
       signal = caught
-      if has_rung { silent = none }
+      if has_rung { next_survey = now }
     } else {
       signal = signals.next(wait)
     }
@@ -389,13 +395,13 @@ type Survey = hopeless(Outcome) | again(Uptime)
 
 // One worker that could start the call is enough, and `able` is the last that was found. If every
 // queued caller looked at every worker, a long queue would take all of the machine's time.
-fn survey(top: Path, request: Request, edit able: WorkerId?) -> Survey {
+fn survey(top: Path, request: Request, edit able: WorkerId?, interval: Duration) -> Survey {
   // The clock is read first, so the call has no more time than this when the workers are seen.
   now = chains.now()
   found = offers.find(top, able, worker => deadlocks.refusal(request, [worker], now) is none)
   if found is some(worker) {
     able = worker.id
-    return :again(next_survey_of(request, [worker], now))
+    return :again(min(now + interval, too_late_at(request, [worker])))
   }
 
   workers = offers.roster(top)
@@ -407,16 +413,21 @@ fn survey(top: Path, request: Request, edit able: WorkerId?) -> Survey {
     }
   }
 
-  :again(next_survey_of(request, workers.living, now))
+  :again(min(now + interval, too_late_at(request, workers.living)))
 }
 
-fn next_survey_of(request: Request, workers: [Worker], now: Uptime) -> Uptime {
-  last_start = deadlocks.last_start(request, workers) else panic("a worker could start it")
-  min(now + survey_interval, last_start + 1us)
+fn too_late_at(request: Request, workers: [Worker]) -> Uptime {
+  (deadlocks.last_start(request, workers) else panic("a worker could start it")) + 1us
 }
 
 // Returns when to try again, or none if the call was refused.
-fn refuse_if_hopeless(top: Path, chain: Chain, request: Request, edit able: WorkerId?) -> Uptime? {
+fn refuse_if_hopeless(
+  top: Path,
+  chain: Chain,
+  request: Request,
+  edit able: WorkerId?,
+  interval: Duration,
+) -> Uptime? {
   // Only this call is refused, only if it's hopeless, and for the reason that was found.
   claim before Chain.refuse(_, refused, outcome) {
     refused == Ticket.of(request)
@@ -440,7 +451,7 @@ fn refuse_if_hopeless(top: Path, chain: Chain, request: Request, edit able: Work
 
   ticket = Ticket.of(request)
   if not io.exists(ticket.path(top)) { return chains.now() + survey_interval }
-  match survey(top, request, edit able) {
+  match survey(top, request, edit able, interval) {
     :again(at) => at
     :hopeless(outcome) => if chain.refuse(ticket, outcome) {
       none

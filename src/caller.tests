@@ -7,7 +7,7 @@ import ./races { Relay, during_relay, interrupt, queue_call, top }
 
 fn survey_once(chain: Chain, request: Request) -> Uptime? {
   var able: WorkerId? = none
-  refuse_if_hopeless(top, chain, request, edit able)
+  refuse_if_hopeless(top, chain, request, edit able, survey_interval)
 }
 
 // Does what the caller of the one queued call does every so often.

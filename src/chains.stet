@@ -18,7 +18,7 @@ import ./tickets { Ticket }
 pub type Part =
   | request   // the Request, which the caller keeps locked
   | input     // the script's standard input
-  | pager     // a named pipe, which wakes the caller when its ticket has left the queue
+  | pager     // a named pipe, which wakes the caller while it's queued
   | claim     // the ticket once a worker has renamed it, with a Claim in it, which it keeps locked
   | output    // the script's standard output
   | errors    // the script's standard error, up to a limit
@@ -193,6 +193,8 @@ pub fn Chain.leave_mark(self, call: CallId, which: Part) {
 
 pub fn Chain.has(self, call: CallId, which: Part) -> Bool { io.exists(@path(call, which)) }
 
+pub fn Chain.page(self, call: CallId) { pager.ring(@path(call, :pager)) }
+
 pub fn Chain.missing(self, call: CallId, which: Part) -> io.Error {
   io.error(@path(call, which), :missing)
 }
@@ -276,7 +278,7 @@ fn Chain.take_ticket(self, ticket: Ticket, to: Part, contents: Str) -> io.File? 
     return none
   }
 
-  pager.ring(@path(ticket.address.call, :pager))
+  @page(ticket.address.call)
   file
 }
 
@@ -338,7 +340,7 @@ pub fn Chain.settle(self, ticket: Ticket, proposed: Outcome) -> Ending {
   outcome = @reservation_of(call)?.outcome else proposed
   @put(call, :outcome, Ending { outcome, at: now() })
   ticket.remove(@top)
-  pager.ring(@path(call, :pager))
+  @page(call)
   @ending_of(call) else fail @missing(call, :outcome)
 }
 

@@ -43,10 +43,6 @@ pub spec fn needs_too_much(worker: Worker, request: Request, now: Uptime) -> Boo
   need > 0s and need > request.deadline - now
 }
 
-fn candidates(request: Request, workers: [Worker]) -> List<Worker> {
-  workers.filter(worker => can_serve(worker, request) and has_place_outside(worker, request))
-}
-
 // Returns the reason to refuse a call whatever else is queued, given the living workers.
 pub fn refusal(request: Request, workers: [Worker], now: Uptime) -> Outcome? {
   // It's let in exactly when some place outside its ancestors could start it in time.
@@ -69,14 +65,20 @@ pub fn refusal(request: Request, workers: [Worker], now: Uptime) -> Outcome? {
   }
 
   if not workers.any(worker => can_serve(worker, request)) { return :no_worker }
-  outside = candidates(request, workers)
-  if outside.is_empty() { return :cycle }
-  if outside.any(worker => can_start(worker, request, now)) { none } else { :too_late }
+  if not workers.any(worker => can_serve(worker, request) and has_place_outside(worker, request)) {
+    return :cycle
+  }
+
+  is_startable =
+    workers.any(worker => can_start(worker, request, now) and has_place_outside(worker, request))
+  if is_startable { none } else { :too_late }
 }
 
 // Returns the last moment at which one of these workers could start a call, if any could.
 pub fn last_start(request: Request, workers: [Worker]) -> Uptime? {
-  needs = candidates(request, workers).map(worker => worker.need_for(request.service))
+  candidates =
+    workers.filter(worker => can_serve(worker, request) and has_place_outside(worker, request))
+  needs = candidates.map(worker => worker.need_for(request.service))
   request.deadline - try needs.min()
 }
 

@@ -1,5 +1,5 @@
-// Wakes a queued caller when its call leaves the queue, through a named pipe. A thousand callers
-// that polled for that would take all of the machine's time.
+// Wakes a queued caller, through a named pipe, when its call leaves the queue or may be hopeless. A
+// thousand callers that polled for that would take all of the machine's time.
 //
 // A ring may be lost, as when a process is killed, so a caller still looks now and then.
 import exec
@@ -19,7 +19,7 @@ pub fn Pager.install(path: Path) -> Pager? {
 // Returns whether it has rung, which it waits for until the task is canceled.
 pub fn Pager.wait(self) -> Bool {
   var bytes = List<u8>()
-  Net.read(@pipe, edit bytes, 1) is not :canceled | :timed_out
+  Net.read(@pipe, edit bytes, 1 << 16) is :ok(_)
 }
 
 // This never waits, and does nothing if no caller is listening.

@@ -49,7 +49,8 @@ pub fn make_rounds(top: Path) {
   }
 }
 
-// Refuses the calls that have left workers waiting on each other.
+// Refuses the calls that have left workers waiting on each other. Those that are hopeless whatever
+// else is queued are for their own callers to refuse, so it wakes them.
 pub fn break_deadlocks(top: Path) {
   claim before refuse_if_stuck(_, _, workers, time) {
     offers.roster(top) returned workers and chains.now() returned time
@@ -65,6 +66,12 @@ pub fn break_deadlocks(top: Path) {
   workers = offers.roster(top)
   for deadlock in deadlocks.find(queued, workers.living, now) {
     refuse_if_stuck(top, deadlock, workers, now)
+  }
+
+  for request in queued {
+    if deadlocks.refusal(request, workers.living, now) is none { continue }
+    joined = Chain.join(top, request.address.root) else continue
+    joined.visit(chain => chain.page(request.address.call))
   }
 }
 

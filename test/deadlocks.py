@@ -107,7 +107,7 @@ def expect_little_work(office, workers, jobs, calls_each):
     reads = [sum(map(count_reads, pids)) - count for pids, count in zip(groups, before)]
     by_workers, by_callers = (count / (time.monotonic() - started) for count in reads)
     assert by_workers < 12 * queued + 150 * workers * jobs, by_workers
-    assert by_callers < 25 * queued, by_callers
+    assert by_callers < 10 * queued, by_callers
     frozen.send_signal(signal.SIGCONT)
     assert finish_calls(office, callers, calls_each)[1] == []
 
@@ -135,3 +135,20 @@ def a_caller_that_has_queued_for_long_is_woken_and_does_not_rely_on_that(office)
         assert finish(caller).stdout == b"ok\n"
         assert time.monotonic() - continued < (0.35 if is_lost else 0.15)
         eventually(lambda: not office.leftovers())
+
+
+@test
+def a_scripts_queued_call_soon_learns_that_its_last_worker_has_gone(office):
+    parent = office.serve("outer", "fcall call s; echo $? > code")
+    for delay, is_frozen, within in (0.3, False, 0.4), (1.1, False, 0.4), (1.1, True, 1.15):
+        worker = office.serve("s", "true")
+        worker.send_signal(signal.SIGSTOP)
+        office.write("code", "")
+        caller = office.start("call", "outer")
+        time.sleep(delay)
+        if is_frozen:
+            parent.send_signal(signal.SIGSTOP)
+        worker.kill()
+        assert eventually(lambda: office.read("code"), seconds=within) == "3\n"
+        parent.send_signal(signal.SIGCONT)
+        finish(caller)
