@@ -4,6 +4,7 @@ import tasks
 import unix { FakeProcess }
 import server/scenarios { run_command }
 import ./calls { Outcome }
+import ./locks
 import ./names { Service }
 import ./offers { Offer }
 import ./races { Relay, during_relay, interrupt, queue_call, top }
@@ -39,6 +40,12 @@ fn Waiter.new(offered: Service, wanted: Service, timeout: Duration? = none) -> W
 }
 
 fn Waiter.outcome(self) -> Outcome? { @chain.ending_of(@child.address.call)?.outcome }
+
+// Whether a worker that came now could claim the call.
+fn Waiter.is_there_to_take(self) -> Bool {
+  ticket = Ticket.of(@child).path(top)
+  io.exists(ticket) and not locks.is_held(ticket)
+}
 
 // What may have happened to a waiting worker's calls, while the lower one's ticket is still queued.
 type Event =
@@ -109,4 +116,43 @@ test "however workers come and go, there's no deadlock while one is spare" (runn
   (first, second) = (Waiter("claim", "coverage"), Waiter("coverage", "claim"))
   during_relay("coverage", runners, () => break_deadlocks(top))
   expect first.outcome() is none and second.outcome() is none
+}
+
+test "a search that's held up refuses nothing once a free worker has come" with scenarios {
+  scenarios.run(look_for_deadlocks, autostart: false, () => {
+    (first, second) = (Waiter("claim", "coverage"), Waiter("coverage", "claim"))
+    (_, change) = interrupt("", 200, () => {
+      spare = Offer.publish(top, ["claim"])
+      _ = tasks.sleep(250ms)
+      (spare, second.is_there_to_take())
+    })
+
+    if change is some((_, true)) { expect second.outcome() is none }
+    expect first.outcome() is none
+  })
+}
+
+test "a call that was slow to be queued doesn't cost a second script its calls" with scenarios {
+  scenarios.run(look_for_deadlocks, autostart: false, () => {
+    (first, second) = (Waiter("claim", "coverage"), Waiter("coverage", "claim"))
+
+    // The first script's older call isn't queued until a later one of its calls has been refused.
+    Ticket.of(first.child).remove(top)
+    later = first.parent.child(
+      first.offer.worker.id,
+      chains.new_call_id(),
+      "coverage",
+      chains.now(),
+      none,
+    )
+    _caller = queue_call(first.chain, later)
+    _ = tasks.sleep(1s)
+    _ = run_command("")
+    expect first.chain.ending_of(later.address.call)?.outcome == :deadlock
+
+    Ticket.of(first.child).add(top)
+    _ = tasks.sleep(1s)
+    _ = run_command("")
+    expect second.outcome() is none and first.outcome() == :deadlock
+  })
 }

@@ -48,7 +48,8 @@ def expect_broken(office, workers, jobs):
     start_workers(office, workers, jobs, 20)
     scripts, refused = finish_calls(office, start_calls(office, 64), 20)
     formed = max(min(map(made, calls)) for calls in scripts)
-    took = min(max(map(ended, calls)) for calls in refused) - formed
+    assert [len(calls) for calls in refused] == [20]
+    took = max(map(ended, refused[0])) - formed
     assert took < 2.5, took
     print(f"broken in {took:.1f}s:", end=" ")
 
@@ -88,6 +89,21 @@ def an_unrelated_call_is_answered_beside_a_deadlock(office):
     time.sleep(max(0, started + 2 - time.monotonic()))
     assert office.ask("other", "3s", within=3) == (0, b"pong\ndone\n", "")
     finish_calls(office, callers, 10)
+
+
+for moment in 1.0, 1.25, 1.5, 1.75, 2.0, 3.0:
+
+    @test
+    def no_call_is_refused_once_a_free_worker_has_come(office):
+        start_workers(office, 1, 64, 10)
+        started = time.monotonic()
+        callers = start_calls(office, 64)
+        time.sleep(max(0, started + moment - time.monotonic()))
+        office.serve("inner", "echo ok")
+        listed = time.clock_gettime(time.CLOCK_BOOTTIME)
+        _, refused = finish_calls(office, callers, 10)
+        assert len(refused) <= 1, len(refused)
+        assert all(ended(span) < listed + 0.25 for calls in refused for span in calls)
 
 
 def expect_little_work(office, workers, jobs, calls_each):
