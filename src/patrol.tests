@@ -57,24 +57,27 @@ type Event =
   | child_out_of_time
   | child_settled
 
+fn Waiter.undergo(self, event: Event) {
+  match event {
+    :nothing => {}
+    :parent_settled => { _ = @chain.settle(Ticket.of(@parent), :canceled) }
+    :parent_caller_lost => @parent_caller.unlock()
+    :parent_worker_lost => @parent_worker.unlock()
+    :child_caller_lost => @child_caller.unlock()
+    :child_out_of_time => { _ = tasks.sleep(10s) }
+    :child_settled => {
+      _ = @chain.settle(Ticket.of(@child), :canceled)
+      Ticket.of(@child).add(top)  // As it is just before `settle` removes it.
+    }
+  }
+}
+
 test "a call isn't refused for a deadlock with one that's about to go" with scenarios {
   scenarios.run(look_for_deadlocks, autostart: false, () => {
     first = Waiter("claim", "coverage", 10s)
     second = Waiter("coverage", "claim")
     event = each(Event.all)
-    match event {
-      :nothing => {}
-      :parent_settled => { _ = first.chain.settle(Ticket.of(first.parent), :canceled) }
-      :parent_caller_lost => first.parent_caller.unlock()
-      :parent_worker_lost => first.parent_worker.unlock()
-      :child_caller_lost => first.child_caller.unlock()
-      :child_out_of_time => { _ = tasks.sleep(10s) }
-      :child_settled => {
-        _ = first.chain.settle(Ticket.of(first.child), :canceled)
-        Ticket.of(first.child).add(top)  // As it is just before `settle` removes it.
-      }
-    }
-
+    first.undergo(event)
     _ = run_command("")
     expect first.outcome() != :deadlock
     expect second.outcome() == if event is :nothing { some(Outcome.deadlock) } else { none }
@@ -155,4 +158,66 @@ test "a call that was slow to be queued doesn't cost a second script its calls" 
     _ = run_command("")
     expect second.outcome() is none and first.outcome() == :deadlock
   })
+}
+
+test "however a deadlock ends, and wherever a search has got to, it costs no call 250ms later"
+    with scenarios {
+  scenarios.run(look_for_deadlocks, autostart: false, () => {
+    (first, second) = (Waiter("claim", "coverage", 10s), Waiter("coverage", "claim"))
+    event = each(Event.all.filter(other => other is not :nothing))
+    (_, was_queued) = interrupt("", 100, () => {
+      first.undergo(event)
+      _ = tasks.sleep(250ms)
+      second.is_there_to_take()
+    })
+
+    if was_queued == true { expect second.outcome() is none }
+    expect first.outcome() != :deadlock
+  })
+}
+
+// One of three scripts has one of its three calls queued, and a search may follow.
+data Arrival { script: Script, call: Script, is_searched: Bool }
+
+type Script = Int where 0 <= it < 3
+
+test "in whatever order calls are made and queued, only the script that closes a ring loses any" (
+  arrivals: [Arrival; 9],
+)
+    with Fs, Disk, FileInfo, FileControl = FakeDisk.new(),
+      Process = FakeProcess.new(),
+      Random = FakeRandom.new() {
+  ring = List.filled_by(3, n => Waiter(Service("s{n}"), Service("s{(n + 1) % 3}")))
+  var unqueued = Map<(Script, Script), Request>(), callers = List<io.File>()
+  for script, waiter in ring {
+    Ticket.of(waiter.child).remove(top)
+    for call in 0..3 {
+      request = waiter.parent.child(
+        waiter.offer.worker.id,
+        chains.new_call_id(),
+        waiter.child.service,
+        chains.now(),
+        none,
+      )
+      callers.push(waiter.chain.open_call(request))
+      unqueued[(script, call)] = request
+      _ = tasks.sleep(1ms)
+    }
+  }
+
+  var queued = List<(Script, Request)>(), waiting = List<Script>()
+  for arrival in arrivals {
+    request = unqueued.swap_remove((arrival.script, arrival.call)) else continue
+    Ticket.of(request).add(top)
+    queued.push((arrival.script, request))
+    waiting.push_unique(arrival.script)
+    _ = tasks.sleep(1s)
+    if arrival.is_searched { break_deadlocks(top) }
+  }
+
+  break_deadlocks(top)
+  for (script, request) in queued {
+    outcome = ring[script].chain.ending_of(request.address.call)?.outcome
+    expect outcome == if waiting.get(2) == script { some(Outcome.deadlock) } else { none }
+  }
 }
