@@ -429,7 +429,7 @@ fn refuse_if_hopeless(
   interval: Duration,
 ) -> Uptime? {
   // Only this call is refused, only if it's hopeless, and for the reason that was found.
-  claim before Chain.refuse(_, refused, outcome) {
+  claim before Chain.refuse(_, refused, outcome, _) {
     refused == Ticket.of(request)
       and was_found_hopeless(top, request)
       and last deadlocks.refusal(request, workers, _) returned some(outcome)
@@ -438,7 +438,7 @@ fn refuse_if_hopeless(
 
   // And it is refused, unless it has left the queue, or the workers changed or one could start it.
   claim if succeeds {
-    Chain.refuse(_, Ticket.of(request), _) called
+    Chain.refuse(_, Ticket.of(request), _, none) called
       or io.exists(Ticket.of(request).path(top)) returned false
       or any offers.find(_, _, _) returned some(worker) {
         any chains.now() returned now { not is_hopeless(request, [worker], now) }

@@ -251,8 +251,24 @@ spec fn is_locked_in_queue(name: Str, ticket: Path) -> Bool {
 }
 
 // Moves a ticket into its call's folder, with `contents` in it. Only one process can, and any other
-// gets none. The file is locked before it has its new name, and until the result is dropped.
-fn Chain.take_ticket(self, ticket: Ticket, to: Part, contents: Str) -> io.File? {
+// gets none. The file is locked before it has its new name, and until the result is dropped. It
+// stays in the queue if `until` comes first.
+fn Chain.take_ticket(
+  self,
+  ticket: Ticket,
+  to: Part,
+  contents: Str,
+  until: Uptime? = none,
+) -> io.File? {
+  // The clock is read last of all, once nobody else can take the ticket.
+  claim before io.rename_new(_, _, _) {
+    if until is some(limit) {
+      after io.File.add(_, _) returned _ {
+        any now() returned time { time < limit }
+      }
+    }
+  }
+
   // It only changes a file that it has locked, and has then seen to be still in the queue.
   claim before io.File.resize(changed, _) { is_locked_in_queue(changed.name, ticket.path(@top)) }
   claim before io.File.add(changed, _) { is_locked_in_queue(changed.name, ticket.path(@top)) }
@@ -271,6 +287,7 @@ fn Chain.take_ticket(self, ticket: Ticket, to: Part, contents: Str) -> io.File? 
   if not (locks.try_lock(file) and io.exists(from)) { return none }
   file.resize(0)
   file.add(contents)
+  if until is some(limit) and now() >= limit { return none }
   io.rename_new(from, @path(ticket.address.call, to), durable: false) catch io.Error {
     reason: :missing | :exists,
     ..,
@@ -284,17 +301,20 @@ fn Chain.take_ticket(self, ticket: Ticket, to: Part, contents: Str) -> io.File? 
 
 // Claims a call by rename. The worker counts as lost when the file that's returned is dropped.
 pub fn Chain.claim_call(self, ticket: Ticket, worker: WorkerId) -> io.File? {
-  claim before Chain.take_ticket(_, taken, to, _) { taken == ticket and to is :claim }
+  claim before Chain.take_ticket(_, taken, to, _, _) { taken == ticket and to is :claim }
 
   @take_ticket(ticket, :claim, json.encode(Claim { worker, at: now() }))
 }
 
 // Gives a call this outcome only if no worker has claimed it. The ticket itself becomes the
-// outcome, so a call that's refused has never run, and never will. Returns whether it was refused.
-pub fn Chain.refuse(self, ticket: Ticket, outcome: Outcome) -> Bool {
-  claim before Chain.take_ticket(_, taken, to, _) { taken == ticket and to is :outcome }
+// outcome, so a call that's refused has never run, and never will. Returns whether it was refused,
+// which it isn't from `until` on.
+pub fn Chain.refuse(self, ticket: Ticket, outcome: Outcome, until: Uptime? = none) -> Bool {
+  claim before Chain.take_ticket(_, taken, to, _, limit) {
+    taken == ticket and to is :outcome and limit == until
+  }
 
-  @take_ticket(ticket, :outcome, json.encode(Ending { outcome, at: now() })) is not none
+  @take_ticket(ticket, :outcome, json.encode(Ending { outcome, at: now() }), until) is not none
 }
 
 // Refuses a call as too late before it has a ticket, and returns the outcome that it then has.

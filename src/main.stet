@@ -66,7 +66,7 @@ claim never uses io.save_or_print except [caller.present_tree]
 // Calls are only made, refused, started and answered by the functions that have claims on that.
 claim never uses Chain.open_call except [caller.call]
 claim never uses Ticket.add except [caller.call]
-claim never uses Chain.refuse except [caller.refuse_if_hopeless, patrol.break_deadlocks]
+claim never uses Chain.refuse except [caller.refuse_if_hopeless, patrol.refuse_if_stuck]
 claim never uses Chain.turn_away except [caller.admit, caller.turn_away_if_late]
 claim never uses Chain.take_ticket except [Chain.claim_call, Chain.refuse]
 claim never uses Chain.put except [Chain.leave_status, Chain.reserve, Chain.settle, Chain.turn_away]
@@ -90,7 +90,9 @@ claim never uses Input.use_up except [caller.make_call]
 claim never uses unix.ProcessControl except [unix.ProcessControl.signal_exact]
 claim before unix.ProcessControl.signal_exact(_, _, kind) { kind is :cont }
 
-claim before Chain.refuse(_, _, outcome) { outcome is :no_worker | :cycle | :deadlock | :too_late }
+claim before Chain.refuse(_, _, outcome, _) {
+  outcome is :no_worker | :cycle | :deadlock | :too_late
+}
 
 claim before Chain.settle(_, _, proposed) {
   proposed is not :no_worker | :cycle | :deadlock | :too_late

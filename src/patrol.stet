@@ -1,13 +1,17 @@
 // What workers do for the whole folder, beside serving calls.
 import io
-import ./calls { Request, Uptime }
+import ./calls { Request }
 import ./chains { Chain }
 import ./deadlocks { Deadlock }
 import ./desk { Desk }
 import ./names { CallId }
-import ./offers { Roster }
+import ./offers { Worker }
 import ./tickets { Ticket }
 import ./turns
+
+// How long a deadlock that's been seen may be acted on. No call may be refused over 250ms after
+// it's over, and the rest of that is for the refusal itself.
+const look_life = 200ms
 
 // Removes what killed processes, or a power cut, have left behind.
 pub fn sweep(top: Path) {
@@ -52,55 +56,61 @@ pub fn make_rounds(top: Path) {
 // Refuses the calls that have left workers waiting on each other. Those that are hopeless whatever
 // else is queued are for their own callers to refuse, so it wakes them.
 pub fn break_deadlocks(top: Path) {
-  claim before refuse_if_stuck(_, _, workers, time) {
-    offers.roster(top) returned workers and chains.now() returned time
-  }
-
-  claim never uses Chain.refuse except [refuse_if_stuck]
-
   queued = waiting_calls(top)
   if queued.is_empty() { return }
 
-  // With a later time, a worker that had since taken a call could seem too slow for it.
   now = chains.now()
-  workers = offers.roster(top)
-  for deadlock in deadlocks.find(queued, workers.living, now) {
-    refuse_if_stuck(top, deadlock, workers, now)
-  }
+  workers = offers.roster(top).living
+  for deadlock in deadlocks.find(queued, workers, now) { refuse_if_stuck(top, deadlock, workers) }
 
   for request in queued {
-    if deadlocks.refusal(request, workers.living, now) is none { continue }
+    if deadlocks.refusal(request, workers, now) is none { continue }
     joined = Chain.join(top, request.address.root) else continue
     joined.visit(chain => chain.page(request.address.call))
   }
 }
 
+// Looks again at just the calls of one deadlock, since the search may have taken long, and refuses
+// as many as it can while that look is fresh. The next search finds any that are left.
+//
 // The folder can't be read in one instant. But a call never returns to the queue, so those that are
 // queued both before and after the workers are listed were all waiting together.
-fn refuse_if_stuck(top: Path, deadlock: Deadlock, workers: Roster, now: Uptime) {
+fn refuse_if_stuck(top: Path, deadlock: Deadlock, expected: [Worker]) {
   // A call is only refused if it's stuck among calls that were all seen to be still waiting, with
-  // workers that a second look agreed on.
-  claim before Chain.refuse(_, refused, outcome) {
+  // workers that two looks agreed on.
+  claim before Chain.refuse(_, refused, outcome, _) {
     outcome is :deadlock
-      and offers.roster(top) returned workers
-      and any deadlocks.stuck_calls(waiting, living, time) returned stuck {
+      and offers.roster.calls.size >= 2
+      and any deadlocks.stuck_calls(waiting, workers, time) returned stuck {
         stuck.any(victim => refused == Ticket.of(victim))
-          and living == workers.living
-          and time == now
-          and every request in waiting { is_still_waiting(top, request) returned true }
+          and chains.now() returned time
+          and (every request in waiting { is_still_waiting(top, request) returned true })
+          and every offers.roster(_) returned seen {
+            seen.living == workers and every offers.roster(_) returned again { again == seen }
+          }
       }
   }
 
-  if offers.roster(top) != workers { return }
+  // And only within 200ms of a moment that came before any of that was seen.
+  claim before offers.roster(_) { chains.now.calls.size >= 1 }
+  claim before is_still_waiting(_, _) { chains.now.calls.size >= 1 }
+  claim before Chain.refuse(_, _, _, until) {
+    until is some(limit) and chains.now.calls[0].result is some(began) and limit <= began + 200ms
+  }
+
+  // With a later time, a worker that had since taken a call could also seem too slow for it.
+  began = chains.now()
+  workers = offers.roster(top)
+  if workers.living != expected or offers.roster(top) != workers { return }
+
   others = deadlock.others.filter(request => is_still_waiting(top, request))
   for request in deadlock.completing {
+    if chains.now() >= began + look_life { return }
     if not is_still_waiting(top, request) { continue }
-    if not deadlocks.stuck_calls(copy others + [request], workers.living, now).has(request) {
-      continue
-    }
-
+    stuck = deadlocks.stuck_calls(copy others + [request], workers.living, began)
+    if not stuck.has(request) { continue }
     joined = Chain.join(top, request.address.root) else continue
-    _ = joined.visit(chain => chain.refuse(Ticket.of(request), :deadlock))
+    _ = joined.visit(chain => chain.refuse(Ticket.of(request), :deadlock, began + look_life))
   }
 }
 

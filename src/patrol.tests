@@ -124,7 +124,7 @@ test "however workers come and go, there's no deadlock while one is spare" (runn
 test "a search that's held up refuses nothing once a free worker has come" with scenarios {
   scenarios.run(look_for_deadlocks, autostart: false, () => {
     (first, second) = (Waiter("claim", "coverage"), Waiter("coverage", "claim"))
-    (_, change) = interrupt("", 200, () => {
+    (_, change) = interrupt("", 160, () => {
       spare = Offer.publish(top, ["claim"])
       _ = tasks.sleep(250ms)
       (spare, second.is_there_to_take())
@@ -165,7 +165,7 @@ test "however a deadlock ends, and wherever a search has got to, it costs no cal
   scenarios.run(look_for_deadlocks, autostart: false, () => {
     (first, second) = (Waiter("claim", "coverage", 10s), Waiter("coverage", "claim"))
     event = each(Event.all.filter(other => other is not :nothing))
-    (_, was_queued) = interrupt("", 100, () => {
+    (_, was_queued) = interrupt("", 160, () => {
       first.undergo(event)
       _ = tasks.sleep(250ms)
       second.is_there_to_take()
