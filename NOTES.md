@@ -1,10 +1,7 @@
 # Notes
 
 ## Open questions
-- **Is a worker with `--jobs` "waiting among a call's ancestors" if it has a place left?** No. The
-  ticket doesn't say, but rule 4 forbids refusing a call that a worker could still get to, and one
-  worker with N jobs is to stand in for N workers. So it only counts as waiting once all N of its
-  places are, and a script can call a service of its own worker, N calls deep.
+None.
 
 ## Rules that must always hold
 1. My call has exactly one outcome, and everyone who looks at it sees the same one.
@@ -12,6 +9,8 @@
 3. A call that my script makes never has a later deadline than mine.
 4. A call is refused when every worker able to serve it is waiting among its own ancestors, in
    all of its places, and never while some worker could still get to it and start it in time.
+   The exception is a deadlock, where each of those workers is waiting, in all of its places, on
+   calls that are stuck in the same way. That's still one if a shorter deadline would have ended it.
 5. The answer that I get is the whole answer to my call, and never a late one to another.
 6. Once I give up, die or run out of time, all the work that was being done for me is stopped,
    within the three limits that README.md gives.
@@ -30,9 +29,12 @@
 14. A call that isn't answered doesn't use up my script's request, within README.md's limits.
 15. Other calls, whether queued or finished, don't cost my call an answer that its script gave in
     time.
+16. A deadlock costs only the calls that completed it, and none more than 250ms after it's over.
 
 ## Other rules
-- A deadlock between separate chains is refused too. Only the call that completed it is.
+- A call completes a deadlock if it's stuck among calls that were queued before it and aren't refused.
+  That goes by when they were queued, and not when they were made. So if a script's first call
+  completes one, its others to the same workers do too.
 - A call is refused as `too_late` when some living workers with a place outside its ancestors offer
   its service, but each needs more than it has left. A worker like that is no way out of a deadlock
   either.
@@ -42,7 +44,8 @@
 - Only its own caller refuses a call as `too_late`. If that's frozen or held up until the
   deadline, the call has timed out.
 - A worker's place counts as waiting for as long as any call below its own is open, even one that
-  its script made in the background. A script holds one place, however many calls it has open.
+  its script made in the background. A script holds one place, however many calls it has open. A
+  worker only counts as waiting once all of its places are.
 - A service that no living worker offers fails at once, so to replace a worker, start the new one
   first.
 - A service's name is 1 to 128 ASCII letters, digits, dots, hyphens or underscores.

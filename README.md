@@ -130,7 +130,16 @@ that has its need left.
   among a call's ancestors, that's in all of its places. A script can call a service of its own
   worker, as long as there's a place that can get to the call.
 
-## Long queues
+## Deadlocks and long queues
+
+If workers are all waiting on each other, the calls that completed that deadlock are refused, and
+the others go on. None is refused more than 250ms after a worker or a place that could get to it
+became free. That has two limits:
+
+- A worker that's frozen in the instant of refusing a call still does so when it's continued. No
+  other worker can take the call meanwhile.
+- A deadlock isn't broken while the machine is too slow to check one call of each of its scripts in
+  200ms. That takes about 10ms for 64 scripts.
 
 On four cores, a deadlock of 64 scripts and 1,280 queued calls is broken within about 2s. While they
 wait, those calls take about half a core, and each script that's running about a fiftieth of one.
@@ -238,9 +247,9 @@ call's ancestors, or needs more time than the call has left.
   `--spare` left it no time. It's then never queued, so no worker can take it.
 - A call is only refused as `deadlock` if it was seen among stuck calls: every worker that could
   start one of them in time had all of its places waiting on them. Each was seen to be still queued,
-  with time left and no ended ancestor, and two looks agreed on the workers. **The deadlock may be
-  over by the time of the refusal.** With hundreds of calls queued, that can be seconds later
-  (REVIEWS.md).
+  with time left and no ended ancestor, and two looks agreed on the workers. The clock is read
+  before all of that, and again just before the rename that refuses the call, which only goes ahead
+  if under 200ms have passed.
 - No other code refuses a call.
 
 **Answers**
@@ -299,7 +308,10 @@ call's ancestors, or needs more time than the call has left.
 - That a timeout is put down to a leftover when one held the answer open, and not otherwise.
 - That every deadlock is broken, by refusing only the calls that complete one, and the tree's times.
   Those are compared with plain models, in which a worker with N jobs is N workers. The report's
-  `limit_ms` is tested by examples. With hundreds of calls queued, a deadlock can take minutes to
-  break, and more calls may be refused than had to be (REVIEWS.md).
+  `limit_ms` is tested by examples.
+- That calls are put in the order in which they were queued, which goes by their tickets' times. If
+  the system's date is set back meanwhile, another script's calls may be refused in their place.
+- That a long queue takes little work, that its callers are woken, and that workers take turns to
+  look for deadlocks. The compiler checks that a place which is running a script lists no folder.
 
 A request's deadline is also checked at run time against its ancestors', whenever it's read.

@@ -112,8 +112,8 @@ pub fn stuck_calls(queued: [Request], workers: [Worker], now: Uptime) -> List<Re
   }
 }
 
-// Returns the calls to refuse so that all the others can go on. `queued` is oldest first, and a
-// call is refused if it completes a deadlock with older ones that aren't.
+// Returns the calls to refuse so that all the others can go on. `queued` is in the order of
+// arrival, and a call is refused if it completes a deadlock with earlier ones that aren't.
 pub fn victims(queued: [Request], workers: [Worker], now: Uptime) -> List<Request> {
   claim every victim in result { stuck_calls(queued, workers, now).has(victim) }
 

@@ -114,11 +114,12 @@ fn refuse_if_stuck(top: Path, deadlock: Deadlock, expected: [Worker]) {
   }
 }
 
-// Returns the queued calls that seem to be keeping scripts waiting, oldest first. An outermost call
-// has no worker waiting for it, so it can't be part of a deadlock.
+// Returns the queued calls that seem to be keeping scripts waiting, in the order that they were
+// queued. An outermost call has no worker waiting for it, so it can't be part of a deadlock.
 fn waiting_calls(top: Path) -> List<Request> {
-  nested =
-    tickets.list(top).map(ticket => ticket.address).filter(address => address.call != address.root)
+  nested = tickets.list_as_queued(top)
+    .map(ticket => ticket.address)
+    .filter(address => address.call != address.root)
   var found = Map<CallId, Request>(), is_over = Map<CallId, Bool>()
   for root, addresses in nested.group_by(address => address.root) {
     joined = Chain.join(top, root) else continue

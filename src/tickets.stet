@@ -35,6 +35,17 @@ pub fn list(top: Path) -> List<Ticket> {
   file_names.filter_map(name => Ticket.parse(name))
 }
 
+// Returns the tickets in the order that they were queued, which on a busy machine isn't the order
+// in which their calls were made. A listing can miss a ticket that comes during it, and yet have a
+// later one. So this stops at the first that an earlier listing didn't have.
+pub fn list_as_queued(top: Path) -> List<Ticket> {
+  earlier = Set.of(list(top).map(ticket => ticket.name()))
+  entries = io.list(folder(top)) catch io.Error { reason: :missing, .. } { [] }
+  queued =
+    entries.sorted_by(entry => entry.stat.modified).filter_map(entry => Ticket.parse(entry.name))
+  copy queued[..queued.find_where(ticket => not earlier.has(ticket.name())) else queued.size]
+}
+
 test "a ticket's name reads back, and nothing else is taken for one" {
   ids = "{"1b".repeat(15)}.{"0a".repeat(15)}"
   expect Ticket.parse("{ids}.estimate.v2")?.name() == "{ids}.estimate.v2"
