@@ -262,6 +262,37 @@ test "a worker finishes its call after one signal, and gives it up at a second" 
   })
 }
 
+type StopSignal = term | int | hup
+type Gap = Int where 0 <= it <= 180
+
+test "a worker only gives up for a signal that comes over 200ms after its first" (
+  first: StopSignal,
+  more: [(Gap, StopSignal)?; 4],
+) with scenarios {
+  with_folder(() => {
+    server = start_worker("-o claim")
+    process = start_call("claim", "sleep=3")
+    var since_first = 0ms, is_given_up = false
+    for (gap, signal) in [(0, first)] + more.filter_map(next => next) {
+      // The simulated machine is too slow to tell which side of the limit such a signal is on.
+      pause = if 190ms < since_first + 1ms * gap < 210ms { 1ms * gap + 20ms } else { 1ms * gap }
+      wait(pause)
+      since_first += pause
+      if server.wait_for_exit(0s) is not none { break }
+      server.signal(match signal {
+        :term => :term
+        :int => :int
+        :hup => :hup
+      })
+
+      if since_first > 200ms { is_given_up = true }
+    }
+
+    expect process.wait_for_exit(1m) == if is_given_up { 7 } else { 0 }
+    expect server.wait_for_exit(5s) == 0
+  })
+}
+
 test "a call fails at once if nobody offers its service, or when the last worker goes"
     with scenarios {
   with_folder(() => {

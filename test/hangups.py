@@ -40,6 +40,16 @@ def a_later_one_gives_the_call_up(office):
     expect(terminate_twice(office, 0.5), 7, "its worker was lost")
 
 
+@test
+def an_idle_worker_exits_with_0_however_many_come_as_it_does(office):
+    for _ in range(20):
+        worker = office.serve("s", SCRIPT)
+        started = time.monotonic()
+        while worker.poll() is None and time.monotonic() < started + 0.1:
+            worker.terminate()
+        assert worker.wait(1) == 0
+
+
 def stop_in_terminal(office, prefix, stop):
     """Runs a worker in the foreground of an interactive bash, and has `stop` use its terminal."""
     shell, terminal = pty.fork()
