@@ -73,6 +73,8 @@ None.
 - A place takes no call until its last script and that one's leftovers have gone, so a call that's
   queued meanwhile can run out of time without having run.
 - Calls are taken oldest first, but the scripts of those that are taken together start in any order.
+- The 200ms in which signals count as one go by when the worker reads them. So all that came while
+  it was frozen count as one.
 - A worker that has withdrawn its offer takes no more calls, even from its own scripts.
 - A script isn't the leader of its process group, which it shares with its keeper. If the keeper is
   killed before it has said how the script ended, the call has `crashed`. That's only known once all

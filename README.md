@@ -37,7 +37,8 @@ output of any that shouldn't be waited for. If one holds it until the deadline, 
 
 Repeat `--offer` for several services. A worker runs one call at a time, unless it has `--jobs`
 (below). At SIGTERM, SIGINT or SIGHUP it withdraws its offer and finishes every call that it's
-running, and at a second signal it gives them all up.
+running. Signals within 200ms of the first count as that one, since closing a terminal or one Ctrl-C
+can send several. At a later one it gives them all up.
 
 A script makes calls of its own with `fcall call`, and they become its children. It gets
 `FCALL_SERVICE`, `FCALL_REMAINING_MS` (as of its start), `FCALL_ANCESTRY` (the services above it,

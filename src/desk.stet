@@ -8,6 +8,9 @@ import ./names { Address }
 // How often a worker that has room for a call removes leftovers.
 const sweep_interval = 5s
 
+// One hangup or Ctrl-C can bring several signals, so those this soon after the first count as it.
+const signal_echo = 200ms
+
 pub locked port Desk = State {
   ring,
   answer_bell,
@@ -18,7 +21,7 @@ pub locked port Desk = State {
   remove_place,
   has_places,
   add_signal,
-  signals,
+  is_giving_up,
   add_failure,
   failure,
   is_closed,
@@ -29,7 +32,8 @@ pub type State {
   running_calls: List<Address> = [],
   is_rung: Bool = false,
   next_sweep: Uptime = 0s,
-  signal_count: Int = 0,
+  first_signal: Uptime? = none,
+  has_later_signal: Bool = false,
   first_failure: io.Error? = none,
 }
 
@@ -65,12 +69,15 @@ fn State.remove_place(edit self) {
 
 fn State.has_places(self) -> Bool { @places > 0 }
 
-fn State.add_signal(edit self) {
-  @signal_count += 1
+fn State.add_signal(edit self, now: Uptime) {
+  first = @first_signal else now
+  @first_signal = first
+  if now - first > signal_echo { @has_later_signal = true }
   changed.wake_all()
 }
 
-fn State.signals(self) -> Int { @signal_count }
+// The first signal lets the running calls finish, and a later one doesn't.
+fn State.is_giving_up(self) -> Bool { @has_later_signal }
 
 fn State.add_failure(edit self, take problem: io.Error) {
   if @first_failure is none { @first_failure = problem }
@@ -80,7 +87,7 @@ fn State.add_failure(edit self, take problem: io.Error) {
 fn State.failure(self) -> io.Error? { @first_failure }
 
 // Whether the worker is to take no more calls.
-fn State.is_closed(self) -> Bool { @signal_count > 0 or @first_failure is not none }
+fn State.is_closed(self) -> Bool { @first_signal is not none or @first_failure is not none }
 
 // Returns true when it's this place's turn to look at the queue, or false once the desk is closed.
 pub fn wait_for_turn() -> Bool {

@@ -52,7 +52,7 @@ pub fn serve(top: Path, services: [Service], needs: [Need], jobs: Jobs, command:
 
 fn listen_for_signals(signals: SignalQueue, offer: Offer) {
   while signals.next() is not none {
-    Desk.add_signal()
+    Desk.add_signal(chains.now())
     stop_offering(offer)
   }
 }
@@ -234,8 +234,7 @@ fn Server.supervise(self, chain: Chain, request: Request, script: Script) -> End
     if chain.review(request) is some(ending) { return ending }
     if result is some(outcome) { return @finish(chain, request, script, outcome) }
 
-    // The first signal lets this call finish, and a second doesn't.
-    if Desk.signals() > 1 { return chain.settle(Ticket.of(request), :worker_lost) }
+    if Desk.is_giving_up() { return chain.settle(Ticket.of(request), :worker_lost) }
 
     // The caller may be the one to find that time is up, so it's told of this beforehand.
     if script.is_output_held(chain, request.address.call) {

@@ -5,6 +5,7 @@ import os
 import resource
 import signal
 import subprocess
+import time
 
 from harness import eventually, expect, finish, is_running, test
 
@@ -311,6 +312,7 @@ CHATTY = """
 
 def give_up(_, worker):
     worker.terminate()
+    time.sleep(0.5)
     worker.send_signal(signal.SIGHUP)
 
 
