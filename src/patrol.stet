@@ -103,7 +103,13 @@ fn refuse_if_stuck(top: Path, deadlock: Deadlock, expected: [Worker]) {
   workers = offers.roster(top)
   if workers.living != expected or offers.roster(top) != workers { return }
 
-  others = deadlock.others.filter(request => is_still_waiting(top, request))
+  var others = List<Request>()
+  for request in deadlock.others {
+    invariant every kept in others { is_still_waiting(top, kept) returned true }
+
+    if is_still_waiting(top, request) { others.push(request) }
+  }
+
   for request in deadlock.completing {
     if chains.now() >= began + look_life { return }
     if not is_still_waiting(top, request) { continue }
