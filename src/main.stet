@@ -43,11 +43,12 @@ claim never uses files except [
   exec.start,
   exec.start_detached,
   exec.check_exists,
-  Pager.install,
-  pager.ring,
+  file_details.make_pipe,
+  exec.Exec.open_stream,
 ]
 
 claim never uses io.open_to_write except [Chain.take_ticket]
+claim never uses exec.Exec.open_stream except [Pager.install, pager.ring]
 claim never uses io.File.resize except [Chain.take_ticket]
 claim never uses io.rename_new except [Chain.take_ticket, Chain.put]
 claim never uses io.remove_tree except [chains.remove_if_unused]
