@@ -94,8 +94,7 @@ fn Chain.leave(self) {
   }
 }
 
-// The most calls that a chain can have for a caller or a worker to remove it, which takes about
-// 15ms.
+// The most calls that a chain can have for a caller or a worker to remove it, in about 15ms.
 const small_chain = 100
 
 // Removes the chains that nobody is using, and the tickets of those that are gone. Only a sweeper

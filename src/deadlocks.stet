@@ -140,18 +140,17 @@ fn kind_of(request: Request, workers: [Worker], now: Uptime) -> (CallId?, Servic
 pub data Deadlock { others: List<Request>, completing: List<Request> }
 
 // Returns the `victims`, with what holds them up. Calls that are alike share the fate of the
-// oldest, so the time that this takes depends on the number of scripts far more than on that of
+// first, so the time that this takes depends on the number of scripts far more than on that of
 // their calls.
 pub fn find(queued: [Request], workers: [Worker], now: Uptime) -> List<Deadlock> {
   kinds = queued.group_by(request => kind_of(request, workers, now))
-  oldest = kinds.map((_, alike) => alike[0])
-  refused = victims(oldest, workers, now)
+  firsts = kinds.map((_, alike) => alike[0])
+  refused = victims(firsts, workers, now)
   refused.map(victim => {
-    beside = oldest.filter(request => request == victim or not refused.has(request))
+    beside = firsts.filter(request => request == victim or not refused.has(request))
     Deadlock {
       others: stuck_calls(beside, workers, now).filter(request => request != victim),
-      completing: kinds.get(kind_of(victim, workers, now))
-        else panic("it's the oldest of its kind"),
+      completing: kinds.get(kind_of(victim, workers, now)) else panic("it's the first of its kind"),
     }
   })
 }

@@ -1,5 +1,4 @@
-// Starts `fcall sweep`, which removes large chains so that no caller or worker has to wait for
-// that.
+// Starts `fcall sweep`, which removes large chains so that no caller or worker has to.
 import error
 import exec
 import io

@@ -101,7 +101,7 @@ pub fn Tree.finish(edit self, chain: Chain, request: Request, ending: Ending) ->
   @ended[@first] = ended_call(chain, request, ending, chain.children_of(@first))
   var spans = List<Span>(), unvisited: List<CallId> = [@first]
   while unvisited.pop() is some(call) {
-    children = copy @ended_call(call).children
+    children = copy @entry(call).children
     for id in children {
       if @ended.has(id) { continue }
       child = request_of(chain, id)
@@ -109,7 +109,7 @@ pub fn Tree.finish(edit self, chain: Chain, request: Request, ending: Ending) ->
       @ended[id] = ended_call(chain, child, settled, chain.children_of(id))
     }
 
-    ended = @ended_call(call)
+    ended = @entry(call)
     spans.push(Span {
       call,
       service: ended.service,
@@ -118,7 +118,7 @@ pub fn Tree.finish(edit self, chain: Chain, request: Request, ending: Ending) ->
       outcome: ended.outcome,
       start: ended.life.from - request.made,
       limit: max(ended.deadline - ended.life.from, 0s),
-      times: timings.split(ended.life, ended.claimed?.at, children.map(id => @ended_call(id).life)),
+      times: timings.split(ended.life, ended.claimed?.at, children.map(id => @entry(id).life)),
     })
 
     unvisited.append(children.reversed())
@@ -127,6 +127,6 @@ pub fn Tree.finish(edit self, chain: Chain, request: Request, ending: Ending) ->
   spans
 }
 
-fn Tree.ended_call(self, call: CallId) -> read EndedCall {
+fn Tree.entry(self, call: CallId) -> read EndedCall {
   @ended.get(call) else panic("a call is read before it's visited")
 }

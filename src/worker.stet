@@ -190,8 +190,7 @@ fn Server.run(self, chain: Chain, ticket: Ticket, measured: Duration?) -> Ending
   // A place doesn't go on to another call without stopping this one's script, whatever fails.
   claim after Script.start(_, _, _, _, _) returned _ { Script.stop called }
 
-  // Nor does it list any calls or workers meanwhile. However many there are, it sees the script
-  // end.
+  // Nor does it list calls or workers meanwhile, so no number of them can hold up the answer.
   claim never uses io.list_names
   claim never uses io.list
 
