@@ -1,7 +1,9 @@
 # Notes
 
 ## Open questions
-None.
+- **Does an answered call use up its input file if the caller then doesn't exit with 0?** Yes if it
+  had begun to print, as when the report can't be saved. No if a signal came first, since nobody
+  then gets that answer. The ticket only says that an answered call uses it up.
 
 ## Rules that must always hold
 1. My call has exactly one outcome, and everyone who looks at it sees the same one.
@@ -15,7 +17,8 @@ None.
 6. Once I give up, die or run out of time, all the work that was being done for me is stopped,
    within the three limits that README.md gives.
 7. I never wait past my deadline, whoever has died or frozen, unless I'm slow to read what I get.
-   With up to 20,000 calls below mine, my caller has ended within 250ms of its outcome.
+   With up to 20,000 calls below mine, my caller has ended within 250ms of its outcome, within
+   README.md's limits.
 8. If my script answers or fails in time, I get that outcome by my deadline, whatever it left
    running in the background, unless its keeper is killed.
 9. However much a script prints as errors, its call stores and passes on no more than 1 MiB of them.
@@ -32,9 +35,9 @@ None.
 16. A deadlock costs only the calls that completed it, and none more than 250ms after it's over.
 
 ## Other rules
-- A call completes a deadlock if it's stuck among calls that were queued before it and aren't refused.
-  That goes by when they were queued, and not when they were made. So if a script's first call
-  completes one, its others to the same workers do too.
+- A call completes a deadlock if it's stuck among calls that were queued before it and aren't
+  refused. That goes by when they were queued, and not when they were made. If a script's first call
+  completes one, so do its others to the same service.
 - A call is refused as `too_late` when some living workers with a place outside its ancestors offer
   its service, but each needs more than it has left. A worker like that is no way out of a deadlock
   either.
@@ -55,7 +58,6 @@ None.
   waiting for the rest, and reads none of it if that's so from the start.
 - A signal that comes after the call has its outcome doesn't change that outcome, but the exit code
   isn't 0, and Ctrl-C still ends the caller. None, part or all of the answer has been printed then.
-  An input file is only used up if the caller had got as far as printing.
 - A call in a script reads what's left of the script's own input, unless it's given another.
 - A failed script's output is dropped. Its standard error is passed on when the call ends.
 - The cut at 1 MiB counts bytes, so it may split a character. A line about a cut that one of the

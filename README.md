@@ -88,11 +88,15 @@ deadline, as it would any program.
   `limit_ms`, which is the time from when it was made to its deadline, or 0 if it had none left.
 
 With up to 20,000 calls below it, a caller has ended within 250ms of its outcome, with its tree and
-report whole. It reads each call as that ends, so one that's been frozen first has to catch up, at
-about 50ms for 1,000 calls. A larger tree is whole too, but each further 20,000 calls add about
-100ms after the outcome, even past the deadline, and 25 MB of memory. With no tree or report, it's
-about 15ms and little memory. Either way, each call keeps about 24 KB of the disk until its chain
-is removed, which takes about 3s for 20,000.
+report whole. It reads each call as that ends, so these take longer, even past the deadline:
+
+- A larger tree is whole too, but each further 20,000 calls add about 100ms after the outcome, and
+  25 MB of memory. With no tree or report, it's about 15ms and little memory.
+- Calls that are still open at the outcome all end at once, which takes about 40ms for each 100 on
+  four cores. So over about 500 of those make the caller late.
+- A caller that's been frozen has to catch up, at about 50ms for 1,000 calls.
+
+Each call keeps about 24 KB of the disk until its chain is removed, which takes about 3s for 20,000.
 
 | Exit code | Outcome in the report | Meaning |
 |-|-|-|
@@ -187,7 +191,7 @@ a service twice with different needs.
 
     workers/ID                 a worker's services, needs and jobs, locked while it lives
     queue/CALL.ROOT.SERVICE    a ticket for each call that's waiting
-    turns/round-N              an empty file, made by the worker that looks for deadlocks next
+    turns/round-N              an empty file, whose maker looks for deadlocks in that 250ms
     chains/ROOT/CALL/request   its ancestry and deadline, locked while its caller lives
                      pager     a named pipe, which wakes the caller while it's queued
                      claim     the ticket, once a worker has locked and renamed it

@@ -1,5 +1,7 @@
 # Reviews
 
+Bugs 1, 2 and 4 have since been fixed, as have the hangup and the empty fallback. The rest stand.
+
 ## 2027-01-09, of ef092f2
 
 Three bugs, seen in the built program on four cores. The first two need hundreds of queued calls.
