@@ -11,7 +11,6 @@ const longest_read = 10ms
 
 data EndedCall {
   service: Service,
-  ancestors: Size,
   life: Interval,
   outcome: Outcome,
   deadline: Uptime,
@@ -86,7 +85,6 @@ fn ended_call(
   if claimed is some(late) and late.at > ending.at { claimed = none }
   EndedCall {
     service: request.service,
-    ancestors: request.ancestors.size,
     life: Interval { from: request.made, to: ending.at },
     outcome: ending.outcome,
     deadline: request.deadline,
@@ -99,13 +97,16 @@ fn ended_call(
 // settled here, since its parent has ended.
 pub fn Tree.finish(edit self, chain: Chain, request: Request, ending: Ending) -> List<Span> {
   @ended[@first] = ended_call(chain, request, ending, chain.children_of(@first))
-  var spans = List<Span>(), unvisited: List<CallId> = [@first]
-  while unvisited.pop() is some(call) {
+  var spans = List<Span>(), unvisited: List<(CallId, Size)> = [(@first, 0)]
+  while unvisited.pop() is some((call, depth)) {
     children = copy @entry(call).children
     for id in children {
       if @ended.has(id) { continue }
       child = request_of(chain, id)
-      settled = chain.review(child) else panic("its parent has ended")
+
+      // Its parent has ended, so it can only go on if its request doesn't name that parent.
+      settled = chain.review(child)
+        else fail chains.Damaged { path: chain.path(id, :request).display() }
       @ended[id] = ended_call(chain, child, settled, chain.children_of(id))
     }
 
@@ -113,7 +114,7 @@ pub fn Tree.finish(edit self, chain: Chain, request: Request, ending: Ending) ->
     spans.push(Span {
       call,
       service: ended.service,
-      depth: ended.ancestors - request.ancestors.size,
+      depth,
       worker: ended.claimed?.worker,
       outcome: ended.outcome,
       start: ended.life.from - request.made,
@@ -121,7 +122,7 @@ pub fn Tree.finish(edit self, chain: Chain, request: Request, ending: Ending) ->
       times: timings.split(ended.life, ended.claimed?.at, children.map(id => @entry(id).life)),
     })
 
-    unvisited.append(children.reversed())
+    for id in reverse children { unvisited.push((id, depth + 1)) }
   }
 
   spans

@@ -1,5 +1,6 @@
 import clock { FakeRandom }
 import io
+import json
 import system { FakeDisk }
 import tasks
 import unix { FakeProcess }
@@ -44,4 +45,19 @@ test "a tree that's read as it grows is the one that would be read at the end" (
   var unread = Tree.below(made[0])
   expect spans == unread.finish(chain, made[0], ending)
   expect spans.map(span => span.call).sorted() == made.map(request => request.address.call).sorted()
+}
+
+test "a call whose request doesn't name its parent is damaged" {
+  chain = Chain.create(top)
+  parent = Request.outermost(chain.root, "batch", chains.now(), 1h)
+  child = parent.child(WorkerId("w"), chains.new_call_id(), "item", chains.now(), none)
+  _callers = [parent, child].map(request => queue_call(chain, request))
+  chain.list_under_parent(child)
+  stray = Request.outermost(child.address.call, "item", chains.now(), 1h)
+  io.open_to_write(chain.path(child.address.call, :request)).resize(0)
+  io.open_to_write(chain.path(child.address.call, :request)).add(json.encode(stray))
+
+  var tree = Tree.below(parent)
+  ending = chain.settle(Ticket.of(parent), :canceled)
+  expect tree.finish(chain, parent, ending) fails chains.Damaged { .. }
 }
