@@ -1,46 +1,35 @@
 # Notes
 
-## Open questions
-- **Does an answered call use up its input file if the caller then doesn't exit with 0?** Yes if it
-  had begun to print, as when the report can't be saved. No if a signal came first, since nobody
-  then gets that answer. The ticket only says that an answered call uses it up.
-
 ## Rules that must always hold
+Each holds within the limits that README.md gives.
+
 1. My call has exactly one outcome, and everyone who looks at it sees the same one.
 2. My call's script runs at most once, and never if the call was refused.
-3. A call that my script makes never has a later deadline than mine.
-4. A call is refused when every worker able to serve it is waiting among its own ancestors, in
-   all of its places, and never while some worker could still get to it and start it in time.
-   The exception is a deadlock, where each of those workers is waiting, in all of its places, on
-   calls that are stuck in the same way. That's still one if a shorter deadline would have ended it.
+3. A call that my script makes never has a later deadline than mine. With `--spare` it ends at least
+   that long before mine, or at once if it's already later than that.
+4. A call is refused when every worker able to serve it is waiting among its own ancestors, in all
+   of its places. It's never refused while some worker could still get to it and start it in time,
+   unless it completed a deadlock, and then no more than 250ms after that's over.
 5. The answer that I get is the whole answer to my call, and never a late one to another.
-6. Once I give up, die or run out of time, all the work that was being done for me is stopped,
-   within the three limits that README.md gives.
-7. I never wait past my deadline, whoever has died or frozen, unless I'm slow to read what I get.
-   With up to 20,000 calls below mine, my caller has ended within 250ms of its outcome, within
-   README.md's limits.
-8. If my script answers or fails in time, I get that outcome by my deadline, whatever it left
-   running in the background, unless its keeper is killed.
-9. However much a script prints as errors, its call stores and passes on no more than 1 MiB of them.
-10. My script never starts with less time than its worker needs: its `FCALL_REMAINING_MS` is at
-    least that.
-11. My script's call with `--spare` ends at least that long before the script's own deadline, or at
-    once if it's already later than that.
-12. My worker never has more scripts running than its `--jobs`, within the same three limits.
-13. Stopping one call's script never stops or delays an unrelated call that the same worker is
-    running.
-14. A call that isn't answered doesn't use up my script's request, within README.md's limits.
-15. Other calls, whether queued or finished, don't cost my call an answer that its script gave in
-    time.
-16. A deadlock costs only the calls that completed it, and none more than 250ms after it's over.
+6. Once I give up, die or run out of time, all the work that was being done for me is stopped.
+7. I never wait past my deadline, whoever has died or frozen, and with up to 20,000 calls below
+   mine, my caller has ended within 250ms of its outcome. If my script answers or fails in time,
+   that's the outcome, whatever it left running and whatever other calls are queued or finished,
+   unless its worker is frozen or held up, or its keeper is killed.
+8. However much a script prints as errors, its call stores and passes on no more than 1 MiB of them.
+9. My script never starts with less time than its worker needs: its `FCALL_REMAINING_MS` is at least
+   that.
+10. My worker never has more scripts running than its `--jobs`. Stopping one of them never stops an
+    unrelated call, and never delays one unless a debugger is in the way.
+11. My call uses up its input file once it has begun to print its answer, and never otherwise.
 
 ## Other rules
+- Calls are in a deadlock if each worker that could start one of them in time is waiting, in all of
+  its places, on calls that are stuck in the same way. That's still one if a shorter deadline would
+  have ended it.
 - A call completes a deadlock if it's stuck among calls that were queued before it and aren't
   refused. That goes by when they were queued, and not when they were made. If a script's first call
   completes one, so do its others to the same service.
-- A call is refused as `too_late` when some living workers with a place outside its ancestors offer
-  its service, but each needs more than it has left. A worker like that is no way out of a deadlock
-  either.
 - A need is met if that much time is left when the worker takes the call.
 - A need is compared with the whole milliseconds that are left, so `1.5ms` works as `2ms`. A worker
   may repeat an offer with the same need, however that's written.
@@ -49,8 +38,8 @@
 - A worker's place counts as waiting for as long as any call below its own is open, even one that
   its script made in the background. A script holds one place, however many calls it has open. A
   worker only counts as waiting once all of its places are.
-- A service that no living worker offers fails at once, so to replace a worker, start the new one
-  first.
+- A call to a service that no living worker offers fails as soon as its input has been read, so to
+  replace a worker, start the new one first.
 - A service's name is 1 to 128 ASCII letters, digits, dots, hyphens or underscores.
 - A request is empty if standard input is a terminal. Otherwise all of it is read before the call is
   queued, and that time counts as queued, and against the deadline. A signal during that read ends
@@ -89,8 +78,8 @@
   report that can't be saved is only found out after the call. Both exit with 8.
 - A deadlock between chains takes about 250ms to notice. So does the loss of a queued call's last
   worker or its parent, and that of the caller of a script's call which no worker has claimed. If
-  the script ends sooner, the tree says that such a call ended with its parent. While a script's
-  worker is frozen, its queued calls can take 1s to notice.
+  the script ends sooner, the tree says that such a call ended with its parent, unless the answer is
+  read slowly. While a script's worker is frozen, its queued calls can take 1s to notice.
 - A worker logs a line for each call. If someone removes its file from workers/, or it can't read
   the queue, it finishes the calls that it's running, and exits with 8.
 - Calls don't survive a restart of the machine, and none is run after one.
