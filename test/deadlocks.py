@@ -1,9 +1,9 @@
 #!/usr/bin/env python3
-"""Times deadlocks of hundreds of calls, and the calls that are made beside them."""
+"""Times deadlocks of up to hundreds of calls, and the calls that are made beside them."""
 import time
 
 from crowds import finish_calls, start_calls
-from harness import keep_load_apart, test
+from harness import ask_together, keep_load_apart, test
 
 keep_load_apart()
 
@@ -37,6 +37,18 @@ def expect_broken(office, workers, jobs):
 def expect_served(office, workers, jobs):
     start_workers(office, workers, jobs, 20)
     assert finish_calls(office, start_calls(office, 63), 20)[1] == []
+
+
+@test
+def a_deadlock_is_broken_though_a_deadline_would_have_ended_it(office):
+    script = """case $FCALL_SERVICE in
+        a) sleep 0.2; fcall call y --timeout 2s;;
+        b) sleep 0.4; fcall call x; echo $?;;
+        *) echo ok;; esac"""
+    office.serve("a x", script)
+    office.serve("b y", script)
+    a, b = ask_together(office, (0, "a", "60s"), (0, "b", "60s"))
+    assert a[:2] == (0, b"ok\n") and b[:2] == (0, b"4\n") and max(a[3], b[3]) < 1, (a, b)
 
 
 @test

@@ -1,7 +1,8 @@
 #!/usr/bin/env python3
-"""Tests what a call leaves of its input for whatever reads it next, which takes real files."""
+"""Tests how a call reads real files and terminals, and what it leaves for their next reader."""
 import itertools
 import os
+import pty
 import signal
 import tempfile
 
@@ -138,3 +139,33 @@ def what_is_added_to_a_file_during_a_call_is_left_for_the_next_reader(office):
     for skip, rest in ("", b"a\nb\n"), ("read x;", b"b\n"):
         office.write("in", "a\nb\n")
         assert office.shell(f"{{ {skip} fcall call s; echo; cat; }} < in") == rest + b"\nlater\n"
+
+
+@test
+def a_call_uses_up_its_input_file_once_it_has_begun_to_print(office):
+    office.serve("good", "cat")
+    office.serve("bad", "exit 1")
+    office.write("in", "1\n2\n")
+    unsaved_report = "{ fcall call good --report missing/r; echo $?; cat; } < in"
+    assert office.shell(unsaved_report) == b"1\n2\n8\n"
+    for service, printed in ("bad", b"got 1\ngot 2\n"), ("good", b"got 1\n2\n"):
+        loop = f"while read n; do echo got $n; fcall call {service}; done < in"
+        assert office.shell(loop) == printed, service
+
+
+@test
+def input_that_cannot_be_read_runs_no_script(office):
+    office.serve("s", "echo >> ran; wc -c")
+    for redirection in "<&-", "< .":
+        assert office.shell(f"fcall call s {redirection}; echo $?") == b"8\n", redirection
+    eventually(lambda: not office.leftovers())
+    assert office.read("ran") == ""
+
+
+@test
+def a_terminal_is_an_empty_request(office):
+    office.serve("s", "echo >> ran; wc -c")
+    keyboard, terminal = pty.openpty()
+    os.write(keyboard, b"typed\n")
+    result = finish(office.start("call", "s", stdin=terminal))
+    assert (result.returncode, result.stdout) == (0, b"0\n"), result

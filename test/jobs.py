@@ -114,6 +114,19 @@ def at_a_second_or_if_it_is_killed_they_are_all_stopped(office):
 
 
 @test
+def a_worker_that_is_finishing_takes_no_call_from_its_own_script(office):
+    worker = office.serve("inner outer", """
+        [ $FCALL_SERVICE = inner ] && exec echo ok
+        sleep 0.6; fcall call inner; echo $?""", jobs=4)
+    caller = office.start("call", "outer")
+    time.sleep(0.3)
+    worker.terminate()
+    result = finish(caller)
+    assert (result.returncode, result.stdout) == (0, b"3\n"), result
+    assert worker.wait(1) == 0
+
+
+@test
 def jobs_are_a_whole_number_from_1_to_64(office):
     for jobs in "0", "-1", "65", "1.5", "two":
         expect(office.run("serve", "--offer", "s", "--jobs", jobs, "true"), 2, "--jobs")
