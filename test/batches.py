@@ -1,11 +1,10 @@
 #!/usr/bin/env python3
 """Times how a call ends when it has thousands of calls below it."""
-import json
 import os
 import signal
 import time
 
-from harness import eventually, keep_load_apart, test
+from harness import ended, eventually, keep_load_apart, since_boot, test
 
 keep_load_apart()
 
@@ -28,7 +27,7 @@ def run_timed(office, *arguments):
 
 def expect_every_call(office, report):
     """Each call that a worker ran is in the report, once."""
-    calls = [span["call"] for span in json.loads(office.read(report))]
+    calls = [span["call"] for span in office.read_report(report)]
     ran = {line.split(".")[1][:30] for line in office.read("log").splitlines() if " item " in line}
     assert len(calls) == len(set(calls)) and ran and ran <= set(calls), (len(calls), len(ran))
     return len(calls)
@@ -83,10 +82,6 @@ PRELUDE = """repeat() {
 """
 
 
-def since_boot():
-    return time.clock_gettime(time.CLOCK_BOOTTIME)
-
-
 def expect_prompt_end(office, shape, outcome, end):
     """Has `end` end a batch, given its caller and worker. With no outcome, returns the worker."""
     helpers = [
@@ -107,13 +102,12 @@ def expect_prompt_end(office, shape, outcome, end):
         helper.kill()
     end(caller, worker)
     caller.wait()
-    ended = since_boot()
+    exited = since_boot()
     if outcome is None:
         return worker
 
-    # A call's id begins with when it was made.
-    first = json.loads(office.read("r"))[0]
-    late = ended - int(first["call"][:14], 16) / 1e6 - first["times_ms"]["total"] / 1e3
+    first = office.read_report("r")[0]
+    late = exited - ended(first)
     assert first["outcome"] == outcome and late < 0.25, (first, late)
     if worker.poll() is None:
         assert office.ask("other", "500ms", within=1) == (0, b"ok\n", "")

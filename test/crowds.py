@@ -1,6 +1,4 @@
 """Helpers for the scripts that have many chains call `outer` at once."""
-import json
-
 from harness import finish
 
 
@@ -14,7 +12,7 @@ def start_calls(office, count):
 def finish_calls(office, callers, calls_each):
     """Returns the calls that each script made, and those that were refused, by script."""
     assert [finish(caller).returncode for caller in callers] == [0] * len(callers)
-    scripts = [json.loads(office.read(f"r{number}"))[1:] for number in range(len(callers))]
+    scripts = [office.read_report(f"r{number}")[1:] for number in range(len(callers))]
     assert all(len(calls) == calls_each for calls in scripts)
     assert {span["outcome"] for calls in scripts for span in calls} <= {"answered", "deadlock"}
     refused = [[span for span in calls if span["outcome"] == "deadlock"] for calls in scripts]

@@ -3,7 +3,7 @@
 import time
 
 from crowds import finish_calls, start_calls
-from harness import ask_together, keep_load_apart, test
+from harness import ask_together, ended, keep_load_apart, made, since_boot, test
 
 keep_load_apart()
 
@@ -13,15 +13,6 @@ def start_workers(office, workers, jobs, calls_each):
         sleep 1; for i in $(seq {calls_each}); do fcall call inner < /dev/null & done; wait"""
     for _ in range(workers):
         office.serve("outer inner", script, jobs=jobs)
-
-
-def made(span):
-    """A call's id begins with when it was made, as the time since boot."""
-    return int(span["call"][:14], 16) / 1e6
-
-
-def ended(span):
-    return made(span) + span["times_ms"]["total"] / 1e3
 
 
 def expect_broken(office, workers, jobs):
@@ -92,7 +83,7 @@ for moment in 1.0, 1.25, 1.5, 1.75, 2.0, 3.0:
         callers = start_calls(office, 64)
         time.sleep(max(0, started + moment - time.monotonic()))
         office.serve("inner", "echo ok")
-        listed = time.clock_gettime(time.CLOCK_BOOTTIME)
+        listed = since_boot()
         _, refused = finish_calls(office, callers, 10)
         assert len(refused) <= 1, len(refused)
         assert all(ended(span) < listed + 0.25 for calls in refused for span in calls)

@@ -2,6 +2,7 @@
 import concurrent.futures
 import contextlib
 import fcntl
+import json
 import os
 import signal
 import subprocess
@@ -35,6 +36,19 @@ def is_running(pid):
 def count_reads(pid):
     with open(f"/proc/{pid}/io") as counts:
         return int(dict(line.split(": ") for line in counts)["syscr"])
+
+
+def since_boot():
+    return time.clock_gettime(time.CLOCK_BOOTTIME)
+
+
+def made(span):
+    """Returns when a call in a report was made, in seconds since boot. Its id begins with that."""
+    return int(span["call"][:14], 16) / 1e6
+
+
+def ended(span):
+    return made(span) + span["times_ms"]["total"] / 1e3
 
 
 class Office:
@@ -77,6 +91,11 @@ class Office:
         assert took < within, (took, result.returncode, result.stderr[-200:])
         return result.returncode, result.stdout, result.stderr
 
+    def call_with_report(self, *arguments, report="tree.json", input=b""):
+        """Returns a call's result, and the tree that it saved."""
+        result = self.run("call", *arguments, "--report", report, input=input)
+        return result, self.read_report(report)
+
     def serve(self, services, script, shell="sh", jobs=None):
         """Starts a worker that runs a shell script, and waits for its offer."""
         offers = [word for service in services.split() for word in ("--offer", service)]
@@ -91,6 +110,9 @@ class Office:
         with contextlib.suppress(FileNotFoundError), open(self.path(name)) as file:
             return file.read()
         return ""
+
+    def read_report(self, name="tree.json"):
+        return json.loads(self.read(name))
 
     def write(self, name, text):
         with open(self.path(name), "w") as file:

@@ -2,7 +2,6 @@
 """Tests workers that have several jobs with real processes, and times them."""
 import concurrent.futures
 import fcntl
-import json
 import os
 import random
 import re
@@ -23,9 +22,10 @@ def echo_three(office, jobs, listed, times):
     started = time.monotonic()
 
     def ask(word):
-        result = office.run("call", "s", "--tree", "off", "--report", word, input=word.encode())
-        assert (result.returncode, result.stdout) == (0, word.encode()), result
-        assert [span["worker"] for span in json.loads(office.read(word))] == [name]
+        request = word.encode()
+        result, tree = office.call_with_report("s", "--tree", "off", report=word, input=request)
+        assert (result.returncode, result.stdout) == (0, request), result
+        assert [span["worker"] for span in tree] == [name]
         return time.monotonic() - started
 
     with concurrent.futures.ThreadPoolExecutor(3) as pool:
@@ -229,8 +229,9 @@ def each_call_of_a_frozen_worker_is_stopped_at_its_own_deadline(office):
 @test
 def a_chain_goes_as_deep_as_its_worker_has_jobs(office):
     office.serve("dig", "fcall call dig", jobs=64)
-    expect(office.run("call", "dig", "--report", "tree.json"), 1, "waiting among its ancestors")
-    outcomes = [span["outcome"] for span in json.loads(office.read("tree.json"))]
+    result, tree = office.call_with_report("dig")
+    expect(result, 1, "waiting among its ancestors")
+    outcomes = [span["outcome"] for span in tree]
     assert len(outcomes) == 65 and outcomes[-1] == "cycle", outcomes
 
 

@@ -2,7 +2,6 @@
 """Tests what becomes of a call whose script leaves processes running."""
 import concurrent.futures
 import itertools
-import json
 
 from harness import eventually, finish, is_running, keep_load_apart, test
 
@@ -100,7 +99,7 @@ def nothing_that_happens_while_leftovers_are_waited_for_changes_the_outcome(offi
         office.write("worker", str(worker.pid))
         office.write("caller", str(caller.pid))
         caller.wait(2)
-        assert json.loads(office.read("tree.json"))[0]["outcome"] == "answered", (kind, victim)
+        assert office.read_report()[0]["outcome"] == "answered", (kind, victim)
 
 
 @test
@@ -178,6 +177,6 @@ def a_leftover_is_blamed_exactly_when_nothing_else_kept_the_answer_back(office):
 @test
 def the_tree_and_the_report_only_say_that_such_a_call_timed_out(office):
     office.serve("s", "sleep 100 & echo ok")
-    result = office.run("call", "s", "-t", "500ms", "--report", "tree.json")
+    result, tree = office.call_with_report("s", "-t", "500ms")
     assert result.stderr.endswith("  timed out\n" + HELD), result
-    assert json.loads(office.read("tree.json"))[0]["outcome"] == "timed_out"
+    assert tree[0]["outcome"] == "timed_out"

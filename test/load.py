@@ -2,7 +2,6 @@
 """Runs many real callers and workers at once, and the largest inputs."""
 import collections
 import concurrent.futures
-import json
 import os
 import random
 import re
@@ -12,11 +11,6 @@ import threading
 from harness import eventually, expect, finish, keep_load_apart, test
 
 keep_load_apart()
-
-
-def call_with_tree(office, name, *arguments, input=b""):
-    result = office.run("call", *arguments, "--report", f"{name}.json", input=input)
-    return result, json.loads(office.read(f"{name}.json"))
 
 
 @test
@@ -39,7 +33,8 @@ def amid_timeouts_and_kills_each_call_has_one_outcome_and_its_own_answer(office)
         if number % 15 == 0:
             replace_a_worker()
         limit = "60s" if number % 2 else f"{random.randint(1, 300)}ms"
-        return call_with_tree(office, number, "claim", "-t", limit, input=b"%d" % number)
+        request = b"%d" % number
+        return office.call_with_report("claim", "-t", limit, report=f"r{number}", input=request)
 
     with concurrent.futures.ThreadPoolExecutor(12) as pool:
         results = list(pool.map(call, range(600)))
@@ -66,7 +61,7 @@ def amid_timeouts_and_kills_each_call_has_one_outcome_and_its_own_answer(office)
 def a_chain_goes_as_deep_as_it_has_workers(office):
     for _ in range(50):
         office.serve("dig", "fcall call dig")
-    result, tree = call_with_tree(office, "dig", "dig")
+    result, tree = office.call_with_report("dig")
     expect(result, 1, "waiting among its ancestors")
     assert [span["depth"] for span in tree] == list(range(51))
     assert tree[-1]["outcome"] == "cycle"
@@ -77,7 +72,7 @@ def a_script_makes_hundreds_of_calls_at_once(office):
     office.serve("fan", "for n in $(seq 300); do echo $n | fcall call echo & done; wait")
     for _ in range(4):
         office.serve("echo", "cat")
-    result, tree = call_with_tree(office, "fan", "fan")
+    result, tree = office.call_with_report("fan")
     assert sorted(map(int, result.stdout.split())) == list(range(1, 301))
     assert len(tree) == 301 and all(span["outcome"] == "answered" for span in tree)
 

@@ -1,7 +1,6 @@
 #!/usr/bin/env python3
 """Tests workers' needs and --spare with real processes, and times them."""
 import concurrent.futures
-import json
 import os
 import signal
 import subprocess
@@ -17,11 +16,6 @@ keep_load_apart()
 TOO_LATE = "fcall: s: refused, since too little time is left\n"
 
 
-def report_of(office, *arguments):
-    result = office.run("call", *arguments, "--tree", "off", "--report", "tree.json")
-    return result, json.loads(office.read("tree.json"))
-
-
 @test
 def a_call_with_less_than_the_need_is_refused_and_one_with_more_is_run(office):
     worker = office.serve("s=0.5s", "echo ran >> runs; echo $FCALL_REMAINING_MS")
@@ -29,7 +23,7 @@ def a_call_with_less_than_the_need_is_refused_and_one_with_more_is_run(office):
     assert name.startswith(f"{worker.pid}-") and offer == "s=500ms"
 
     assert office.ask("s", "400ms", within=0.3) == (9, b"", TOO_LATE)
-    _, [span] = report_of(office, "s", "--timeout", "400ms")
+    _, [span] = office.call_with_report("s", "--timeout", "400ms", "--tree", "off")
     assert (span["outcome"], span.get("worker"), span["limit_ms"]) == ("too_late", None, 400), span
     assert office.read("runs") == ""
     assert 500 <= int(office.ask("s", "2s", within=1)[1]) <= 2000
@@ -73,7 +67,7 @@ def a_claim_falls_back_when_its_estimate_hangs(office):
     expect_endings(ask_together(office, (0, "claim", "1s")), [(0, b"refer 5\n", 0.7)])
     eventually(lambda: not is_running(office.wait_for_pid("pid")), seconds=1)
 
-    result, [_, span] = report_of(office, "claim", "--timeout", "200ms")
+    result, [_, span] = office.call_with_report("claim", "--timeout", "200ms", "--tree", "off")
     assert (result.returncode, result.stdout) == (0, b"refer 9\n"), result
     found = [span[field] for field in ("service", "depth", "outcome", "limit_ms")]
     assert found == ["estimate", 1, "too_late", 0], span
@@ -185,7 +179,7 @@ def a_call_with_no_time_is_never_timed_out_by_its_parents_worker(office):
         for _ in 1 2 3 4; do
             for _ in $(seq 250); do fcall call estimate --spare 1h 2> /dev/null; done &
         done; wait""")
-    _, tree = report_of(office, "claim")
+    _, tree = office.call_with_report("claim", "--tree", "off")
     assert [span["outcome"] for span in tree] == ["answered"] + ["too_late"] * 1000
 
 

@@ -1,6 +1,5 @@
 #!/usr/bin/env python3
 """Tests what the simulated machine can't show: real locks, signals and process trees."""
-import json
 import os
 import resource
 import signal
@@ -184,8 +183,8 @@ def a_call_that_is_killed_in_the_queue_is_not_charged_with_its_parents_time(offi
         fcall call estimate &
         until ls "$FCALL_FOLDER/queue" | grep -q estimate; do sleep 0.01; done
         kill -9 $!; sleep 3""")
-    expect(office.run("call", "claim", "--report", "tree.json"), 0)
-    claim, estimate = json.loads(office.read("tree.json"))
+    result, [claim, estimate] = office.call_with_report("claim")
+    expect(result, 0)
     assert estimate["outcome"] == "caller_lost" and claim["times_ms"]["own"] > 1500, claim
 
 

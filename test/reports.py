@@ -1,6 +1,5 @@
 #!/usr/bin/env python3
 """Tests which calls print a tree and save a report."""
-import json
 import os
 
 from harness import test
@@ -20,14 +19,14 @@ def a_scripts_call_has_its_own_part_of_the_tree(office):
     office.serve("a", "sleep 0.2; fcall call b --tree on --report inner")
     office.serve("b", "fcall call c")
     office.serve("c", "echo ok")
-    result = office.run("call", "a", "--tree", "off", "--report", "outer")
+    result, outer = office.call_with_report("a", "--tree", "off", report="outer")
     assert result.stdout == b"ok\n", result
     assert [row[:4] for row in result.stderr.splitlines()] == ["call", "b   ", "  c "], result
 
     def fields(tree, *names):
         return [tuple(span[name] for name in names) for span in tree]
 
-    inner, outer = json.loads(office.read("inner")), json.loads(office.read("outer"))
+    inner = office.read_report("inner")
     assert fields(inner, "service", "depth") == [("b", 0), ("c", 1)], inner
     assert fields(outer, "service", "depth") == [("a", 0), ("b", 1), ("c", 2)], outer
     assert inner[0]["start_ms"] == 0 and outer[1]["start_ms"] >= 200, (inner, outer)
