@@ -48,7 +48,7 @@ def a_batch_times_out_on_time_with_its_whole_tree(office):
 
 
 @test
-def without_a_tree_it_holds_up_no_worker_either(office):
+def a_batch_with_no_tree_times_out_on_time_and_holds_up_no_worker(office):
     start_batch_workers(office)
     assert office.ask("batch", "8s", within=8.25)[0] == 5
     expect_free_worker_and_clean_folder(office)
@@ -118,7 +118,7 @@ def expect_prompt_end(office, shape, outcome, end):
 
 
 @test
-def a_flat_batch_is_answered_by_a_worker_that_then_exits(office):
+def a_flat_batch_ends_on_time_when_its_worker_answers_and_exits(office):
     def end(_, worker):
         worker.terminate()
         office.write("go", "0\n")
@@ -128,22 +128,22 @@ def a_flat_batch_is_answered_by_a_worker_that_then_exits(office):
 
 
 @test
-def a_batch_in_parts_fails(office):
+def a_batch_in_parts_ends_on_time_when_it_fails(office):
     expect_prompt_end(office, "in_parts", {"failed": 3}, lambda *_: office.write("go", "3\n"))
 
 
 @test
-def a_batch_of_pairs_loses_its_worker(office):
+def a_batch_of_pairs_ends_on_time_when_its_worker_is_lost(office):
     expect_prompt_end(office, "in_pairs", "worker_lost", lambda _, worker: worker.kill())
 
 
 @test
-def a_batch_is_canceled_with_calls_still_queued(office):
+def a_batch_ends_on_time_when_it_is_canceled_with_calls_still_queued(office):
     expect_prompt_end(office, "partly_queued", "canceled", lambda caller, _: caller.terminate())
 
 
 @test
-def a_deep_batch_loses_its_caller(office):
+def a_deep_batch_whose_caller_is_lost_is_swept_without_holding_up_its_worker(office):
     worker = expect_prompt_end(office, "deep", None, lambda caller, _: caller.kill())
     assert office.ask("other", "250ms", within=1) == (0, b"ok\n", "")
     eventually(lambda: not office.leftovers(), seconds=10 + SIZE / 2000)

@@ -3,7 +3,7 @@
 import time
 
 from crowds import finish_calls, start_calls
-from harness import ask_together, ended, keep_load_apart, made, since_boot, test
+from harness import ask_together, ended, keep_load_apart, made, since_boot, test, test_each
 
 keep_load_apart()
 
@@ -48,7 +48,7 @@ def a_deadlock_of_64_workers_and_1280_calls_is_broken(office):
 
 
 @test
-def so_is_one_of_a_worker_with_64_jobs(office):
+def a_deadlock_of_64_places_and_1280_calls_is_broken(office):
     expect_broken(office, 1, 64)
 
 
@@ -58,7 +58,7 @@ def the_one_free_worker_serves_a_long_queue(office):
 
 
 @test
-def so_does_the_one_free_place(office):
+def the_one_free_place_serves_a_long_queue(office):
     expect_served(office, 1, 64)
 
 
@@ -74,16 +74,14 @@ def an_unrelated_call_is_answered_beside_a_deadlock(office):
     finish_calls(office, callers, 10)
 
 
-for moment in 1.0, 1.25, 1.5, 1.75, 2.0, 3.0:
-
-    @test
-    def no_call_is_refused_once_a_free_worker_has_come(office):
-        start_workers(office, 1, 64, 10)
-        started = time.monotonic()
-        callers = start_calls(office, 64)
-        time.sleep(max(0, started + moment - time.monotonic()))
-        office.serve("inner", "echo ok")
-        listed = since_boot()
-        _, refused = finish_calls(office, callers, 10)
-        assert len(refused) <= 1, len(refused)
-        assert all(ended(span) < listed + 0.25 for calls in refused for span in calls)
+@test_each(1.0, 1.25, 1.5, 1.75, 2.0, 3.0)
+def no_call_is_refused_once_a_free_worker_has_come(office, moment):
+    start_workers(office, 1, 64, 10)
+    started = time.monotonic()
+    callers = start_calls(office, 64)
+    time.sleep(max(0, started + moment - time.monotonic()))
+    office.serve("inner", "echo ok")
+    listed = since_boot()
+    _, refused = finish_calls(office, callers, 10)
+    assert len(refused) <= 1, len(refused)
+    assert all(ended(span) < listed + 0.25 for calls in refused for span in calls)

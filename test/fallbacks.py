@@ -25,13 +25,13 @@ def a_fallback_gets_the_request_after_a_timeout(office):
 
 
 @test
-def and_after_a_failure(office):
+def a_fallback_gets_the_request_after_a_failure(office):
     office.serve("estimate", "exit 1")
     expect_fallback_with_request(office, 0)
 
 
 @test
-def and_after_a_refusal_in_the_queue(office):
+def a_fallback_gets_the_request_after_a_refusal_in_the_queue(office):
     office.serve("estimate=500ms busy", "echo $$ > pid; sleep 20")
     office.start("call", "busy")
     office.wait_for_pid("pid")
@@ -90,7 +90,7 @@ def an_answered_call_gets_the_rest_of_any_file_and_uses_it_up(office):
 
 
 @test
-def however_else_a_call_ends_any_file_is_left_where_it_was(office):
+def a_call_that_is_not_answered_leaves_any_file_where_it_was(office):
     office.serve("s slow=1h", """case $FCALL_SERVICE$(cat how) in
         sfail) exit 1;; scrash) kill -9 $$;; *) echo $FCALL_CALL > call; exec sleep 100;; esac""")
 

@@ -27,7 +27,7 @@ def stored_bytes(office):
 
 
 @test
-def only_the_first_mib_is_passed_on(office):
+def only_the_first_mib_of_errors_is_passed_on(office):
     for size in MIB, MIB + 1, 50_000_000:
         office.serve(f"s{size}", f"head -c {size} /dev/zero | tr '\\0' x >&2; echo ok")
         ending = "" if size == MIB else "\n" + cut_line(f"s{size}")

@@ -36,12 +36,12 @@ def two_signals_at_almost_the_same_time_count_as_one(office):
 
 
 @test
-def a_later_one_gives_the_call_up(office):
+def a_later_signal_makes_a_worker_give_its_call_up(office):
     expect(terminate_twice(office, 0.5), 7, "its worker was lost")
 
 
 @test
-def an_idle_worker_exits_with_0_however_many_come_as_it_does(office):
+def an_idle_worker_exits_with_0_however_many_signals_come_as_it_does(office):
     for _ in range(20):
         worker = office.serve("s", SCRIPT)
         started = time.monotonic()
@@ -77,5 +77,5 @@ def closing_a_workers_terminal_lets_it_finish(office):
 
 
 @test
-def so_does_one_ctrl_c_to_a_worker_under_timeout(office):
+def one_ctrl_c_lets_a_worker_under_timeout_finish(office):
     stop_in_terminal(office, "timeout 20", lambda terminal: os.write(terminal, b"\x03"))

@@ -155,18 +155,30 @@ def expect_endings(results, endings):
         assert ending[2] <= result[3] < ending[2] + 0.3, results
 
 
-def test(body):
+def test(body, *case):
     """Runs the function that it decorates at once, in an office of its own."""
+    title = " ".join(map(str, [body.__name__, *case]))
     started = time.monotonic()
     with tempfile.TemporaryDirectory(dir=".", ignore_cleanup_errors=True) as home:
         office = Office(os.path.abspath(home))
         try:
-            body(office)
+            body(office, *case)
         except BaseException:
             print(office.read("log")[-4000:])
+            print(f"{title}: failed")
             raise
         finally:
             for process in office.processes:
                 process.send_signal(signal.SIGKILL)
                 process.wait()
-    print(f"{body.__name__}: {time.monotonic() - started:.1f}s")
+    print(f"{title}: {time.monotonic() - started:.1f}s")
+
+
+def test_each(*cases):
+    """The same, once for each case, which the function takes after its office."""
+
+    def run(body):
+        for case in cases:
+            test(body, case)
+
+    return run

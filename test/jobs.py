@@ -39,7 +39,7 @@ def three_jobs_run_three_calls_at_once_as_one_worker(office):
 
 
 @test
-def one_job_runs_them_in_turn(office):
+def one_job_runs_three_calls_in_turn(office):
     echo_three(office, 1, "s\n", [1, 2, 3])
 
 
@@ -104,7 +104,7 @@ def at_one_signal_a_worker_finishes_every_call(office):
 
 
 @test
-def at_a_second_or_if_it_is_killed_they_are_all_stopped(office):
+def at_a_second_signal_or_a_kill_all_of_a_workers_scripts_are_stopped(office):
     for second_signal, code in (signal.SIGTERM, 0), (signal.SIGKILL, -signal.SIGKILL):
         worker, results = stop_during_two_calls(office, second_signal)
         expect_endings(results, [(7, b"", 0.6)] * 2)
@@ -188,7 +188,7 @@ def scripts_that_are_hard_to_stop_hold_up_no_other_call(office):
 
 
 @test
-def nor_does_one_whose_tracker_is_frozen(office):
+def a_script_whose_tracker_is_frozen_holds_up_no_other_call(office):
     office.serve("hard quick", """
         [ $FCALL_SERVICE = quick ] && exec echo ok
         cut -d ' ' -f 4 /proc/$PPID/stat > tracker; echo $$ > pid; exec sleep 100""", jobs=2)

@@ -31,7 +31,7 @@ def an_answer_does_not_wait_for_a_leftover_that_ignores_sigterm(office):
 
 
 @test
-def nor_does_a_failure(office):
+def a_failure_does_not_wait_for_a_leftover_that_ignores_sigterm(office):
     office.serve("s", f"{STUBBORN}; exit 3")
     assert office.ask("s", "1s", within=0.9) == (1, b"", "fcall: s: failed with exit code 3\n")
 
@@ -144,7 +144,7 @@ def a_timeout_says_when_a_leftover_held_the_answer_open(office):
 
 
 @test
-def a_slow_script_has_just_timed_out(office):
+def a_slow_scripts_timeout_is_not_put_down_to_a_leftover(office):
     office.serve("s", "sleep 100 & sleep 100")
     assert office.ask("s", "1s", within=1.5) == (5, b"", TIMED_OUT)
 
@@ -175,7 +175,7 @@ def a_leftover_is_blamed_exactly_when_nothing_else_kept_the_answer_back(office):
 
 
 @test
-def the_tree_and_the_report_only_say_that_such_a_call_timed_out(office):
+def the_tree_and_the_report_only_say_timed_out_when_a_leftover_held_the_answer(office):
     office.serve("s", "sleep 100 & echo ok")
     result, tree = office.call_with_report("s", "-t", "500ms")
     assert result.stderr.endswith("  timed out\n" + HELD), result

@@ -42,7 +42,7 @@ def queued_calls_are_refused_when_they_run_too_short(office):
 
 
 @test
-def without_a_need_they_time_out(office):
+def queued_calls_time_out_if_their_worker_has_no_need(office):
     endings = [(0, b"ok\n", 1), (0, b"ok\n", 2), (5, b"", 2.7), (5, b"", 2.7)]
     expect_endings(make_four_calls(office, "s"), endings)
     assert office.read("runs") == "ran\n" * 3
@@ -148,7 +148,7 @@ def a_call_at_the_edge_of_the_need_has_all_of_it_or_never_runs(office):
 
 
 @test
-def nor_is_it_refused_while_another_worker_needs_less(office):
+def a_call_at_the_edge_of_the_need_is_not_refused_while_another_worker_needs_less(office):
     office.serve("s=1s", '[ "$FCALL_REMAINING_MS" -ge 1000 ]')
     office.serve("s=1ms", "true")
     assert set(ask_around_the_need(office)) == {(0, b"", "")}

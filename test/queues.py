@@ -6,7 +6,7 @@ import signal
 import time
 
 from crowds import finish_calls, start_calls
-from harness import count_reads, eventually, finish, keep_load_apart, test
+from harness import count_reads, eventually, finish, keep_load_apart, test, test_each
 
 keep_load_apart()
 
@@ -35,15 +35,13 @@ def expect_little_work(office, workers, jobs, calls_each):
 
 # However a queue is shared out, it causes a few reads for each call and each place, and not for
 # each pair of them.
-for shape in (1, 1, 400), (1, 20, 20), (5, 4, 20), (40, 1, 10):
-
-    @test
-    def the_work_of_a_queue_is_in_proportion_to_its_length(office):
-        expect_little_work(office, *shape)
+@test_each((1, 1, 400), (1, 20, 20), (5, 4, 20), (40, 1, 10))
+def the_work_of_a_queue_is_in_proportion_to_its_length(office, shape):
+    expect_little_work(office, *shape)
 
 
 @test
-def a_caller_that_has_queued_for_long_is_woken_and_does_not_rely_on_that(office):
+def a_caller_that_has_queued_for_long_is_answered_soon_with_or_without_its_pager(office):
     worker = office.serve("s", "echo ok")
     for delay, is_lost in (0.55, False), (0.62, False), (0.69, False), (0.55, True):
         worker.send_signal(signal.SIGSTOP)
