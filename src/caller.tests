@@ -1,9 +1,7 @@
-import clock { FakeRandom }
-import system { FakeDisk }
-import unix { FakeProcess }
 import server/scenarios { run_command }
+import ./chains { first_call, queue_call, top }
 import ./offers { Need, Offer }
-import ./races { Relay, during_relay, interrupt, queue_call, top }
+import ./races { Relay, during_relay, interrupt }
 
 fn survey_once(chain: Chain, request: Request) -> Uptime? {
   var able: WorkerId? = none
@@ -27,7 +25,7 @@ test "a call isn't refused while its only worker is being replaced" with scenari
   scenarios.run(survey_queued_call, autostart: false, () => {
     leaving = Offer.publish(top, ["coverage"])
     chain = Chain.create(top)
-    _caller = queue_call(chain, Request.outermost(chain.root, "coverage", chains.now(), 1h))
+    _caller = queue_call(chain, first_call(chain))
     (_, arrived) = interrupt("", 30, () => {
       arriving = Offer.publish(top, ["coverage"])
       leaving.withdraw()
@@ -44,13 +42,10 @@ test "a call isn't refused while its only worker is being replaced" with scenari
   })
 }
 
-test "a call isn't refused while its only worker is replaced twice"
-    with Fs, Disk, FileInfo, FileControl = FakeDisk.new(),
-      Process = FakeProcess.new(),
-      Random = FakeRandom.new() {
+test "a call isn't refused while its only worker is replaced twice" with chains {
   first = Offer.publish(top, ["coverage"])
   chain = Chain.create(top)
-  request = Request.outermost(chain.root, "coverage", chains.now(), 1h)
+  request = first_call(chain)
   _caller = queue_call(chain, request)
   (next_survey, _) = simulate(
     only: [],
@@ -70,23 +65,19 @@ test "a call isn't refused while its only worker is replaced twice"
 }
 
 test "however workers come and go, a call isn't refused while one offers it" (runners: Relay)
-    with Fs, Disk, FileInfo, FileControl = FakeDisk.new(),
-      Process = FakeProcess.new(),
-      Random = FakeRandom.new() {
+    with chains {
   chain = Chain.create(top)
-  request = Request.outermost(chain.root, "coverage", chains.now(), 1h)
+  request = first_call(chain)
   _caller = queue_call(chain, request)
   during_relay("coverage", runners, () => { _ = survey_once(chain, request) })
   expect chain.ending_of(chain.root) is none
 }
 
 test "a call isn't too late while its only quick worker is being replaced" (runners: Relay)
-    with Fs, Disk, FileInfo, FileControl = FakeDisk.new(),
-      Process = FakeProcess.new(),
-      Random = FakeRandom.new() {
+    with chains {
   _slow = Offer.publish(top, ["coverage"], [Need { service: "coverage", time: 2h }])
   chain = Chain.create(top)
-  request = Request.outermost(chain.root, "coverage", chains.now(), 1h)
+  request = first_call(chain)
   _caller = queue_call(chain, request)
   during_relay("coverage", runners, () => { _ = survey_once(chain, request) })
   expect chain.ending_of(chain.root) is none

@@ -1,25 +1,11 @@
-import clock { FakeRandom }
-import system { FakeDisk }
 import tasks
-import unix { FakeProcess }
 
-with Fs, Disk, FileInfo, FileControl = FakeDisk.new(),
-  Process = FakeProcess.new(),
-  Random = FakeRandom.new()
-
-const top: Path = "shared"
-
-// Makes and queues the outermost call of a chain, and returns it with its caller's lock.
-fn queue_call(chain: Chain) -> (Request, io.File) {
-  request = Request.outermost(chain.root, "coverage", now(), 1h)
-  caller = chain.open_call(request)
-  Ticket.of(request).add(top)
-  (request, caller)
-}
+with chains
 
 test "of all who settle a call at once, one decides and the rest agree" {
   chain = Chain.create(top)
-  (request, _caller) = queue_call(chain)
+  request = first_call(chain)
+  _caller = queue_call(chain, request)
   proposals: List<Outcome> = [:answered, :timed_out, :canceled]
   endings = simulate(only: [], () => {
     tasks.map(proposals, proposed => chain.settle(Ticket.of(request), proposed))
@@ -32,7 +18,8 @@ test "of all who settle a call at once, one decides and the rest agree" {
 
 test "of all the workers who try, one claims a call" {
   chain = Chain.create(top)
-  (request, _caller) = queue_call(chain)
+  request = first_call(chain)
+  _caller = queue_call(chain, request)
   claimed = simulate(only: [], () => tasks.map_index(3, number => {
     chain.claim_call(Ticket.of(request), WorkerId("{number}")) is not none
   }))
@@ -43,7 +30,8 @@ test "of all the workers who try, one claims a call" {
 
 test "a call is claimed or refused, and never both" {
   chain = Chain.create(top)
-  (request, _caller) = queue_call(chain)
+  request = first_call(chain)
+  _caller = queue_call(chain, request)
   (is_claimed, is_refused) = simulate(
     only: [],
     () => tasks.all(
@@ -58,7 +46,8 @@ test "a call is claimed or refused, and never both" {
 
 test "a call ends when its caller or its worker lets go, or its time is up" {
   chain = Chain.create(top)
-  (request, caller) = queue_call(chain)
+  request = first_call(chain)
+  caller = queue_call(chain, request)
   worker = chain.claim_call(Ticket.of(request), WorkerId("w"))
   expect chain.review(request) is none
 
@@ -71,7 +60,8 @@ test "a call ends when its caller or its worker lets go, or its time is up" {
 
 test "a reserved outcome stands however the call then ends, but doesn't replace one" {
   chain = Chain.create(top)
-  (request, caller) = queue_call(chain)
+  request = first_call(chain)
+  caller = queue_call(chain, request)
   worker = chain.claim_call(Ticket.of(request), WorkerId("w"))
   outcome: Outcome = each(:answered, :failed(3))
   is_late = each(false, true)
@@ -95,12 +85,13 @@ test "each part of each call has a file of its own" {
   chain = Chain.create(top)
   (call, which) = (new_call_id(), each(Part.all))
   expect chain.path(call, which).display()
-    == "shared/chains/{Text(chain.root)}/{Text(call)}/{which.name}"
+    == "/shared/chains/{Text(chain.root)}/{Text(call)}/{which.name}"
 }
 
 test "a call can't have the id of an earlier one" {
   chain = Chain.create(top)
-  (request, _caller) = queue_call(chain)
+  request = first_call(chain)
+  _caller = queue_call(chain, request)
   expect chain.open_call(request) fails io.Error { reason: :exists, .. }
 }
 

@@ -159,7 +159,20 @@ test "every deadlock is broken, by refusing only calls that complete one" (
   }
 }
 
+// A worker that offers two services, and may need 30s for the first.
+data DrawnWorker { first: Letter, second: Letter, jobs: FewJobs, is_needy: Bool }
+
+type DrawnWorkers = [DrawnWorker; 4]
 type FewJobs = Int where 1 <= it <= 3
+
+// Each has a letter as its id.
+fn workers_from(offered: DrawnWorkers) -> List<Worker> {
+  Letter.all.map(id => {
+    drawn = offered[Int(id)]
+    worker = worker_of(id.name, "{drawn.first.name}{drawn.second.name}", drawn.jobs)
+    if drawn.is_needy { worker.needing(Service(drawn.first.name), 30s) } else { worker }
+  })
+}
 
 // A script that runs in one of a worker's places, and was called by the one at `parent`, if that's
 // an earlier one. It may have calls queued.
@@ -194,15 +207,10 @@ fn queued_by(scripts: [DrawnScript], workers: [Worker], are_apart: Bool) -> List
 }
 
 test "a worker with several jobs has the calls refused that as many workers would" (
-  offered: [(Letter, Letter, FewJobs, Bool); 4],
+  offered: DrawnWorkers,
   scripts: [DrawnScript; 12],
 ) {
-  workers = List.filled_by(4, at => {
-    (first, second, jobs, is_needy) = offered[at]
-    worker = worker_of(Letter.all[at].name, "{first.name}{second.name}", jobs)
-    if is_needy { worker.needing(Service(first.name), 30s) } else { worker }
-  })
-
+  workers = workers_from(offered)
   singles = workers.flat_map(worker => {
     List.filled_by(worker.jobs, n => Worker {
       ..worker,
@@ -225,15 +233,11 @@ test "a worker with several jobs has the calls refused that as many workers woul
 type TimeLeft = long | short
 
 test "a search that groups alike calls refuses the same ones, and says what holds each up" (
-  offered: [(Letter, Letter, FewJobs, Bool); 4],
+  offered: DrawnWorkers,
   scripts: [DrawnScript; 8],
   repeats: [(u8, TimeLeft); 12],
 ) {
-  workers = List.filled_by(4, at => {
-    (first, second, jobs, is_needy) = offered[at]
-    worker = worker_of(Letter.all[at].name, "{first.name}{second.name}", jobs)
-    if is_needy { worker.needing(Service(first.name), 30s) } else { worker }
-  })
+  workers = workers_from(offered)
 
   // Scripts repeat their calls, with the same time left or with too little for a need.
   var queued = queued_by(scripts, workers, false)

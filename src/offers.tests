@@ -1,12 +1,6 @@
-import clock { FakeRandom }
-import system { FakeDisk }
-import unix { FakeProcess }
+import ./chains { top }
 
-with Fs, Disk, FileInfo, FileControl = FakeDisk.new(),
-  Process = FakeProcess.new(),
-  Random = FakeRandom.new()
-
-const top: Path = "shared"
+with chains
 
 test "a worker is starting until its file is whole, and gone once that's unlocked" {
   io.make_folders("{top}/workers")

@@ -1,13 +1,11 @@
-import clock { FakeRandom }
-import system { FakeDisk }
 import tasks
-import unix { FakeProcess }
 import server/scenarios { run_command }
 import ./calls { Outcome }
+import ./chains { queue_call, top }
 import ./locks
 import ./names { Service }
 import ./offers { Offer }
-import ./races { Relay, during_relay, interrupt, queue_call, top }
+import ./races { Relay, during_relay, interrupt }
 
 fn look_for_deadlocks() -> u8 {
   break_deadlocks(top) catch e { panic("{e}") }
@@ -113,9 +111,7 @@ test "there's no deadlock if a spare worker takes one of the calls as its last" 
 }
 
 test "however workers come and go, there's no deadlock while one is spare" (runners: Relay)
-    with Fs, Disk, FileInfo, FileControl = FakeDisk.new(),
-      Process = FakeProcess.new(),
-      Random = FakeRandom.new() {
+    with chains {
   (first, second) = (Waiter("claim", "coverage"), Waiter("coverage", "claim"))
   during_relay("coverage", runners, () => break_deadlocks(top))
   expect first.outcome() is none and second.outcome() is none
@@ -183,10 +179,7 @@ type Script = Int where 0 <= it < 3
 
 test "in whatever order calls are made and queued, only the script that closes a ring loses any" (
   arrivals: [Arrival; 9],
-)
-    with Fs, Disk, FileInfo, FileControl = FakeDisk.new(),
-      Process = FakeProcess.new(),
-      Random = FakeRandom.new() {
+) with chains {
   ring = List.filled_by(3, n => Waiter(Service("s{n}"), Service("s{(n + 1) % 3}")))
   var unqueued = Map<(Script, Script), Request>(), callers = List<io.File>()
   for script, waiter in ring {

@@ -6,12 +6,10 @@ import sim
 import tasks
 import server/scenarios { run_command }
 import ./calls { Outcome, Request }
-import ./chains { Chain }
+import ./chains { Chain, first_call, queue_call, top }
 import ./names { Service, WorkerId }
 import ./offers { Worker }
 import ./tickets { Ticket }
-
-pub const top: Path = "/shared"
 
 // Runs the scene's program, and calls `meanwhile` before one of its file operations. The test runs
 // once for each. Returns the exit code, and what `meanwhile` returned unless the program was done.
@@ -32,13 +30,6 @@ pub fn interrupt<T: Owned, E>(
   if step == 1 { expect change is not none }
   if step == most_steps { expect change is none }
   (result.exit_code, change)
-}
-
-// Makes and queues a call, and returns its caller's lock.
-pub fn queue_call(chain: Chain, request: Request) -> io.File {
-  caller = chain.open_call(request)
-  Ticket.of(request).add(top)
-  caller
 }
 
 // A worker in a relay. One that's early has made its file long before it offers anything, and one
@@ -116,7 +107,7 @@ test "a process that's slow at any step can't change a claim or an outcome that 
     with scenarios {
   scenarios.run(slow_player, autostart: false, () => {
     chain = Chain.create(top)
-    request = Request.outermost(chain.root, "coverage", chains.now(), 1h)
+    request = first_call(chain)
     _caller = queue_call(chain, request)
     (slow_move, quick_move) = (each(Move.all), each(Move.all))
     (code, quick) = interrupt(slow_move.name, 30, () => {
@@ -152,7 +143,7 @@ test "a chain isn't removed from under someone who joins it at the last moment" 
   scenarios.run(slow_sweeper, autostart: false, () => {
     root = {
       chain = Chain.create(top)
-      request = Request.outermost(chain.root, "coverage", chains.now(), 1h)
+      request = first_call(chain)
       _caller = queue_call(chain, request)
       _ = chain.settle(Ticket.of(request), :canceled)
       copy chain.root

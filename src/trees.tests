@@ -1,16 +1,11 @@
-import clock { FakeRandom }
 import io
 import json
-import system { FakeDisk }
 import tasks
-import unix { FakeProcess }
+import ./chains { queue_call, top }
 import ./names { WorkerId }
-import ./races { queue_call, top }
 import ./tickets { Ticket }
 
-with Fs, Disk, FileInfo, FileControl = FakeDisk.new(),
-  Process = FakeProcess.new(),
-  Random = FakeRandom.new()
+with chains
 
 // What happens next in a chain, to one of its calls, or to the tree that's being read.
 type Step = call_from(u8) | claim(u8) | answer(u8) | catch_up
