@@ -12,76 +12,7 @@ import ./answer_end { AnswerEnd }
 import ./calls
 import ./timings { Span }
 
-// The scripts that have been run, which the steps `mark=NAME` and `mark_call` record.
-shared port Marks = MarkList { add, all }
-
-type MarkList { made: List<Text> = [] }
-
-fn MarkList.add(edit self, name: Str) { @made.push(name) }
-fn MarkList.all(self) -> List<Text> { @made }
-
-// A simulated process can't close its output, and `play` leaves nothing behind that could print.
-// So only test/processes.py tries an answer that goes on after its script.
-type EndsWithScript {}
-
-EndsWithScript is AnswerEnd {
-  fn let_go(self) -> AnswerEnd.let_go { :done }
-  fn wait(self) -> AnswerEnd.wait { :reached }
-}
-
-with Marks = MarkList {}, AnswerEnd = EndsWithScript {}
-
-// Stands in for a worker's script. Its input is a list of steps, and it prints those that it
-// doesn't know. The step `call=ARGUMENTS`, with commas for spaces, passes the rest on to that call.
-fn play() -> u8 {
-  steps = io.read_stdin().utf8_lossy().words().map(word => Text(word)) catch _ { return 99 }
-  for at, step in steps {
-    match step.cut('=') {
-      ("sleep", some(seconds)) => { _ = tasks.sleep(1s * (seconds.to_int() else return 99)) }
-      ("exit", some(code)) => return u8(code.to_int() else return 99)
-      ("warn", some(message)) => io.print_error(message)
-      ("mark", some(name)) => Marks.add(name)
-      ("mark_call", none) => Marks.add(Env.get_any("FCALL_CALL") else "unset")
-      ("show", some(name)) => Console.print(Env.get_any(name) else "unset")
-      ("call", some(arguments)) => return call_from_script(arguments, steps[at + 1..].join(" "))
-      else => Console.print(step)
-    }
-  }
-
-  0
-}
-
-fn call_from_script(arguments: Str, input: Str) -> u8 {
-  words = "call,{arguments}".split(',').map(word => Text(word))
-  result = exec.run(exec.any_program("fcall", words), input: input.bytes) catch _ { return 99 }
-  _ = Stderr.write(result.error)
-  io.write_stdout(result.unchecked_output) catch _ { return 99 }
-  u8(result.code())
-}
-
-fn with_folder(scene: fn()) {
-  scenarios.run(
-    main,
-    autostart: false,
-    settings: ["FCALL_FOLDER=/shared"],
-    other_programs: name => if name == "play" { play() } else { main() },
-    scene,
-  )
-}
-
-fn start_worker(arguments: Str) -> HostProcess {
-  process = start_command("serve {arguments} play")
-  wait(1s)
-  process
-}
-
-fn ask(arguments: Str, steps: Str = "") -> CommandResult {
-  run_command("call --tree off {arguments}", steps)
-}
-
-fn offered() -> List<Text> {
-  run_command("workers").stdout.lines().map(line => Text(line.cut(' ').1 else "")).sorted()
-}
+with main
 
 test "a service is offered for as long as its worker lives" with scenarios {
   with_folder(() => {
@@ -166,12 +97,6 @@ test "a late reply doesn't answer the next call" with scenarios {
       == CommandResult { exit_code: 5, stderr: "fcall: coverage: timed out\n" }
     expect ask("coverage", "sleep=2 next") == CommandResult { stdout: "next\n" }
   })
-}
-
-// Starts a worker for each service of the chain claim, coverage, estimate.
-fn start_office() -> List<HostProcess> {
-  services: List<Text> = ["claim", "coverage", "estimate"]
-  services.map(service => start_worker("-o {service}"))
 }
 
 test "a call carries its ancestry and no more time than its parent has" with scenarios {
@@ -311,12 +236,6 @@ test "a call fails at once if nobody offers its service, or when the last worker
     server.signal(each(:term, :kill))
     expect queued.wait_for_exit(2s) == 3
   })
-}
-
-fn start_call(arguments: Str, steps: Str) -> HostProcess {
-  process = start_command("call --tree off {arguments}", piped_input: steps.bytes)
-  wait(200ms)
-  process
 }
 
 test "calls that a worker passes over keep their places for one that needs less" with scenarios {
@@ -486,10 +405,6 @@ test "a call waits for a worker that's only busy, unless that one dies" with sce
       expect process.wait_for_exit(10s) == 0 and process.stdout() == "bottom\n"
     }
   })
-}
-
-fn saved_tree() -> List<Span> {
-  json.try_decode<List<Span>>(read_file("tree.json") else "") else panic("there's no report")
 }
 
 test "the tree says where the time went" with scenarios {
@@ -671,10 +586,6 @@ test "when a worker's places all wait for it, the last call is refused and the o
     expect callers.map(process => process.wait_for_exit(10s)) == [some(0), some(0), some(1)]
     expect callers[2].stderr().starts_with("fcall: estimate: refused, since it would leave workers")
   })
-}
-
-fn files_in(folder: Str) -> List<Text> {
-  main_host().edit_disk(disk => disk.files.keys().filter(path => path.contains("shared/{folder}/")))
 }
 
 test "what killed processes leave is swept up, and nobody's own files are" with scenarios {
