@@ -98,3 +98,14 @@ pub fn saved_tree() -> List<Span> {
 pub fn files_in(folder: Str) -> List<Text> {
   main_host().edit_disk(disk => disk.files.keys().filter(path => path.contains("shared/{folder}/")))
 }
+
+// A rule about places has to hold however they're shared out.
+pub type Staffing = one_job_each | one_worker
+
+// Starts workers that have this many places in all.
+pub fn start_places(offers: Str, places: Size, staffing: Staffing) {
+  match staffing {
+    :one_job_each => for _ in 0..places { _ = start_worker(offers) }
+    :one_worker => { _ = start_worker("{offers} --jobs {places}") }
+  }
+}

@@ -170,19 +170,22 @@ test "a script whose call is over can't make another" with scenarios {
   })
 }
 
-test "a worker finishes its call after one signal, and gives it up at a second" with scenarios {
+test "a worker finishes its calls after one signal, and gives them all up at a second"
+    with scenarios {
   with_folder(() => {
-    server = start_worker("-o claim")
-    process = start_command("call claim", piped_input: "sleep=9".bytes)
-    signals = each(1, 2)
-    for _ in 0..signals {
-      wait(1s)
-      server.signal(:term)
+    (jobs, running) = each((1, 1), (3, 2))
+    server = start_worker("-o claim --jobs {jobs}")
+    callers = List.filled_by(running, n => start_call("claim", "sleep={5 + 4 * n}"))
+    server.signal(:term)
+    wait(1s)
+    expect offered() == [] and ask("claim").exit_code == 3
+
+    is_repeated = each(false, true)
+    if is_repeated { server.signal(:term) }
+    for process in callers {
+      expect process.wait_for_exit(1m) == if is_repeated { 7 } else { 0 }
     }
 
-    wait(1s)
-    expect offered() == []
-    expect process.wait_for_exit(1m) == if signals == 1 { 0 } else { 7 }
     expect server.wait_for_exit(5s) == 0
   })
 }
@@ -375,12 +378,13 @@ test "--spare does nothing in an outermost call" with scenarios {
   })
 }
 
-test "a service can call itself as deep as it has workers, and is then refused" with scenarios {
+test "a service can call itself as deep as it has places, and is then refused" with scenarios {
   with_folder(() => {
-    for _ in 0..2 { _ = start_worker("-o claim") }
-    expect ask("claim", "call=claim bottom").stdout == "bottom\n"
+    places = each(2, 3)
+    start_places("-o claim", places, each(Staffing.all))
+    expect ask("claim", "call=claim ".repeat(places - 1) + "bottom").stdout == "bottom\n"
 
-    result = ask("claim", "call=claim call=claim bottom")
+    result = ask("claim", "call=claim ".repeat(places) + "bottom")
     expect result.exit_code == 1
     expect result.stderr.lines()[..2] == [
       "fcall: claim: refused, since every worker for it is waiting among its ancestors",
@@ -549,35 +553,6 @@ test "a worker runs as many calls as it has jobs, over all of its services, olde
   })
 }
 
-test "a worker finishes all of its calls after one signal, and gives them all up at a second"
-    with scenarios {
-  with_folder(() => {
-    server = start_worker("-o claim --jobs 3")
-    callers = List.filled_by(2, n => start_call("claim", "sleep={5 + 4 * n}"))
-    server.signal(:term)
-    wait(1s)
-    expect offered() == [] and ask("claim").exit_code == 3
-
-    is_repeated = each(false, true)
-    if is_repeated { server.signal(:term) }
-    for process in callers {
-      expect process.wait_for_exit(1m) == if is_repeated { 7 } else { 0 }
-    }
-
-    expect server.wait_for_exit(5s) == 0
-  })
-}
-
-test "a service can call itself as deep as its worker has jobs" with scenarios {
-  with_folder(() => {
-    _ = start_worker("-o claim --jobs 3")
-    expect ask("claim", "call=claim call=claim bottom").stdout == "bottom\n"
-    expect ask("claim", "call=claim call=claim call=claim bottom").stderr.starts_with(
-      "fcall: claim: refused, since every worker for it is waiting among its ancestors\n"
-    )
-  })
-}
-
 test "when a worker's places all wait for it, the last call is refused and the others go on"
     with scenarios {
   with_folder(() => {
@@ -622,18 +597,12 @@ test "a deadlock is broken whichever worker is frozen, and the turns are swept u
   })
 }
 
-test "a worker whose offer is removed says so and exits" with scenarios {
+test "a worker whose offer is removed finishes any calls that it's running, says so and exits"
+    with scenarios {
   with_folder(() => {
-    server = start_worker("-o claim")
-    for path in files_in("workers") { remove_file(path) }
-    expect server.wait_for_exit(5s) == 8 and server.stderr().contains("no such file")
-  })
-}
-
-test "a worker whose offer is removed first finishes the calls that it's running" with scenarios {
-  with_folder(() => {
-    server = start_worker("-o claim --jobs 3")
-    callers = List.filled_by(2, n => start_call("claim", "sleep={5 + 4 * n}"))
+    (jobs, running) = each((1, 0), (3, 2))
+    server = start_worker("-o claim --jobs {jobs}")
+    callers = List.filled_by(running, n => start_call("claim", "sleep={5 + 4 * n}"))
     for path in files_in("workers") { remove_file(path) }
     for process in callers { expect process.wait_for_exit(1m) == 0 }
     expect server.wait_for_exit(5s) == 8 and server.stderr().contains("no such file")
@@ -661,9 +630,11 @@ test "an idle worker doesn't wait for its timer to see a call" with scenarios {
   })
 }
 
-fn call_amid_faults(workers: Int, jobs: Int) {
+test "whatever fails, nothing runs twice, no answer is wrong and the folder recovers"
+    with scenarios {
+  set_time_limit(240s)
   with_folder(() => {
-    for _ in 0..workers { _ = start_worker("-o claim -o estimate --jobs {jobs}") }
+    start_places("-o claim -o estimate", 2, each(Staffing.all))
     result = simulate(() => ask("claim -t 5s", "mark=claim a call=estimate mark=estimate b"))
     if result.exit_code == 0 { expect result.stdout == "a\nb\n" }
 
@@ -681,30 +652,9 @@ fn call_amid_faults(workers: Int, jobs: Int) {
   })
 }
 
-test "whatever fails, nothing runs twice, no answer is wrong and the folder recovers"
-    with scenarios {
-  set_time_limit(240s)
-  call_amid_faults(workers: 2, jobs: 1)
-}
-
-test "whatever fails, the same goes for one worker with two jobs" with scenarios {
-  set_time_limit(240s)
-  call_amid_faults(workers: 1, jobs: 2)
-}
-
-test "callers and workers at once, in any order, each get their own answer once" with scenarios {
+test "callers and places at once, in any order, each get their own answer once" with scenarios {
   with_folder(() => {
-    for _ in 0..2 { _ = start_worker("-o claim") }
-    answers = simulate(only: [], () => tasks.map_index(3, n => ask("claim", "mark={n} {n}")))
-    expect answers == List.filled_by(3, n => CommandResult { stdout: "{n}\n" })
-    expect Marks.all().sorted() == ["0", "1", "2"]
-  })
-}
-
-test "callers and one worker's places at once, in any order, each get their own answer once"
-    with scenarios {
-  with_folder(() => {
-    _ = start_worker("-o claim --jobs 2")
+    start_places("-o claim", 2, each(Staffing.all))
     answers = simulate(only: [], () => tasks.map_index(3, n => ask("claim", "mark={n} {n}")))
     expect answers == List.filled_by(3, n => CommandResult { stdout: "{n}\n" })
     expect Marks.all().sorted() == ["0", "1", "2"]
