@@ -20,7 +20,7 @@ fn MarkList.all(self) -> List<Text> { @made }
 // So only test/processes.py tries an answer that goes on after its script.
 type EndsWithScript {}
 
-EndsWithScript is AnswerEnd {
+pub EndsWithScript is AnswerEnd {
   fn let_go(self) -> AnswerEnd.let_go { :done }
   fn wait(self) -> AnswerEnd.wait { :reached }
 }
