@@ -7,7 +7,6 @@ import tasks
 import unix { SignalKind }
 import ./calls { Outcome, Request, Uptime }
 import ./chains { Chain, Ending }
-import ./deadlocks
 import ./input { Input }
 import ./names { Address, CallId, Service, WorkerId }
 import ./offers { Worker }
@@ -15,6 +14,7 @@ import ./pager { Pager }
 import ./tickets { Ticket }
 import ./timings { Span, Times }
 import ./trees { Tree }
+import ./refusals
 
 // How often a queued call checks that some worker could still serve it.
 const survey_interval = 250ms
@@ -262,7 +262,7 @@ fn turn_away_if_late(top: Path, chain: Chain, request: Request) -> Admission {
   claim before Chain.turn_away(_, call) {
     call == request.address.call
       and was_found_hopeless(top, request)
-      and last deadlocks.refusal(request, _, _) returned some(:too_late)
+      and last refusals.refusal(request, _, _) returned some(:too_late)
   }
 
   var able: WorkerId? = none
@@ -375,7 +375,7 @@ fn wait_for_ending(
 // ancestors or needs more time than it has left.
 spec fn is_hopeless(request: Request, workers: [Worker], now: Uptime) -> Bool {
   every worker in workers {
-    if deadlocks.is_candidate(worker, request) { deadlocks.needs_too_much(worker, request, now) }
+    if refusals.is_candidate(worker, request) { refusals.needs_too_much(worker, request, now) }
   }
 }
 
@@ -398,14 +398,14 @@ type Survey = hopeless(Outcome) | again(Uptime)
 fn survey(top: Path, request: Request, edit able: WorkerId?, interval: Duration) -> Survey {
   // The clock is read first, so the call has no more time than this when the workers are seen.
   now = chains.now()
-  found = offers.find(top, able, worker => deadlocks.refusal(request, [worker], now) is none)
+  found = offers.find(top, able, worker => refusals.refusal(request, [worker], now) is none)
   if found is some(worker) {
     able = worker.id
     return :again(min(now + interval, too_late_at(request, [worker])))
   }
 
   workers = offers.roster(top)
-  if deadlocks.refusal(request, workers.living, now) is some(outcome) {
+  if refusals.refusal(request, workers.living, now) is some(outcome) {
     return if offers.roster(top) == workers {
       :hopeless(outcome)
     } else {
@@ -417,7 +417,7 @@ fn survey(top: Path, request: Request, edit able: WorkerId?, interval: Duration)
 }
 
 fn too_late_at(request: Request, workers: [Worker]) -> Uptime {
-  (deadlocks.last_start(request, workers) else panic("a worker could start it")) + 1us
+  (refusals.last_start(request, workers) else panic("a worker could start it")) + 1us
 }
 
 // Returns when to try again, or none if the call was refused.
@@ -432,7 +432,7 @@ fn refuse_if_hopeless(
   claim before Chain.refuse(_, refused, outcome, _) {
     refused == Ticket.of(request)
       and was_found_hopeless(top, request)
-      and last deadlocks.refusal(request, workers, _) returned some(outcome)
+      and last refusals.refusal(request, workers, _) returned some(outcome)
       and every offers.roster(_) returned seen { seen.living == workers }
   }
 

@@ -1,60 +1,5 @@
-import ./names { CallId, Service, WorkerId }
-import ./offers { Jobs, Need }
-
-// In these tests a worker's id and a service are each one letter.
-fn worker_of(id: Str, services: Str, jobs: Jobs = 1) -> Worker {
-  offered = services.char_list().map(letter => Service("{letter}"))
-  Worker { id: WorkerId(id), services: offered, jobs }
-}
-
-fn Worker.needing(self, service: Service, time: Duration) -> Worker {
-  Worker { ..self, needs: @needs + [Need { service, time }] }
-}
-
-// Returns a call to `service`, made below scripts that the workers in `above` are running. Its
-// deadline is 60s.
-fn call_below(above: Str, service: Service, number: Int = 0) -> Request {
-  var request = Request.outermost(CallId("{number}"), service, 0s, none)
-  for id in above.chars {
-    call = CallId("{Text(request.address.call)}{id}")
-    request = request.child(WorkerId("{id}"), call, service, 0s, none)
-  }
-
-  request
-}
-
-test "a call is refused when every worker for it is among its ancestors" {
-  workers = [worker_of("A", "xy"), worker_of("B", "y"), worker_of("C", "z")]
-  expect refusal(call_below("", "x"), workers, 0s) is none
-  expect refusal(call_below("A", "x"), workers, 0s) == :cycle
-  expect refusal(call_below("AC", "y"), workers, 0s) is none
-  expect refusal(call_below("ACB", "y"), workers, 0s) == :cycle
-  expect refusal(call_below("A", "w"), workers, 0s) == :no_worker
-  expect refusal(call_below("", "x"), [], 0s) == :no_worker
-}
-
-test "a call is too late once every worker outside its ancestors needs more than it has" {
-  quick = worker_of("A", "xy").needing("x", 10s)
-  workers = [quick, worker_of("B", "x").needing("x", 30s)]
-  for (above, last) in [("", 50s), ("B", 50s), ("A", 30s)] {
-    request = call_below(above, "x")
-    expect last_start(request, workers) == last
-    expect refusal(request, workers, last) is none
-    expect refusal(request, workers, last + 1us) == :too_late
-  }
-
-  now = each(0s, 55s, 60s, forever)
-  expect refusal(call_below("AB", "x"), workers, now) == :cycle
-  expect refusal(call_below("", "w"), workers, now) == :no_worker
-  expect refusal(call_below("", "y"), workers, now) is none
-  expect refusal(call_below("", "x"), [worker_of("A", "x").needing("x", forever)], now) == :too_late
-}
-
-test "only whole milliseconds count toward a need" {
-  workers = [worker_of("A", "x").needing("x", 1500us)]
-  expect refusal(call_below("", "x"), workers, 60s - 2ms) is none
-  expect refusal(call_below("", "x"), workers, 60s - 1999us) == :too_late
-}
+import ./names { WorkerId }
+import ./refusals { call_below, with_need, worker_of }
 
 test "of two workers that call each other, the later call is refused, and not one behind them" {
   workers = [worker_of("A", "x"), worker_of("B", "y"), worker_of("C", "z")]
@@ -67,31 +12,17 @@ test "of two workers that call each other, the later call is refused, and not on
 }
 
 test "a worker that needs more than a call has left is no way out of a deadlock" {
-  workers = [worker_of("A", "x"), worker_of("B", "y"), worker_of("C", "x").needing("x", 30s)]
+  workers = [worker_of("A", "x"), worker_of("B", "y"), with_need(worker_of("C", "x"), "x", 30s)]
   (first, second) = (call_below("A", "y", 1), call_below("B", "x", 2))
   expect victims([first, second], workers, 30s) == []
   expect victims([first, second], workers, 31s) == [second]
 }
 
 test "a call that's too late anyway holds up nobody" {
-  workers = [worker_of("A", "x"), worker_of("B", "y").needing("y", 30s)]
+  workers = [worker_of("A", "x"), with_need(worker_of("B", "y"), "y", 30s)]
   (first, second) = (call_below("A", "y", 1), call_below("B", "x", 2))
   expect victims([first, second], workers, 30s) == [second]
   expect victims([first, second], workers, 31s) == []
-}
-
-test "a worker is only among a call's ancestors once all of its places are" {
-  jobs: Jobs = each(1, 2, 3, 64)
-  workers = [worker_of("A", "x", jobs), worker_of("B", "y")]
-  expect refusal(call_below("A".repeat(jobs - 1) + "B", "x"), workers, 0s) is none
-  expect refusal(call_below("A".repeat(jobs) + "B", "x"), workers, 0s) == :cycle
-}
-
-test "a place that's left on a call's own worker counts for its need" {
-  workers = [worker_of("A", "x", 2).needing("x", 10s), worker_of("B", "x").needing("x", 30s)]
-  expect last_start(call_below("A", "x"), workers) == 50s
-  expect last_start(call_below("AA", "x"), workers) == 30s
-  expect refusal(call_below("AB", "x"), workers, 51s) == :too_late
 }
 
 test "a worker's places can wait on each other, and a script with many calls holds only one" {
@@ -140,7 +71,7 @@ test "every deadlock is broken, by refusing only calls that complete one" (
 ) {
   workers = List.filled_by(4, at => {
     worker = worker_of(Letter.all[at].name, "{offered[at].0.name}{offered[at].1?.name else ""}")
-    if needy[at] is some(service) { worker.needing(Service(service.name), 30s) } else { worker }
+    if needy[at] is some(service) { with_need(worker, Service(service.name), 30s) } else { worker }
   })
 
   var queued = List<Request>()
@@ -170,7 +101,7 @@ fn workers_from(offered: DrawnWorkers) -> List<Worker> {
   Letter.all.map(id => {
     drawn = offered[Int(id)]
     worker = worker_of(id.name, "{drawn.first.name}{drawn.second.name}", drawn.jobs)
-    if drawn.is_needy { worker.needing(Service(drawn.first.name), 30s) } else { worker }
+    if drawn.is_needy { with_need(worker, Service(drawn.first.name), 30s) } else { worker }
   })
 }
 

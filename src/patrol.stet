@@ -8,6 +8,7 @@ import ./names { CallId }
 import ./offers { Worker }
 import ./tickets { Ticket }
 import ./turns
+import ./refusals
 
 // How long a deadlock that's been seen may be acted on. No call may be refused over 250ms after
 // it's over, and the rest of that is for the refusal itself.
@@ -64,7 +65,7 @@ pub fn break_deadlocks(top: Path) {
   for deadlock in deadlocks.find(queued, workers, now) { refuse_if_stuck(top, deadlock, workers) }
 
   for request in queued {
-    if deadlocks.refusal(request, workers, now) is none { continue }
+    if refusals.refusal(request, workers, now) is none { continue }
     joined = Chain.join(top, request.address.root) else continue
     joined.visit(chain => chain.page(request.address.call))
   }
