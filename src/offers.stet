@@ -73,6 +73,21 @@ pub fn remove_dead(top: Path) {
   }
 }
 
+type OfferFile = unfinished | written(Worker) | removed
+
+fn read_offer(top: Path, id: WorkerId) -> OfferFile {
+  contents = io.read(offer_path(top, id)) catch io.Error { reason: :missing, .. } {
+    return :removed
+  }
+
+  worker = json.decode<Worker>(contents) catch _ { return :unfinished }
+  :written(worker)
+}
+
+// Ask this once the offer has been seen to be written. It was locked before that, so it's only
+// unlocked now if its worker is gone.
+fn is_alive(top: Path, id: WorkerId) -> Bool { locks.is_held(offer_path(top, id)) }
+
 // What a look found of each worker that was listed. A worker only moves on, from starting to living
 // to gone, and its id isn't used again. So although a look takes time, two that are equal show the
 // workers as they all were at one instant. Equal `living` alone doesn't, since each look can miss
@@ -82,19 +97,11 @@ pub data Roster { starting: List<WorkerId>, living: List<Worker>, gone: List<Wor
 pub fn roster(top: Path) -> Roster {
   var found = Roster { starting: [], living: [], gone: [] }
   for id in listed_ids(top) {
-    path = offer_path(top, id)
-    contents = io.read(path) catch io.Error { reason: :missing, .. } {
-      found.gone.push(id)
-      continue
+    match read_offer(top, id) {
+      :unfinished => found.starting.push(id)
+      :written(worker) if is_alive(top, id) => found.living.push(worker)
+      :written(_) | :removed => found.gone.push(id)
     }
-
-    worker = json.decode<Worker>(contents) catch _ {
-      found.starting.push(id)
-      continue
-    }
-
-    // The file was locked before it was written, so it's only unlocked now if its worker is gone.
-    if locks.is_held(path) { found.living.push(worker) } else { found.gone.push(id) }
   }
 
   found
@@ -111,8 +118,8 @@ pub fn find(top: Path, likely: WorkerId?, is_wanted: fn(Worker) -> Bool) -> Work
   none
 }
 
+// The lock is tried last, since that takes another opening of the file.
 fn wanted_worker(top: Path, id: WorkerId, is_wanted: fn(Worker) -> Bool) -> Worker? {
-  contents = io.read(offer_path(top, id)) catch io.Error { reason: :missing, .. } { return none }
-  worker = json.decode<Worker>(contents) catch _ { return none }
-  if is_wanted(worker) and locks.is_held(offer_path(top, id)) { worker } else { none }
+  :written(worker) = read_offer(top, id) else return none
+  if is_wanted(worker) and is_alive(top, id) { worker } else { none }
 }
