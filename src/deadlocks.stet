@@ -4,8 +4,8 @@ import ./names { CallId, Service }
 import ./offers { Worker }
 import ./refusals { can_start, needs_too_much, refusal }
 
-// Returns a worker's calls that are waiting for any of `queued`. Each holds one of its places.
-fn waiting_calls(worker: Worker, queued: [Request]) -> Set<CallId> {
+// Returns the ancestors of `queued` that this worker is running. Each holds one of its places.
+fn waiting_ancestors(worker: Worker, queued: [Request]) -> Set<CallId> {
   claim every call: CallId {
     result.has(call) == any request in queued {
       any ancestor in request.ancestors { ancestor.worker == worker.id and ancestor.call == call }
@@ -28,7 +28,7 @@ spec fn is_deadlocked(queued: [Request], workers: [Worker], now: Uptime) -> Bool
   every request in queued {
     every worker in workers {
       if worker.services.has(request.service) and not needs_too_much(worker, request, now) {
-        waiting_calls(worker, queued).size >= worker.jobs
+        waiting_ancestors(worker, queued).size >= worker.jobs
       }
     }
   }
@@ -43,7 +43,7 @@ pub fn stuck_calls(queued: [Request], workers: [Worker], now: Uptime) -> List<Re
   // A call that has a refusal of its own is about to go, so it holds up nobody.
   var stuck = queued.filter(request => refusal(request, workers, now) is none)
   loop {
-    free = workers.filter(worker => waiting_calls(worker, stuck).size < worker.jobs)
+    free = workers.filter(worker => waiting_ancestors(worker, stuck).size < worker.jobs)
     if stuck.all(request => not free.any(worker => can_start(worker, request, now))) {
       return stuck
     }

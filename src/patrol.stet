@@ -1,6 +1,6 @@
 // What workers do for the whole folder, beside serving calls.
 import io
-import ./calls { Request }
+import ./calls { Request, Uptime }
 import ./chains { Chain }
 import ./deadlocks { Deadlock }
 import ./desk { Desk }
@@ -47,23 +47,31 @@ pub fn make_rounds(top: Path) {
 
     if ended_children.is_empty() { continue }
     {
-      if turns.take_turn(top, chains.now()) { break_deadlocks(top) }
+      if turns.take_turn(top, chains.now()) { inspect_queue(top) }
     } catch e {
       Log.line("fcall: couldn't look for deadlocks: {e}")
     }
   }
 }
 
-// Refuses the calls that have left workers waiting on each other. Those that are hopeless whatever
-// else is queued are for their own callers to refuse, so it wakes them.
-pub fn break_deadlocks(top: Path) {
-  queued = waiting_calls(top)
+// One look at the queue and the workers does for both of the jobs of whoever has the turn.
+fn inspect_queue(top: Path) {
+  queued = queued_children(top)
   if queued.is_empty() { return }
 
   now = chains.now()
   workers = offers.roster(top).living
-  for deadlock in deadlocks.find(queued, workers, now) { refuse_if_stuck(top, deadlock, workers) }
+  break_deadlocks(top, queued, workers, now)
+  wake_hopeless_callers(top, queued, workers, now)
+}
 
+// Refuses the calls that have left workers waiting on each other.
+fn break_deadlocks(top: Path, queued: [Request], workers: [Worker], now: Uptime) {
+  for deadlock in deadlocks.find(queued, workers, now) { refuse_if_stuck(top, deadlock, workers) }
+}
+
+// A call that's hopeless whatever else is queued is for its own caller to refuse.
+fn wake_hopeless_callers(top: Path, queued: [Request], workers: [Worker], now: Uptime) {
   for request in queued {
     if refusals.refusal(request, workers, now) is none { continue }
     joined = Chain.join(top, request.address.root) else continue
@@ -77,7 +85,7 @@ pub fn break_deadlocks(top: Path) {
 // The folder can't be read in one instant. But a call never returns to the queue, so those that are
 // queued both before and after the workers are listed were all waiting together.
 fn refuse_if_stuck(top: Path, deadlock: Deadlock, expected: [Worker]) {
-  // A call is only refused if it's stuck among calls that were all seen to be still waiting, with
+  // A call is only refused if it's stuck among calls that were all seen to be still queued, with
   // workers that two looks agreed on.
   claim before Chain.refuse(_, refused, outcome, _) {
     outcome is :deadlock
@@ -85,7 +93,7 @@ fn refuse_if_stuck(top: Path, deadlock: Deadlock, expected: [Worker]) {
       and any deadlocks.stuck_calls(waiting, workers, time) returned stuck {
         stuck.any(victim => refused == Ticket.of(victim))
           and chains.now() returned time
-          and (every request in waiting { is_still_waiting(top, request) returned true })
+          and (every request in waiting { is_still_queued(top, request) returned true })
           and every offers.roster(_) returned seen {
             seen.living == workers and every offers.roster(_) returned again { again == seen }
           }
@@ -94,7 +102,7 @@ fn refuse_if_stuck(top: Path, deadlock: Deadlock, expected: [Worker]) {
 
   // And only within 200ms of a moment that came before any of that was seen.
   claim before offers.roster(_) { chains.now.calls.size >= 1 }
-  claim before is_still_waiting(_, _) { chains.now.calls.size >= 1 }
+  claim before is_still_queued(_, _) { chains.now.calls.size >= 1 }
   claim before Chain.refuse(_, _, _, until) {
     until is some(limit) and chains.now.calls[0].result is some(began) and limit <= began + 200ms
   }
@@ -106,14 +114,14 @@ fn refuse_if_stuck(top: Path, deadlock: Deadlock, expected: [Worker]) {
 
   var others = List<Request>()
   for request in deadlock.others {
-    invariant every kept in others { is_still_waiting(top, kept) returned true }
+    invariant every kept in others { is_still_queued(top, kept) returned true }
 
-    if is_still_waiting(top, request) { others.push(request) }
+    if is_still_queued(top, request) { others.push(request) }
   }
 
   for request in deadlock.completing {
     if chains.now() >= began + look_life { return }
-    if not is_still_waiting(top, request) { continue }
+    if not is_still_queued(top, request) { continue }
     stuck = deadlocks.stuck_calls(copy others + [request], workers.living, began)
     if not stuck.has(request) { continue }
     joined = Chain.join(top, request.address.root) else continue
@@ -123,7 +131,10 @@ fn refuse_if_stuck(top: Path, deadlock: Deadlock, expected: [Worker]) {
 
 // Returns the queued calls that seem to be keeping scripts waiting, in the order that they were
 // queued. An outermost call has no worker waiting for it, so it can't be part of a deadlock.
-fn waiting_calls(top: Path) -> List<Request> {
+//
+// This is a rough `is_still_queued` for a whole queue. It joins each chain and looks at each
+// ancestor only once, which is quick, but by the end what it found may be out of date.
+fn queued_children(top: Path) -> List<Request> {
   nested = tickets.list_as_queued(top)
     .map(ticket => ticket.address)
     .filter(address => address.call != address.root)
@@ -146,8 +157,9 @@ fn waiting_calls(top: Path) -> List<Request> {
   nested.filter_map(address => found.swap_remove(address.call))
 }
 
-// If any call above it has ended, that call's worker is about to be free.
-fn is_still_waiting(top: Path, request: Request) -> Bool {
+// Reads all of a call's state afresh, as a refusal needs. It doesn't count as queued if any call
+// above it has ended, since that call's worker is about to be free.
+fn is_still_queued(top: Path, request: Request) -> Bool {
   claim if succeeds and result {
     io.exists(Ticket.of(request).path(top)) returned true
       and (any chains.now() returned now { now < request.deadline })

@@ -8,7 +8,7 @@ import ./offers { Offer }
 import ./races { Relay, during_relay, interrupt }
 
 fn look_for_deadlocks() -> u8 {
-  break_deadlocks(top) catch e { panic("{e}") }
+  inspect_queue(top) catch e { panic("{e}") }
   0
 }
 
@@ -113,7 +113,7 @@ test "there's no deadlock if a spare worker takes one of the calls as its last" 
 test "however workers come and go, there's no deadlock while one is spare" (runners: Relay)
     with chains {
   (first, second) = (Waiter("claim", "coverage"), Waiter("coverage", "claim"))
-  during_relay("coverage", runners, () => break_deadlocks(top))
+  during_relay("coverage", runners, () => inspect_queue(top))
   expect first.outcome() is none and second.outcome() is none
 }
 
@@ -205,10 +205,10 @@ test "in whatever order calls are made and queued, only the script that closes a
     queued.push((arrival.script, request))
     waiting.push_unique(arrival.script)
     _ = tasks.sleep(1s)
-    if arrival.is_searched { break_deadlocks(top) }
+    if arrival.is_searched { inspect_queue(top) }
   }
 
-  break_deadlocks(top)
+  inspect_queue(top)
   for (script, request) in queued {
     outcome = ring[script].chain.ending_of(request.address.call)?.outcome
     expect outcome == if waiting.get(2) == script { some(Outcome.deadlock) } else { none }
