@@ -48,7 +48,12 @@ pub fn new_call_id() -> CallId {
   CallId("{now().micros().hex(14)}{codec.hex(Random.bytes(8))}")
 }
 
-fn chain_folder(top: Path, root: CallId) -> Path { "{top}/chains/{Text(root)}" }
+pub fn chain_folder(top: Path, root: CallId) -> Path { "{top}/chains/{Text(root)}" }
+
+pub fn list_roots(top: Path) -> List<CallId> {
+  folder_names = io.list_names("{top}/chains") catch io.Error { reason: :missing, .. } { [] }
+  folder_names.filter_map(name => names.parse_call_id(name))
+}
 
 // Returns none if the chain is over.
 pub fn Chain.join(top: Path, root: CallId) -> Chain? {
@@ -86,52 +91,10 @@ pub fn Chain.visit<T: Owned, E>(take self, work: fn(Chain) -> T fails E) -> T {
 fn Chain.leave(self) {
   {
     @lock.unlock()
-    if remove_if_unused(chain_folder(@top, @root), small_chain) is :too_large {
-      sweeper.start(@top)
-    }
+    sweeper.sweep_chain(@top, @root)
   } catch e {
     Log.line("fcall: couldn't clean up: {e}")
   }
-}
-
-// The most calls that a chain can have for a caller or a worker to remove it, in about 15ms.
-const small_chain = 100
-
-// Removes the chains that nobody is using, and the tickets of those that are gone. Only a sweeper
-// removes the large ones, and any other process starts one for them.
-pub fn remove_abandoned(top: Path, is_sweeper: Bool = false) {
-  most_calls: Size? = if is_sweeper { none } else { small_chain }
-  folder_names = io.list_names("{top}/chains") catch io.Error { reason: :missing, .. } { [] }
-  for name in folder_names {
-    root = names.parse_call_id(name) else continue
-    if remove_if_unused(chain_folder(top, root), most_calls) is :too_large { sweeper.start(top) }
-  }
-
-  for ticket in tickets.list(top) {
-    if not io.exists(chain_folder(top, ticket.address.root)) { ticket.remove(top) }
-  }
-}
-
-// Without the slash, locking a folder that's gone would make a file of its name.
-fn lock_name(folder: Path) -> Path { "{folder}/" }
-
-type Removal = done | in_use | too_large
-
-fn remove_if_unused(folder: Path, most_calls: Size?) -> Removal {
-  // A chain's outcomes are only removed under an exclusive lock, so nobody is using it.
-  claim before io.remove_tree(removed, _) {
-    removed == folder and any io.lock(locked, _, is_shared) returned _ {
-      locked == lock_name(folder) and not is_shared
-    }
-  }
-
-  _lock = io.lock(lock_name(folder), 0s) catch io.Error { reason: :busy | :missing, .. } {
-    return :in_use
-  }
-
-  if most_calls is some(most) and io.list_names(folder).size > most { return :too_large }
-  io.remove_tree(folder, durable: false)
-  :done
 }
 
 fn Chain.folder(self, call: CallId) -> Path { "{chain_folder(@top, @root)}/{Text(call)}" }

@@ -4,9 +4,7 @@ import io
 import tasks
 import ./calls { Uptime }
 import ./names { Address }
-
-// How often a worker that has room for a call removes leftovers.
-const sweep_interval = 5s
+import ./sweeper
 
 // One hangup or Ctrl-C can bring several signals, so those this soon after the first count as it.
 const signal_echo = 200ms
@@ -53,7 +51,7 @@ fn State.answer_bell(edit self) -> Bool { replace(edit @is_rung, false) }
 // Returns whether a sweep is due. The next isn't until some time later.
 fn State.start_sweep(edit self, now: Uptime) -> Bool {
   if now < @next_sweep { return false }
-  @next_sweep = now + sweep_interval
+  @next_sweep = now + sweeper.interval
   true
 }
 

@@ -51,7 +51,7 @@ claim never uses io.open_to_write except [Chain.take_ticket]
 claim never uses exec.Exec.open_stream except [Pager.install, pager.ring]
 claim never uses io.File.resize except [Chain.take_ticket]
 claim never uses io.rename_new except [Chain.take_ticket, Chain.put]
-claim never uses io.remove_tree except [chains.remove_if_unused]
+claim never uses io.remove_tree except [sweeper.remove_if_unused]
 
 claim never uses io.remove except [
   Chain.put,
@@ -273,7 +273,7 @@ fn sweep(top: Path, options: Sweep) -> u8 {
     return if sweeper.detach() { 0 } else { io_error_code }
   }
 
-  chains.remove_abandoned(top, is_sweeper: true)
+  sweeper.sweep_large_chains(top)
   0
 }
 

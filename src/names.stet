@@ -27,7 +27,7 @@ pub fn Address.parse(text: Str) -> Address? {
   Address { root: try parse_call_id(root), call: try parse_call_id(call) }
 }
 
-// The ids' forms are checked exactly, so that nobody's own files are mistaken for leftovers.
+// The ids' forms are checked exactly, so that nobody's own files are swept up.
 pub fn parse_call_id(text: Str) -> CallId? {
   if is_hex(text, 30) { CallId(text) } else { none }
 }

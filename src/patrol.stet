@@ -14,13 +14,6 @@ import ./refusals
 // it's over, and the rest of that is for the refusal itself.
 const look_life = 200ms
 
-// Removes what killed processes, or a power cut, have left behind.
-pub fn sweep(top: Path) {
-  offers.remove_dead(top)
-  chains.remove_abandoned(top)
-  turns.remove_past(top, chains.now())
-}
-
 // Once in each round, reviews the calls that this worker's scripts have made, and if there are any,
 // sees that someone looks for deadlocks. It returns when all of the worker's places have.
 pub fn make_rounds(top: Path) {

@@ -9,6 +9,7 @@ import ./calls { Outcome, Request }
 import ./chains { Chain, first_call, queue_call, top }
 import ./names { Service, WorkerId }
 import ./offers { Worker }
+import ./sweeper
 import ./tickets { Ticket }
 
 // Runs the scene's program, and calls `meanwhile` before one of its file operations. The test runs
@@ -135,7 +136,7 @@ test "a process that's slow at any step can't change a claim or an outcome that 
 }
 
 fn slow_sweeper() -> u8 {
-  chains.remove_abandoned(top) catch e { panic("{e}") }
+  sweeper.sweep_folder(top) catch e { panic("{e}") }
   0
 }
 

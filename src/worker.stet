@@ -13,6 +13,7 @@ import ./names { CallId, Service }
 import ./offers { Jobs, Need, Offer }
 import ./patrol
 import ./scripts { Script }
+import ./sweeper
 import ./tickets { Ticket }
 
 // How often a running call is reviewed.
@@ -90,7 +91,7 @@ fn Server.serve_oldest(edit self) -> Bool {
   }
 
   if Desk.start_sweep(chains.now()) {
-    patrol.sweep(@top) catch e { Log.line("fcall: couldn't clean up: {e}") }
+    sweeper.sweep_folder(@top) catch e { Log.line("fcall: couldn't clean up: {e}") }
   }
 
   queued = tickets.list(@top)

@@ -35,7 +35,7 @@ def expect_every_call(office, report):
 
 def expect_free_worker_and_clean_folder(office):
     assert office.ask("other", "500ms", within=1) == (0, b"ok\n", "")
-    eventually(lambda: not office.leftovers(), seconds=10)
+    eventually(lambda: not office.chains_and_tickets(), seconds=10)
 
 
 @test
@@ -113,7 +113,7 @@ def expect_prompt_end(office, shape, outcome, end):
         assert office.ask("other", "500ms", within=1) == (0, b"ok\n", "")
     assert expect_every_call(office, "r") == SIZE + 1
     assert office.read("tree").count("ms  ") == 5 * (SIZE + 1)
-    eventually(lambda: not office.leftovers(), seconds=10 + SIZE / 2000)
+    eventually(lambda: not office.chains_and_tickets(), seconds=10 + SIZE / 2000)
     print(f"{late * 1000:.0f}ms after its outcome:", end=" ")
 
 
@@ -146,7 +146,7 @@ def a_batch_ends_on_time_when_it_is_canceled_with_calls_still_queued(office):
 def a_deep_batch_whose_caller_is_lost_is_swept_without_holding_up_its_worker(office):
     worker = expect_prompt_end(office, "deep", None, lambda caller, _: caller.kill())
     assert office.ask("other", "250ms", within=1) == (0, b"ok\n", "")
-    eventually(lambda: not office.leftovers(), seconds=10 + SIZE / 2000)
+    eventually(lambda: not office.chains_and_tickets(), seconds=10 + SIZE / 2000)
 
     # The worker was the last to leave the chain, and it has no process left to wait for.
     assert office.shell(f"grep -l '^PPid:.{worker.pid}$' /proc/[0-9]*/status") == b""

@@ -158,7 +158,7 @@ def input_that_cannot_be_read_runs_no_script(office):
     office.serve("s", "echo >> ran; wc -c")
     for redirection in "<&-", "< .":
         assert office.shell(f"fcall call s {redirection}; echo $?") == b"8\n", redirection
-    eventually(lambda: not office.leftovers())
+    eventually(lambda: not office.chains_and_tickets())
     assert office.read("ran") == ""
 
 

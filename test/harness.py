@@ -121,7 +121,7 @@ class Office:
     def wait_for_pid(self, name):
         return int(eventually(lambda: self.read(name).strip()))
 
-    def leftovers(self):
+    def chains_and_tickets(self):
         folders = [self.path("shared/chains"), self.path("shared/queue")]
         return [name for folder in folders if os.path.isdir(folder) for name in os.listdir(folder)]
 

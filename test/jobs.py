@@ -170,7 +170,7 @@ def however_calls_end_no_more_scripts_run_than_there_are_jobs(office):
     with concurrent.futures.ThreadPoolExecutor(8) as pool:
         list(pool.map(call, range(200)))
     assert set(office.read("locks").split()) == set("1234")
-    eventually(lambda: not office.leftovers())
+    eventually(lambda: not office.chains_and_tickets())
 
 
 @test
@@ -182,7 +182,7 @@ def scripts_that_are_hard_to_stop_hold_up_no_other_call(office):
     with concurrent.futures.ThreadPoolExecutor() as pool:
         results = pool.submit(ask_together, office, *[(0, "hard", "1s", way) for way in ways])
         pids = eventually(lambda: len(found := office.read("pids").split()) == 5 and found)
-        while any(map(is_running, pids)) or office.leftovers():
+        while any(map(is_running, pids)) or office.chains_and_tickets():
             assert office.ask("quick", "500ms", within=1) == (0, b"ok\n", "")
     assert [result[0] for result in results.result()] == [5] * 5
 
@@ -196,7 +196,7 @@ def a_script_whose_tracker_is_frozen_holds_up_no_other_call(office):
     pid = office.wait_for_pid("pid")
     os.kill(office.wait_for_pid("tracker"), signal.SIGSTOP)
     caller.terminate()
-    while is_running(pid) or office.leftovers():
+    while is_running(pid) or office.chains_and_tickets():
         assert office.ask("quick", "500ms", within=1) == (0, b"ok\n", "")
 
 
@@ -209,7 +209,7 @@ def a_script_holds_nothing_of_a_call_that_started_beside_it(office):
     assert all(finish(caller).stdout == b"ok\n" for caller in callers[1::2])
     pids = eventually(lambda: len(found := office.read("pids").split()) == 32 and found)
     eventually(lambda: all(sorted(os.listdir(f"/proc/{pid}/fd")) == list("012") for pid in pids))
-    eventually(lambda: len(office.leftovers()) == 32, seconds=2)
+    eventually(lambda: len(office.chains_and_tickets()) == 32, seconds=2)
 
 
 @test
@@ -223,7 +223,7 @@ def each_call_of_a_frozen_worker_is_stopped_at_its_own_deadline(office):
     eventually(lambda: not is_running(b), seconds=2)
     assert [caller.wait(1) for caller in callers] == [5, 5]
     worker.send_signal(signal.SIGCONT)
-    eventually(lambda: not office.leftovers())
+    eventually(lambda: not office.chains_and_tickets())
 
 
 @test

@@ -54,7 +54,7 @@ def amid_timeouts_and_kills_each_call_has_one_outcome_and_its_own_answer(office)
 
     # Of the 300 calls that had plenty of time, each of the 40 lost workers can spoil only one.
     assert sum(result.returncode == 0 for result, _ in results[1::2]) >= 260
-    eventually(lambda: not office.leftovers())
+    eventually(lambda: not office.chains_and_tickets())
 
 
 @test

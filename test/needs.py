@@ -127,7 +127,7 @@ def on_a_busy_day_calls_are_answered_or_refused_and_not_killed_partway(office):
     runs = [int(left) for left in office.read("runs").split()]
     assert set(codes) == {0, 9} and codes.count(0) == len(runs) >= 110, codes
     assert min(runs) >= 400, runs
-    eventually(lambda: not office.leftovers())
+    eventually(lambda: not office.chains_and_tickets())
 
 
 def ask_around_the_need(office):

@@ -15,7 +15,7 @@ def any_bytes_go_there_and_back(office):
     result = office.run("call", "echo", input=request)
     expect(result, 0)
     assert result.stdout == request
-    eventually(lambda: not office.leftovers())
+    eventually(lambda: not office.chains_and_tickets())
 
 
 @test
@@ -93,7 +93,7 @@ def cancellation_reaches_the_bottom_past_frozen_workers(office):
 
     for worker in upper, middle, bottom:
         worker.send_signal(signal.SIGCONT)
-    eventually(lambda: not office.leftovers())
+    eventually(lambda: not office.chains_and_tickets())
 
 
 # Logs each SIGTERM and goes on, with a process outside its group that ignores them.
@@ -121,7 +121,7 @@ def abandon_with_frozen_worker(office, timeout, caller_signal):
     caller.send_signal(signal.SIGCONT)
     result = finish(caller)
     worker.send_signal(signal.SIGCONT)
-    eventually(lambda: not office.leftovers())
+    eventually(lambda: not office.chains_and_tickets())
     return result
 
 
@@ -148,7 +148,7 @@ def a_frozen_keepers_script_is_stopped_by_its_worker(office):
     os.kill(office.wait_for_pid("keeper"), signal.SIGSTOP)
     caller.terminate()
     expect_stopped_after_one_sigterm(office)
-    eventually(lambda: not office.leftovers())
+    eventually(lambda: not office.chains_and_tickets())
 
 
 @test
@@ -239,7 +239,7 @@ def a_script_that_never_stops_printing_is_stopped_on_time(office):
     expect(result, 5, "timed out")
     assert result.stdout == b""
     eventually(lambda: not office.read("pid") or not is_running(office.wait_for_pid("pid")))
-    eventually(lambda: not office.leftovers())
+    eventually(lambda: not office.chains_and_tickets())
 
 
 @test

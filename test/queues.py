@@ -53,7 +53,7 @@ def a_caller_that_has_queued_for_long_is_answered_soon_with_or_without_its_pager
         worker.send_signal(signal.SIGCONT)
         assert finish(caller).stdout == b"ok\n"
         assert time.monotonic() - continued < (0.35 if is_lost else 0.15)
-        eventually(lambda: not office.leftovers())
+        eventually(lambda: not office.chains_and_tickets())
 
 
 @test
