@@ -119,6 +119,11 @@ pub fn Chain.ending_of(self, call: CallId) -> Ending? { @load<Ending>(call, :out
 fn Chain.reservation_of(self, call: CallId) -> Ending? { @load<Ending>(call, :reserved) }
 pub fn Chain.status_of(self, call: CallId) -> Status? { @load<Status>(call, :status) }
 
+// For a call that's known to have been opened.
+pub fn Chain.known_request(self, call: CallId) -> Request {
+  @request_of(call) else fail @missing(call, :request)
+}
+
 // Writes one of a call's files, unless it's there already.
 fn Chain.put<T: Json>(self, call: CallId, which: Part, value: T) {
   // The file is written in full before it's put in place, and only a draft is ever removed.
@@ -157,7 +162,7 @@ pub fn Chain.has(self, call: CallId, which: Part) -> Bool { io.exists(@path(call
 
 pub fn Chain.page(self, call: CallId) { pager.ring(@path(call, :pager)) }
 
-pub fn Chain.missing(self, call: CallId, which: Part) -> io.Error {
+fn Chain.missing(self, call: CallId, which: Part) -> io.Error {
   io.error(@path(call, which), :missing)
 }
 
@@ -349,6 +354,9 @@ pub fn Chain.has_ended(self, call: CallId) -> Bool {
   io.exists(@path(call, :outcome)) or @is_caller_lost(call) or @is_worker_lost(call)
 }
 
+// How often a worker or a keeper reviews the call whose script it's running.
+pub const review_interval = 25ms
+
 // Returns how a call ended, or none if it may go on. It's settled first if it has to end now. Both
 // the caller and the worker keep asking, so either one is enough to pass an ending down the chain.
 pub fn Chain.review(self, request: Request) -> Ending? {
@@ -393,7 +401,6 @@ pub fn Chain.review(self, request: Request) -> Ending? {
 pub fn Chain.review_children(self, call: CallId, edit ended: Set<CallId>) {
   for id in @children_of(call) {
     if ended.has(id) { continue }
-    request = @request_of(id) else fail @missing(id, :request)
-    if @review(request) is not none { ended.add(id) }
+    if @review(@known_request(id)) is not none { ended.add(id) }
   }
 }

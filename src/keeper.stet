@@ -9,7 +9,6 @@ import ./answer_end { AnswerEnd }
 import ./calls { Request }
 import ./chains { Chain, Status }
 import ./names { Address }
-import ./worker
 
 pub fn keep(top: Path, address: Address, command: Command) {
   claim before Chain.leave_status(_, call, status) {
@@ -79,7 +78,7 @@ fn run(chain: Chain, address: Address, command: Command) -> Status? {
 // Calls `wait` until it returns something. Returns none if the call ends first.
 fn while_open<T: Owned, E>(chain: Chain, request: Request, wait: fn() -> T? fails E) -> T? {
   loop {
-    if tasks.limit_waits(worker.review_interval, () => wait()) is some(value) { return value }
+    if tasks.limit_waits(chains.review_interval, () => wait()) is some(value) { return value }
     if chain.review(request) is not none { return none }
   }
 }

@@ -65,12 +65,8 @@ fn Tree.read(edit self, chain: Chain, call: CallId) -> Bool {
   }
 
   found = ending else return false
-  @ended[call] = ended_call(chain, request_of(chain, call), found, children)
+  @ended[call] = ended_call(chain, chain.known_request(call), found, children)
   true
-}
-
-fn request_of(chain: Chain, call: CallId) -> Request {
-  chain.request_of(call) else fail chain.missing(call, :request)
 }
 
 // List `children` after reading `ending`. Any call that's added later finds its parent over.
@@ -102,7 +98,7 @@ pub fn Tree.finish(edit self, chain: Chain, request: Request, ending: Ending) ->
     children = copy @entry(call).children
     for id in children {
       if @ended.has(id) { continue }
-      child = request_of(chain, id)
+      child = chain.known_request(id)
 
       // Its parent has ended, so it can only go on if its request doesn't name that parent.
       settled = chain.review(child)

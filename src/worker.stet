@@ -16,9 +16,6 @@ import ./scripts { Script }
 import ./sweeper
 import ./tickets { Ticket }
 
-// How often a running call is reviewed.
-pub const review_interval = 25ms
-
 // What one place serves with. `passed_over` has the queued calls that were found to have too little
 // time for this worker. They never gain any, so they aren't read again each time that another
 // arrives.
@@ -163,7 +160,7 @@ fn Server.claim_and_run(edit self, chain: Chain, ticket: Ticket) -> Bool {
   need = @offer.worker.need_for(ticket.service)
   var measured: Duration? = none
   if need > 0s {
-    request = chain.request_of(call) else fail chain.missing(call, :request)
+    request = chain.known_request(call)
     now = chains.now()
     if not request.has_time_for(need, now) {
       @passed_over.add(call)
@@ -196,7 +193,7 @@ fn Server.run(self, chain: Chain, ticket: Ticket, measured: Duration?) -> Ending
   claim never uses io.list
 
   call = ticket.address.call
-  request = chain.request_of(call) else fail chain.missing(call, :request)
+  request = chain.known_request(call)
   if chain.review(request) is some(ending) { return ending }
 
   script = Script.start(@command, @top, chain, request, measured)
@@ -228,7 +225,7 @@ fn Server.supervise(self, chain: Chain, request: Request, script: Script) -> End
   claim before Script.record_leftovers(_, _, _) { Chain.reserve returned _ }
 
   loop {
-    result = script.follow(chain, request.address.call, review_interval)
+    result = script.follow(chain, request.address.call, chains.review_interval)
 
     // This comes first, so that a script that ends after its deadline has timed out.
     if chain.review(request) is some(ending) { return ending }
@@ -254,7 +251,7 @@ fn Server.finish(self, chain: Chain, request: Request, script: Script, outcome: 
 
   ending = chain.settle(Ticket.of(request), outcome)
 
-  while not script.wait_for_leftovers(review_interval) and chains.now() < limit {}
+  while not script.wait_for_leftovers(chains.review_interval) and chains.now() < limit {}
 
   ending
 }
