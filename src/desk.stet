@@ -87,6 +87,14 @@ fn State.failure(self) -> io.Error? { @first_failure }
 // Whether the worker is to take no more calls.
 fn State.is_closed(self) -> Bool { @first_signal is not none or @first_failure is not none }
 
+// A call is on the desk, where the patrol finds it, until this is dropped.
+pub unique type Running { call: Address } cleanup Desk.remove_running(call)
+
+pub fn Running.new(call: Address) -> Running {
+  Desk.add_running(call)
+  Running { call }
+}
+
 // Returns true when it's this place's turn to look at the queue, or false once the desk is closed.
 pub fn wait_for_turn() -> Bool {
   changed.wait_until(() => Desk.is_closed() or Desk.answer_bell()) and not Desk.is_closed()

@@ -71,7 +71,7 @@ claim never uses Chain.refuse except [caller.refuse_if_hopeless, patrol.refuse_i
 claim never uses Chain.turn_away except [caller.admit, caller.turn_away_if_late]
 claim never uses Chain.take_ticket except [Chain.claim_call, Chain.refuse]
 claim never uses Chain.put except [Chain.leave_status, Chain.reserve, Chain.settle, Chain.turn_away]
-claim never uses Chain.reserve except [worker.Server.supervise]
+claim never uses Chain.reserve except [worker.Place.supervise]
 
 claim never uses Chain.settle except [
   caller.call,
@@ -80,7 +80,7 @@ claim never uses Chain.settle except [
   worker.serve_in_place,
 ]
 
-claim never uses Script.start except [worker.Server.claim_and_run]
+claim never uses Script.start except [worker.Place.claim_and_run]
 claim never uses exec.start_detached except [keeper.run, sweeper.detach]
 
 // A caller's input is only read as a stream, or used up, by the code that knows when it may be.
@@ -99,7 +99,7 @@ claim before Chain.settle(_, _, proposed) {
   proposed is not :no_worker | :cycle | :deadlock | :too_late
 }
 
-claim before Chain.reserve(_, _, outcome) inside worker.Server.supervise {
+claim before Chain.reserve(_, _, outcome) inside worker.Place.supervise {
   outcome is :answered | :failed(_) | :crashed(_) | :worker_failed(_)
     and if outcome is :answered { last Script.follow returned some(:answered) }
 }

@@ -22,9 +22,9 @@ pub const leftovers_limit = linger + grace + 1s
 // How much of a call's standard error is kept.
 const max_error_bytes = 1 << 20
 
-fn variables(top: Path, request: Request, measured: Duration?) -> List<exec.Variable> {
+fn variables(top: Path, request: Request, checked_time_left: Duration?) -> List<exec.Variable> {
   ancestry = request.ancestors.map(ancestor => Text(ancestor.service)).join(" ")
-  remaining = measured else max(request.deadline - chains.now(), 0s)
+  remaining = checked_time_left else max(request.deadline - chains.now(), 0s)
   [
     // The path is absolute, since the script may change its working folder.
     exec.Variable { name: "FCALL_FOLDER", value: io.real_path(top) },
@@ -67,16 +67,16 @@ pub type Script {
 }
 
 // Each call has its own process, pipes and files, so nothing that's printed can reach another.
-// `measured` is the time that the call was found to have left, if its worker had to check that.
+// `checked_time_left` is what the call had left when it was checked against a need, if it was.
 pub fn Script.start(
   command: Command,
   top: Path,
   chain: Chain,
   request: Request,
-  measured: Duration?,
+  checked_time_left: Duration?,
 ) -> Script {
   claim before exec.start(_, options) {
-    if measured is some(left) {
+    if checked_time_left is some(left) {
       options.env.last() is some(told)
         and told.name == "FCALL_REMAINING_MS"
         and told.value == "{left.ms()}"
@@ -97,7 +97,7 @@ pub fn Script.start(
     input: :socket_pair,
     output: :pipe,
     error: :pipe,
-    env: variables(top, request, measured),
+    env: variables(top, request, checked_time_left),
     // Whatever the script starts ends with it, even if this worker is killed.
     group: :tree(linger),
     ends_group: :after(grace),

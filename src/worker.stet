@@ -16,10 +16,10 @@ import ./scripts { Script }
 import ./sweeper
 import ./tickets { Ticket }
 
-// What one place serves with. `passed_over` has the queued calls that were found to have too little
-// time for this worker. They never gain any, so they aren't read again each time that another
-// arrives.
-type Server { top: Path, command: Command, offer: read Offer, passed_over: Set<CallId> = Set() }
+// One of a worker's places, which runs one call at a time. `passed_over` has the queued calls that
+// it found to have too little time for the worker. They never gain any, so they aren't read again
+// each time that another arrives.
+type Place { top: Path, command: Command, offer: read Offer, passed_over: Set<CallId> = Set() }
 
 // Serves calls until a signal comes.
 pub fn serve(top: Path, services: [Service], needs: [Need], jobs: Jobs, command: Command) {
@@ -62,15 +62,16 @@ fn stop_offering(offer: Offer) {
 
 // Serves one call after another, until the desk is closed.
 fn serve_in_place(top: Path, command: Command, offer: Offer) {
-  // A call is only answered by the place that has just seen its own script answer.
+  // A call is only answered by the place that has just seen its own script end well, and has saved
+  // all of its output.
   claim before Chain.settle(_, _, proposed) {
     if proposed is :answered { last Script.follow returned some(:answered) }
   }
 
-  var server = Server { top, command, offer }
+  var place = Place { top, command, offer }
   while desk.wait_for_turn() {
     {
-      while server.serve_oldest() {}
+      while place.serve_oldest() {}
     } catch e {
       Desk.add_failure(e)
       stop_offering(offer)
@@ -81,7 +82,7 @@ fn serve_in_place(top: Path, command: Command, offer: Offer) {
 }
 
 // Returns false if there was no call to claim.
-fn Server.serve_oldest(edit self) -> Bool {
+fn Place.serve_oldest(edit self) -> Bool {
   // The worker removes its own offer once the desk is closed.
   @offer.confirm() catch e {
     if Desk.is_closed() { return false } else { fail e }
@@ -110,7 +111,7 @@ fn Server.serve_oldest(edit self) -> Bool {
   false
 }
 
-fn Server.try_to_serve(edit self, ticket: Ticket) -> Bool {
+fn Place.try_to_serve(edit self, ticket: Ticket) -> Bool {
   joined = Chain.join(@top, ticket.address.root) else {
     ticket.remove(@top)
     return false
@@ -119,7 +120,7 @@ fn Server.try_to_serve(edit self, ticket: Ticket) -> Bool {
   joined.visit(chain => @claim_and_run(chain, ticket))
 }
 
-fn Server.claim_and_run(edit self, chain: Chain, ticket: Ticket) -> Bool {
+fn Place.claim_and_run(edit self, chain: Chain, ticket: Ticket) -> Bool {
   // A script starts once, after this worker has won the ticket and found the call still open.
   claim Script.start.calls.size <= 1
   claim before Script.start(_, _, _, started, _) {
@@ -139,9 +140,9 @@ fn Server.claim_and_run(edit self, chain: Chain, ticket: Ticket) -> Bool {
   }
 
   // The script is told of the time that was found then, which is no less than the need.
-  claim before Script.start(_, _, _, _, measured) {
+  claim before Script.start(_, _, _, _, checked_time_left) {
     if needed > 0s {
-      measured is some(left)
+      checked_time_left is some(left)
         and left >= needed
         and any Chain.request_of(_, call) returned some(request) {
           call == ticket.address.call
@@ -156,35 +157,43 @@ fn Server.claim_and_run(edit self, chain: Chain, ticket: Ticket) -> Bool {
     return false
   }
 
-  // This comes before the claim, which can't be undone, so that the call keeps its place.
+  // This comes before the claim, which can't be undone, so that the call stays in the queue.
   need = @offer.worker.need_for(ticket.service)
-  var measured: Duration? = none
-  if need > 0s {
-    request = chain.known_request(call)
-    now = chains.now()
-    if not request.has_time_for(need, now) {
+  checked_time_left: Duration? = match check_need(chain, call, need) {
+    :no_need => none
+    :met(left) => left
+    :unmet => {
       @passed_over.add(call)
       return false
     }
-
-    measured = request.deadline - now
   }
 
   _presence = chain.claim_call(ticket, @offer.worker.id) else return false
   Desk.ring()  // Another place may be free for the next call.
-  Desk.add_running(ticket.address)
-  ending = @run(chain, ticket, measured) catch e {
-    Desk.remove_running(ticket.address)
-    chain.settle(ticket, :worker_failed("{e}"))
-  }
-
-  Desk.remove_running(ticket.address)
-
-  Log.line("fcall: {ticket.service} {ticket.address.text()}: {ending.outcome}")
+  @run_and_log(chain, ticket, checked_time_left)
   true
 }
 
-fn Server.run(self, chain: Chain, ticket: Ticket, measured: Duration?) -> Ending {
+// `met` holds the time that the call had left.
+type NeedCheck = no_need | met(Duration) | unmet
+
+fn check_need(chain: Chain, call: CallId, need: Duration) -> NeedCheck {
+  if need <= 0s { return :no_need }
+  request = chain.known_request(call)
+  now = chains.now()
+  if request.has_time_for(need, now) { :met(request.deadline - now) } else { :unmet }
+}
+
+// Sees that a claimed call gets an outcome, even if this worker can't run its script.
+fn Place.run_and_log(self, chain: Chain, ticket: Ticket, checked_time_left: Duration?) {
+  ending = @run(chain, ticket, checked_time_left) catch e {
+    chain.settle(ticket, :worker_failed("{e}"))
+  }
+
+  Log.line("fcall: {ticket.service} {ticket.address.text()}: {ending.outcome}")
+}
+
+fn Place.run(self, chain: Chain, ticket: Ticket, checked_time_left: Duration?) -> Ending {
   // A place doesn't go on to another call without stopping this one's script, whatever fails.
   claim after Script.start(_, _, _, _, _) returned _ { Script.stop called }
 
@@ -192,11 +201,11 @@ fn Server.run(self, chain: Chain, ticket: Ticket, measured: Duration?) -> Ending
   claim never uses io.list_names
   claim never uses io.list
 
-  call = ticket.address.call
-  request = chain.known_request(call)
+  _running = desk.Running.new(ticket.address)
+  request = chain.known_request(ticket.address.call)
   if chain.review(request) is some(ending) { return ending }
 
-  script = Script.start(@command, @top, chain, request, measured)
+  script = Script.start(@command, @top, chain, request, checked_time_left)
   ending = @supervise(chain, request, script) catch e {
     script.stop()
     fail e
@@ -207,13 +216,7 @@ fn Server.run(self, chain: Chain, ticket: Ticket, measured: Duration?) -> Ending
 }
 
 // Waits until the call has an outcome. The script may still be running then.
-fn Server.supervise(self, chain: Chain, request: Request, script: Script) -> Ending {
-  // A call is only answered if its script has ended well and all of its output has been saved.
-  claim before Chain.settle(_, _, proposed) {
-    proposed is not :no_worker | :cycle | :deadlock | :too_late
-      and if proposed is :answered { last Script.follow returned some(:answered) }
-  }
-
+fn Place.supervise(self, chain: Chain, request: Request, script: Script) -> Ending {
   // The outcome that's reserved is the script's, and the call was still open after that was seen.
   claim before Chain.reserve(_, call, outcome) {
     call == request.address.call
@@ -241,7 +244,7 @@ fn Server.supervise(self, chain: Chain, request: Request, script: Script) -> End
 }
 
 // Ends the call of a script that has finished in time, and waits until its leftovers are stopped.
-fn Server.finish(self, chain: Chain, request: Request, script: Script, outcome: Outcome) -> Ending {
+fn Place.finish(self, chain: Chain, request: Request, script: Script, outcome: Outcome) -> Ending {
   // The call stays open for a moment, for the leftovers' errors and for any calls that they make.
   chain.reserve(request.address.call, outcome)
   limit = chains.now() + scripts.leftovers_limit
