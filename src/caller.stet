@@ -8,23 +8,12 @@ import unix { SignalKind }
 import ./calls { Outcome, Request, Uptime }
 import ./chains { Chain, Ending }
 import ./input { Input }
-import ./names { Address, CallId, Service, WorkerId }
-import ./offers { Worker }
+import ./lookout { Lookout, was_found_hopeless }
+import ./names { Address, CallId, Service }
 import ./pager { Pager }
 import ./tickets { Ticket }
 import ./timings { Span, Times }
 import ./trees { Tree }
-import ./refusals
-
-// How often a queued call checks that some worker could still serve it.
-const survey_interval = 250ms
-
-// The same for a script's call that has a pager. The patrol rings that if the call is hopeless or
-// over, so this only matters while the script's worker is frozen.
-const paged_survey_interval = 1s
-
-// How soon it checks again if it seemed hopeless, but the workers changed or its ticket was in use.
-const retry_interval = 25ms
 
 // `parent` is the call whose script is making this one, and `report` is where to save the tree.
 pub data Order {
@@ -172,16 +161,14 @@ fn make_call(top: Path, chain: Chain, request: Request, order: Order) -> u8 {
   claim before Ticket.add(_, _) { Chain.turn_away never called }
 
   _presence = chain.open_call(request)
+  var lookout = Lookout.new()
 
   // This comes first, or its parent's worker could time out a call that's too late from the start.
-  admission = admit(top, chain, request, order)
+  refused = admit(top, chain, request, order, edit lookout)
   chain.list_under_parent(request)
 
   var input = Input.open()
-  unqueued: Ending? = match admission {
-    :ended(refused) => refused
-    :until(at) => save_input(top, chain, request, edit input, at)
-  }
+  unqueued = refused else save_input(top, chain, request, edit input, edit lookout)
 
   var tree: Tree? = if order.shows_tree or order.report is not none {
     Tree.below(request)
@@ -237,40 +224,27 @@ fn announce(service: Service, outcome: Outcome, is_output_held: Bool = false) ->
   calls.exit_code(outcome)
 }
 
-// A call that isn't queued yet has either ended, or may go on until it's checked again.
-type Admission = ended(Ending) | until(Uptime)
-
 // Refuses a new call if --spare has left it no time, whoever offers its service, or if it's too
 // late.
-fn admit(top: Path, chain: Chain, request: Request, order: Order) -> Admission {
+fn admit(
+  top: Path,
+  chain: Chain,
+  request: Request,
+  order: Order,
+  edit lookout: Lookout,
+) -> Ending? {
   spec is_spent = order.spare is not none and request.deadline <= request.made
   claim before Chain.turn_away(_, call) {
     call == request.address.call and (is_spent or was_found_hopeless(top, request))
   }
 
-  claim if succeeds and is_spent { result is :ended(_) and Chain.turn_away returned _ }
+  claim if succeeds and is_spent { result is not none and Chain.turn_away returned _ }
 
   if order.spare is not none and request.deadline <= request.made {
-    return :ended(chain.turn_away(request.address.call))
+    return chain.turn_away(request.address.call)
   }
 
-  turn_away_if_late(top, chain, request)
-}
-
-// Refuses a call that isn't queued yet, if it's too late. Other refusals wait until it's queued.
-fn turn_away_if_late(top: Path, chain: Chain, request: Request) -> Admission {
-  claim before Chain.turn_away(_, call) {
-    call == request.address.call
-      and was_found_hopeless(top, request)
-      and last refusals.refusal(request, _, _) returned some(:too_late)
-  }
-
-  var able: WorkerId? = none
-  match survey(top, request, edit able, survey_interval) {
-    :hopeless(:too_late) => :ended(chain.turn_away(request.address.call))
-    :hopeless(_) => :until(chains.now() + survey_interval)
-    :again(at) => :until(at)
-  }
+  lookout.turn_away_if_late(top, chain, request)
 }
 
 // Returns how the call ended, if it did before the end of its input.
@@ -279,16 +253,12 @@ fn save_input(
   chain: Chain,
   request: Request,
   edit input: Input,
-  first_check: Uptime,
+  edit lookout: Lookout,
 ) -> Ending? {
   file = io.create_new(chain.path(request.address.call, :input), replacing: none)
-  var due = first_check
-  while not copy_input(edit input, file, min(due, request.deadline)) {
-    if due >= request.deadline { return chain.settle(Ticket.of(request), :timed_out) }
-    match turn_away_if_late(top, chain, request) {
-      :ended(ending) => return ending
-      :until(at) => due = at
-    }
+  while not copy_input(edit input, file, min(lookout.next_look, request.deadline)) {
+    if lookout.next_look >= request.deadline { return chain.settle(Ticket.of(request), :timed_out) }
+    if lookout.turn_away_if_late(top, chain, request) is some(refused) { return refused }
   }
 
   file.close()
@@ -328,7 +298,7 @@ fn wait_for_ending(
   }
 
   // A call that's hopeless from the start isn't kept waiting.
-  claim before SignalQueue.next(_, _) { refuse_if_hopeless(top, _, request) returned _ }
+  claim before SignalQueue.next(_, _) { Lookout.refuse_if_hopeless(_, top, _, request) returned _ }
   claim if succeeds {
     last Chain.ending_of(_, request.address.call) returned some(found) and found == result.0
   }
@@ -337,126 +307,33 @@ fn wait_for_ending(
     every SignalQueue.next(_, _) returned caught { caught is none or caught == result.1 }
   }
 
-  var signal: SignalKind? = none, next_survey: Uptime? = none, able: WorkerId? = none
-  var listening = pager
+  var signal: SignalKind? = none, listening = pager
+  var lookout =
+    Lookout.new(is_patrolled: listening is not none and not request.ancestors.is_empty())
   loop {
-    invariant next_survey is none or refuse_if_hopeless(top, _, request) returned _
+    invariant lookout.next_look == -forever
+      or Lookout.refuse_if_hopeless(_, top, _, request) returned _
     invariant every SignalQueue.next(_, _) returned caught { caught is none or caught == signal }
 
     if chain.review(request) is some(ending) { return (ending, signal) }
     if signal is not none { return (chain.settle(Ticket.of(request), :canceled), signal) }
 
     if listening is not none and not io.exists(Ticket.of(request).path(top)) { listening = none }
-    is_patrolled = listening is not none and not request.ancestors.is_empty()
-    now = chains.now()
-    if now >= (next_survey else now) {
-      interval = if is_patrolled { paged_survey_interval } else { survey_interval }
-      next_survey = refuse_if_hopeless(top, chain, request, edit able, interval)
-    }
+    if lookout.is_due() and lookout.refuse_if_hopeless(top, chain, request) { continue }
 
     // A wait can end just short of its time, and this loop would then spin until it's due.
-    var due = (next_survey else continue) + 1ms
+    var due = lookout.next_look + 1ms
     if listening is none and edit tree is some(wanted) { due = min(due, wanted.catch_up(chain)) }
 
-    age = now - request.made
+    age = chains.now() - request.made
     pause = if listening is none { (age / 16).clamp(1ms, 50ms) } else { max(age * 4, 50ms) }
     wait = min(pause, min(due, request.deadline) - chains.now())
     if listening is some(installed) {
       (caught, has_rung) = tasks.race(() => signals.next(wait), () => installed.wait())
       signal = caught
-      if has_rung { next_survey = now }
+      if has_rung { lookout.make_due() }
     } else {
       signal = signals.next(wait)
-    }
-  }
-}
-
-// Every worker that offers the call's service, if there's any, has all of its places among its
-// ancestors or needs more time than it has left.
-spec fn is_hopeless(request: Request, workers: [Worker], now: Uptime) -> Bool {
-  every worker in workers {
-    if refusals.is_candidate(worker, request) { refusals.needs_too_much(worker, request, now) }
-  }
-}
-
-// Two equal looks found no worker that could get to the call and start it in time.
-spec fn was_found_hopeless(top: Path, request: Request) -> Bool {
-  offers.roster.calls.size >= 2
-    and last chains.now() returned now
-    and every offers.roster(folder) returned seen {
-      folder == top
-        and is_hopeless(request, seen.living, now)
-        and every offers.roster(_) returned again { again == seen }
-    }
-}
-
-// A look at the workers finds a reason to refuse a call, or says when to look again.
-type Survey = hopeless(Outcome) | again(Uptime)
-
-// One worker that could start the call is enough, and `able` is the last that was found. If every
-// queued caller looked at every worker, a long queue would take all of the machine's time.
-fn survey(top: Path, request: Request, edit able: WorkerId?, interval: Duration) -> Survey {
-  // The clock is read first, so the call has no more time than this when the workers are seen.
-  now = chains.now()
-  found = offers.find(top, able, worker => refusals.refusal(request, [worker], now) is none)
-  if found is some(worker) {
-    able = worker.id
-    return :again(min(now + interval, too_late_at(request, [worker])))
-  }
-
-  workers = offers.roster(top)
-  if refusals.refusal(request, workers.living, now) is some(outcome) {
-    return if offers.roster(top) == workers {
-      :hopeless(outcome)
-    } else {
-      :again(now + retry_interval)
-    }
-  }
-
-  :again(min(now + interval, too_late_at(request, workers.living)))
-}
-
-fn too_late_at(request: Request, workers: [Worker]) -> Uptime {
-  (refusals.last_start(request, workers) else panic("a worker could start it")) + 1us
-}
-
-// Returns when to try again, or none if the call was refused.
-fn refuse_if_hopeless(
-  top: Path,
-  chain: Chain,
-  request: Request,
-  edit able: WorkerId?,
-  interval: Duration,
-) -> Uptime? {
-  // Only this call is refused, only if it's hopeless, and for the reason that was found.
-  claim before Chain.refuse(_, refused, outcome, _) {
-    refused == Ticket.of(request)
-      and was_found_hopeless(top, request)
-      and last refusals.refusal(request, workers, _) returned some(outcome)
-      and every offers.roster(_) returned seen { seen.living == workers }
-  }
-
-  // And it is refused, unless it has left the queue, or the workers changed or one could start it.
-  claim if succeeds {
-    Chain.refuse(_, Ticket.of(request), _, none) called
-      or io.exists(Ticket.of(request).path(top)) returned false
-      or any offers.find(_, _, _) returned some(worker) {
-        any chains.now() returned now { not is_hopeless(request, [worker], now) }
-      }
-      or any offers.roster(_) returned seen {
-        (any chains.now() returned now { not is_hopeless(request, seen.living, now) })
-          or any offers.roster(_) returned again { again != seen }
-      }
-  }
-
-  ticket = Ticket.of(request)
-  if not io.exists(ticket.path(top)) { return chains.now() + survey_interval }
-  match survey(top, request, edit able, interval) {
-    :again(at) => at
-    :hopeless(outcome) => if chain.refuse(ticket, outcome) {
-      none
-    } else {
-      chains.now() + retry_interval
     }
   }
 }

@@ -11,6 +11,7 @@ import ./caller
 import ./chains { Chain }
 import ./input { Input }
 import ./keeper
+import ./lookout { Lookout }
 import ./names { Address, Service }
 import ./offers { Jobs, Need, Offer }
 import ./pager { Pager }
@@ -67,8 +68,8 @@ claim never uses io.save_or_print except [caller.present_tree]
 // Calls are only made, refused, started and answered by the functions that have claims on that.
 claim never uses Chain.open_call except [caller.call]
 claim never uses Ticket.add except [caller.call]
-claim never uses Chain.refuse except [caller.refuse_if_hopeless, patrol.refuse_if_stuck]
-claim never uses Chain.turn_away except [caller.admit, caller.turn_away_if_late]
+claim never uses Chain.refuse except [Lookout.refuse_if_hopeless, patrol.refuse_if_stuck]
+claim never uses Chain.turn_away except [caller.admit, Lookout.turn_away_if_late]
 claim never uses Chain.take_ticket except [Chain.claim_call, Chain.refuse]
 claim never uses Chain.put except [Chain.leave_status, Chain.reserve, Chain.settle, Chain.turn_away]
 claim never uses Chain.reserve except [worker.Place.supervise]

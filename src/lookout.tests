@@ -1,20 +1,22 @@
+import tasks
 import server/scenarios { run_command }
 import ./chains { first_call, queue_call, top }
 import ./offers { Need, Offer }
 import ./races { Relay, during_relay, interrupt }
 
-fn survey_once(chain: Chain, request: Request) -> Uptime? {
-  var able: WorkerId? = none
-  refuse_if_hopeless(top, chain, request, edit able, survey_interval)
+// Returns whether the call was refused.
+fn look_once(chain: Chain, request: Request) -> Bool {
+  var lookout = Lookout.new()
+  lookout.refuse_if_hopeless(top, chain, request)
 }
 
 // Does what the caller of the one queued call does every so often.
-fn survey_queued_call() -> u8 {
+fn look_for_queued_call() -> u8 {
   {
     address = tickets.list(top)[0].address
     chain = Chain.join(top, address.root) else panic("the chain is in use")
     request = chain.request_of(address.call) else panic("the call is queued")
-    _ = survey_once(chain, request)
+    _ = look_once(chain, request)
     0
   } catch e {
     panic("{e}")
@@ -22,7 +24,7 @@ fn survey_queued_call() -> u8 {
 }
 
 test "a call isn't refused while its only worker is being replaced" with scenarios {
-  scenarios.run(survey_queued_call, autostart: false, () => {
+  scenarios.run(look_for_queued_call, autostart: false, () => {
     leaving = Offer.publish(top, ["coverage"])
     chain = Chain.create(top)
     _caller = queue_call(chain, first_call(chain))
@@ -47,10 +49,10 @@ test "a call isn't refused while its only worker is replaced twice" with chains 
   chain = Chain.create(top)
   request = first_call(chain)
   _caller = queue_call(chain, request)
-  (next_survey, _) = simulate(
+  (is_refused, _) = simulate(
     only: [],
     () => tasks.all(
-      () => survey_once(chain, request),
+      () => look_once(chain, request),
       () => {
         second = Offer.publish(top, ["coverage"])
         first.withdraw()
@@ -61,7 +63,7 @@ test "a call isn't refused while its only worker is replaced twice" with chains 
     ),
   )
 
-  expect next_survey is not none
+  expect not is_refused
 }
 
 test "however workers come and go, a call isn't refused while one offers it" (runners: Relay)
@@ -69,7 +71,7 @@ test "however workers come and go, a call isn't refused while one offers it" (ru
   chain = Chain.create(top)
   request = first_call(chain)
   _caller = queue_call(chain, request)
-  during_relay("coverage", runners, () => { _ = survey_once(chain, request) })
+  during_relay("coverage", runners, () => { _ = look_once(chain, request) })
   expect chain.ending_of(chain.root) is none
 }
 
@@ -79,6 +81,6 @@ test "a call isn't too late while its only quick worker is being replaced" (runn
   chain = Chain.create(top)
   request = first_call(chain)
   _caller = queue_call(chain, request)
-  during_relay("coverage", runners, () => { _ = survey_once(chain, request) })
+  during_relay("coverage", runners, () => { _ = look_once(chain, request) })
   expect chain.ending_of(chain.root) is none
 }
