@@ -5,10 +5,11 @@ import sockets { SignalQueue }
 import system
 import tasks
 import unix { SignalKind }
+import ./admission
 import ./calls { Outcome, Request, Uptime }
 import ./chains { Chain, Ending }
 import ./input { Input }
-import ./lookout { Lookout, was_found_hopeless }
+import ./lookout { Lookout }
 import ./names { Address, CallId, Service }
 import ./pager { Pager }
 import ./tickets { Ticket }
@@ -161,15 +162,7 @@ fn make_call(top: Path, chain: Chain, request: Request, order: Order) -> u8 {
   claim before Ticket.add(_, _) { Chain.turn_away never called }
 
   _presence = chain.open_call(request)
-  var lookout = Lookout.new()
-
-  // This comes first, or its parent's worker could time out a call that's too late from the start.
-  refused = admit(top, chain, request, order, edit lookout)
-  chain.list_under_parent(request)
-
-  var input = Input.open()
-  unqueued = refused else save_input(top, chain, request, edit input, edit lookout)
-
+  (input, unqueued) = admission.admit(top, chain, request, order.spare)
   var tree: Tree? = if order.shows_tree or order.report is not none {
     Tree.below(request)
   } else {
@@ -222,61 +215,6 @@ fn announce(service: Service, outcome: Outcome, is_output_held: Bool = false) ->
   }
 
   calls.exit_code(outcome)
-}
-
-// Refuses a new call if --spare has left it no time, whoever offers its service, or if it's too
-// late.
-fn admit(
-  top: Path,
-  chain: Chain,
-  request: Request,
-  order: Order,
-  edit lookout: Lookout,
-) -> Ending? {
-  spec is_spent = order.spare is not none and request.deadline <= request.made
-  claim before Chain.turn_away(_, call) {
-    call == request.address.call and (is_spent or was_found_hopeless(top, request))
-  }
-
-  claim if succeeds and is_spent { result is not none and Chain.turn_away returned _ }
-
-  if order.spare is not none and request.deadline <= request.made {
-    return chain.turn_away(request.address.call)
-  }
-
-  lookout.turn_away_if_late(top, chain, request)
-}
-
-// Returns how the call ended, if it did before the end of its input.
-fn save_input(
-  top: Path,
-  chain: Chain,
-  request: Request,
-  edit input: Input,
-  edit lookout: Lookout,
-) -> Ending? {
-  file = io.create_new(chain.path(request.address.call, :input), replacing: none)
-  while not copy_input(edit input, file, min(lookout.next_look, request.deadline)) {
-    if lookout.next_look >= request.deadline { return chain.settle(Ticket.of(request), :timed_out) }
-    if lookout.turn_away_if_late(top, chain, request) is some(refused) { return refused }
-  }
-
-  file.close()
-  none
-}
-
-// Returns false if `until` comes before the end of the input. Nothing is lost then.
-fn copy_input(edit input: Input, file: io.File, until: Uptime) -> Bool {
-  loop {
-    chunk = tasks.limit_waits(until - chains.now(), () => input.next()) catch io.Error {
-      reason: :busy | :canceled,
-      ..,
-    } {
-      return false
-    }
-
-    file.add(chunk else return true)
-  }
 }
 
 // No event tells of a lock's release, so a caller has to poll anyway. It does so often at first,

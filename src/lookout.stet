@@ -43,7 +43,7 @@ spec fn is_hopeless(request: Request, workers: [Worker], now: Uptime) -> Bool {
 }
 
 // Two equal looks found no worker that could get to the call and start it in time.
-pub spec fn was_found_hopeless(top: Path, request: Request) -> Bool {
+spec fn was_found_hopeless(top: Path, request: Request) -> Bool {
   offers.roster.calls.size >= 2
     and last chains.now() returned now
     and every offers.roster(folder) returned seen {

@@ -7,6 +7,7 @@ import io
 import settings
 import sockets
 import unix
+import ./admission
 import ./caller
 import ./chains { Chain }
 import ./input { Input }
@@ -69,7 +70,7 @@ claim never uses io.save_or_print except [caller.present_tree]
 claim never uses Chain.open_call except [caller.call]
 claim never uses Ticket.add except [caller.call]
 claim never uses Chain.refuse except [Lookout.refuse_if_hopeless, patrol.refuse_if_stuck]
-claim never uses Chain.turn_away except [caller.admit, Lookout.turn_away_if_late]
+claim never uses Chain.turn_away except [admission.turn_away_if_spent, Lookout.turn_away_if_late]
 claim never uses Chain.take_ticket except [Chain.claim_call, Chain.refuse]
 claim never uses Chain.put except [Chain.leave_status, Chain.reserve, Chain.settle, Chain.turn_away]
 claim never uses Chain.reserve except [worker.Place.supervise]
