@@ -3,18 +3,16 @@ import io
 import json
 import sockets { SignalQueue }
 import system
-import tasks
 import unix { SignalKind }
 import ./admission
 import ./calls { Outcome, Request, Uptime }
 import ./chains { Chain, Ending }
 import ./input { Input }
-import ./lookout { Lookout }
 import ./names { Address, CallId, Service }
-import ./pager { Pager }
 import ./tickets { Ticket }
 import ./timings { Span, Times }
 import ./trees { Tree }
+import ./waiting
 
 // `parent` is the call whose script is making this one, and `report` is where to save the tree.
 pub data Order {
@@ -172,14 +170,7 @@ fn make_call(top: Path, chain: Chain, request: Request, order: Order) -> u8 {
   (ending, signal) = if unqueued is some(early) {
     (early, none)
   } else {
-    sockets.receive_signals([:term, :int, :hup], signals => {
-      pager = Pager.install(chain.path(request.address.call, :pager))
-      Ticket.of(request).add(top)
-      (found, caught) = wait_for_ending(top, chain, request, signals, pager, edit tree)
-
-      // A signal that's still unread here would be dropped.
-      (found, caught else signals.next(wait: 0s))
-    })
+    waiting.queue_and_wait(top, chain, request, edit tree)
   }
 
   pass_on_errors(chain, request)
@@ -215,65 +206,6 @@ fn announce(service: Service, outcome: Outcome, is_output_held: Bool = false) ->
   }
 
   calls.exit_code(outcome)
-}
-
-// No event tells of a lock's release, so a caller has to poll anyway. It does so often at first,
-// which keeps short calls quick without using up the user's inotify instances. While its call is
-// queued it has the pager, and can sleep for longer.
-fn wait_for_ending(
-  top: Path,
-  chain: Chain,
-  request: Request,
-  signals: SignalQueue,
-  take pager: Pager?,
-  edit tree: Tree?,
-) -> (Ending, SignalKind?) {
-  // No wait goes past the deadline, and none begins once the call is over.
-  claim before SignalQueue.next(_, wait) {
-    last chains.now() returned now
-      and now + wait <= request.deadline
-      and last Chain.review(_, request) returned none
-  }
-
-  // A call that's hopeless from the start isn't kept waiting.
-  claim before SignalQueue.next(_, _) { Lookout.refuse_if_hopeless(_, top, _, request) returned _ }
-  claim if succeeds {
-    last Chain.ending_of(_, request.address.call) returned some(found) and found == result.0
-  }
-
-  claim if succeeds {
-    every SignalQueue.next(_, _) returned caught { caught is none or caught == result.1 }
-  }
-
-  var signal: SignalKind? = none, listening = pager
-  var lookout =
-    Lookout.new(is_patrolled: listening is not none and not request.ancestors.is_empty())
-  loop {
-    invariant lookout.next_look == -forever
-      or Lookout.refuse_if_hopeless(_, top, _, request) returned _
-    invariant every SignalQueue.next(_, _) returned caught { caught is none or caught == signal }
-
-    if chain.review(request) is some(ending) { return (ending, signal) }
-    if signal is not none { return (chain.settle(Ticket.of(request), :canceled), signal) }
-
-    if listening is not none and not io.exists(Ticket.of(request).path(top)) { listening = none }
-    if lookout.is_due() and lookout.refuse_if_hopeless(top, chain, request) { continue }
-
-    // A wait can end just short of its time, and this loop would then spin until it's due.
-    var due = lookout.next_look + 1ms
-    if listening is none and edit tree is some(wanted) { due = min(due, wanted.catch_up(chain)) }
-
-    age = chains.now() - request.made
-    pause = if listening is none { (age / 16).clamp(1ms, 50ms) } else { max(age * 4, 50ms) }
-    wait = min(pause, min(due, request.deadline) - chains.now())
-    if listening is some(installed) {
-      (caught, has_rung) = tasks.race(() => signals.next(wait), () => installed.wait())
-      signal = caught
-      if has_rung { lookout.make_due() }
-    } else {
-      signal = signals.next(wait)
-    }
-  }
 }
 
 // Copies what the script has written to standard error, if it was ever started.
