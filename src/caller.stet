@@ -1,12 +1,11 @@
-// The caller's side of a call: write the request, wait for the outcome, and pass on the answer.
+// The caller's side of a call. It makes the request, and takes it through the steps in
+// admission.stet, waiting.stet and delivery.stet. The claims here are about those steps together.
 import io
-import json
 import sockets { SignalQueue }
-import system
-import unix { SignalKind }
 import ./admission
-import ./calls { Outcome, Request, Uptime }
-import ./chains { Chain, Ending }
+import ./calls { Request }
+import ./chains { Chain }
+import ./delivery { TreeOptions }
 import ./input { Input }
 import ./names { Address, CallId, Service }
 import ./tickets { Ticket }
@@ -14,14 +13,13 @@ import ./timings { Span, Times }
 import ./trees { Tree }
 import ./waiting
 
-// `parent` is the call whose script is making this one, and `report` is where to save the tree.
+// `parent` is the call whose script is making this one.
 pub data Order {
   service: Service,
   timeout: Duration?,
   spare: Duration?,
   parent: Address?,
-  shows_tree: Bool,
-  report: Path?,
+  tree: TreeOptions,
 }
 
 spec fn is_child_of(request: Request, parent: CallId, spare: Duration) -> Bool {
@@ -37,8 +35,7 @@ spec fn is_child_of(request: Request, parent: CallId, spare: Duration) -> Bool {
   }
 }
 
-// Makes a call, and returns the exit code for its outcome. It's the signal's own code after SIGINT,
-// and after any signal that came too late to cancel an answered call.
+// Makes a call, and returns the exit code.
 pub fn call(top: Path, order: Order) -> u8 {
   // A script's call has the ancestry in its parent's files, and a deadline that's no later, less
   // any time that it's to spare.
@@ -101,7 +98,7 @@ fn child_request(chain: Chain, parent: CallId, order: Order) -> Request? {
 
 // Ends a call whose parent is already over. It leaves no files, since its chain may be gone.
 fn reject_orphan(order: Order) -> u8 {
-  present_tree(order, [
+  delivery.present_tree(order.tree, [
     Span {
       call: chains.new_call_id(),
       service: order.service,
@@ -114,7 +111,7 @@ fn reject_orphan(order: Order) -> u8 {
     },
   ])
 
-  announce(order.service, :parent_ended)
+  delivery.announce(order.service, :parent_ended)
 }
 
 fn make_call(top: Path, chain: Chain, request: Request, order: Order) -> u8 {
@@ -124,19 +121,22 @@ fn make_call(top: Path, chain: Chain, request: Request, order: Order) -> u8 {
       and found.outcome is :answered
   }
 
-  claim if succeeds and result == 0 { print_answer(chain, request) returned _ }
+  claim if succeeds and result == 0 { delivery.print_answer(chain, request) returned _ }
 
   // The exit code is that of the outcome in this call's file, which is what everyone else reads.
-  claim before announce(_, outcome, _) {
+  claim before delivery.announce(_, outcome, _) {
     any Chain.ending_of(_, call) returned some(found) {
       call == request.address.call and found.outcome == outcome
     }
   }
 
   // It's this call's answer that's printed, once.
-  claim print_answer.calls.size <= 1
-  claim before print_answer(from, answered) { from.root == chain.root and answered == request }
-  claim never uses io.write_stdout except [print_answer]
+  claim delivery.print_answer.calls.size <= 1
+  claim before delivery.print_answer(from, answered) {
+    from.root == chain.root and answered == request
+  }
+
+  claim never uses io.write_stdout except [delivery.print_answer]
 
   // Nor is a file on standard input used up unless this call was answered.
   claim before Input.use_up(_) {
@@ -161,97 +161,17 @@ fn make_call(top: Path, chain: Chain, request: Request, order: Order) -> u8 {
 
   _presence = chain.open_call(request)
   (input, unqueued) = admission.admit(top, chain, request, order.spare)
-  var tree: Tree? = if order.shows_tree or order.report is not none {
-    Tree.below(request)
-  } else {
-    none
-  }
-
+  var tree: Tree? = if order.tree.is_wanted() { Tree.below(request) } else { none }
   (ending, signal) = if unqueued is some(early) {
     (early, none)
   } else {
     waiting.queue_and_wait(top, chain, request, edit tree)
   }
 
-  pass_on_errors(chain, request)
-  if ending.outcome is :answered and signal is none {
-    input.use_up()
-    print_answer(chain, request)
+  delivery.pass_on_streams(chain, request, ending.outcome, signal, input)
+  if edit tree is some(wanted) {
+    delivery.present_tree(order.tree, wanted.finish(chain, request, ending))
   }
 
-  chain.discard_streams(request.address.call)
-  if edit tree is some(wanted) { present_tree(order, wanted.finish(chain, request, ending)) }
-
-  is_held = ending.outcome is :timed_out and chain.has(request.address.call, :held)
-  code = announce(request.service, ending.outcome, is_held)
-  match signal {
-    some(kind) if kind is :int or code == 0 => kind.exit_code()
-    else => code
-  }
-}
-
-fn present_tree(order: Order, tree: List<Span>) {
-  if order.shows_tree { io.print_error(timings.table_of(tree).trim_end()) }
-  if order.report is some(path) { io.save_or_print(path, add => add("{json.encode(tree)}\n")) }
-}
-
-// Says what went wrong, if anything did, and returns the exit code.
-fn announce(service: Service, outcome: Outcome, is_output_held: Bool = false) -> u8 {
-  if is_output_held {
-    Log.line(
-      "fcall: {service}: {outcome}: the script exited, but a process that it left still holds its output"
-    )
-  } else if outcome is not :answered {
-    Log.line("fcall: {service}: {outcome}")
-  }
-
-  calls.exit_code(outcome)
-}
-
-// Copies what the script has written to standard error, if it was ever started.
-fn pass_on_errors(chain: Chain, request: Request) {
-  errors = io.open(
-    chain.path(request.address.call, :errors)
-  ) catch io.Error { reason: :missing, .. } {
-    return
-  }
-
-  // This comes first, since the worker may still be adding to the file until it leaves the mark.
-  is_cut = chain.has(request.address.call, :cut)
-
-  // If standard error can't be written, there's nowhere to say so.
-  var is_mid_line = false
-  errors.read_with(chunk => {
-    _ = Stderr.write(chunk)
-    is_mid_line = not chunk.ends_with("\n")
-  })
-
-  if is_cut {
-    if is_mid_line { _ = Stderr.write("\n") }
-    Log.line("fcall: {request.service}: standard error was cut after 1 MiB")
-  }
-}
-
-fn print_answer(chain: Chain, request: Request) {
-  // It prints all of this call's output file, and nothing else.
-  claim never uses files except [files.read]
-  claim every contents: List<u8> {
-    if succeeds and io.holds(chain.path(request.address.call, :output).display(), contents) {
-      io.printed() == contents
-    }
-  }
-
-  path = chain.path(request.address.call, :output)
-  var output = io.reader(path)
-  while output.fill(1) > 0 {
-    invariant output.name == path.display() and output.end == system.no_limit
-    invariant every contents: List<u8> {
-      if io.holds(path.display(), contents) {
-        output.position() <= contents.size and io.printed() == contents[..output.position()]
-      }
-    }
-
-    io.write_stdout(output.buffered())
-    output.skip(output.buffered().size)
-  }
+  delivery.conclude(chain, request, ending.outcome, signal)
 }

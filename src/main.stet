@@ -10,6 +10,7 @@ import unix
 import ./admission
 import ./caller
 import ./chains { Chain }
+import ./delivery { TreeOptions }
 import ./input { Input }
 import ./keeper
 import ./lookout { Lookout }
@@ -64,7 +65,7 @@ claim never uses io.remove except [
   turns.remove_past,
 ]
 
-claim never uses io.save_or_print except [caller.present_tree]
+claim never uses io.save_or_print except [delivery.present_tree]
 
 // Calls are only made, refused, started and answered by the functions that have claims on that.
 claim never uses Chain.open_call except [caller.call]
@@ -86,7 +87,7 @@ claim never uses Script.start except [worker.Place.claim_and_run]
 claim never uses exec.start_detached except [keeper.run, sweeper.detach]
 
 // A caller's input is only read as a stream, or used up, by the code that knows when it may be.
-claim never uses Stdin except [Input.next, Input.use_up, caller.print_answer, keeper.keep]
+claim never uses Stdin except [Input.next, Input.use_up, delivery.print_answer, keeper.keep]
 claim never uses Input.use_up except [caller.make_call]
 
 // A process's id is only ever used to continue it.
@@ -226,22 +227,14 @@ fn call(top: Path, inherited: Path?, service: Service, options: Call) -> u8 {
     }
   }
 
-  shows_tree = match options.tree {
+  is_printed = match options.tree {
     :auto => parent is none
     :on => true
     :off => false
   }
 
-  report = options.report?.path()
-  order = caller.Order {
-    service,
-    timeout: options.timeout,
-    spare: options.spare,
-    parent,
-    shows_tree,
-    report,
-  }
-
+  tree = TreeOptions { is_printed, report: options.report?.path() }
+  order = caller.Order { service, timeout: options.timeout, spare: options.spare, parent, tree }
   code = caller.call(top, order)
 
   // A shell only stops its own script at Ctrl-C if the command was ended by the signal.
