@@ -17,22 +17,20 @@ const patrolled_look_interval = 1s
 // For a call that seemed hopeless, when the workers then changed or its ticket was in use.
 const retry_interval = 25ms
 
-// A time that's always past.
-const at_once: Uptime = -forever
-
 // Each look that doesn't refuse the call sets `next_look`.
 pub type Lookout {
   interval: Duration,
   able_worker: WorkerId? = none,  // the last that was found to be able to start the call
-  pub readonly next_look: Uptime = at_once,
+  pub readonly next_look: Uptime = 0s,
+  pub readonly is_urgent: Bool = true,  // whether a queued call is to have a look at once
 }
 
 pub fn Lookout.new(is_patrolled: Bool = false) -> Lookout {
   Lookout { interval: if is_patrolled { patrolled_look_interval } else { look_interval } }
 }
 
-pub fn Lookout.is_due(self) -> Bool { chains.now() >= @next_look }
-pub fn Lookout.make_due(edit self) { @next_look = at_once }
+pub fn Lookout.is_due(self) -> Bool { @is_urgent or chains.now() >= @next_look }
+pub fn Lookout.make_urgent(edit self) { @is_urgent = true }
 
 // Every worker that offers the call's service, if there's any, has all of its places among its
 // ancestors or needs more time than it has left.
@@ -90,6 +88,7 @@ pub fn Lookout.refuse_if_hopeless(edit self, top: Path, chain: Chain, request: R
       }
   }
 
+  @is_urgent = false
   ticket = Ticket.of(request)
   if not io.exists(ticket.path(top)) {
     @next_look = chains.now() + look_interval

@@ -58,8 +58,7 @@ fn wait_for_ending(
   is_patrolled = pager is not none and not request.ancestors.is_empty()
   var lookout = Lookout.new(is_patrolled), listening = pager, signal: SignalKind? = none
   loop {
-    invariant lookout.next_look == -forever
-      or Lookout.refuse_if_hopeless(_, top, _, request) returned _
+    invariant lookout.is_urgent or Lookout.refuse_if_hopeless(_, top, _, request) returned _
     invariant every SignalQueue.next(_, _) returned caught { caught is none or caught == signal }
 
     if chain.review(request) is some(ending) { return (ending, signal) }
@@ -84,7 +83,7 @@ fn sleep_until_paged(
   now = chains.now()
   wait = min(paged_pause(now - request.made), wake_time(request, lookout) - now)
   (signal, has_rung) = tasks.race(() => signals.next(wait), () => pager.wait())
-  if has_rung { lookout.make_due() }
+  if has_rung { lookout.make_urgent() }
   signal
 }
 
